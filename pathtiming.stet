@@ -1,0 +1,1 @@
+// Finds the fastest timing of a robot arm's fixed joint path.
