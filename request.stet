@@ -1,0 +1,90 @@
+// What the planner asks for, and the reasons that a request can be refused.
+
+// Speeds are in radians per second, and accelerations in radians per second squared. Each limit
+// applies in both directions.
+pub data JointLimits { max_speed: F64, max_acceleration: F64 }
+
+// Joints and waypoints are numbered from 0.
+pub data Request {
+  // The joint angles in radians, one waypoint after another.
+  waypoints: [F64],
+  // One for each joint.
+  limits: [JointLimits],
+  // The numbers of the waypoints at which the arm has to be at rest, in any order.
+  stops: [Int],
+  // The seconds from one sample to the next.
+  period: F64,
+  // The length of the vector of joint velocities at the first waypoint.
+  start_speed: F64,
+}
+
+pub type Refusal =
+  | no_joints
+  | no_waypoints
+  | incomplete_waypoint
+  // The joint whose limit isn't positive and finite.
+  | bad_limit(Int)
+  // The waypoint that has an angle which isn't finite.
+  | bad_waypoint(Int)
+  // The stop that isn't the number of a waypoint.
+  | bad_stop(Int)
+  | bad_period
+  | bad_start_speed
+
+Refusal is Shown {
+  fn text(self) -> Text {
+    match self {
+      :no_joints => "there are no joint limits"
+      :no_waypoints => "there are no waypoints"
+      :incomplete_waypoint => "the last waypoint doesn't have an angle for every joint"
+      :bad_limit(joint) => "the limits of joint {joint} have to be positive and finite"
+      :bad_waypoint(waypoint) => "waypoint {waypoint} has an angle that isn't finite"
+      :bad_stop(stop) => "there is no waypoint {stop} to stop at"
+      :bad_period => "the period has to be positive and finite"
+      :bad_start_speed => "the starting speed has to be finite, and can't be negative"
+    }
+  }
+}
+
+// A request that makes sense, with its angles divided into waypoints.
+pub type Route {
+  pub readonly angles: [F64],
+  pub readonly joint_count: Size,
+  pub readonly waypoint_count: Size,
+  pub readonly stops: [Int],
+}
+
+pub fn Route.of_request(request: Request) -> Route fails Refusal {
+  Request { waypoints: angles, limits, stops, period, start_speed } = request
+  if limits.is_empty() { fail :no_joints }
+  if angles.is_empty() { fail :no_waypoints }
+  if angles.size % limits.size != 0 { fail :incomplete_waypoint }
+  waypoint_count = angles.size / limits.size
+
+  if limits.find_where(joint => not joint.is_usable()) is some(joint) { fail :bad_limit(joint) }
+  if angles.find_where(angle => not angle.is_finite()) is some(at) {
+    fail :bad_waypoint(at / limits.size)
+  }
+
+  if stops.first_where(stop => not 0 <= stop < waypoint_count) is some(stop) {
+    fail :bad_stop(stop)
+  }
+
+  if not is_positive(period) { fail :bad_period }
+  if not (start_speed == 0.0 or is_positive(start_speed)) { fail :bad_start_speed }
+
+  Route { angles, joint_count: limits.size, waypoint_count, stops }
+}
+
+// Returns the angle of each joint at a waypoint.
+pub fn Route.waypoint(self, number: Size) -> [F64] {
+  require number < @waypoint_count
+
+  @angles[number * @joint_count..(number + 1) * @joint_count]
+}
+
+fn JointLimits.is_usable(self) -> Bool {
+  is_positive(@max_speed) and is_positive(@max_acceleration)
+}
+
+fn is_positive(number: F64) -> Bool { number.is_finite() and number > 0.0 }
