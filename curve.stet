@@ -1,0 +1,118 @@
+// Fits a smooth curve through the waypoints.
+//
+// The stops divide the path into legs. Each leg gets a cubic spline of its own, so the path may
+// have a corner at a stop, and nowhere else. A place on a spline is given by the distance along the
+// straight lines between its waypoints, and slopes and bends are derivatives by that distance.
+
+import ./request { Route }
+
+// One joint's angle over a span, by its value and derivatives at the span's start.
+pub data Cubic { angle: F64, slope: F64, bend: F64, twist: F64 }
+
+pub fn Cubic.angle_at(self, at: F64) -> F64 {
+  @angle + at * (@slope + at * (@bend / 2.0 + at * @twist / 6.0))
+}
+
+pub fn Cubic.slope_at(self, at: F64) -> F64 { @slope + at * (@bend + at * @twist / 2.0) }
+
+pub fn Cubic.bend_at(self, at: F64) -> F64 { @bend + at * @twist }
+
+// The curve from one waypoint to the next, with a cubic for each joint.
+pub data Span { from_waypoint: Size, to_waypoint: Size, length: F64, cubics: List<Cubic> }
+
+// Waypoints that are closer than this many radians count as one. The direction between two such is
+// only rounding noise, and a spline that followed it would swing far from the path.
+const same_place = 1e-9
+
+// Returns the numbers of the first and last waypoint of each leg.
+pub fn leg_ends(route: Route) -> List<(Size, Size)> {
+  var is_stop = List.filled(route.waypoint_count, false)
+  for stop in route.stops { is_stop[stop] = true }
+  is_stop[route.waypoint_count - 1] = true
+
+  var ends = List<(Size, Size)>(), first: Size = 0
+  for last, is_end in is_stop {
+    if is_end {
+      ends.push((first, last))
+      first = last
+    }
+  }
+
+  ends
+}
+
+// Returns the spline from waypoint `first` to waypoint `last`, which is empty if the arm doesn't
+// move. At both ends it's directed along the straight line to the neighboring waypoint.
+pub fn fit(route: Route, first: Size, last: Size) -> List<Span> {
+  require first <= last < route.waypoint_count
+
+  var spans = straight_spans(route, first, last)
+  for joint in 0..route.joint_count { smooth(edit spans, joint) }
+  spans
+}
+
+fn straight_spans(route: Route, first: Size, last: Size) -> List<Span> {
+  require first <= last < route.waypoint_count
+
+  // The leg ends exactly at `last`, so the repeats that lead up to it are left out.
+  var end = last
+  while end > first and distance(route, end - 1, last) < same_place { end -= 1 }
+
+  var spans = List<Span>(), from = first
+  for next in first + 1..=end {
+    to = if next == end { last } else { next }
+    length = distance(route, from, to)
+    if next < end and length < same_place { continue }
+
+    cubics = List.filled_by(route.joint_count, joint => {
+      angle = route.waypoint(from)[joint]
+      Cubic { angle, slope: (route.waypoint(to)[joint] - angle) / length, bend: 0.0, twist: 0.0 }
+    })
+
+    spans.push(Span { from_waypoint: from, to_waypoint: to, length, cubics })
+    from = to
+  }
+
+  spans
+}
+
+fn distance(route: Route, from: Size, to: Size) -> F64 {
+  require from < route.waypoint_count, to < route.waypoint_count
+
+  var sum = 0.0
+  for joint, angle in route.waypoint(from) { sum += (route.waypoint(to)[joint] - angle).powi(2) }
+  sum.sqrt()
+}
+
+// Bends one joint's straight lines so that its slope and its bend are continuous. The slopes at the
+// waypoints solve a tridiagonal system, by elimination forward and substitution backward.
+fn smooth(edit spans: [Span], joint: Size) {
+  if spans.is_empty() { return }
+
+  // After elimination, the slope where span i starts is `slopes[i] - couplings[i] * the next one`.
+  var slopes: List<F64> = [spans[0].cubics[joint].slope], couplings: List<F64> = [0.0]
+  for i in 1..spans.size {
+    (before, after) = (spans[i - 1].length, spans[i].length)
+    target =
+      3.0 * (after * spans[i - 1].cubics[joint].slope + before * spans[i].cubics[joint].slope)
+    pivot = 2.0 * (before + after) - after * couplings[i - 1]
+    slopes.push((target - after * slopes[i - 1]) / pivot)
+    couplings.push(before / pivot)
+  }
+
+  var end_slope = spans[spans.size - 1].cubics[joint].slope
+  for i in reverse 0..spans.size {
+    start_slope = slopes[i] - couplings[i] * end_slope
+    length = spans[i].length
+    spans[i].cubics[joint].bend_to(start_slope, end_slope, length)
+    end_slope = start_slope
+  }
+}
+
+// Turns a straight line into the cubic that has the same ends, and the given slopes there.
+fn Cubic.bend_to(edit self, start_slope: F64, end_slope: F64, length: F64) {
+  (start_turn, end_turn) = (start_slope - @slope, end_slope - @slope)
+  @slope = start_slope
+  @bend = -(4.0 * start_turn + 2.0 * end_turn) / length
+  @twist = 6.0 * (start_turn + end_turn) / (length * length)
+}
