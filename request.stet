@@ -30,6 +30,11 @@ pub type Refusal =
   | bad_stop(Int)
   | bad_period
   | bad_start_speed
+  // The arm couldn't keep within its limits from that starting speed. This is the fastest that it
+  // could.
+  | start_too_fast(F64)
+  // The numbers are so large or small that the timing can't be worked out in double precision.
+  | out_of_range
 
 Refusal is Shown {
   fn text(self) -> Text {
@@ -42,6 +47,8 @@ Refusal is Shown {
       :bad_stop(stop) => "there is no waypoint {stop} to stop at"
       :bad_period => "the period has to be positive and finite"
       :bad_start_speed => "the starting speed has to be finite, and can't be negative"
+      :start_too_fast(fastest) => "the starting speed can be at most {fastest}"
+      :out_of_range => "the numbers are too large or too small to work with"
     }
   }
 }

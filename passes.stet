@@ -1,0 +1,104 @@
+// Gives each step of a leg its pace, by a backward pass and then a forward one.
+
+import ./constraints { Constraints }
+import ./curve { Span }
+import ./demand { Demand }
+import ./request { JointLimits, Refusal }
+
+// The paces at the two ends of a step.
+pub data Step { entry: F64, exit: F64 }
+
+// Returns the seconds that the step takes.
+pub fn Step.duration(self, width: F64) -> F64 { 2.0 * width / (@entry.sqrt() + @exit.sqrt()) }
+
+// A span that's divided into steps of equal width.
+pub data TimedSpan { span: Span, width: F64, steps: List<Step> }
+
+// A step is held to its worst point, so it loses time in proportion to how much changes over it.
+// With this many steps to a leg and to a turn, the loss is under 1%.
+const steps_per_leg = 500.0
+const steps_per_turn = 100.0
+
+// The passes leave room for rounding, so they find a fastest start that's a little low. A starting
+// speed that's over it by less than this share, such as a joint's exact limit, is taken as equal.
+const start_tolerance = 1e-8
+
+// Returns the fastest timing of a leg that begins at `start_speed` and ends at rest.
+pub fn time_leg(take spans: List<Span>, limits: [JointLimits], start_speed: F64) -> List<TimedSpan>
+    fails Refusal {
+  var leg = divide(spans, limits)
+  fastest_pace = pass_backward(edit leg, limits)
+
+  // A curve starts with slopes of length 1, so its speed there is that of the joint velocities.
+  fastest = fastest_pace.sqrt()
+  if start_speed > fastest * (1.0 + start_tolerance) { fail :start_too_fast(fastest) }
+
+  pass_forward(edit leg, limits, min(start_speed * start_speed, fastest_pace))
+  leg
+}
+
+fn divide(take spans: List<Span>, limits: [JointLimits]) -> List<TimedSpan> fails Refusal {
+  leg_length = spans.sum(span => span.length)
+  var leg = List<TimedSpan>()
+  for span in take spans {
+    wanted = max(steps_per_leg * span.length / leg_length, steps_per_turn * turn(span, limits))
+    count = wanted.ceil().to_int(1, 1 << 16) else fail :out_of_range
+    steps = List.filled(count, Step { entry: 0.0, exit: 0.0 })
+    leg.push(TimedSpan { width: span.length / F64(count), span, steps })
+  }
+
+  leg
+}
+
+// Returns how much a span's demands change from end to end, as a share of their size, from 0 to 4.
+// Each joint counts by how near it can come to its limits.
+fn turn(span: Span, limits: [JointLimits]) -> F64 {
+  var slope = 0.0, slope_change = 0.0, bend = 0.0, bend_change = 0.0
+  for joint, cubic in span.cubics {
+    JointLimits { max_speed, max_acceleration } = limits[joint]
+    max_bend = max(cubic.bend.abs(), cubic.bend_at(span.length).abs())
+    slope = max(slope, Demand.over(cubic, 0.0, span.length).max_slope / max_speed)
+    slope_change = max(slope_change, max_bend * span.length / max_speed)
+    bend = max(bend, max_bend / max_acceleration)
+    bend_change = max(bend_change, cubic.twist.abs() * span.length / max_acceleration)
+  }
+
+  // A bend is slight if it leaves the acceleration under its limit even at top speed.
+  significant_bend = max(bend, slope * slope)
+  max(slope_change / slope, if bend_change > 0.0 { bend_change / significant_bend } else { 0.0 })
+}
+
+// Sets each step's exit to the greatest pace from which the arm can still brake for all that lies
+// ahead, and returns that pace for the leg's start.
+fn pass_backward(edit leg: [TimedSpan], limits: [JointLimits]) -> F64 {
+  var constraints = Constraints.new(), pace = 0.0
+  for edit timed in reverse leg {
+    for number in reverse 0..timed.steps.size {
+      constrain(edit constraints, timed, number, limits)
+      timed.steps[number].exit = pace
+      pace = constraints.fastest_entry(pace)
+    }
+  }
+
+  pace
+}
+
+// Accelerates as hard as the joints allow, within the exits that the backward pass set.
+fn pass_forward(edit leg: [TimedSpan], limits: [JointLimits], start_pace: F64) {
+  var constraints = Constraints.new(), pace = start_pace
+  for edit timed in leg {
+    for number in 0..timed.steps.size {
+      constrain(edit constraints, timed, number, limits)
+      exit = min(timed.steps[number].exit, constraints.fastest_exit(pace))
+      timed.steps[number] = Step { entry: pace, exit }
+      pace = exit
+    }
+  }
+}
+
+fn constrain(edit constraints: Constraints, timed: TimedSpan, number: Size, limits: [JointLimits]) {
+  constraints.clear()
+  for joint, cubic in timed.span.cubics {
+    constraints.add_joint(Demand.over(cubic, F64(number) * timed.width, timed.width), limits[joint])
+  }
+}

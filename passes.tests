@@ -1,0 +1,126 @@
+import random
+import ./curve
+import ./helpers { Job, joint, random_job, unit_job }
+import ./request { Route }
+
+fn spans_of(job: Job) -> List<Span> {
+  curve.fit(Route.of_request(job.request()), 0, job.waypoint_count() - 1)
+}
+
+fn timed(job: Job) -> List<TimedSpan> { time_leg(spans_of(job), job.limits, job.start_speed) }
+
+fn seconds(job: Job) -> F64 {
+  timed(job).sum(each => each.steps.sum(step => step.duration(each.width)))
+}
+
+// The plain version, which shares only the curve. It tests the limits at single points of an even
+// grid, in terms of the acceleration along the curve, and finds each greatest pace by bisection.
+data Point { cubics: List<curve.Cubic>, at: F64, width: F64 }
+
+// Returns the range of paces that can be reached at the next point, which may be empty.
+fn next_paces(point: Point, limits: [JointLimits], pace: F64) -> (F64, F64) {
+  var low = 0.0, high = 1e6
+  for j, cubic in point.cubics {
+    (slope, pull) = (cubic.slope_at(point.at), cubic.bend_at(point.at) * pace)
+    if slope.abs() * pace.sqrt() > limits[j].max_speed { return (1.0, 0.0) }
+    one = pace + 2.0 * point.width * (limits[j].max_acceleration - pull) / slope
+    other = pace + 2.0 * point.width * (-limits[j].max_acceleration - pull) / slope
+    (low, high) = (max(low, min(one, other)), min(high, max(one, other)))
+  }
+
+  (low, high)
+}
+
+fn plain_seconds(job: Job, points_per_span: Size) -> F64 {
+  points = spans_of(job).flat_map(span => {
+    width = span.length / F64(points_per_span)
+    List.filled_by(points_per_span, i => Point {
+      cubics: span.cubics,
+      at: (F64(i) + 0.5) * width,
+      width,
+    })
+  })
+
+  var ceilings = List.filled(points.size + 1, 0.0)
+  for i, point in reverse points {
+    var too_fast = 1e4
+    for _ in 0..40 {
+      pace = (ceilings[i] + too_fast) / 2.0
+      (low, high) = next_paces(point, job.limits, pace)
+      if low <= min(high, ceilings[i + 1]) { ceilings[i] = pace } else { too_fast = pace }
+    }
+  }
+
+  var pace = 0.0, total = 0.0
+  for i, point in points {
+    next = min(ceilings[i + 1], next_paces(point, job.limits, pace).1)
+    total += 2.0 * point.width / (pace.sqrt() + next.sqrt())
+    pace = next
+  }
+
+  total
+}
+
+test "a short straight move speeds up for half its length, and then brakes" {
+  expect seconds(unit_job(1, [0.0, 0.25])).is_near(1.0, 1e-6)
+}
+
+test "a long straight move cruises, at the limits of two different joints" {
+  job = Job { waypoints: [0.0, 0.0, 4.0, -2.0], limits: [joint(1.0, 100.0), joint(100.0, 0.5)] }
+  expect seconds(job).is_near(5.0, 1e-4)
+}
+
+test "one joint takes as long as the textbook says, wherever its waypoints are" {
+  expect seconds(unit_job(1, [0.0, 0.1, 0.2, 2.5, 3.0])).is_near(4.0, 1e-4)
+
+  // It's at rest where it turns around, so this is two moves of 4 seconds.
+  expect 8.0 <= seconds(unit_job(1, [0.0, 3.0, 0.0])) <= 8.08
+}
+
+test "a moving start saves the time to get up to speed" {
+  expect seconds(Job { ..unit_job(1, [0.0, 3.0]), start_speed: 1.0 }).is_near(3.5, 1e-4)
+}
+
+test "a start is refused if it's over a speed limit, or too fast to brake from" {
+  expect timed(Job { ..unit_job(1, [0.0, 3.0]), start_speed: 1.000001 }) fails :start_too_fast(_)
+  expect timed(Job { ..unit_job(1, [0.0, 0.125]), start_speed: 0.500001 }) fails :start_too_fast(_)
+  expect timed(Job { ..unit_job(1, [0.0, 0.125]), start_speed: 0.5 }) succeeds
+  expect timed(Job { ..unit_job(1, [0.0]), start_speed: 1e-300 }) fails :start_too_fast(_)
+}
+
+test "the limits hold over every step, and the pace never jumps" (seed: u32) {
+  job = random_job(seed)
+  var pace = 0.0
+  for each in timed(job) {
+    for number, step in each.steps {
+      expect step.entry == pace
+      pace = step.exit
+      for j, cubic in each.span.cubics {
+        demand = Demand.over(cubic, F64(number) * each.width, each.width)
+        expect demand.peak_speed(step.entry, step.exit) <= job.limits[j].max_speed
+        expect demand.peak_acceleration(step.entry, step.exit) <= job.limits[j].max_acceleration
+      }
+    }
+  }
+
+  expect pace == 0.0
+}
+
+test "a leg takes as long as in the plain version, within 1%" {
+  job = random_job(u32(each(0..20)))
+  plain = plain_seconds(job, 1000)
+  expect seconds(job).is_near(plain, 0.01 * plain)
+}
+
+test "so does a dense path with noise on it" {
+  var rng = random.new(1), job = unit_job(2, [])
+  for i in 0..60 {
+    job.waypoints.extend([
+      F64(i) / 50.0 + 1e-4 * rng.float(),
+      (F64(i) / 50.0).sin() + 1e-4 * rng.float(),
+    ])
+  }
+
+  plain = plain_seconds(job, 200)
+  expect seconds(job).is_near(plain, 0.01 * plain)
+}
