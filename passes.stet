@@ -11,6 +11,20 @@ pub data Step { entry: F64, exit: F64 }
 // Returns the seconds that the step takes.
 pub fn Step.duration(self, width: F64) -> F64 { 2.0 * width / (@entry.sqrt() + @exit.sqrt()) }
 
+// How the arm is moving along the curve, and how far it has come in its step.
+pub data Motion { distance: F64, speed: F64, acceleration: F64 }
+
+// Returns the motion when `share` of the step's duration has passed.
+pub fn Step.motion_at(self, share: F64, width: F64) -> Motion {
+  (first, last) = (@entry.sqrt(), @exit.sqrt())
+  speed = first + share * (last - first)
+  Motion {
+    distance: width * share * (first + speed) / (first + last),
+    speed,
+    acceleration: (@exit - @entry) / (2.0 * width),
+  }
+}
+
 // A span that's divided into steps of equal width.
 pub data TimedSpan { span: Span, width: F64, steps: List<Step> }
 

@@ -1,0 +1,61 @@
+// Works out where each joint is at each tick of the controller's clock.
+
+import ./curve { Cubic }
+import ./passes { Motion }
+import ./request { Route }
+import ./schedule { Leg, Schedule }
+
+// One joint at one moment.
+pub data State { position: F64, velocity: F64, acceleration: F64 }
+
+// Returns the state of each joint at each sample, one sample after another.
+pub fn sample(schedule: Schedule, route: Route, period: F64) -> List<State> {
+  var states = List<State>()
+  if schedule.periods == 0 { add_rest(edit states, route.waypoint(0)) }
+  for leg in schedule.legs {
+    add_leg(edit states, leg, route.waypoint(leg.last_waypoint), period)
+  }
+
+  add_rest(edit states, route.waypoint(route.waypoint_count - 1))
+
+  // The curve begins at a near repeat of the first waypoint, if there's a stop at one.
+  for joint, angle in route.waypoint(0) { states[joint].position = angle }
+  states
+}
+
+// Adds a sample for each of a leg's periods. Its end is the first sample of whatever follows.
+fn add_leg(edit states: List<State>, leg: Leg, end: [F64], period: F64) {
+  var tick = 0, start_time = 0.0
+  for timed in leg.spans {
+    for number, step in timed.steps {
+      end_time = start_time + step.duration(timed.width)
+      while tick < leg.periods and F64(tick) * period < end_time {
+        share = (F64(tick) * period - start_time) / (end_time - start_time)
+        motion = step.motion_at(share, timed.width)
+        at = F64(number) * timed.width + motion.distance
+        for cubic in timed.span.cubics { states.push(state_of(cubic, at, motion)) }
+        tick += 1
+      }
+
+      start_time = end_time
+    }
+  }
+
+  // Rounding can put the last tick at the very moment that the arm arrives.
+  for _ in tick..leg.periods { add_rest(edit states, end) }
+}
+
+fn state_of(cubic: Cubic, at: F64, motion: Motion) -> State {
+  slope = cubic.slope_at(at)
+  State {
+    position: cubic.angle_at(at),
+    velocity: slope * motion.speed,
+    acceleration: slope * motion.acceleration + cubic.bend_at(at) * motion.speed * motion.speed,
+  }
+}
+
+fn add_rest(edit states: List<State>, angles: [F64]) {
+  for position in angles {
+    states.push(State { position, velocity: 0.0, acceleration: 0.0 })
+  }
+}

@@ -1,0 +1,72 @@
+import ./helpers { Job, unit_job }
+
+fn states_of(job: Job) -> List<State> {
+  route = Route.of_request(job.request())
+  schedule = Schedule.of_route(route, job.request())
+  states = sample(schedule, route, job.period)
+  expect states.size == schedule.sample_count() * job.limits.size
+  states
+}
+
+fn at_rest(position: F64) -> State { State { position, velocity: 0.0, acceleration: 0.0 } }
+
+test "a straight move is sampled as the textbook's trapezoid" {
+  states = states_of(Job { ..unit_job(1, [0.0, 2.5]), period: 0.3 })
+  expect states.size == 13 and states[12] == at_rest(2.5)
+  for tick, state in states[..12] {
+    time = F64(tick) * 0.3
+    (position, velocity, acceleration) = if time < 1.0 {
+      (time * time / 2.0, time, 1.0)
+    } else if time < 2.5 {
+      (time - 0.5, 1.0, 0.0)
+    } else {
+      (2.5 - (3.5 - time).powi(2) / 2.0, 3.5 - time, -1.0)
+    }
+
+    expect state.position.is_near(position, 1e-7) and state.velocity.is_near(velocity, 1e-7)
+    expect state.acceleration.is_near(acceleration, 1e-7)
+  }
+}
+
+test "the arm waits at a stop for the next tick" {
+  // Each move takes 2 seconds, which is under 7 periods.
+  states = states_of(Job { ..unit_job(1, [0.0, 1.0, 2.0]), stops: [1], period: 0.3 })
+  expect states.size == 15 and states[7].position == 1.0 and states[7].velocity == 0.0
+}
+
+test "only the first leg has a moving start, which is toward the next waypoint" {
+  job = Job {
+    ..unit_job(2, [0.0, 0.0, 3.0, -4.0, 3.0, 0.0, 0.0, 0.0]),
+    stops: [2],
+    start_speed: 0.5,
+  }
+
+  states = states_of(job)
+  expect states[0].velocity == 0.3 and states[1].velocity == -0.4
+  expect states.chunks(2)
+    .any(arm => arm.map(joint => (joint.position, joint.velocity)) == [(3.0, 0.0), (0.0, 0.0)])
+}
+
+test "a path that goes nowhere, or takes less than a period, has just its two ends" {
+  expect states_of(unit_job(1, [4.0])) == [at_rest(4.0), at_rest(4.0)]
+  expect states_of(unit_job(1, [0.0, 1e-12])) == [at_rest(0.0), at_rest(1e-12)]
+  states = states_of(Job { ..unit_job(1, [0.0, 1.0]), period: 1e300 })
+  expect states.map(state => state.position) == [0.0, 1.0]
+}
+
+test "the ends are exact when there are stops at near repeats of them" {
+  states = states_of(Job { ..unit_job(1, [0.0, 1e-12, 1.0, 1.0 + 1e-12]), stops: [1, 2] })
+  expect states[0].position == 0.0 and states.last() == at_rest(1.0 + 1e-12)
+}
+
+test "a period that divides the duration, to within rounding, loses no sample" {
+  job = unit_job(1, [0.0, 1.0])
+  [leg] =
+    Schedule.of_route(Route.of_request(job.request()), job.request()).legs else panic("one leg")
+  seconds = leg.spans[0].steps.sum(step => step.duration(leg.spans[0].width))
+  expect states_of(Job { ..job, period: seconds / F64(each(1..120)) }).last() == at_rest(1.0)
+}
+
+test "more samples than could be counted are out of range" {
+  expect states_of(Job { ..unit_job(1, [0.0, 1.0]), period: 1e-300 }) fails :out_of_range
+}

@@ -1,0 +1,42 @@
+// Times each leg of the path, and lays the legs end to end on the controller's clock.
+
+import ./curve
+import ./passes { TimedSpan }
+import ./request { Refusal, Request, Route }
+
+// The arm waits at a leg's end for what's left of the last period, so a sample falls on each stop.
+pub data Leg { spans: List<TimedSpan>, last_waypoint: Size, periods: Size }
+
+// `periods` is the total for the legs. A leg on which the arm doesn't move is left out.
+pub data Schedule { legs: List<Leg>, periods: Size }
+
+// No list can be longer, and a count of periods this large is still exact as a float.
+const max_periods = 1 << 47
+
+pub fn Schedule.of_route(route: Route, request: Request) -> Schedule fails Refusal {
+  var schedule = Schedule { legs: [], periods: 0 }
+  for number, (first, last) in curve.leg_ends(route) {
+    start_speed = if number == 0 { request.start_speed } else { 0.0 }
+    spans = passes.time_leg(curve.fit(route, first, last), request.limits, start_speed)
+    if spans.is_empty() { continue }
+
+    wanted = max((duration(spans) / request.period).ceil(), 1.0)
+    periods = wanted.to_int(0, max_periods - schedule.periods) else fail :out_of_range
+    schedule.legs.push(Leg { spans, last_waypoint: last, periods })
+    schedule.periods += periods
+  }
+
+  schedule
+}
+
+// There's a sample for each of the path's ends, even if the arm doesn't move.
+pub fn Schedule.sample_count(self) -> Size { max(@periods, 1) + 1 }
+
+fn duration(spans: [TimedSpan]) -> F64 {
+  var time = 0.0
+  for timed in spans {
+    for step in timed.steps { time += step.duration(timed.width) }
+  }
+
+  time
+}
