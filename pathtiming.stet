@@ -1,1 +1,51 @@
 // Finds the fastest timing of a robot arm's fixed joint path.
+
+import ./request { Counts, JointLimits, Refusal, Request, Route }
+import ./sampling { State }
+import ./schedule { Schedule }
+
+pub data Summary {
+  // How much of the outputs was filled. The rest is left as it was.
+  counts: Counts,
+}
+
+// Times a path, and fills the outputs with its samples. Sample k is at k periods from the start,
+// and its joint j is at index k * joints + j. To learn how much room that takes, pass empty
+// outputs.
+export fn time_path(
+  request: Request,
+  edit positions: [F64],
+  edit velocities: [F64],
+  edit accelerations: [F64],
+) -> Summary fails Refusal {
+  route = Route.of_request(request)
+  schedule = Schedule.of_route(route, request)
+  counts = Counts { samples: schedule.sample_count() }
+  room = min(positions.size, min(velocities.size, accelerations.size))
+  if counts.samples > room / route.joint_count { fail :no_room(counts) }
+
+  // The outputs aren't touched until nothing more can go wrong.
+  states = sampling.sample(schedule, route, request.period)
+  if not is_safe(states, request.limits) { fail :failed_check }
+
+  for at, state in states {
+    positions[at] = state.position
+    velocities[at] = state.velocity
+    accelerations[at] = state.acceleration
+  }
+
+  Summary { counts }
+}
+
+// Says what a refusal means, in English.
+export fn describe(refusal: Refusal) -> Text { refusal.text() }
+
+fn is_safe(states: [State], limits: [JointLimits]) -> Bool {
+  for at, state in states {
+    JointLimits { max_speed, max_acceleration } = limits[at % limits.size]
+    is_within = state.velocity.abs() <= max_speed and state.acceleration.abs() <= max_acceleration
+    if not (is_within and state.position.is_finite()) { return false }
+  }
+
+  true
+}

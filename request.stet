@@ -18,6 +18,9 @@ pub data Request {
   start_speed: F64,
 }
 
+// A sample takes one number for each joint, in each of the three arrays.
+pub data Counts { samples: Size }
+
 pub type Refusal =
   | no_joints
   | no_waypoints
@@ -35,6 +38,11 @@ pub type Refusal =
   | start_too_fast(F64)
   // The numbers are so large or small that the timing can't be worked out in double precision.
   | out_of_range
+  // The outputs are too small. They need room for this much.
+  | no_room(Counts)
+  // The last check found a sample that's wrong. That takes a bug, or numbers near the ends of
+  // double precision.
+  | failed_check
 
 Refusal is Shown {
   fn text(self) -> Text {
@@ -49,6 +57,8 @@ Refusal is Shown {
       :bad_start_speed => "the starting speed has to be finite, and can't be negative"
       :start_too_fast(fastest) => "the starting speed can be at most {fastest}"
       :out_of_range => "the numbers are too large or too small to work with"
+      :no_room(needed) => "the outputs need room for {needed.samples} samples"
+      :failed_check => "the timing failed its own check"
     }
   }
 }

@@ -1,0 +1,158 @@
+import ./helpers { Job, joint, random_job, unit_job }
+
+const untouched = 777.0
+
+data Outputs { positions: List<F64>, velocities: List<F64>, accelerations: List<F64> }
+
+fn outputs_for(job: Job, counts: Counts) -> Outputs {
+  numbers = List.filled(counts.samples * job.limits.size, untouched)
+  Outputs { positions: numbers, velocities: numbers, accelerations: numbers }
+}
+
+fn Outputs.fill(edit self, job: Job) -> Summary fails Refusal {
+  time_path(job.request(), edit @positions, edit @velocities, edit @accelerations)
+}
+
+fn room_for(job: Job) -> Counts fails Refusal {
+  var empty = Outputs { positions: [], velocities: [], accelerations: [] }
+  _ = empty.fill(job) catch :no_room(needed) { return needed }
+  panic("there's always a sample")
+}
+
+fn run(job: Job) -> Outputs fails Refusal {
+  counts = room_for(job)
+  var outputs = outputs_for(job, counts)
+  expect outputs.fill(job).counts == counts
+  outputs
+}
+
+fn fastest_start(job: Job) -> F64 fails Refusal {
+  _ = room_for(Job { ..job, start_speed: 1e100 }) catch :start_too_fast(fastest) { return fastest }
+  panic("that start is too fast for any job")
+}
+
+// A random job that starts at rest, at its fastest, or in between.
+fn moving_job(seed: u32) -> Job fails Refusal {
+  job = random_job(seed)
+  Job { ..job, start_speed: fastest_start(job) * F64(seed % 3) / 2.0 }
+}
+
+fn distance(from: [F64], to: [F64]) -> F64 {
+  List.filled_by(from.size, j => (to[j] - from[j]).powi(2)).sum().sqrt()
+}
+
+test "the positions alone show that the limits hold, between the samples too" (seed: u32) {
+  job = moving_job(seed)
+  (joints, period) = (job.limits.size, job.period)
+  Outputs { positions, velocities, .. } = run(job)
+  for at in joints..positions.size {
+    JointLimits { max_speed, max_acceleration } = job.limits[at % joints]
+    moved = positions[at] - positions[at - joints]
+    expect moved.abs() <= max_speed * period
+    expect (velocities[at] - velocities[at - joints]).abs() <= max_acceleration * period
+    expect (moved - velocities[at - joints] * period).abs()
+      <= max_acceleration * period * period / 2.0
+    if positions.get(at + joints) is some(next) {
+      expect (next - positions[at] - moved).abs() <= max_acceleration * period * period
+    }
+  }
+}
+
+test "the accelerations add up to the velocities" {
+  job = Job { ..unit_job(2, [0.0, 0.0, 1.0, 0.2, 1.2, 1.0, 0.0, 1.5]), period: 0.001 }
+  Outputs { velocities, accelerations, .. } = run(job)
+  var sums = [0.0, 0.0]
+  for at, velocity in velocities {
+    expect sums[at % 2].is_near(velocity, 0.01)
+    sums[at % 2] += accelerations[at] * job.period
+  }
+}
+
+test "the motion goes from the first waypoint at the starting speed to rest at the last" (
+  seed: u32,
+) {
+  job = moving_job(seed)
+  joints = job.limits.size
+  Outputs { positions, velocities, accelerations } = run(job)
+  still = List.filled(joints, 0.0)
+  expect positions.first_items(joints) == job.waypoints.first_items(joints)
+  expect distance(still, velocities.first_items(joints)).is_near(job.start_speed, 1e-12)
+  expect positions.last_items(joints) == job.waypoints.last_items(joints)
+  expect velocities.last_items(joints) == still and accelerations.last_items(joints) == still
+}
+
+test "the arm passes each waypoint in order, and rests at each stop" (seed: u32) {
+  job = moving_job(seed)
+  joints = job.limits.size
+  Outputs { positions, velocities, .. } = run(job)
+  reach = job.limits.sum(each => each.max_speed.powi(2)).sqrt() * job.period / 2.0
+  var sample = 0
+  for number in 0..job.waypoint_count() {
+    loop {
+      expect sample * joints < positions.size
+      away = distance(positions.chunk(sample, joints), job.waypoint(number))
+      is_still = velocities.chunk(sample, joints).all(velocity => velocity == 0.0)
+      if (if job.stops.has(number) { away == 0.0 and is_still } else { away <= reach }) { break }
+      sample += 1
+    }
+  }
+}
+
+test "the fastest start that a refusal names is accepted, and anything more changes nothing" (
+  seed: u32,
+) {
+  job = random_job(seed)
+  fastest = fastest_start(job)
+  var outputs = run(Job { ..job, start_speed: fastest })
+  before = copy outputs
+  expect outputs.fill(Job { ..job, start_speed: fastest * 1.000001 + 1e-12 }) fails :start_too_fast(
+    _
+  )
+  expect outputs == before
+}
+
+test "a stop at the first waypoint rules out a moving start" {
+  expect fastest_start(Job { ..unit_job(1, [0.0, 0.0, 1.0]), stops: [each(0, 1)] }) == 0.0
+}
+
+test "if any one output is too small, none is changed" {
+  job = unit_job(2, [0.0, 0.0, 1.0, 1.0])
+  counts = room_for(job)
+  var outputs = outputs_for(job, counts)
+  _ = match each(0..3) {
+    0 => outputs.positions.pop()
+    1 => outputs.velocities.pop()
+    else => outputs.accelerations.pop()
+  }
+
+  before = copy outputs
+  expect outputs.fill(job) fails :no_room(counts)
+  expect outputs == before
+}
+
+test "room to spare is left as it was" {
+  job = unit_job(1, [0.0, 1.0])
+  var outputs = outputs_for(job, Counts { samples: 300 })
+  expect outputs.fill(job).counts.samples == 202
+  expect outputs.positions[201..] == [1.0] + List.filled(98, untouched)
+}
+
+test "the last check finds any number that's over its own joint's limit, or isn't one" {
+  limits = [joint(5.0, 5.0), joint(1.0, 2.0)]
+  good = State { position: 0.0, velocity: -1.0, acceleration: -2.0 }
+  expect is_safe([good, good, good, good], limits)
+  bad = each(
+    State { ..good, velocity: -1.01 },
+    State { ..good, acceleration: -2.01 },
+    State { ..good, velocity: F64.nan() },
+    State { ..good, acceleration: F64.nan() },
+    State { ..good, position: F64.nan() },
+  )
+
+  expect not is_safe([good, good, good, bad], limits)
+}
+
+test describe {
+  :bad_stop(9)         => "there is no waypoint 9 to stop at"
+  :start_too_fast(0.5) => "the starting speed can be at most 0.5"
+}
