@@ -18,7 +18,14 @@ fn demand_of(slope: F64, bend: F64, width: F64) -> Demand {
 fn can_enter(demands: [Demand], entry: F64, max_exit: F64) -> Bool {
   var low = 0.0, high = max_exit
   for demand in demands {
-    cap = (limits.max_speed / demand.max_slope).powi(2)
+    var cap = (limits.max_speed / demand.max_slope).powi(2)
+    for each in demand.accelerations {
+      is_turning = each.per_entry * each.per_exit >= 0.0
+      if is_turning {
+        cap = min(cap, limits.max_acceleration / (each.per_entry + each.per_exit).abs())
+      }
+    }
+
     if entry > cap { return false }
     high = min(high, cap)
     for each in demand.accelerations {
@@ -31,7 +38,7 @@ fn can_enter(demands: [Demand], entry: F64, max_exit: F64) -> Bool {
   low <= high
 }
 
-// A short step in a bend, where no joint turns around.
+// A short step in a bend.
 fn random_demands(edit rng: random.Rng) -> List<Demand> {
   List.filled_by(1 + rng.below(7), _ => {
     slope = (0.1 + rng.float()) * [-1.0, 1.0][rng.below(2)]
@@ -59,7 +66,7 @@ test "where a joint turns around, the fastest entry doesn't force a halt" {
   expect entry.is_near(0.5, 1e-8) and constraints.fastest_exit(entry).is_near(0.5, 1e-8)
 }
 
-test "the fastest entry is the plain version's" (seed: u32) {
+fn expect_plain_entry(seed: u32) {
   var rng = random.new(seed)
   demands = random_demands(edit rng)
   max_exit = each(0.0, 0.2, 100.0)
@@ -67,6 +74,10 @@ test "the fastest entry is the plain version's" (seed: u32) {
   expect can_enter(demands, entry, max_exit)
   expect not can_enter(demands, entry * (1.0 + 1e-7), max_exit)
 }
+
+test "the fastest entry is the plain version's" (seed: u32) { expect_plain_entry(seed) }
+
+test "it is when a joint is about to turn around, too" { expect_plain_entry(3082124265) }
 
 test "from any allowed entry, the fastest exit is within the limits" (seed: u32) {
   var rng = random.new(seed)
