@@ -3,26 +3,31 @@
 import ./request { Counts, JointLimits, Refusal, Request, Route }
 import ./sampling { State }
 import ./schedule { Schedule }
+import ./stretches as naming { Stretch }
 
 pub data Summary {
   // How much of the outputs was filled. The rest is left as it was.
   counts: Counts,
 }
 
-// Times a path, and fills the outputs with its samples. Sample k is at k periods from the start,
-// and its joint j is at index k * joints + j. To learn how much room that takes, pass empty
-// outputs.
+// Times a path, and fills the outputs with its samples and stretches. Sample k is at k periods from
+// the start, and its joint j is at index k * joints + j. To learn how much room that takes, pass
+// empty outputs.
 export fn time_path(
   request: Request,
   edit positions: [F64],
   edit velocities: [F64],
   edit accelerations: [F64],
+  edit stretches: [Stretch],
 ) -> Summary fails Refusal {
   route = Route.of_request(request)
   schedule = Schedule.of_route(route, request)
-  counts = Counts { samples: schedule.sample_count() }
+  named = naming.find(schedule, request.limits, request.period)
+  counts = Counts { samples: schedule.sample_count(), stretches: named.size }
   room = min(positions.size, min(velocities.size, accelerations.size))
-  if counts.samples > room / route.joint_count { fail :no_room(counts) }
+  if counts.samples > room / route.joint_count or counts.stretches > stretches.size {
+    fail :no_room(counts)
+  }
 
   // The outputs aren't touched until nothing more can go wrong.
   states = sampling.sample(schedule, route, request.period)
@@ -34,6 +39,7 @@ export fn time_path(
     accelerations[at] = state.acceleration
   }
 
+  stretches[..named.size].copy_from(named)
   Summary { counts }
 }
 

@@ -2,19 +2,34 @@ import ./helpers { Job, joint, random_job, unit_job }
 
 const untouched = 777.0
 
-data Outputs { positions: List<F64>, velocities: List<F64>, accelerations: List<F64> }
+const untouched_stretch = Stretch {
+  start_time: 7.0,
+  end_time: 7.0,
+  from_waypoint: 7,
+  to_waypoint: 7,
+  joint: 7,
+  is_speed_limit: true,
+}
+
+data Outputs {
+  positions: List<F64>,
+  velocities: List<F64>,
+  accelerations: List<F64>,
+  stretches: List<Stretch>,
+}
 
 fn outputs_for(job: Job, counts: Counts) -> Outputs {
   numbers = List.filled(counts.samples * job.limits.size, untouched)
-  Outputs { positions: numbers, velocities: numbers, accelerations: numbers }
+  stretches = List.filled(counts.stretches, untouched_stretch)
+  Outputs { positions: numbers, velocities: numbers, accelerations: numbers, stretches }
 }
 
 fn Outputs.fill(edit self, job: Job) -> Summary fails Refusal {
-  time_path(job.request(), edit @positions, edit @velocities, edit @accelerations)
+  time_path(job.request(), edit @positions, edit @velocities, edit @accelerations, edit @stretches)
 }
 
 fn room_for(job: Job) -> Counts fails Refusal {
-  var empty = Outputs { positions: [], velocities: [], accelerations: [] }
+  var empty = outputs_for(job, Counts { samples: 0, stretches: 0 })
   _ = empty.fill(job) catch :no_room(needed) { return needed }
   panic("there's always a sample")
 }
@@ -73,7 +88,7 @@ test "the motion goes from the first waypoint at the starting speed to rest at t
 ) {
   job = moving_job(seed)
   joints = job.limits.size
-  Outputs { positions, velocities, accelerations } = run(job)
+  Outputs { positions, velocities, accelerations, .. } = run(job)
   still = List.filled(joints, 0.0)
   expect positions.first_items(joints) == job.waypoints.first_items(joints)
   expect distance(still, velocities.first_items(joints)).is_near(job.start_speed, 1e-12)
@@ -119,10 +134,11 @@ test "if any one output is too small, none is changed" {
   job = unit_job(2, [0.0, 0.0, 1.0, 1.0])
   counts = room_for(job)
   var outputs = outputs_for(job, counts)
-  _ = match each(0..3) {
-    0 => outputs.positions.pop()
-    1 => outputs.velocities.pop()
-    else => outputs.accelerations.pop()
+  match each(0..4) {
+    0 => outputs.positions.remove_range(0, 1)
+    1 => outputs.velocities.remove_range(0, 1)
+    2 => outputs.accelerations.remove_range(0, 1)
+    else => outputs.stretches.remove_range(0, 1)
   }
 
   before = copy outputs
@@ -132,8 +148,10 @@ test "if any one output is too small, none is changed" {
 
 test "room to spare is left as it was" {
   job = unit_job(1, [0.0, 1.0])
-  var outputs = outputs_for(job, Counts { samples: 300 })
-  expect outputs.fill(job).counts.samples == 202
+  var outputs = outputs_for(job, Counts { samples: 300, stretches: 2 })
+  expect outputs.fill(job).counts == Counts { samples: 202, stretches: 1 }
+  expect outputs.stretches[0].end_time == 201.0 * job.period
+    and outputs.stretches[1] == untouched_stretch
   expect outputs.positions[201..] == [1.0] + List.filled(98, untouched)
 }
 

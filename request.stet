@@ -19,7 +19,7 @@ pub data Request {
 }
 
 // A sample takes one number for each joint, in each of the three arrays.
-pub data Counts { samples: Size }
+pub data Counts { samples: Size, stretches: Size }
 
 pub type Refusal =
   | no_joints
@@ -57,7 +57,8 @@ Refusal is Shown {
       :bad_start_speed => "the starting speed has to be finite, and can't be negative"
       :start_too_fast(fastest) => "the starting speed can be at most {fastest}"
       :out_of_range => "the numbers are too large or too small to work with"
-      :no_room(needed) => "the outputs need room for {needed.samples} samples"
+      :no_room(needed) =>
+        "the outputs need {needed.samples} samples and {needed.stretches} stretches"
       :failed_check => "the timing failed its own check"
     }
   }

@@ -1,0 +1,90 @@
+// Names the joint that restricts each stretch of the motion.
+//
+// This measures how near each joint comes to its limits over each step, and doesn't ask the passes.
+
+import ./demand { Demand }
+import ./passes { TimedSpan }
+import ./request { JointLimits }
+import ./schedule { Schedule }
+
+// A part of the motion over which one limit of one joint keeps the arm from going faster.
+pub data Stretch {
+  // In seconds from the first sample. Each stretch starts where the one before it ends.
+  start_time: F64,
+  end_time: F64,
+  // It lies between these waypoints.
+  from_waypoint: Int,
+  to_waypoint: Int,
+  joint: Int,
+  // Otherwise it's the acceleration limit. This isn't a variant, since one would be tested on the
+  // way in, and C++ may pass an array that it hasn't initialized.
+  is_speed_limit: Bool,
+}
+
+data Limit { joint: Size, is_speed: Bool }
+
+// Where the arm changes from speeding up to braking, there's a step in which no joint is near a
+// limit. A step whose greatest usage is below this stays in the stretch that came before it.
+const restricting_usage = 0.9
+
+// Usages that are this close are tied, and the name isn't changed for a tie.
+const tie = 1e-6
+
+pub fn find(schedule: Schedule, limits: [JointLimits], period: F64) -> List<Stretch> {
+  var stretches = List<Stretch>(), current: Limit? = none, ticks = 0
+  for leg in schedule.legs {
+    var time = 0.0
+    for timed in leg.spans {
+      for number, step in timed.steps {
+        limit = restriction(timed, number, limits, current)
+        if current != limit {
+          begin(edit stretches, limit, F64(ticks) * period + time, timed.span.from_waypoint)
+          current = limit
+        }
+
+        if edit stretches.last() is some(last) { last.to_waypoint = timed.span.to_waypoint }
+        time += step.duration(timed.width)
+      }
+    }
+
+    ticks += leg.periods
+  }
+
+  if edit stretches.last() is some(last) { last.end_time = F64(ticks) * period }
+  stretches
+}
+
+fn begin(edit stretches: List<Stretch>, limit: Limit, time: F64, waypoint: Size) {
+  if edit stretches.last() is some(last) { last.end_time = time }
+  stretches.push(Stretch {
+    start_time: time,
+    end_time: time,
+    from_waypoint: waypoint,
+    to_waypoint: waypoint,
+    joint: limit.joint,
+    is_speed_limit: limit.is_speed,
+  })
+}
+
+// Returns the limit that restricts a step, given the one that restricted the step before.
+fn restriction(timed: TimedSpan, number: Size, limits: [JointLimits], previous: Limit?) -> Limit {
+  step = timed.steps[number]
+  var nearest = Limit { joint: 0, is_speed: true }, greatest = 0.0, previous_usage = 0.0
+  for joint, cubic in timed.span.cubics {
+    demand = Demand.over(cubic, F64(number) * timed.width, timed.width)
+    for is_speed in [true, false] {
+      usage = if is_speed {
+        demand.peak_speed(step.entry, step.exit) / limits[joint].max_speed
+      } else {
+        demand.peak_acceleration(step.entry, step.exit) / limits[joint].max_acceleration
+      }
+
+      limit = Limit { joint, is_speed }
+      if previous == limit { previous_usage = usage }
+      if usage > greatest { (nearest, greatest) = (limit, usage) }
+    }
+  }
+
+  is_new = greatest >= restricting_usage and greatest > previous_usage + tie
+  if previous is some(limit) and not is_new { limit } else { nearest }
+}

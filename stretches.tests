@@ -1,0 +1,83 @@
+import ./helpers { Job, joint, random_job, unit_job }
+import ./request { Route }
+import ./sampling
+
+fn schedule_of(job: Job) -> Schedule {
+  Schedule.of_route(Route.of_request(job.request()), job.request())
+}
+
+fn stretches_of(job: Job) -> List<Stretch> { find(schedule_of(job), job.limits, job.period) }
+
+fn summary_of(job: Job) -> Text {
+  stretches_of(job)
+    .map(
+      each => "{each.joint}{if each.is_speed_limit { "s" } else { "a" }} {each.from_waypoint}-{each.to_waypoint}"
+    )
+    .join(", ")
+}
+
+test "a straight move is held back by one joint's acceleration and another's speed" {
+  job = Job { waypoints: [0.0, 0.0, 4.0, -2.0], limits: [joint(1.0, 100.0), joint(100.0, 0.5)] }
+  expect summary_of(job) == "1a 0-1, 0s 0-1, 1a 0-1"
+  cruise = stretches_of(job)[1]
+  expect cruise.start_time.is_near(1.0, 0.01) and cruise.end_time.is_near(4.0, 0.01)
+}
+
+test "a move that never reaches top speed is one stretch, wherever its peak falls" {
+  expect summary_of(Job { ..unit_job(1, [0.0, 0.5]), start_speed: F64(each(0..10)) / 21.0 })
+    == "0a 0-1"
+}
+
+test "a stretch says which waypoints it lies between" {
+  job = Job { ..unit_job(2, [0.0, 0.0, 1.0, 0.0, 2.0, 0.0, 3.0, 0.0, 3.0, 0.5]), stops: [3] }
+  expect summary_of(job) == "0a 0-1, 0s 0-3, 0a 2-3, 1a 3-4"
+}
+
+test "joints that are tied don't take turns" {
+  job = Job {
+    waypoints: [0.0, 0.0, 0.1, 0.3, 1.3, 3.9, 2.0, 6.0],
+    limits: [joint(0.7, 1.1), joint(2.1, 3.3)],
+  }
+
+  expect stretches_of(job).map(each => each.is_speed_limit) == [false, true, false]
+}
+
+test "a path that goes nowhere has no stretches" {
+  expect summary_of(unit_job(1, [1.0, 1.0])) == ""
+}
+
+test "the stretches cover the whole motion, in order" (seed: u32) {
+  job = random_job(seed)
+  var time = 0.0
+  for stretch in stretches_of(job) {
+    expect stretch.start_time == time and stretch.end_time > time
+    expect 0 <= stretch.from_waypoint < stretch.to_waypoint < job.waypoint_count()
+    time = stretch.end_time
+  }
+
+  expect time == F64(schedule_of(job).periods) * job.period
+}
+
+// A step is held to its worst point, and the steps at a change of limit are only partly at it, so a
+// few samples fall short.
+test "at 97% of the samples, the joint that's named is within 5% of its limit" (seed: u32) {
+  job = Job { ..random_job(seed), period: 0.001 }
+  states = sampling.sample(schedule_of(job), Route.of_request(job.request()), job.period)
+  var samples = 0, short = 0
+  for stretch in stretches_of(job) {
+    limits = job.limits[stretch.joint]
+    while F64(samples) * job.period < stretch.end_time {
+      state = states[samples * job.limits.size + stretch.joint]
+      usage = if stretch.is_speed_limit {
+        state.velocity.abs() / limits.max_speed
+      } else {
+        state.acceleration.abs() / limits.max_acceleration
+      }
+
+      samples += 1
+      if usage < 0.95 { short += 1 }
+    }
+  }
+
+  expect short * 100 <= samples * 3
+}
