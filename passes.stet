@@ -5,33 +5,32 @@ import ./curve { Span }
 import ./demand { Demand }
 import ./request { JointLimits, Refusal }
 
-// The paces at the two ends of a step.
-pub data Step { entry: F64, exit: F64 }
+// A short part of a span, and the paces at its two ends.
+pub data Step { from: F64, width: F64, entry: F64 = 0.0, exit: F64 = 0.0 }
 
 // Returns the seconds that the step takes.
-pub fn Step.duration(self, width: F64) -> F64 { 2.0 * width / (@entry.sqrt() + @exit.sqrt()) }
+pub fn Step.duration(self) -> F64 { 2.0 * @width / (@entry.sqrt() + @exit.sqrt()) }
 
-// How the arm is moving along the curve, and how far it has come in its step.
+// How the arm is moving along the curve, and how far it has come in its span.
 pub data Motion { distance: F64, speed: F64, acceleration: F64 }
 
 // Returns the motion when `share` of the step's duration has passed.
-pub fn Step.motion_at(self, share: F64, width: F64) -> Motion {
+pub fn Step.motion_at(self, share: F64) -> Motion {
   (first, last) = (@entry.sqrt(), @exit.sqrt())
   speed = first + share * (last - first)
   Motion {
-    distance: width * share * (first + speed) / (first + last),
+    distance: @from + @width * share * (first + speed) / (first + last),
     speed,
-    acceleration: (@exit - @entry) / (2.0 * width),
+    acceleration: (@exit - @entry) / (2.0 * @width),
   }
 }
 
-// A span that's divided into steps of equal width.
-pub data TimedSpan { span: Span, width: F64, steps: List<Step> }
+pub data TimedSpan { span: Span, steps: List<Step> }
 
 // A step is held to its worst point, so it loses time in proportion to how much changes over it.
 // With this many steps to a leg and to a turn, the loss is under 1%.
 const steps_per_leg = 500.0
-const steps_per_turn = 100.0
+const steps_per_turn = 150.0
 
 // The passes leave room for rounding, so they find a fastest start that's a little low. A starting
 // speed that's over it by less than this share, such as a joint's exact limit, is taken as equal.
@@ -57,12 +56,20 @@ fn divide(take spans: List<Span>, limits: [JointLimits]) -> List<TimedSpan> fail
   for span in take spans {
     wanted = max(steps_per_leg * span.length / leg_length, steps_per_turn * turn(span, limits))
     count = wanted.ceil().to_int(1, 1 << 16) else fail :out_of_range
-    steps = List.filled(count, Step { entry: 0.0, exit: 0.0 })
-    leg.push(TimedSpan { width: span.length / F64(count), span, steps })
+    steps = List.filled_by(count, number => {
+      from = span.length * eased(F64(number) / F64(count))
+      Step { from, width: span.length * eased(F64(number + 1) / F64(count)) - from }
+    })
+
+    leg.push(TimedSpan { span, steps })
   }
 
   leg
 }
+
+// Steps are shortest near the waypoints, since that's where the arm crawls into a stop or a
+// hairpin.
+fn eased(share: F64) -> F64 { share * share * (3.0 - 2.0 * share) }
 
 // Returns how much a span's demands change from end to end, as a share of their size, from 0 to 4.
 // Each joint counts by how near it can come to its limits.
@@ -87,9 +94,9 @@ fn turn(span: Span, limits: [JointLimits]) -> F64 {
 fn pass_backward(edit leg: [TimedSpan], limits: [JointLimits]) -> F64 {
   var constraints = Constraints.new(), pace = 0.0
   for edit timed in reverse leg {
-    for number in reverse 0..timed.steps.size {
-      constrain(edit constraints, timed, number, limits)
-      timed.steps[number].exit = pace
+    for edit step in reverse timed.steps {
+      constrain(edit constraints, timed.span, step, limits)
+      step.exit = pace
       pace = constraints.fastest_entry(pace)
     }
   }
@@ -101,18 +108,18 @@ fn pass_backward(edit leg: [TimedSpan], limits: [JointLimits]) -> F64 {
 fn pass_forward(edit leg: [TimedSpan], limits: [JointLimits], start_pace: F64) {
   var constraints = Constraints.new(), pace = start_pace
   for edit timed in leg {
-    for number in 0..timed.steps.size {
-      constrain(edit constraints, timed, number, limits)
-      exit = min(timed.steps[number].exit, constraints.fastest_exit(pace))
-      timed.steps[number] = Step { entry: pace, exit }
-      pace = exit
+    for edit step in timed.steps {
+      constrain(edit constraints, timed.span, step, limits)
+      step.entry = pace
+      pace = min(step.exit, constraints.fastest_exit(pace))
+      step.exit = pace
     }
   }
 }
 
-fn constrain(edit constraints: Constraints, timed: TimedSpan, number: Size, limits: [JointLimits]) {
+fn constrain(edit constraints: Constraints, span: Span, step: Step, limits: [JointLimits]) {
   constraints.clear()
-  for joint, cubic in timed.span.cubics {
-    constraints.add_joint(Demand.over(cubic, F64(number) * timed.width, timed.width), limits[joint])
+  for joint, cubic in span.cubics {
+    constraints.add_joint(Demand.over(cubic, step.from, step.width), limits[joint])
   }
 }

@@ -10,7 +10,7 @@ fn spans_of(job: Job) -> List<Span> {
 fn timed(job: Job) -> List<TimedSpan> { time_leg(spans_of(job), job.limits, job.start_speed) }
 
 fn seconds(job: Job) -> F64 {
-  timed(job).sum(each => each.steps.sum(step => step.duration(each.width)))
+  timed(job).sum(each => each.steps.sum(step => step.duration()))
 }
 
 // The plain version, which shares only the curve. It tests the limits at single points of an even
@@ -92,11 +92,11 @@ test "the limits hold over every step, and the pace never jumps" (seed: u32) {
   job = random_job(seed)
   var pace = 0.0
   for each in timed(job) {
-    for number, step in each.steps {
+    for step in each.steps {
       expect step.entry == pace
       pace = step.exit
       for j, cubic in each.span.cubics {
-        demand = Demand.over(cubic, F64(number) * each.width, each.width)
+        demand = Demand.over(cubic, step.from, step.width)
         expect demand.peak_speed(step.entry, step.exit) <= job.limits[j].max_speed
         expect demand.peak_acceleration(step.entry, step.exit) <= job.limits[j].max_acceleration
       }

@@ -27,13 +27,12 @@ pub fn sample(schedule: Schedule, route: Route, period: F64) -> List<State> {
 fn add_leg(edit states: List<State>, leg: Leg, end: [F64], period: F64) {
   var tick = 0, start_time = 0.0
   for timed in leg.spans {
-    for number, step in timed.steps {
-      end_time = start_time + step.duration(timed.width)
+    for step in timed.steps {
+      end_time = start_time + step.duration()
       while tick < leg.periods and F64(tick) * period < end_time {
         share = (F64(tick) * period - start_time) / (end_time - start_time)
-        motion = step.motion_at(share, timed.width)
-        at = F64(number) * timed.width + motion.distance
-        for cubic in timed.span.cubics { states.push(state_of(cubic, at, motion)) }
+        motion = step.motion_at(share)
+        for cubic in timed.span.cubics { states.push(state_of(cubic, motion)) }
         tick += 1
       }
 
@@ -45,7 +44,8 @@ fn add_leg(edit states: List<State>, leg: Leg, end: [F64], period: F64) {
   for _ in tick..leg.periods { add_rest(edit states, end) }
 }
 
-fn state_of(cubic: Cubic, at: F64, motion: Motion) -> State {
+fn state_of(cubic: Cubic, motion: Motion) -> State {
+  at = motion.distance
   slope = cubic.slope_at(at)
   State {
     position: cubic.angle_at(at),

@@ -10,17 +10,18 @@ fn states_of(job: Job) -> List<State> {
 
 fn at_rest(position: F64) -> State { State { position, velocity: 0.0, acceleration: 0.0 } }
 
+// At this length, the trapezoid's corners fall between two steps, so nothing is lost at them.
 test "a straight move is sampled as the textbook's trapezoid" {
-  states = states_of(Job { ..unit_job(1, [0.0, 2.5]), period: 0.3 })
-  expect states.size == 13 and states[12] == at_rest(2.5)
-  for tick, state in states[..12] {
-    time = F64(tick) * 0.3
+  states = states_of(Job { ..unit_job(1, [0.0, 3.2]), period: 0.33 })
+  expect states.size == 14 and states[13] == at_rest(3.2)
+  for tick, state in states[..13] {
+    time = F64(tick) * 0.33
     (position, velocity, acceleration) = if time < 1.0 {
       (time * time / 2.0, time, 1.0)
-    } else if time < 2.5 {
+    } else if time < 3.2 {
       (time - 0.5, 1.0, 0.0)
     } else {
-      (2.5 - (3.5 - time).powi(2) / 2.0, 3.5 - time, -1.0)
+      (3.2 - (4.2 - time).powi(2) / 2.0, 4.2 - time, -1.0)
     }
 
     expect state.position.is_near(position, 1e-7) and state.velocity.is_near(velocity, 1e-7)
@@ -63,7 +64,7 @@ test "a period that divides the duration, to within rounding, loses no sample" {
   job = unit_job(1, [0.0, 1.0])
   [leg] =
     Schedule.of_route(Route.of_request(job.request()), job.request()).legs else panic("one leg")
-  seconds = leg.spans[0].steps.sum(step => step.duration(leg.spans[0].width))
+  seconds = leg.spans[0].steps.sum(step => step.duration())
   expect states_of(Job { ..job, period: seconds / F64(each(1..120)) }).last() == at_rest(1.0)
 }
 

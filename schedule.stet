@@ -35,7 +35,7 @@ pub fn Schedule.sample_count(self) -> Size { max(@periods, 1) + 1 }
 fn duration(spans: [TimedSpan]) -> F64 {
   var time = 0.0
   for timed in spans {
-    for step in timed.steps { time += step.duration(timed.width) }
+    for step in timed.steps { time += step.duration() }
   }
 
   time

@@ -2,8 +2,9 @@
 //
 // This measures how near each joint comes to its limits over each step, and doesn't ask the passes.
 
+import ./curve { Span }
 import ./demand { Demand }
-import ./passes { TimedSpan }
+import ./passes { Step }
 import ./request { JointLimits }
 import ./schedule { Schedule }
 
@@ -23,9 +24,9 @@ pub data Stretch {
 
 data Limit { joint: Size, is_speed: Bool }
 
-// Where the arm changes from speeding up to braking, there's a step in which no joint is near a
+// Where the arm changes from speeding up to braking, there's a step in which no joint is at a
 // limit. A step whose greatest usage is below this stays in the stretch that came before it.
-const restricting_usage = 0.9
+const restricting_usage = 0.999
 
 // Usages that are this close are tied, and the name isn't changed for a tie.
 const tie = 1e-6
@@ -35,15 +36,15 @@ pub fn find(schedule: Schedule, limits: [JointLimits], period: F64) -> List<Stre
   for leg in schedule.legs {
     var time = 0.0
     for timed in leg.spans {
-      for number, step in timed.steps {
-        limit = restriction(timed, number, limits, current)
+      for step in timed.steps {
+        limit = restriction(timed.span, step, limits, current)
         if current != limit {
           begin(edit stretches, limit, F64(ticks) * period + time, timed.span.from_waypoint)
           current = limit
         }
 
         if edit stretches.last() is some(last) { last.to_waypoint = timed.span.to_waypoint }
-        time += step.duration(timed.width)
+        time += step.duration()
       }
     }
 
@@ -67,11 +68,10 @@ fn begin(edit stretches: List<Stretch>, limit: Limit, time: F64, waypoint: Size)
 }
 
 // Returns the limit that restricts a step, given the one that restricted the step before.
-fn restriction(timed: TimedSpan, number: Size, limits: [JointLimits], previous: Limit?) -> Limit {
-  step = timed.steps[number]
+fn restriction(span: Span, step: Step, limits: [JointLimits], previous: Limit?) -> Limit {
   var nearest = Limit { joint: 0, is_speed: true }, greatest = 0.0, previous_usage = 0.0
-  for joint, cubic in timed.span.cubics {
-    demand = Demand.over(cubic, F64(number) * timed.width, timed.width)
+  for joint, cubic in span.cubics {
+    demand = Demand.over(cubic, step.from, step.width)
     for is_speed in [true, false] {
       usage = if is_speed {
         demand.peak_speed(step.entry, step.exit) / limits[joint].max_speed

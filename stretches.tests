@@ -60,7 +60,7 @@ test "the stretches cover the whole motion, in order" (seed: u32) {
 
 // A step is held to its worst point, and the steps at a change of limit are only partly at it, so a
 // few samples fall short.
-test "at 97% of the samples, the joint that's named is within 5% of its limit" (seed: u32) {
+fn expect_named_joint_at_limit(seed: u32) {
   job = Job { ..random_job(seed), period: 0.001 }
   states = sampling.sample(schedule_of(job), Route.of_request(job.request()), job.period)
   var samples = 0, short = 0
@@ -79,5 +79,12 @@ test "at 97% of the samples, the joint that's named is within 5% of its limit" (
     }
   }
 
-  expect short * 100 <= samples * 3
+  // Even a motion of a few samples may have one in the step where it starts to brake.
+  expect short <= (samples * 3).ceil_div(100)
 }
+
+test "at 97% of the samples, the joint that's named is within 5% of its limit" (seed: u32) {
+  expect_named_joint_at_limit(seed)
+}
+
+test "it is where a long span ends in a hairpin, too" { expect_named_joint_at_limit(6915748) }
