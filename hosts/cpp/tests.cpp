@@ -1,0 +1,137 @@
+// Tests the built library from C++, including on paths that are too large for its own tests.
+#include <chrono>
+#include <cmath>
+#include <cstdio>
+#include <cstdlib>
+#include <cstring>
+#include <random>
+#include <thread>
+
+#include "trajectory.hpp"
+
+using pathtiming::Path;
+using pathtiming::Trajectory;
+
+#define EXPECT(condition) \
+  ((condition) ? (void)0 : (std::printf("FAILED at line %d: %s\n", __LINE__, #condition), std::exit(1)))
+
+static const std::vector<pathtiming_JointLimits> seven_joints = {
+    {2.2, 15}, {2.2, 7.5}, {2.2, 10}, {2.2, 12.5}, {2.6, 15}, {2.6, 20}, {2.6, 20}};
+
+static Path random_path(unsigned seed, size_t waypoints, double reach) {
+  std::mt19937 random(seed);
+  Path path = {.waypoints = std::vector<double>(7), .limits = seven_joints};
+  for (size_t at = 0; at < (waypoints - 1) * 7; at++) {
+    path.waypoints.push_back(path.waypoints[at] + reach * (random() / 2147483648.0 - 1));
+  }
+  return path;
+}
+
+static Path smooth_path(size_t waypoints) {
+  Path path = {.waypoints = {}, .limits = seven_joints};
+  for (size_t number = 0; number < waypoints; number++) {
+    for (int joint = 0; joint < 7; joint++) {
+      path.waypoints.push_back(std::sin(3.0 * (joint + 1) * number / waypoints + joint));
+    }
+  }
+  return path;
+}
+
+static Trajectory timed(const Path &path) {
+  Trajectory trajectory;
+  EXPECT(!pathtiming::time_path(path, trajectory));
+  return trajectory;
+}
+
+// Checks what a controller would: the numbers that it's given, and the differences of the positions.
+static void expect_safe(const Path &path, const Trajectory &out) {
+  const size_t joints = path.limits.size(), size = out.positions.size();
+  const std::vector<double> &positions = out.positions;
+  EXPECT(std::memcmp(&positions[0], &path.waypoints[0], joints * sizeof(double)) == 0);
+  EXPECT(std::memcmp(&positions[size - joints], &path.waypoints[path.waypoints.size() - joints],
+                     joints * sizeof(double)) == 0);
+
+  for (size_t at = 0; at < size; at++) {
+    const auto [max_speed, max_acceleration] = path.limits[at % joints];
+    EXPECT(std::abs(out.velocities[at]) <= max_speed);
+    EXPECT(std::abs(out.accelerations[at]) <= max_acceleration);
+    if (at < joints || at + joints >= size) continue;
+
+    const double before = positions[at] - positions[at - joints];
+    const double after = positions[at + joints] - positions[at];
+    const double rounding = 1e-12;  // Of the positions, and of the times of a long motion.
+    EXPECT(std::abs(after) <= max_speed * path.period + rounding);
+    EXPECT(std::abs(after - before) <= max_acceleration * path.period * path.period + rounding);
+  }
+}
+
+static void test_a_trapezoid() {
+  const Path path = {.waypoints = {-0.0, 0, 4, -2}, .limits = {{1, 100}, {100, 0.5}}};
+  const Trajectory out = timed(path);
+  expect_safe(path, out);
+  EXPECT(out.samples == 5002 && out.stretches.size() == 3);
+  EXPECT(out.stretches[0].joint == 1 && !out.stretches[0].is_speed_limit);
+  EXPECT(out.stretches[1].joint == 0 && out.stretches[1].is_speed_limit);
+}
+
+// This uses the C interface directly, as a caller with fixed buffers would.
+static void test_a_refusal_changes_no_byte() {
+  static struct {
+    double positions[100], velocities[100], accelerations[100];
+    pathtiming_Stretch stretches[4];
+  } out, before;
+  std::memset(&out, 0xAB, sizeof out);
+  std::memset(&before, 0xAB, sizeof before);
+
+  const double waypoints[] = {0, 0.125};
+  const pathtiming_JointLimits limits[] = {{1, 1}};
+  auto call = [&](double period, double start_speed) {
+    const pathtiming_Request request = {{waypoints, 2}, {limits, 1}, {nullptr, 0}, period, start_speed};
+    return pathtiming_time_path(&request, {out.positions, 100}, {out.velocities, 100},
+                                {out.accelerations, 100}, {out.stretches, 4});
+  };
+  auto refusal_of = [&](double period, double start_speed) {
+    const pathtiming_SummaryOrRefusal result = call(period, start_speed);
+    EXPECT(result.kind == pathtiming_SummaryOrRefusal_failed);
+    EXPECT(std::memcmp(&out, &before, sizeof out) == 0);
+    return result.failed;
+  };
+
+  const pathtiming_Refusal too_fast = refusal_of(0.01, 0.6);
+  EXPECT(too_fast.kind == pathtiming_Refusal_start_too_fast);
+  EXPECT(std::abs(too_fast.start_too_fast - 0.5) < 1e-8);
+  EXPECT(refusal_of(0.001, 0).kind == pathtiming_Refusal_no_room);
+  EXPECT(refusal_of(0.01, NAN).kind == pathtiming_Refusal_bad_start_speed);
+  EXPECT(pathtiming::describe(refusal_of(0, 0)) == "the period has to be positive and finite");
+
+  EXPECT(call(0.01, too_fast.start_too_fast).kind == pathtiming_SummaryOrRefusal_ok);
+  EXPECT(out.velocities[0] == too_fast.start_too_fast);
+}
+
+static void test_threads_get_the_same_answer() {
+  const Path path = random_path(1, 20, 0.5);
+  std::vector<Trajectory> results(4);
+  std::vector<std::thread> threads;
+  for (Trajectory &result : results) threads.emplace_back([&] { result = timed(path); });
+  for (std::thread &thread : threads) thread.join();
+  for (const Trajectory &result : results) EXPECT(result.positions == timed(path).positions);
+}
+
+static void test_at_size(const char *name, const Path &path) {
+  const auto start = std::chrono::steady_clock::now();
+  const Trajectory out = timed(path);
+  const std::chrono::duration<double, std::milli> took = std::chrono::steady_clock::now() - start;
+  std::printf("%s: %zu samples and %zu stretches in %.1f ms\n", name, out.samples,
+              out.stretches.size(), took.count());
+  expect_safe(path, out);
+}
+
+int main() {
+  test_a_trapezoid();
+  test_a_refusal_changes_no_byte();
+  test_threads_get_the_same_answer();
+  test_at_size("20 scattered waypoints", random_path(2, 20, 0.5));
+  test_at_size("1,000 waypoints on a smooth path", smooth_path(1000));
+  test_at_size("100,000 waypoints on a smooth path", smooth_path(100000));
+  test_at_size("2,000 scattered waypoints", random_path(3, 2000, 0.5));
+}
