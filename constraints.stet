@@ -1,6 +1,6 @@
 // The paces at which the arm may enter and leave one step, given all of its joints' limits.
 //
-// Each constraint either caps both paces, or bounds one by a rising line in the other. So going
+// Each constraint either caps a pace, or bounds one by a rising line in the other. So going
 // faster at one end never forces the arm to go slower at the other, and taking the greatest pace at
 // each step in turn gives the fastest timing overall.
 
@@ -20,8 +20,8 @@ data Line { offset: F64, slope: F64 }
 fn Line.at(self, pace: F64) -> F64 { @offset + @slope * pace }
 
 pub type Constraints {
-  // Neither pace may be greater.
-  pub readonly cap: F64,
+  entry_cap: F64,
+  exit_cap: F64,
   // The exit pace may be no greater than any of these at the entry pace.
   speeding_up: List<Line>,
   // The entry pace may be no greater than any of these at the exit pace.
@@ -29,22 +29,26 @@ pub type Constraints {
 }
 
 pub fn Constraints.new() -> Constraints {
-  Constraints { cap: F64.infinity(), speeding_up: [], braking: [] }
+  Constraints { entry_cap: F64.infinity(), exit_cap: F64.infinity(), speeding_up: [], braking: [] }
 }
 
 // Forgets every joint, and keeps the memory for the next step.
 pub fn Constraints.clear(edit self) {
-  @cap = F64.infinity()
+  (@entry_cap, @exit_cap) = (F64.infinity(), F64.infinity())
   @speeding_up.clear()
   @braking.clear()
 }
 
 pub fn Constraints.add_joint(edit self, demand: Demand, limits: JointLimits) {
   top_speed = limits.max_speed * usable_share / demand.max_slope
-  @cap = min(@cap, top_speed * top_speed)
+  @add_caps(top_speed * top_speed * demand.entry_room, top_speed * top_speed * demand.exit_room)
   for each in demand.accelerations {
     @add_acceleration(each, limits.max_acceleration * usable_share)
   }
+}
+
+fn Constraints.add_caps(edit self, entry: F64, exit: F64) {
+  (@entry_cap, @exit_cap) = (min(@entry_cap, entry), min(@exit_cap, exit))
 }
 
 fn Constraints.add_acceleration(edit self, acceleration: Acceleration, limit: F64) {
@@ -56,20 +60,21 @@ fn Constraints.add_acceleration(edit self, acceleration: Acceleration, limit: F6
   } else {
     // The joint is turning around, and both paces push it the same way. Trading one for the other
     // would let a fast entry force the arm to a halt, so they're given the same cap.
-    @cap = min(@cap, limit / (entry + exit))
+    cap = limit / (entry + exit)
+    @add_caps(cap, cap)
   }
 }
 
 // Returns the greatest exit pace that can be reached from `entry`.
 pub fn Constraints.fastest_exit(self, entry: F64) -> F64 {
-  min(@cap, lowest(@speeding_up, entry).at(entry))
+  min(@exit_cap, lowest(@speeding_up, entry).at(entry))
 }
 
 // Returns the greatest entry pace from which the arm can leave at no more than `max_exit`. It can
 // do so from any lesser pace too.
 pub fn Constraints.fastest_entry(self, max_exit: F64) -> F64 {
-  exit_cap = min(@cap, max_exit)
-  var entry = min(@cap, lowest(@braking, exit_cap).at(exit_cap))
+  exit_cap = min(@exit_cap, max_exit)
+  var entry = min(@entry_cap, lowest(@braking, exit_cap).at(exit_cap))
 
   // In a bend, one joint may force harder braking than another allows. The entry pace then drops to
   // where those two lines meet, and this repeats until no pair is in conflict.

@@ -18,17 +18,16 @@ fn demand_of(slope: F64, bend: F64, width: F64) -> Demand {
 fn can_enter(demands: [Demand], entry: F64, max_exit: F64) -> Bool {
   var low = 0.0, high = max_exit
   for demand in demands {
-    var cap = (limits.max_speed / demand.max_slope).powi(2)
+    cap = (limits.max_speed / demand.max_slope).powi(2)
+    if entry > cap * demand.entry_room { return false }
+    high = min(high, cap * demand.exit_room)
     for each in demand.accelerations {
-      is_turning = each.per_entry * each.per_exit >= 0.0
-      if is_turning {
-        cap = min(cap, limits.max_acceleration / (each.per_entry + each.per_exit).abs())
+      if each.per_entry * each.per_exit >= 0.0 {
+        turning_cap = limits.max_acceleration / (each.per_entry + each.per_exit).abs()
+        if entry > turning_cap { return false }
+        high = min(high, turning_cap)
       }
-    }
 
-    if entry > cap { return false }
-    high = min(high, cap)
-    for each in demand.accelerations {
       one = (limits.max_acceleration - each.per_entry * entry) / each.per_exit
       other = (-limits.max_acceleration - each.per_entry * entry) / each.per_exit
       (low, high) = (max(low, min(one, other)), min(high, max(one, other)))

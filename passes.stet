@@ -28,7 +28,7 @@ pub fn Step.motion_at(self, share: F64) -> Motion {
 pub data TimedSpan { span: Span, steps: List<Step> }
 
 // A step is held to its worst point, so it loses time in proportion to how much changes over it.
-// With this many steps to a leg and to a turn, the loss is under 1%.
+// With this many steps to a leg and to a turn, the loss is well under 1%.
 const steps_per_leg = 500.0
 const steps_per_turn = 150.0
 

@@ -174,3 +174,18 @@ test describe {
   :bad_stop(9)         => "there is no waypoint 9 to stop at"
   :start_too_fast(0.5) => "the starting speed can be at most 0.5"
 }
+
+test "the acceleration doesn't chatter while one joint cruises through a bend" {
+  var job = Job { waypoints: [], limits: [joint(1.0, 3.0), joint(9.0, 4.0)], period: 0.001 }
+  for number in 0..=40 {
+    job.waypoints.extend([F64(number) / 20.0, (F64(number) / 20.0).powi(2)])
+  }
+
+  Outputs { accelerations, stretches, .. } = run(job)
+  expect stretches.map(each => (each.joint, each.is_speed_limit))
+    == [(0, false), (0, true), (1, false)]
+  for sample in 400..1400 {
+    expect accelerations[2 * sample].is_near(0.0, 0.05)
+    expect accelerations[2 * sample + 1].is_near(2.0, 0.1)
+  }
+}
