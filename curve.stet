@@ -20,6 +20,20 @@ pub fn Cubic.bend_at(self, at: F64) -> F64 { @bend + at * @twist }
 // The curve from one waypoint to the next, with a cubic for each joint.
 pub data Span { from_waypoint: Size, to_waypoint: Size, length: F64, cubics: List<Cubic> }
 
+// Returns an angle that no joint strays beyond, from the straight line between the span's ends.
+pub fn Span.max_deviation(self) -> F64 {
+  // A cubic's distance from that line is t * (1 - t) * length times a blend of how far its two end
+  // slopes are from the line's, where t goes from 0 to 1.
+  var turn = 0.0
+  for cubic in @cubics {
+    straight = cubic.slope + @length * (cubic.bend / 2.0 + @length * cubic.twist / 6.0)
+    turn =
+      max(turn, max((cubic.slope - straight).abs(), (cubic.slope_at(@length) - straight).abs()))
+  }
+
+  turn * @length / 4.0
+}
+
 // Waypoints that are closer than this many radians count as one. The direction between two such is
 // only rounding noise, and a spline that followed it would swing far from the path.
 const same_place = 1e-9

@@ -47,3 +47,20 @@ test "a repeated waypoint is passed once, even if rounding has moved it" {
   expect joined_waypoints(unit_job(1, [1.0, 1.0 + 1e-15, 1.0])) == []
   expect joined_waypoints(unit_job(1, [1.0])) == []
 }
+
+test "the deviation is never understated, and is at most 2.6 times the real one" (seed: u32) {
+  job = random_job(seed)
+  for span in fit_whole(job) {
+    var measured = 0.0
+    for joint, cubic in span.cubics {
+      (from, to) = (job.waypoint(span.from_waypoint)[joint], job.waypoint(span.to_waypoint)[joint])
+      for point in 0..=100 {
+        share = F64(point) / 100.0
+        measured =
+          max(measured, (cubic.angle_at(share * span.length) - (from + share * (to - from))).abs())
+      }
+    }
+
+    expect measured - 1e-12 <= span.max_deviation() <= 2.6 * measured + 1e-12
+  }
+}

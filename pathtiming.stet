@@ -8,6 +8,9 @@ import ./stretches as naming { Stretch }
 pub data Summary {
   // How much of the outputs was filled. The rest is left as it was.
   counts: Counts,
+  // No joint strays further than this many radians from the straight lines between the waypoints.
+  // Compare it with the clearance that the planner left.
+  max_deviation: F64,
 }
 
 // Times a path, and fills the outputs with its samples and stretches. Sample k is at k periods from
@@ -40,7 +43,7 @@ export fn time_path(
   }
 
   stretches[..named.size].copy_from(named)
-  Summary { counts }
+  Summary { counts, max_deviation: schedule.max_deviation() }
 }
 
 // Says what a refusal means, in English.

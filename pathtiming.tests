@@ -189,3 +189,10 @@ test "the acceleration doesn't chatter while one joint cruises through a bend" {
     expect accelerations[2 * sample + 1].is_near(2.0, 0.1)
   }
 }
+
+test "a corner is rounded by the deviation that's reported, unless there's a stop at it" {
+  job = unit_job(2, [0.0, 0.0, 1.0, 0.0, 1.0, 1.0])
+  var outputs = outputs_for(job, Counts { samples: 500, stretches: 20 })
+  expect outputs.fill(job).max_deviation == 0.125
+  expect outputs.fill(Job { ..job, stops: [1] }).max_deviation == 0.0
+}

@@ -32,6 +32,15 @@ pub fn Schedule.of_route(route: Route, request: Request) -> Schedule fails Refus
 // There's a sample for each of the path's ends, even if the arm doesn't move.
 pub fn Schedule.sample_count(self) -> Size { max(@periods, 1) + 1 }
 
+pub fn Schedule.max_deviation(self) -> F64 {
+  var deviation = 0.0
+  for leg in @legs {
+    for timed in leg.spans { deviation = max(deviation, timed.span.max_deviation()) }
+  }
+
+  deviation
+}
+
 fn duration(spans: [TimedSpan]) -> F64 {
   var time = 0.0
   for timed in spans {

@@ -25,7 +25,8 @@ int main() {
     return 1;
   }
 
-  std::printf("%zu samples\n", trajectory.samples);
+  std::printf("%zu samples, within %.3f rad of the straight lines\n", trajectory.samples,
+              trajectory.max_deviation);
   for (const pathtiming_Stretch &stretch : trajectory.stretches) {
     std::printf("%.3f to %.3f s, waypoints %" PRId64 " to %" PRId64 ": %s of joint %" PRId64 "\n",
                 stretch.start_time, stretch.end_time, stretch.from_waypoint, stretch.to_waypoint,

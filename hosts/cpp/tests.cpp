@@ -69,7 +69,7 @@ static void test_a_trapezoid() {
   const Path path = {.waypoints = {-0.0, 0, 4, -2}, .limits = {{1, 100}, {100, 0.5}}};
   const Trajectory out = timed(path);
   expect_safe(path, out);
-  EXPECT(out.samples == 5002 && out.stretches.size() == 3);
+  EXPECT(out.samples == 5002 && out.stretches.size() == 3 && out.max_deviation == 0);
   EXPECT(out.stretches[0].joint == 1 && !out.stretches[0].is_speed_limit);
   EXPECT(out.stretches[1].joint == 0 && out.stretches[1].is_speed_limit);
 }

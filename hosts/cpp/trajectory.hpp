@@ -27,6 +27,7 @@ struct Trajectory {
   size_t samples = 0;
   std::vector<double> positions, velocities, accelerations;
   std::vector<pathtiming_Stretch> stretches;
+  double max_deviation = 0;  // In radians, from the straight lines between the waypoints.
 };
 
 // Replaces `out` with the path's fastest timing, or else returns the reason and leaves it as it was.
@@ -59,6 +60,7 @@ struct Trajectory {
 
   const pathtiming_SummaryOrRefusal result = fill();
   if (result.kind == pathtiming_SummaryOrRefusal_failed) return result.failed;
+  made.max_deviation = result.ok.max_deviation;
   out = std::move(made);
   return std::nullopt;
 }
