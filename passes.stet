@@ -47,7 +47,13 @@ pub fn time_leg(take spans: List<Span>, limits: [JointLimits], start_speed: F64)
   if start_speed > fastest * (1.0 + start_tolerance) { fail :start_too_fast(fastest) }
 
   pass_forward(edit leg, limits, min(start_speed * start_speed, fastest_pace))
+  if leg.any(timed => timed.steps.any(step => not is_precise(step.exit))) { fail :out_of_range }
   leg
+}
+
+// A pace that has overflowed, or lost digits by underflowing, can't be trusted to keep a limit.
+fn is_precise(pace: F64) -> Bool {
+  pace == 0.0 or F64.smallest_normal() <= pace <= F64.max_value()
 }
 
 fn divide(take spans: List<Span>, limits: [JointLimits]) -> List<TimedSpan> fails Refusal {

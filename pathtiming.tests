@@ -1,3 +1,4 @@
+import random
 import ./helpers { Job, joint, random_job, unit_job }
 
 const untouched = 777.0
@@ -195,4 +196,41 @@ test "a corner is rounded by the deviation that's reported, unless there's a sto
   var outputs = outputs_for(job, Counts { samples: 500, stretches: 20 })
   expect outputs.fill(job).max_deviation == 0.125
   expect outputs.fill(Job { ..job, stops: [1] }).max_deviation == 0.0
+}
+
+// Times a job at a period that gives it a few hundred samples, however long it takes.
+fn run_at_any_scale(take job: Job) -> Outputs fails Refusal {
+  job.period = 1e300
+  while room_for(job).samples < 100 and job.period > 1e-300 { job.period /= 1e6 }
+  job.period *= F64(room_for(job).samples) / 300.0
+  run(job)
+}
+
+test "limits of wildly different sizes are kept, on paths of any size" (seed: u32) {
+  var rng = random.new(seed), job = random_job(seed)
+  for edit limits in job.limits {
+    limits = joint(F64(10).powi(rng.below(25) - 12), F64(10).powi(rng.below(25) - 12))
+  }
+
+  scale = F64(10).powi(rng.below(17) - 8)
+  job.waypoints = job.waypoints.map(angle => angle * scale)
+  expect run_at_any_scale(job) succeeds
+}
+
+test "the largest number can stand for no limit" {
+  limits = [
+    each(joint(F64.max_value(), 1.0), joint(1.0, F64.max_value())),
+    joint(F64.max_value(), F64.max_value()),
+  ]
+  expect run(Job { waypoints: [0.0, 0.0, 1.0, 0.5, 2.0, 0.0], limits }) succeeds
+}
+
+test "numbers whose squares don't fit in a float are out of range" {
+  job = each(
+    unit_job(1, [-1e200, 1e200]),
+    Job { waypoints: [0.0, 1.0], limits: [joint(8e-160, 1.0)], period: 1e157 },
+    Job { waypoints: [0.0, 9.0], limits: [joint(1e308, 1e308)] },
+  )
+
+  expect run(job) fails :out_of_range
 }

@@ -40,8 +40,7 @@ pub type Refusal =
   | out_of_range
   // The outputs are too small. They need room for this much.
   | no_room(Counts)
-  // The last check found a sample that's wrong. That takes a bug, or numbers near the ends of
-  // double precision.
+  // The last check found a sample that's wrong. That takes a bug in the library.
   | failed_check
 
 Refusal is Shown {
