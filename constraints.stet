@@ -79,6 +79,8 @@ pub fn Constraints.fastest_entry(self, max_exit: F64) -> F64 {
   // In a bend, one joint may force harder braking than another allows. The entry pace then drops to
   // where those two lines meet, and this repeats until no pair is in conflict.
   loop {
+    decreases entry.ordered_bits()
+
     speeding_up = lowest(@speeding_up, entry)
     exit = speeding_up.at(entry)
     if exit >= exit_cap { return entry }

@@ -40,6 +40,8 @@ const same_place = 1e-9
 
 // Returns the numbers of the first and last waypoint of each leg.
 pub fn leg_ends(route: Route) -> List<(Size, Size)> {
+  claim every ends in result { ends.0 <= ends.1 < route.waypoint_count }
+
   var is_stop = List.filled(route.waypoint_count, false)
   for stop in route.stops { is_stop[stop] = true }
   is_stop[route.waypoint_count - 1] = true
@@ -59,6 +61,7 @@ pub fn leg_ends(route: Route) -> List<(Size, Size)> {
 // move. At both ends it's directed along the straight line to the neighboring waypoint.
 pub fn fit(route: Route, first: Size, last: Size) -> List<Span> {
   require first <= last < route.waypoint_count
+  claim every span in result { span.cubics.size == route.joint_count }
 
   var spans = straight_spans(route, first, last)
   for joint in 0..route.joint_count { smooth(edit spans, joint) }
@@ -67,6 +70,7 @@ pub fn fit(route: Route, first: Size, last: Size) -> List<Span> {
 
 fn straight_spans(route: Route, first: Size, last: Size) -> List<Span> {
   require first <= last < route.waypoint_count
+  claim every span in result { span.cubics.size == route.joint_count }
 
   // The leg ends exactly at `last`, so the repeats that lead up to it are left out.
   var end = last
@@ -101,6 +105,9 @@ fn distance(route: Route, from: Size, to: Size) -> F64 {
 // Bends one joint's straight lines so that its slope and its bend are continuous. The slopes at the
 // waypoints solve a tridiagonal system, by elimination forward and substitution backward.
 fn smooth(edit spans: [Span], joint: Size) {
+  require every span in spans { joint < span.cubics.size }
+  claim every i in 0..spans.size { spans[i].cubics.size == (old spans)[i].cubics.size }
+
   if spans.is_empty() { return }
 
   // After elimination, the slope where span i starts is `slopes[i] - couplings[i] * the next one`.

@@ -27,6 +27,10 @@ pub fn Step.motion_at(self, share: F64) -> Motion {
 
 pub data TimedSpan { span: Span, steps: List<Step> }
 
+pub spec fn has_joints(leg: [TimedSpan], count: Int) -> Bool {
+  every timed in leg { timed.span.cubics.size == count }
+}
+
 // A step is held to its worst point, so it loses time in proportion to how much changes over it.
 // With this many steps to a leg and to a turn, the loss is well under 1%.
 const steps_per_leg = 500.0
@@ -39,6 +43,9 @@ const start_tolerance = 1e-8
 // Returns the fastest timing of a leg that begins at `start_speed` and ends at rest.
 pub fn time_leg(take spans: List<Span>, limits: [JointLimits], start_speed: F64) -> List<TimedSpan>
     fails Refusal {
+  require every span in spans { span.cubics.size == limits.size }
+  claim if succeeds { has_joints(result, limits.size) }
+
   var leg = divide(spans, limits)
   fastest_pace = pass_backward(edit leg, limits)
 
@@ -57,6 +64,9 @@ fn is_precise(pace: F64) -> Bool {
 }
 
 fn divide(take spans: List<Span>, limits: [JointLimits]) -> List<TimedSpan> fails Refusal {
+  require every span in spans { span.cubics.size == limits.size }
+  claim if succeeds { has_joints(result, limits.size) }
+
   leg_length = spans.sum(span => span.length)
   var leg = List<TimedSpan>()
   for span in take spans {
@@ -80,6 +90,8 @@ fn eased(share: F64) -> F64 { share * share * (3.0 - 2.0 * share) }
 // Returns how much a span's demands change from end to end, as a share of their size, from 0 to 4.
 // Each joint counts by how near it can come to its limits.
 fn turn(span: Span, limits: [JointLimits]) -> F64 {
+  require span.cubics.size == limits.size
+
   var slope = 0.0, slope_change = 0.0, bend = 0.0, bend_change = 0.0
   for joint, cubic in span.cubics {
     JointLimits { max_speed, max_acceleration } = limits[joint]
@@ -98,6 +110,9 @@ fn turn(span: Span, limits: [JointLimits]) -> F64 {
 // Sets each step's exit to the greatest pace from which the arm can still brake for all that lies
 // ahead, and returns that pace for the leg's start.
 fn pass_backward(edit leg: [TimedSpan], limits: [JointLimits]) -> F64 {
+  proved require has_joints(leg, limits.size)
+  claim has_joints(leg, limits.size)
+
   var constraints = Constraints.new(), pace = 0.0
   for edit timed in reverse leg {
     for edit step in reverse timed.steps {
@@ -112,6 +127,9 @@ fn pass_backward(edit leg: [TimedSpan], limits: [JointLimits]) -> F64 {
 
 // Accelerates as hard as the joints allow, within the exits that the backward pass set.
 fn pass_forward(edit leg: [TimedSpan], limits: [JointLimits], start_pace: F64) {
+  proved require has_joints(leg, limits.size)
+  claim has_joints(leg, limits.size)
+
   var constraints = Constraints.new(), pace = start_pace
   for edit timed in leg {
     for edit step in timed.steps {
@@ -124,6 +142,8 @@ fn pass_forward(edit leg: [TimedSpan], limits: [JointLimits], start_pace: F64) {
 }
 
 fn constrain(edit constraints: Constraints, span: Span, step: Step, limits: [JointLimits]) {
+  require span.cubics.size == limits.size
+
   constraints.clear()
   for joint, cubic in span.cubics {
     constraints.add_joint(Demand.over(cubic, step.from, step.width), limits[joint])

@@ -1,5 +1,8 @@
 // Finds the fastest timing of a robot arm's fixed joint path.
 
+// A panic would abort the planner's process.
+must not panic
+
 import ./request { Counts, JointLimits, Refusal, Request, Route }
 import ./sampling { State }
 import ./schedule { Schedule }
@@ -23,6 +26,42 @@ export fn time_path(
   edit accelerations: [F64],
   edit stretches: [Stretch],
 ) -> Summary fails Refusal {
+  spec joints = request.limits.size
+
+  claim terminates
+
+  // A refusal changes nothing.
+  claim if fails {
+    identical(positions, old positions)
+      and identical(velocities, old velocities)
+      and identical(accelerations, old accelerations)
+      and identical(stretches, old stretches)
+  }
+
+  // Every sample is within its joint's limits.
+  claim if succeeds {
+    every at in 0..result.counts.samples * joints {
+      velocities[at].abs() <= request.limits[at % joints].max_speed
+        and accelerations[at].abs() <= request.limits[at % joints].max_acceleration
+    }
+  }
+
+  // The first and last samples are the path's ends, bit for bit, and the arm ends at rest.
+  claim if succeeds { result.counts.samples >= 2 }
+  claim if succeeds {
+    every joint in 0..joints {
+      last = (result.counts.samples - 1) * joints + joint
+      identical(positions[joint], request.waypoints[joint])
+        and identical(positions[last], request.waypoints[request.waypoints.size - joints + joint])
+        and velocities[last] == 0.0
+    }
+  }
+
+  // Each stretch names one of the arm's joints.
+  claim if succeeds {
+    every stretch in stretches[..result.counts.stretches] { 0 <= stretch.joint < joints }
+  }
+
   route = Route.of_request(request)
   schedule = Schedule.of_route(route, request)
   named = naming.find(schedule, request.limits, request.period)
@@ -50,6 +89,8 @@ export fn time_path(
 export fn describe(refusal: Refusal) -> Text { refusal.text() }
 
 fn is_safe(states: [State], limits: [JointLimits]) -> Bool {
+  require limits.size > 0
+
   for at, state in states {
     JointLimits { max_speed, max_acceleration } = limits[at % limits.size]
     is_within = state.velocity.abs() <= max_speed and state.acceleration.abs() <= max_acceleration

@@ -70,8 +70,14 @@ pub type Route {
   pub readonly waypoint_count: Size,
   pub readonly stops: [Int],
 }
+  claim @joint_count > 0 and @waypoint_count > 0 and @angles.size == @waypoint_count * @joint_count
+  claim every stop in @stops { 0 <= stop < @waypoint_count }
 
 pub fn Route.of_request(request: Request) -> Route fails Refusal {
+  claim if succeeds {
+    identical(result.angles, request.waypoints) and result.joint_count == request.limits.size
+  }
+
   Request { waypoints: angles, limits, stops, period, start_speed } = request
   if limits.is_empty() { fail :no_joints }
   if angles.is_empty() { fail :no_waypoints }

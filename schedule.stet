@@ -7,26 +7,36 @@ import ./request { Refusal, Request, Route }
 // The arm waits at a leg's end for what's left of the last period, so a sample falls on each stop.
 pub data Leg { spans: List<TimedSpan>, last_waypoint: Size, periods: Size }
 
-// `periods` is the total for the legs. A leg on which the arm doesn't move is left out.
-pub data Schedule { legs: List<Leg>, periods: Size }
+// A leg on which the arm doesn't move is left out.
+pub type Schedule { pub readonly legs: List<Leg>, pub readonly periods: Size }
+  claim @periods == @legs.sum(leg => leg.periods) and @periods <= max_periods
 
 // No list can be longer, and a count of periods this large is still exact as a float.
 const max_periods = 1 << 47
 
 pub fn Schedule.of_route(route: Route, request: Request) -> Schedule fails Refusal {
-  var schedule = Schedule { legs: [], periods: 0 }
+  require route.joint_count == request.limits.size
+  claim if succeeds { result.is_for(route) }
+
+  var legs = List<Leg>(), total = 0
   for number, (first, last) in curve.leg_ends(route) {
     start_speed = if number == 0 { request.start_speed } else { 0.0 }
     spans = passes.time_leg(curve.fit(route, first, last), request.limits, start_speed)
     if spans.is_empty() { continue }
 
     wanted = max((duration(spans) / request.period).ceil(), 1.0)
-    periods = wanted.to_int(0, max_periods - schedule.periods) else fail :out_of_range
-    schedule.legs.push(Leg { spans, last_waypoint: last, periods })
-    schedule.periods += periods
+    periods = wanted.to_int(0, max_periods - total) else fail :out_of_range
+    legs.push(Leg { spans, last_waypoint: last, periods })
+    total += periods
   }
 
-  schedule
+  Schedule { legs, periods: total }
+}
+
+pub spec fn Schedule.is_for(self, route: Route) -> Bool {
+  every leg in @legs {
+    passes.has_joints(leg.spans, route.joint_count) and leg.last_waypoint < route.waypoint_count
+  }
 }
 
 // There's a sample for each of the path's ends, even if the arm doesn't move.

@@ -4,7 +4,7 @@
 
 import ./curve { Span }
 import ./demand { Demand }
-import ./passes { Step }
+import ./passes { Step, has_joints }
 import ./request { JointLimits }
 import ./schedule { Schedule }
 
@@ -32,8 +32,14 @@ const restricting_usage = 0.999
 const tie = 1e-6
 
 pub fn find(schedule: Schedule, limits: [JointLimits], period: F64) -> List<Stretch> {
+  proved require every leg in schedule.legs { has_joints(leg.spans, limits.size) }
+  require limits.size > 0
+  claim every stretch in result { 0 <= stretch.joint < limits.size }
+
   var stretches = List<Stretch>(), current: Limit? = none, ticks = 0
-  for leg in schedule.legs {
+  for number, leg in schedule.legs {
+    invariant ticks == schedule.legs[..number].sum(done => done.periods)
+
     var time = 0.0
     for timed in leg.spans {
       for step in timed.steps {
@@ -69,6 +75,8 @@ fn begin(edit stretches: List<Stretch>, limit: Limit, time: F64, waypoint: Size)
 
 // Returns the limit that restricts a step, given the one that restricted the step before.
 fn restriction(span: Span, step: Step, limits: [JointLimits], previous: Limit?) -> Limit {
+  require span.cubics.size == limits.size
+
   var nearest = Limit { joint: 0, is_speed: true }, greatest = 0.0, previous_usage = 0.0
   for joint, cubic in span.cubics {
     demand = Demand.over(cubic, step.from, step.width)
