@@ -31,8 +31,8 @@ fn next_paces(point: Point, limits: [JointLimits], pace: F64) -> (F64, F64) {
   (low, high)
 }
 
-fn plain_seconds(job: Job, points_per_span: Size) -> F64 {
-  points = spans_of(job).flat_map(span => {
+fn plain_points(job: Job, points_per_span: Size) -> List<Point> {
+  spans_of(job).flat_map(span => {
     width = span.length / F64(points_per_span)
     List.filled_by(points_per_span, i => Point {
       cubics: span.cubics,
@@ -40,7 +40,9 @@ fn plain_seconds(job: Job, points_per_span: Size) -> F64 {
       width,
     })
   })
+}
 
+fn plain_ceilings(job: Job, points: [Point]) -> List<F64> {
   var ceilings = List.filled(points.size + 1, 0.0)
   for i, point in reverse points {
     var too_fast = 1e4
@@ -51,6 +53,12 @@ fn plain_seconds(job: Job, points_per_span: Size) -> F64 {
     }
   }
 
+  ceilings
+}
+
+fn plain_seconds(job: Job, points_per_span: Size) -> F64 {
+  points = plain_points(job, points_per_span)
+  ceilings = plain_ceilings(job, points)
   var pace = 0.0, total = 0.0
   for i, point in points {
     next = min(ceilings[i + 1], next_paces(point, job.limits, pace).1)
@@ -123,4 +131,11 @@ test "so does a dense path with noise on it" {
 
   plain = plain_seconds(job, 200)
   expect seconds(job).is_near(plain, 0.01 * plain)
+}
+
+test "the fastest start on a curve is the plain version's, within 1%" {
+  job = random_job(u32(each(0..20)))
+  plain = plain_ceilings(job, plain_points(job, 1000))[0].sqrt()
+  expect timed(Job { ..job, start_speed: 0.99 * plain }) succeeds
+  expect timed(Job { ..job, start_speed: 1.01 * plain + 1e-9 }) fails :start_too_fast(_)
 }
