@@ -234,3 +234,67 @@ test "numbers whose squares don't fit in a float are out of range" {
 
   expect run(job) fails :out_of_range
 }
+
+fn reported_deviation(job: Job) -> F64 fails Refusal {
+  var outputs = outputs_for(job, room_for(job))
+  outputs.fill(job).max_deviation
+}
+
+// Two joints, with limits of 2 rad/s and 10 rad/s^2, and a sample every millisecond.
+fn arm_job(waypoints: [F64]) -> Job {
+  Job { waypoints, limits: [joint(2.0, 10.0), joint(2.0, 10.0)], period: 0.001 }
+}
+
+fn seconds(job: Job) -> F64 fails Refusal { F64(room_for(job).samples - 1) * job.period }
+
+// Expects one of two joints to stay between two angles, with 1e-9 rad to spare.
+fn expect_between(positions: [F64], joint_number: Int, low: F64, high: F64) {
+  for arm in positions.chunks(2) { expect low - 1e-9 <= arm[joint_number] <= high + 1e-9 }
+}
+
+test "a tiny step before a long move doesn't swing the arm off it" {
+  job = arm_job([0.0, 0.0, 0.0, 0.0001, 2.0, 0.0])
+  expect_between(run(job).positions, 1, -0.0001, 0.0002)
+  expect reported_deviation(job) <= 0.0001 + 1e-9
+  expect seconds(job) <= 1.27
+}
+
+test "a tiny step between two long moves doesn't swing the arm off them" {
+  job = arm_job([0.0, 0.0, 1.0, 0.0, 1.0, 1e-7, 2.0, 0.0])
+  expect_between(run(job).positions, 1, -1e-7, 2e-7)
+  expect seconds(job) <= 1.48
+}
+
+test "a short approach after a long move doesn't first send the arm the other way" {
+  job = arm_job([0.0, 0.0, 2.0, 0.0, 2.0, 0.05])
+  Outputs { positions, stretches, .. } = run(job)
+  expect_between(positions, 1, -0.05, 0.1)
+  expect seconds(job) <= 1.41
+  expect stretches.all(each => 0 <= each.from_waypoint < each.to_waypoint <= 2)
+}
+
+test "backing off at the end of a move overshoots by no more than it backs off" {
+  job = arm_job([0.0, 0.0, 2.0, 0.0, 1.99, 0.0])
+  expect_between(run(job).positions, 0, -0.01, 2.01)
+  expect reported_deviation(job) <= 0.01 + 1e-9
+  expect seconds(job) <= 1.33
+}
+
+test "a wide corner before a stop doesn't let the arm stray after it" {
+  job = Job { ..arm_job([0.0, 0.0, 1.0, 0.0, 1.0, 1.0, 1.0001, 1.0, 1.0, 3.0]), stops: [2] }
+  positions = run(job).positions
+  stop = positions.chunks(2).list().find_where(arm => arm == [1.0, 1.0]) else panic("it stops")
+  expect_between(positions[2 * stop..], 0, 0.9999, 1.0002)
+  expect reported_deviation(job) == 0.125
+}
+
+test "a corner that's rounded by less than its offset isn't tightened" {
+  job = arm_job([0.0, 0.0, 1.0, 0.0, 1.0, 1.0])
+  expect room_for(job).samples == 1241 and reported_deviation(job) == 0.125
+}
+
+test "uneven waypoints that are in line are one straight move" {
+  job = arm_job([0.0, 0.0, 0.001, 0.0, 1.5, 0.0, 2.0, 0.0])
+  expect room_for(job).samples == 1202
+  expect run(job).positions.chunks(2).all(arm => arm[1] == 0.0)
+}
