@@ -54,3 +54,93 @@ pub fn random_job(seed: u32) -> Job {
 
   job
 }
+
+// Long moves among steps as short as 3e-9 rad. Each one sets off anew, carries on, veers, backs off
+// or repeats the waypoint, and some end in a stop.
+pub fn uneven_job(seed: u32) -> Job {
+  var rng = random.new(seed)
+  joint_count = 1 + rng.below(3)
+  limits =
+    List.filled_by(joint_count, _ => joint(0.5 + 3.0 * rng.float(), 1.0 + 20.0 * rng.float()))
+  var job = Job { waypoints: List.filled_by(joint_count, _ => rng.float()), limits, period: 0.02 }
+  var heading = List.filled_by(joint_count, _ => rng.float() - 0.5)
+  for number in 1..3 + rng.below(5) {
+    (keep, stir) = [(0.0, 1.0), (1.0, 0.0), (1.0, 0.01), (-1.0, 0.0)][rng.below(4)]
+    heading = heading.map(part => keep * part + stir * (rng.float() - 0.5))
+    size = heading.sum(part => part * part).sqrt()
+    tiny = 0.3 * F64(10).pow(-8.0 * rng.float())
+    length = [0.0, tiny, tiny, tiny, 0.3, 1.0, 2.0][rng.below(7)]
+    for part in heading {
+      job.waypoints.push(job.waypoints[job.waypoints.size - joint_count] + length * part / size)
+    }
+
+    if rng.below(6) == 0 { job.stops.push(number) }
+  }
+
+  job
+}
+
+pub fn distance(from: [F64], to: [F64]) -> F64 {
+  List.filled_by(from.size, j => (to[j] - from[j]).powi(2)).sum().sqrt()
+}
+
+// The plain version of how far the arm may stray, which shares nothing with the library.
+pub data PlainLeg { waypoints: List<List<F64>> }
+
+// Returns the legs on which the arm moves, without their repeated waypoints.
+pub fn Job.legs(self) -> List<PlainLeg> {
+  var legs = List<PlainLeg>(), waypoints = List<List<F64>>()
+  for number in 0..@waypoint_count() {
+    waypoints.push(copy @waypoint(number))
+    if @stops.has(number) or number == @waypoint_count() - 1 {
+      waypoints.dedup()
+      if waypoints.size > 1 { legs.push(PlainLeg { waypoints }) }
+      waypoints = [copy @waypoint(number)]
+    }
+  }
+
+  legs
+}
+
+pub fn PlainLeg.allowance(self) -> F64 {
+  var greatest = 0.0
+  for i in 1..@waypoints.size - 1 {
+    greatest = max(greatest, segment_distance(@waypoints[i], @waypoints[i - 1], @waypoints[i + 1]))
+  }
+
+  greatest + 1e-9
+}
+
+// Closes in on the segment's nearest point, by dropping a third of what's left each time.
+fn segment_distance(point: [F64], from: [F64], to: [F64]) -> F64 {
+  var low = copy from, high = copy to
+  for _ in 0..100 {
+    (one, other) = (blend(low, high, 1.0 / 3.0), blend(low, high, 2.0 / 3.0))
+    if distance(point, one) < distance(point, other) { high = other } else { low = one }
+  }
+
+  distance(point, low)
+}
+
+pub fn blend(from: [F64], to: [F64], share: F64) -> List<F64> {
+  List.filled_by(from.size, j => from[j] + share * (to[j] - from[j]))
+}
+
+// Says whether there's a point on the leg's straight lines from which no joint of `arm` is further
+// than `reach`, give or take rounding.
+pub fn PlainLeg.is_within(self, arm: [F64], reach: F64) -> Bool {
+  for i in 1..@waypoints.size {
+    // The shares of this line at which every joint so far is near enough.
+    var low = 0.0, high = 1.0
+    for j, angle in arm {
+      (from, to) = (@waypoints[i - 1][j], @waypoints[i][j])
+      one = (angle - (reach + 1e-13) - from) / (to - from)
+      other = (angle + (reach + 1e-13) - from) / (to - from)
+      (low, high) = (max(low, min(one, other)), min(high, max(one, other)))
+    }
+
+    if low <= high { return true }
+  }
+
+  false
+}

@@ -1,5 +1,5 @@
 import random
-import ./helpers { Job, joint, random_job, unit_job }
+import ./helpers { Job, distance, joint, random_job, uneven_job, unit_job }
 
 const untouched = 777.0
 
@@ -47,14 +47,10 @@ fn fastest_start(job: Job) -> F64 fails Refusal {
   panic("that start is too fast for any job")
 }
 
-// A random job that starts at rest, at its fastest, or in between.
+// A random job of each kind, that starts at rest, at its fastest, or in between.
 fn moving_job(seed: u32) -> Job fails Refusal {
-  job = random_job(seed)
+  job = each(random_job(seed), uneven_job(seed))
   Job { ..job, start_speed: fastest_start(job) * F64(seed % 3) / 2.0 }
-}
-
-fn distance(from: [F64], to: [F64]) -> F64 {
-  List.filled_by(from.size, j => (to[j] - from[j]).powi(2)).sum().sqrt()
 }
 
 test "the positions alone show that the limits hold, between the samples too" (seed: u32) {
@@ -238,6 +234,26 @@ test "numbers whose squares don't fit in a float are out of range" {
 fn reported_deviation(job: Job) -> F64 fails Refusal {
   var outputs = outputs_for(job, room_for(job))
   outputs.fill(job).max_deviation
+}
+
+test "no joint strays beyond its leg's allowance, or beyond the deviation that's reported" (
+  seed: u32,
+) {
+  job = Job { ..moving_job(seed), period: 0.005 }
+  (joints, legs, reported) = (job.limits.size, job.legs(), reported_deviation(job))
+  Outputs { positions, velocities, .. } = run(job)
+  var sample = 0
+  for leg in legs {
+    reach = min(leg.allowance(), reported)
+    loop {
+      expect leg.is_within(positions.chunk(sample, joints), reach)
+      sample += 1
+      if velocities.chunk(sample, joints).all(velocity => velocity == 0.0) { break }
+    }
+  }
+
+  expect legs.is_empty() or (sample + 1) * joints == positions.size
+  expect reported <= (legs.map(leg => leg.allowance()).max() else 0.0)
 }
 
 // Two joints, with limits of 2 rad/s and 10 rad/s^2, and a sample every millisecond.
