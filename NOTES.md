@@ -1,13 +1,10 @@
 # Notes
 
 ## Open questions about the spec
-- **How far may the curve leave the planner's path?** A smooth curve through the waypoints bulges
-  away from the straight lines between them, and those may be all that the planner found free of
-  collisions. The spec gives no clearance, so the library enforces none, and reports a bound as
-  `max_deviation`. It's largest where a long gap between waypoints meets a sharp turn.
-- **What is the starting speed a speed of?** It's taken as one number, the length of the vector of
-  joint velocities, directed from the first waypoint toward the next one.
-- **Does the arm end at rest?** It's taken to, always.
+- **What should a moving start do when a tiny step comes first?** No path is to be refused for the
+  sake of rule 7, but the start is directed along that step, and the arm may have no room to turn.
+  Rules 1, 3 and 7 are kept, so such a start is refused as too fast. For (0, 0), (0, 0.0001), (2, 0)
+  at 10 rad/s², the fastest that's accepted is 0.044 rad/s. From rest, the path is timed.
 
 ## Rules that must always hold
 1. No joint is ever told to move or accelerate faster than its limit.
@@ -18,8 +15,13 @@
 5. The arm isn't needlessly slow: it takes within 1% of the least time that the curve allows, plus
    less than a period at each stop and at the end.
 6. Each stretch names the joint that restricts it.
+7. On each leg, no joint strays from my straight lines by more than the leg's greatest offset, plus
+   1e-9 rad. The reported deviation is a true bound, and no more than the largest such allowance.
+   README.md says what a leg and an offset are.
 
 ## Other rules that a user would notice
+- The starting speed is one number, the length of the vector of joint velocities, directed from the
+  first waypoint toward the next one.
 - A sample falls exactly on each stop and on the end. The arm waits there for the rest of a period,
   and that wait belongs to the stretch that brought it there. It doesn't dwell any longer.
 - The path may have a corner at a stop. It leaves and reaches a stop or an end along the straight line

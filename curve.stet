@@ -3,6 +3,10 @@
 // The stops divide the path into legs. Each leg gets a cubic spline of its own, so the path may
 // have a corner at a stop, and nowhere else. A place on a spline is given by the distance along the
 // straight lines between its waypoints, and slopes and bends are derivatives by that distance.
+//
+// Where a short line meets a long one, a spline holds the short one's direction far into the long
+// one. So wherever it strays by more than the leg's allowance, it's made to pass through more
+// points of the lines.
 
 import ./request { Route }
 
@@ -17,7 +21,8 @@ pub fn Cubic.slope_at(self, at: F64) -> F64 { @slope + at * (@bend + at * @twist
 
 pub fn Cubic.bend_at(self, at: F64) -> F64 { @bend + at * @twist }
 
-// The curve from one waypoint to the next, with a cubic for each joint.
+// The curve from one waypoint to the next, or a part of that, with a cubic for each joint. Both of
+// its ends are on the straight line between those waypoints.
 pub data Span { from_waypoint: Size, to_waypoint: Size, length: F64, cubics: List<Cubic> }
 
 // Returns an angle that no joint strays beyond, from the straight line between the span's ends.
@@ -57,15 +62,108 @@ pub fn leg_ends(route: Route) -> List<(Size, Size)> {
   ends
 }
 
+// Halving a span can push the next one over the allowance, and so on down the leg, at the cost of a
+// fit for each. So the spans that are over this share of it are all halved at once.
+const halving_share = 0.75
+
 // Returns the spline from waypoint `first` to waypoint `last`, which is empty if the arm doesn't
 // move. At both ends it's directed along the straight line to the neighboring waypoint.
 pub fn fit(route: Route, first: Size, last: Size) -> List<Span> {
   require first <= last < route.waypoint_count
   claim every span in result { span.cubics.size == route.joint_count }
 
-  var spans = straight_spans(route, first, last)
-  for joint in 0..route.joint_count { smooth(edit spans, joint) }
+  // No span strays beyond the leg's allowance. One that has overflowed gives NaN, and is refused
+  // when it's timed.
+  claim every span in result {
+    not span.max_deviation() > allowance(straight_spans(route, first, last))
+  }
+
+  var lines = straight_spans(route, first, last)
+  allowed = allowance(lines)
+  near = halving_share * allowed
+  prove allowed.is_nan() or near <= allowed
+
+  loop {
+    // A span strays by no more than its length, so the halving soon ends. The proof only uses that
+    // each pass adds a span.
+    decreases Size.max_items() - lines.size
+
+    spans = spline(lines, route.joint_count, allowed)
+    if not spans.any(span => span.max_deviation() > allowed) { return spans }
+
+    var finer = List<Span>()
+    for i, line in lines {
+      invariant finer.size >= i + Int(any done in 0..i { spans[done].max_deviation() > allowed })
+
+      if spans[i].max_deviation() > near { finer.extend(line.halves()) } else { finer.push(line) }
+    }
+
+    lines = finer
+  }
+}
+
+// A deviation that's less than this share of a span's length is only the rounding of its slopes.
+const rounding_share = 1e-14
+
+fn spline(lines: [Span], joint_count: Size, allowed: F64) -> List<Span> {
+  require every line in lines { line.cubics.size == joint_count }
+  claim result.size == lines.size and every span in result { span.cubics.size == joint_count }
+
+  var spans = copy lines
+  for joint in 0..joint_count { smooth(edit spans, joint) }
+
+  // Over a huge span, rounding alone is more than the allowance, and it would take millions of
+  // halves to mend that. Such a span is as good as straight already.
+  for i, line in lines {
+    if allowed < spans[i].max_deviation() < rounding_share * line.length { spans[i] = line }
+  }
+
   spans
+}
+
+// Cuts a straight span in two. Both keep its slopes, which their rounded ends would only blur.
+fn Span.halves(self) -> [Span; 2] {
+  length = @length / 2.0
+  onward = @cubics.map(cubic => Cubic { ..cubic, angle: cubic.angle_at(length) })
+  [Span { ..self, length }, Span { ..self, length, cubics: onward }]
+}
+
+// Returns how far a joint may stray from a leg's straight lines.
+fn allowance(lines: [Span]) -> F64 {
+  require every i in 1..lines.size { lines[i].cubics.size == lines[i - 1].cubics.size }
+  claim not result < 0.0
+
+  var greatest = 0.0
+  for i in 1..lines.size { greatest = max(greatest, offset(lines[i - 1], lines[i])) }
+  greatest + 1e-9
+}
+
+// Returns the distance of the waypoint where two straight spans meet, from the segment between
+// their other ends.
+fn offset(before: Span, after: Span) -> F64 {
+  require before.cubics.size == after.cubics.size
+
+  // This measures from the segment's start, in a unit that keeps the squares from overflowing.
+  unit = before.length + after.length
+  (first, second) = (before.length / unit, after.length / unit)
+  var along = 0.0, square = 0.0
+  for joint, cubic in before.cubics {
+    waypoint = first * cubic.slope
+    end = waypoint + second * after.cubics[joint].slope
+    along += waypoint * end
+    square += end * end
+  }
+
+  // The nearest point is this share of the way along. If the arm comes straight back, it's the only
+  // point.
+  share = if square > 0.0 { (along / square).clamp(0.0, 1.0) } else { 0.0 }
+  var sum = 0.0
+  for joint, cubic in before.cubics {
+    away = (1.0 - share) * first * cubic.slope - share * second * after.cubics[joint].slope
+    sum += away * away
+  }
+
+  unit * sum.sqrt()
 }
 
 fn straight_spans(route: Route, first: Size, last: Size) -> List<Span> {

@@ -1,6 +1,6 @@
 import random
 import ./curve
-import ./helpers { Job, joint, random_job, unit_job }
+import ./helpers { Job, joint, random_job, uneven_job, unit_job }
 import ./request { Route }
 
 fn spans_of(job: Job) -> List<Span> {
@@ -46,7 +46,7 @@ fn plain_ceilings(job: Job, points: [Point]) -> List<F64> {
   var ceilings = List.filled(points.size + 1, 0.0)
   for i, point in reverse points {
     var too_fast = 1e4
-    for _ in 0..40 {
+    for _ in 0..80 {
       pace = (ceilings[i] + too_fast) / 2.0
       (low, high) = next_paces(point, job.limits, pace)
       if low <= min(high, ceilings[i + 1]) { ceilings[i] = pace } else { too_fast = pace }
@@ -97,7 +97,7 @@ test "a start is refused if it's over a speed limit, or too fast to brake from" 
 }
 
 test "the limits hold over every step, and the pace never jumps" (seed: u32) {
-  job = random_job(seed)
+  job = each(random_job(seed), uneven_job(seed))
   var pace = 0.0
   for each in timed(job) {
     for step in each.steps {
@@ -116,6 +116,12 @@ test "the limits hold over every step, and the pace never jumps" (seed: u32) {
 
 test "a leg takes as long as in the plain version, within 1%" {
   job = random_job(u32(each(0..20)))
+  plain = plain_seconds(job, 1000)
+  expect seconds(job).is_near(plain, 0.01 * plain)
+}
+
+test "so does a leg with tiny steps in it" {
+  job = uneven_job(u32(each(0..20)))
   plain = plain_seconds(job, 1000)
   expect seconds(job).is_near(plain, 0.01 * plain)
 }

@@ -12,7 +12,8 @@ pub data Summary {
   // How much of the outputs was filled. The rest is left as it was.
   counts: Counts,
   // No joint strays further than this many radians from the straight lines between the waypoints.
-  // Compare it with the clearance that the planner left.
+  // It's at most 1e-9 more than the greatest distance of a waypoint, other than a stop, from the
+  // segment between its neighbors. Compare it with the clearance that the planner left.
   max_deviation: F64,
 }
 

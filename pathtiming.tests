@@ -113,7 +113,7 @@ test "the arm passes each waypoint in order, and rests at each stop" (seed: u32)
 test "the fastest start that a refusal names is accepted, and anything more changes nothing" (
   seed: u32,
 ) {
-  job = random_job(seed)
+  job = each(random_job(seed), uneven_job(seed))
   fastest = fastest_start(job)
   var outputs = run(Job { ..job, start_speed: fastest })
   before = copy outputs
@@ -203,7 +203,8 @@ fn run_at_any_scale(take job: Job) -> Outputs fails Refusal {
 }
 
 test "limits of wildly different sizes are kept, on paths of any size" (seed: u32) {
-  var rng = random.new(seed), job = random_job(seed)
+  set_time_limit(120s)
+  var rng = random.new(seed), job = each(random_job(seed), uneven_job(seed))
   for edit limits in job.limits {
     limits = joint(F64(10).powi(rng.below(25) - 12), F64(10).powi(rng.below(25) - 12))
   }
@@ -302,6 +303,18 @@ test "a wide corner before a stop doesn't let the arm stray after it" {
   stop = positions.chunks(2).list().find_where(arm => arm == [1.0, 1.0]) else panic("it stops")
   expect_between(positions[2 * stop..], 0, 0.9999, 1.0002)
   expect reported_deviation(job) == 0.125
+}
+
+test "a start along a tiny step is refused if the arm couldn't turn within the allowance" {
+  // From 0.064 rad/s, joint 1 needs more than 0.0002 rad to brake.
+  job = arm_job([0.0, 0.0, 0.0, 0.0001, 2.0, 0.0])
+  expect run(Job { ..job, start_speed: 0.064 }) fails :start_too_fast(_)
+  expect run(Job { ..job, start_speed: 0.04 }).velocities[..2] == [0.0, 0.04]
+}
+
+test "a start at full speed is accepted when a tiny step is far enough ahead" {
+  job = arm_job([0.0, 0.0, 2.0, 0.0, 2.0, each(0.05, 1e-4, 1e-7)])
+  expect run(Job { ..job, start_speed: 2.0 }) succeeds
 }
 
 test "a corner that's rounded by less than its offset isn't tightened" {

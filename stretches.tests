@@ -1,4 +1,4 @@
-import ./helpers { Job, joint, random_job, unit_job }
+import ./helpers { Job, joint, random_job, uneven_job, unit_job }
 import ./request { Route }
 import ./sampling
 
@@ -47,7 +47,7 @@ test "a path that goes nowhere has no stretches" {
 }
 
 test "the stretches cover the whole motion, in order" (seed: u32) {
-  job = random_job(seed)
+  job = each(random_job(seed), uneven_job(seed))
   var time = 0.0
   for stretch in stretches_of(job) {
     expect stretch.start_time == time and stretch.end_time > time
@@ -60,8 +60,8 @@ test "the stretches cover the whole motion, in order" (seed: u32) {
 
 // A step is held to its worst point, and the steps at a change of limit are only partly at it, so a
 // few samples fall short.
-fn expect_named_joint_at_limit(seed: u32) {
-  job = Job { ..random_job(seed), period: 0.001 }
+fn expect_named_joint_at_limit(take job: Job) {
+  job.period = 0.001
   states = sampling.sample(schedule_of(job), Route.of_request(job.request()), job.period)
   var samples = 0, short = 0
   for stretch in stretches_of(job) {
@@ -84,7 +84,9 @@ fn expect_named_joint_at_limit(seed: u32) {
 }
 
 test "at 97% of the samples, the joint that's named is within 5% of its limit" (seed: u32) {
-  expect_named_joint_at_limit(seed)
+  expect_named_joint_at_limit(each(random_job(seed), uneven_job(seed)))
 }
 
-test "it is where a long span ends in a hairpin, too" { expect_named_joint_at_limit(6915748) }
+test "it is where a long span ends in a hairpin, too" {
+  expect_named_joint_at_limit(random_job(6915748))
+}
