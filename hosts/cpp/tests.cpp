@@ -117,13 +117,32 @@ static void test_threads_get_the_same_answer() {
   for (const Trajectory &result : results) EXPECT(result.positions == timed(path).positions);
 }
 
-static void test_at_size(const char *name, const Path &path) {
+static Trajectory test_at_size(const char *name, const Path &path) {
   const auto start = std::chrono::steady_clock::now();
   const Trajectory out = timed(path);
   const std::chrono::duration<double, std::milli> took = std::chrono::steady_clock::now() - start;
   std::printf("%s: %zu samples and %zu stretches in %.1f ms\n", name, out.samples,
               out.stretches.size(), took.count());
   expect_safe(path, out);
+  return out;
+}
+
+// Joint 0 moves in long strides, and after each one joint 1 takes a tiny step up or back down.
+static void test_many_tiny_steps() {
+  const double tiny = 1e-7;
+  Path path = {.waypoints = std::vector<double>(7), .limits = seven_joints};
+  for (int stride = 1; stride <= 200; stride++) {
+    for (int side : {(stride + 1) % 2, stride % 2}) {
+      path.waypoints.insert(path.waypoints.end(), {0.2 * stride, tiny * side, 0, 0, 0, 0, 0});
+    }
+  }
+
+  const Trajectory out = test_at_size("200 tiny steps between long moves", path);
+  const double allowance = tiny + 1e-9;
+  EXPECT(out.max_deviation <= allowance);
+  for (size_t at = 1; at < out.positions.size(); at += 7) {
+    EXPECT(-allowance <= out.positions[at] && out.positions[at] <= tiny + allowance);
+  }
 }
 
 int main() {
@@ -134,4 +153,5 @@ int main() {
   test_at_size("1,000 waypoints on a smooth path", smooth_path(1000));
   test_at_size("100,000 waypoints on a smooth path", smooth_path(100000));
   test_at_size("2,000 scattered waypoints", random_path(3, 2000, 0.5));
+  test_many_tiny_steps();
 }
