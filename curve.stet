@@ -62,10 +62,6 @@ pub fn leg_ends(route: Route) -> List<(Size, Size)> {
   ends
 }
 
-// Halving a span can push the next one over the allowance, and so on down the leg, at the cost of a
-// fit for each. So the spans that are over this share of it are all halved at once.
-const halving_share = 0.75
-
 // Returns the spline from waypoint `first` to waypoint `last`, which is empty if the arm doesn't
 // move. At both ends it's directed along the straight line to the neighboring waypoint.
 pub fn fit(route: Route, first: Size, last: Size) -> List<Span> {
@@ -78,8 +74,27 @@ pub fn fit(route: Route, first: Size, last: Size) -> List<Span> {
     not span.max_deviation() > allowance(straight_spans(route, first, last))
   }
 
-  var lines = straight_spans(route, first, last)
-  allowed = allowance(lines)
+  var spans = straight_spans(route, first, last)
+  allowed = allowance(spans)
+  for joint in 0..route.joint_count { smooth(edit spans, joint) }
+  if not spans.any(span => span.max_deviation() > allowed) { return spans }
+
+  // Few legs get this far, so it's faster to find the lines again than to keep a copy of them.
+  tighten(straight_spans(route, first, last), route.joint_count, allowed)
+}
+
+// Halving a span can push the next one over the allowance, and so on down the leg, at the cost of a
+// fit for each. So the spans that are over this share of it are all halved at once.
+const halving_share = 0.75
+
+// Returns a spline that's within `allowed` of the lines, by halving those that it strays from.
+fn tighten(take lines: List<Span>, joint_count: Size, allowed: F64) -> List<Span> {
+  require every line in lines { line.cubics.size == joint_count }
+  require not allowed < 0.0
+  claim every span in result {
+    span.cubics.size == joint_count and not span.max_deviation() > allowed
+  }
+
   near = halving_share * allowed
   prove allowed.is_nan() or near <= allowed
 
@@ -88,7 +103,7 @@ pub fn fit(route: Route, first: Size, last: Size) -> List<Span> {
     // each pass adds a span.
     decreases Size.max_items() - lines.size
 
-    spans = spline(lines, route.joint_count, allowed)
+    spans = spline(lines, joint_count, allowed)
     if not spans.any(span => span.max_deviation() > allowed) { return spans }
 
     var finer = List<Span>()
