@@ -80,6 +80,35 @@ pub fn uneven_job(seed: u32) -> Job {
   job
 }
 
+// What a planner gives a real arm: six or seven joints, and a path that drifts or wanders in steps
+// of very different lengths. Its angles are rounded, as a file or an encoder would leave them, so
+// the shortest steps become repeats and staircases.
+pub fn planner_job(seed: u32, waypoint_count: Size) -> Job {
+  var rng = random.new(seed)
+  joint_count = 6 + rng.below(2)
+  limits =
+    List.filled_by(joint_count, _ => joint(0.5 + 3.0 * rng.float(), 1.0 + 20.0 * rng.float()))
+  grid = [1e-2, 1e-3, 1e-4, 1e-6][rng.below(4)]
+  stir = [0.0, 0.02, 0.2, 1.0][rng.below(4)]
+  longest = [0.003, 0.03, 0.1][rng.below(3)]
+
+  var job = Job { waypoints: [], limits, period: 0.004 }
+  var angles = List.filled_by(joint_count, _ => 6.0 * rng.float() - 3.0)
+  var heading = List.filled_by(joint_count, _ => rng.float() - 0.5)
+  for number in 0..waypoint_count {
+    job.waypoints.extend(angles.map(angle => (angle / grid).round() * grid))
+    if rng.below(50) == 0 { job.stops.push(number) }
+
+    heading = heading.map(part => part + stir * (rng.float() - 0.5))
+    size = heading.sum(part => part * part).sqrt()
+    length = longest * F64(10).pow(-2.0 * rng.float())
+    heading = heading.map(part => part / size)
+    for j, part in heading { angles[j] += length * part }
+  }
+
+  job
+}
+
 pub fn distance(from: [F64], to: [F64]) -> F64 {
   List.filled_by(from.size, j => (to[j] - from[j]).powi(2)).sum().sqrt()
 }

@@ -1,6 +1,6 @@
 import random
 import ./curve
-import ./helpers { Job, joint, random_job, uneven_job, unit_job }
+import ./helpers { Job, joint, planner_job, random_job, uneven_job, unit_job }
 import ./request { Route }
 
 fn spans_of(job: Job) -> List<Span> {
@@ -139,8 +139,16 @@ test "so does a dense path with noise on it" {
   expect seconds(job).is_near(plain, 0.01 * plain)
 }
 
+test "so does a real arm on a planner's path" {
+  set_time_limit(120s)
+  job = each(planner_job(u32(each(0..12)), 15), planner_job(12, 200))
+  plain = plain_seconds(job, 400)
+  expect seconds(job).is_near(plain, 0.01 * plain)
+}
+
 test "the fastest start on a curve is the plain version's, within 1%" {
-  job = random_job(u32(each(0..20)))
+  set_time_limit(120s)
+  job = each(random_job(u32(each(0..20))), planner_job(u32(each(0..6)), 15))
   plain = plain_ceilings(job, plain_points(job, 1000))[0].sqrt()
   expect timed(Job { ..job, start_speed: 0.99 * plain }) succeeds
   expect timed(Job { ..job, start_speed: 1.01 * plain + 1e-9 }) fails :start_too_fast(_)

@@ -1,5 +1,5 @@
 import random
-import ./helpers { Job, distance, joint, random_job, uneven_job, unit_job }
+import ./helpers { Job, distance, joint, planner_job, random_job, uneven_job, unit_job }
 
 const untouched = 777.0
 
@@ -55,8 +55,12 @@ fn moving_job(seed: u32) -> Job fails Refusal {
 
 test "the positions alone show that the limits hold, between the samples too" (seed: u32) {
   job = moving_job(seed)
+  expect_limits_between_samples(job, run(job))
+}
+
+fn expect_limits_between_samples(job: Job, outputs: Outputs) {
   (joints, period) = (job.limits.size, job.period)
-  Outputs { positions, velocities, .. } = run(job)
+  Outputs { positions, velocities, .. } = outputs
   for at in joints..positions.size {
     JointLimits { max_speed, max_acceleration } = job.limits[at % joints]
     moved = positions[at] - positions[at - joints]
@@ -84,8 +88,12 @@ test "the motion goes from the first waypoint at the starting speed to rest at t
   seed: u32,
 ) {
   job = moving_job(seed)
+  expect_start_and_end(job, run(job))
+}
+
+fn expect_start_and_end(job: Job, outputs: Outputs) {
   joints = job.limits.size
-  Outputs { positions, velocities, accelerations, .. } = run(job)
+  Outputs { positions, velocities, accelerations, .. } = outputs
   still = List.filled(joints, 0.0)
   expect positions.first_items(joints) == job.waypoints.first_items(joints)
   expect distance(still, velocities.first_items(joints)).is_near(job.start_speed, 1e-12)
@@ -95,8 +103,12 @@ test "the motion goes from the first waypoint at the starting speed to rest at t
 
 test "the arm passes each waypoint in order, and rests at each stop" (seed: u32) {
   job = moving_job(seed)
+  expect_waypoints_and_stops(job, run(job))
+}
+
+fn expect_waypoints_and_stops(job: Job, outputs: Outputs) {
   joints = job.limits.size
-  Outputs { positions, velocities, .. } = run(job)
+  Outputs { positions, velocities, .. } = outputs
   reach = job.limits.sum(each => each.max_speed.powi(2)).sqrt() * job.period / 2.0
   var sample = 0
   for number in 0..job.waypoint_count() {
@@ -241,8 +253,12 @@ test "no joint strays beyond its leg's allowance, or beyond the deviation that's
   seed: u32,
 ) {
   job = Job { ..moving_job(seed), period: 0.005 }
-  (joints, legs, reported) = (job.limits.size, job.legs(), reported_deviation(job))
-  Outputs { positions, velocities, .. } = run(job)
+  expect_near_lines(job, run(job), reported_deviation(job))
+}
+
+fn expect_near_lines(job: Job, outputs: Outputs, reported: F64) {
+  (joints, legs) = (job.limits.size, job.legs())
+  Outputs { positions, velocities, .. } = outputs
   var sample = 0
   for leg in legs {
     reach = min(leg.allowance(), reported)
@@ -255,6 +271,28 @@ test "no joint strays beyond its leg's allowance, or beyond the deviation that's
 
   expect legs.is_empty() or (sample + 1) * joints == positions.size
   expect reported <= (legs.map(leg => leg.allowance()).max() else 0.0)
+}
+
+fn expect_rules_on_real_arm(seed: u32, waypoint_count: Size) {
+  var job = planner_job(seed, waypoint_count)
+  job.start_speed = fastest_start(job) * F64(seed % 3) / 2.0
+  var outputs = outputs_for(job, room_for(job))
+  reported = outputs.fill(job).max_deviation
+
+  expect_limits_between_samples(job, outputs)
+  expect_start_and_end(job, outputs)
+  expect_waypoints_and_stops(job, outputs)
+  expect_near_lines(job, outputs, reported)
+}
+
+test "a real arm keeps those rules on a planner's path" (seed: u32) {
+  set_time_limit(120s)
+  expect_rules_on_real_arm(seed, 15)
+}
+
+test "it does on a path of hundreds of waypoints, too" {
+  set_time_limit(120s)
+  expect_rules_on_real_arm(u32(each(0..6)), 300)
 }
 
 // Two joints, with limits of 2 rad/s and 10 rad/s^2, and a sample every millisecond.

@@ -1,4 +1,4 @@
-import ./helpers { Job, joint, random_job, uneven_job, unit_job }
+import ./helpers { Job, joint, planner_job, random_job, uneven_job, unit_job }
 import ./request { Route }
 import ./sampling
 
@@ -47,7 +47,10 @@ test "a path that goes nowhere has no stretches" {
 }
 
 test "the stretches cover the whole motion, in order" (seed: u32) {
-  job = each(random_job(seed), uneven_job(seed))
+  expect_covered(each(random_job(seed), uneven_job(seed)))
+}
+
+fn expect_covered(job: Job) {
   var time = 0.0
   for stretch in stretches_of(job) {
     expect stretch.start_time == time and stretch.end_time > time
@@ -89,4 +92,11 @@ test "at 97% of the samples, the joint that's named is within 5% of its limit" (
 
 test "it is where a long span ends in a hairpin, too" {
   expect_named_joint_at_limit(random_job(6915748))
+}
+
+test "a real arm's stretches cover its motion and name its joints, over hundreds of waypoints" {
+  set_time_limit(120s)
+  job = planner_job(u32(each(0..6)), 200)
+  expect_covered(job)
+  expect_named_joint_at_limit(job)
 }
