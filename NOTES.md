@@ -26,7 +26,8 @@
   and that wait belongs to the stretch that brought it there. It doesn't dwell any longer.
 - The path may have a corner at a stop. It leaves and reaches a stop or an end along the straight line
   to the neighboring waypoint, and between two neighboring stops it is that line.
-- Waypoints in a row that are within 1e-9 rad of each other count as one.
+- Waypoints in a row that are within 1e-9 rad of each other count as one. Stops that are that close to
+  the waypoint where the arm is resting are all made there, and the next stretch is numbered from it.
 - A path that goes nowhere gives two samples and no stretches.
 - A stop at the first waypoint, or a path that goes nowhere, makes any moving start impossible.
 - A refused starting speed comes with the fastest that would be accepted. One that's over that by less

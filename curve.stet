@@ -43,7 +43,8 @@ pub fn Span.max_deviation(self) -> F64 {
 // only rounding noise, and a spline that followed it would swing far from the path.
 const same_place = 1e-9
 
-// Returns the numbers of the first and last waypoint of each leg.
+// Returns the numbers of the first and last waypoint of each leg. Each leg starts where the one
+// before it ends, and the arm moves on all of them.
 pub fn leg_ends(route: Route) -> List<(Size, Size)> {
   claim every ends in result { ends.0 <= ends.1 < route.waypoint_count }
 
@@ -51,15 +52,37 @@ pub fn leg_ends(route: Route) -> List<(Size, Size)> {
   for stop in route.stops { is_stop[stop] = true }
   is_stop[route.waypoint_count - 1] = true
 
-  var ends = List<(Size, Size)>(), first: Size = 0
+  var ends = List<(Size, Size)>(), first: Size = 0, previous_stop: Size = 0
   for last, is_end in is_stop {
-    if is_end {
+    if not is_end { continue }
+
+    // A stop at a repeat of the one before needs no leg. But near repeats can add up, so it also
+    // has to be a repeat of the waypoint at which the arm is resting.
+    is_repeat = arrival(route, previous_stop, last) == previous_stop
+    if not (is_repeat and is_same_place(route, first, last)) {
       ends.push((first, last))
       first = last
     }
+
+    previous_stop = last
   }
 
   ends
+}
+
+// Returns the first of the repeats that lead up to waypoint `last`, looking back as far as `first`.
+fn arrival(route: Route, first: Size, last: Size) -> Size {
+  require first <= last < route.waypoint_count
+
+  var number = last
+  while number > first and is_same_place(route, number - 1, last) { number -= 1 }
+  number
+}
+
+fn is_same_place(route: Route, one: Size, other: Size) -> Bool {
+  require one < route.waypoint_count, other < route.waypoint_count
+
+  distance(route, one, other) < same_place
 }
 
 // Returns the spline from waypoint `first` to waypoint `last`, which is empty if the arm doesn't
@@ -186,8 +209,7 @@ fn straight_spans(route: Route, first: Size, last: Size) -> List<Span> {
   claim every span in result { span.cubics.size == route.joint_count }
 
   // The leg ends exactly at `last`, so the repeats that lead up to it are left out.
-  var end = last
-  while end > first and distance(route, end - 1, last) < same_place { end -= 1 }
+  end = arrival(route, first, last)
 
   var spans = List<Span>(), from = first
   for next in first + 1..=end {

@@ -74,6 +74,17 @@ fn expect_limits_between_samples(job: Job, outputs: Outputs) {
   }
 }
 
+test "stops that are each a near repeat of the last don't add up to a jump" {
+  var job = Job { ..unit_job(1, []), limits: [joint(1e-6, 1.0)] }
+  for number in 0..100 {
+    job.waypoints.push(F64(number) * 9e-10)
+    job.stops.push(number)
+  }
+
+  job.waypoints.push(1e-6)
+  expect_limits_between_samples(job, run(job))
+}
+
 test "the accelerations add up to the velocities" {
   job = Job { ..unit_job(2, [0.0, 0.0, 1.0, 0.2, 1.2, 1.0, 0.0, 1.5]), period: 0.001 }
   Outputs { velocities, accelerations, .. } = run(job)

@@ -32,7 +32,7 @@ pub fn sample(schedule: Schedule, route: Route, period: F64) -> List<State> {
 
   add_rest(edit states, route.waypoint(route.waypoint_count - 1))
 
-  // The curve begins at a near repeat of the first waypoint, if there's a stop at one.
+  // The curve's own first angle could differ in the sign of a zero.
   for joint, angle in route.waypoint(0) { states[joint].position = angle }
   states
 }

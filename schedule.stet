@@ -7,7 +7,7 @@ import ./request { Refusal, Request, Route }
 // The arm waits at a leg's end for what's left of the last period, so a sample falls on each stop.
 pub data Leg { spans: List<TimedSpan>, last_waypoint: Size, periods: Size }
 
-// A leg on which the arm doesn't move is left out.
+// There are no legs if the arm doesn't move.
 pub type Schedule { pub readonly legs: List<Leg>, pub readonly periods: Size }
   claim @periods == @legs.sum(leg => leg.periods) and @periods <= max_periods
 
@@ -18,12 +18,14 @@ pub fn Schedule.of_route(route: Route, request: Request) -> Schedule fails Refus
   require route.joint_count == request.limits.size
   claim if succeeds { result.is_for(route) }
 
+  ends = curve.leg_ends(route)
+  is_held = ends.is_empty() or route.stops.any(stop => stop < ends[0].1)
+  if is_held and request.start_speed > 0.0 { fail :start_too_fast(0.0) }
+
   var legs = List<Leg>(), total = 0
-  for number, (first, last) in curve.leg_ends(route) {
+  for number, (first, last) in ends {
     start_speed = if number == 0 { request.start_speed } else { 0.0 }
     spans = passes.time_leg(curve.fit(route, first, last), request.limits, start_speed)
-    if spans.is_empty() { continue }
-
     wanted = max((duration(spans) / request.period).ceil(), 1.0)
     periods = wanted.to_int(0, max_periods - total) else fail :out_of_range
     legs.push(Leg { spans, last_waypoint: last, periods })
