@@ -3,8 +3,10 @@
 // A panic would abort the planner's process.
 must not panic
 
-import ./request { Counts, JointLimits, Refusal, Request, Route }
-import ./sampling { State }
+import ./check
+import ./request { Counts, Refusal, Request, Route }
+import ./rules
+import ./sampling
 import ./schedule { Schedule }
 import ./stretches as naming { Stretch }
 
@@ -47,6 +49,14 @@ export fn time_path(
     }
   }
 
+  // The positions never jump.
+  claim if succeeds {
+    every at in joints..result.counts.samples * joints {
+      moved = positions[at] - positions[at - joints]
+      rules.is_in_reach(request, at, moved, velocities[at - joints], velocities[at])
+    }
+  }
+
   // The first and last samples are the path's ends, bit for bit, and the arm ends at rest.
   claim if succeeds { result.counts.samples >= 2 }
   claim if succeeds {
@@ -74,7 +84,7 @@ export fn time_path(
 
   // The outputs aren't touched until nothing more can go wrong.
   states = sampling.sample(schedule, route, request.period)
-  if not is_safe(states, request.limits) { fail :failed_check }
+  if not check.is_safe(states, request) { fail :failed_check }
 
   for at, state in states {
     positions[at] = state.position
@@ -88,15 +98,3 @@ export fn time_path(
 
 // Says what a refusal means, in English.
 export fn describe(refusal: Refusal) -> Text { refusal.text() }
-
-fn is_safe(states: [State], limits: [JointLimits]) -> Bool {
-  require limits.size > 0
-
-  for at, state in states {
-    JointLimits { max_speed, max_acceleration } = limits[at % limits.size]
-    is_within = state.velocity.abs() <= max_speed and state.acceleration.abs() <= max_acceleration
-    if not (is_within and state.position.is_finite()) { return false }
-  }
-
-  true
-}

@@ -1,5 +1,6 @@
 import random
 import ./helpers { Job, distance, joint, planner_job, random_job, uneven_job, unit_job }
+import ./request { JointLimits }
 
 const untouched = 777.0
 
@@ -175,19 +176,9 @@ test "room to spare is left as it was" {
   expect outputs.positions[201..] == [1.0] + List.filled(98, untouched)
 }
 
-test "the last check finds any number that's over its own joint's limit, or isn't one" {
-  limits = [joint(5.0, 5.0), joint(1.0, 2.0)]
-  good = State { position: 0.0, velocity: -1.0, acceleration: -2.0 }
-  expect is_safe([good, good, good, good], limits)
-  bad = each(
-    State { ..good, velocity: -1.01 },
-    State { ..good, acceleration: -2.01 },
-    State { ..good, velocity: F64.nan() },
-    State { ..good, acceleration: F64.nan() },
-    State { ..good, position: F64.nan() },
-  )
-
-  expect not is_safe([good, good, good, bad], limits)
+test "a last waypoint that's a near repeat of a stop is reached, however slow the arm is" {
+  job = Job { waypoints: [0.0, 1e-8, 1.09e-8], limits: [joint(1e-8, 1e-7)], stops: [1] }
+  expect run(job).positions.last() == 1.09e-8
 }
 
 test describe {

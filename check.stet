@@ -1,0 +1,61 @@
+// The last check. It reads the samples as a controller would, and doesn't ask how they were made.
+
+import ./request { JointLimits, Request }
+import ./rules
+import ./sampling { State }
+
+pub fn is_safe(states: [State], request: Request) -> Bool {
+  require request.limits.size > 0
+
+  keeps_limits(states, request.limits) and has_no_jump(states, request)
+}
+
+fn keeps_limits(states: [State], limits: [JointLimits]) -> Bool {
+  require limits.size > 0
+
+  for at, state in states {
+    JointLimits { max_speed, max_acceleration } = limits[at % limits.size]
+    is_within = state.velocity.abs() <= max_speed and state.acceleration.abs() <= max_acceleration
+    if not (is_within and state.position.is_finite()) { return false }
+  }
+
+  true
+}
+
+// The last sample may be a near repeat of where the curve ends, which is this many radians away.
+const repeat_slack = 1e-9
+
+// A position is rounded in proportion to the path's angles, and to how far its joint would have
+// come at its present speed, since its time is rounded too. This is about 4,000 times what that
+// comes to.
+const rounding_slack = 1e-12
+
+// A joint's move over a period can't be more than its top speed covers. Nor can it differ from
+// coasting, at the velocity that it has at either end, by more than its acceleration makes up.
+fn has_no_jump(states: [State], request: Request) -> Bool {
+  require request.limits.size > 0
+  claim if result {
+    every at in request.limits.size..states.size {
+      (from, to) = (states[at - request.limits.size], states[at])
+      rules.is_in_reach(request, at, to.position - from.position, from.velocity, to.velocity)
+    }
+  }
+
+  (joints, period) = (request.limits.size, request.period)
+  largest_angle = request.waypoints.map(angle => angle.abs()).max() else 0.0
+  for at in joints..states.size {
+    JointLimits { max_speed, max_acceleration } = request.limits[at % joints]
+    (before, after) = (states[at - joints], states[at])
+    travel = (before.velocity.abs() + after.velocity.abs()) * period * F64(at / joints)
+    slack = repeat_slack + rounding_slack * (largest_angle + travel)
+
+    moved = after.position - before.position
+    leeway = max_acceleration * period * period / 2.0 + slack
+    is_in_reach = moved.abs() <= max_speed * period + slack
+      and (moved - before.velocity * period).abs() <= leeway
+      and (moved - after.velocity * period).abs() <= leeway
+    if not is_in_reach { return false }
+  }
+
+  true
+}

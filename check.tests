@@ -1,0 +1,50 @@
+import ./helpers { Job, joint, unit_job }
+
+fn state(position: F64, velocity: F64) -> State { State { position, velocity, acceleration: 0.0 } }
+
+test "the last check finds any number that's over its own joint's limit, or isn't one" {
+  job = Job { ..unit_job(2, [0.0, 0.0]), limits: [joint(5.0, 5.0), joint(1.0, 2.0)], period: 9.0 }
+  good = State { position: 0.0, velocity: -1.0, acceleration: -2.0 }
+  expect is_safe([good, good, good, good], job.request())
+  bad = each(
+    State { ..good, velocity: -1.01 },
+    State { ..good, acceleration: -2.01 },
+    State { ..good, velocity: F64.nan() },
+    State { ..good, acceleration: F64.nan() },
+    State { ..good, position: F64.nan() },
+  )
+
+  expect not is_safe([good, good, good, bad], job.request())
+}
+
+// Checks a tenth of a second, in which joint 1 goes at up to 1 rad/s and 2 rad/s^2. Joint 0, which
+// stands still, has far higher limits.
+fn allows(from: F64, to: F64, moved: F64) -> Bool {
+  job = Job { waypoints: [0.0, 3.0], limits: [joint(9.0, 99.0), joint(1.0, 2.0)], period: 0.1 }
+  still = state(0.0, 0.0)
+  is_safe([still, state(3.0, from), still, state(3.0 + moved, to)], job.request())
+}
+
+test "it finds a step that's too long for the speed limit, though both velocities are within it" {
+  way = each(1.0, -1.0)
+  expect allows(way, way, way * 0.1)
+  expect not allows(way, way, way * (0.1 + 2e-9))
+}
+
+test "it finds a step that the velocity at either end couldn't lead to" {
+  way = each(1.0, -1.0)
+  (from, to) = each((0.0, way * 0.2), (way * 0.2, 0.0))
+  expect allows(from, to, way * 0.01)
+  expect not allows(from, to, way * (0.01 + each(2e-9, -2e-9)))
+}
+
+test "it finds a jump in velocity, wherever the positions are" {
+  expect not allows(0.0, 0.21, F64(each(0..=21)) / 1000.0)
+}
+
+test "it finds a jump between any two samples, even if the speed is unlimited" {
+  job = Job { waypoints: [0.0], limits: [joint(F64.max_value(), 1.0)], period: 0.001 }
+  jump_at = each(1..5)
+  states = List.filled_by(5, at => state(if at < jump_at { 0.0 } else { 1e-6 }, 0.0))
+  expect not is_safe(states, job.request())
+}

@@ -1,0 +1,30 @@
+// The terms in which `time_path` makes its claims. They speak only of the request and the outputs,
+// and share nothing with the code that they judge.
+
+import ./request { JointLimits, Request }
+
+// Says that a joint can make a move in one period, within its limits, given its velocities at both
+// ends. `at` is the index in the outputs at which it arrives.
+pub spec fn is_in_reach(
+  request: Request,
+  at: Int,
+  moved: F64,
+  leaving: F64,
+  arriving: F64,
+) -> Bool {
+  opaque
+
+  (joints, period) = (request.limits.size, request.period)
+  if not 0 < joints <= at { return false }
+  JointLimits { max_speed, max_acceleration } = request.limits[at % joints]
+
+  // Waypoints within 1e-9 rad count as one. The rest is for the rounding of angles and of times.
+  largest_angle = request.waypoints.map(angle => angle.abs()).max() else 0.0
+  travel = (leaving.abs() + arriving.abs()) * period * F64(at / joints)
+  slack = 1e-9 + 1e-12 * (largest_angle + travel)
+
+  drift = max_acceleration * period * period / 2.0
+  moved.abs() <= max_speed * period + slack
+    and (moved - leaving * period).abs() <= drift + slack
+    and (moved - arriving * period).abs() <= drift + slack
+}
