@@ -84,7 +84,11 @@ export fn time_path(
 
   // The outputs aren't touched until nothing more can go wrong.
   states = sampling.sample(schedule, route, request.period)
-  if not check.is_safe(states, request) { fail :failed_check }
+  if not check.is_safe(states, request) {
+    // If no joint has a limit to speak of, the acceleration along the curve can overflow.
+    if states.any(state => state.acceleration.abs() == F64.infinity()) { fail :out_of_range }
+    fail :failed_check
+  }
 
   for at, state in states {
     positions[at] = state.position

@@ -39,7 +39,8 @@ fn room_for(job: Job) -> Counts fails Refusal {
 fn run(job: Job) -> Outputs fails Refusal {
   counts = room_for(job)
   var outputs = outputs_for(job, counts)
-  expect outputs.fill(job).counts == counts
+  summary = outputs.fill(job)
+  expect summary.counts == counts
   outputs
 }
 
@@ -244,6 +245,12 @@ test "numbers whose squares don't fit in a float are out of range" {
   )
 
   expect run(job) fails :out_of_range
+}
+
+test "an acceleration that overflows is out of range, and not a bug in the library" {
+  limits = [joint(F64.max_value(), F64.max_value())]
+  waypoints = [0.0, -0.0003, 0.0, -1.8e-6]
+  expect run_at_any_scale(Job { waypoints, limits }) fails :out_of_range
 }
 
 fn reported_deviation(job: Job) -> F64 fails Refusal {
