@@ -5,9 +5,11 @@ import ./rules
 import ./sampling { State }
 
 pub fn is_safe(states: [State], request: Request) -> Bool {
-  require request.limits.size > 0
+  require 0 < request.limits.size <= states.size
 
-  keeps_limits(states, request.limits) and has_no_jump(states, request)
+  keeps_limits(states, request.limits)
+    and has_no_jump(states, request)
+    and starts_at(states[..request.limits.size], request.start_speed)
 }
 
 fn keeps_limits(states: [State], limits: [JointLimits]) -> Bool {
@@ -58,4 +60,20 @@ fn has_no_jump(states: [State], request: Request) -> Bool {
   }
 
   true
+}
+
+// A start that's a part in 1e8 over the fastest is lowered to it, and one whose square underflows
+// is lowered to rest.
+fn starts_at(first: [State], start_speed: F64) -> Bool {
+  claim result == rules.has_speed(first.map(state => state.velocity), start_speed)
+
+  velocities = first.map(state => state.velocity)
+  var sum = 0.0
+  for joint, velocity in velocities {
+    invariant identical(sum, rules.squares(velocities[..joint]))
+
+    sum += velocity * velocity
+  }
+
+  (sum.sqrt() - start_speed).abs() <= 2e-8 * start_speed + 1e-150
 }

@@ -3,7 +3,8 @@ import ./helpers { Job, joint, unit_job }
 fn state(position: F64, velocity: F64) -> State { State { position, velocity, acceleration: 0.0 } }
 
 test "the last check finds any number that's over its own joint's limit, or isn't one" {
-  job = Job { ..unit_job(2, [0.0, 0.0]), limits: [joint(5.0, 5.0), joint(1.0, 2.0)], period: 9.0 }
+  limits = [joint(5.0, 5.0), joint(1.0, 2.0)]
+  job = Job { waypoints: [0.0, 0.0], limits, period: 9.0, start_speed: F64(2).sqrt() }
   good = State { position: 0.0, velocity: -1.0, acceleration: -2.0 }
   expect is_safe([good, good, good, good], job.request())
   bad = each(
@@ -20,7 +21,8 @@ test "the last check finds any number that's over its own joint's limit, or isn'
 // Checks a tenth of a second, in which joint 1 goes at up to 1 rad/s and 2 rad/s^2. Joint 0, which
 // stands still, has far higher limits.
 fn allows(from: F64, to: F64, moved: F64) -> Bool {
-  job = Job { waypoints: [0.0, 3.0], limits: [joint(9.0, 99.0), joint(1.0, 2.0)], period: 0.1 }
+  limits = [joint(9.0, 99.0), joint(1.0, 2.0)]
+  job = Job { waypoints: [0.0, 3.0], limits, period: 0.1, start_speed: from.abs() }
   still = state(0.0, 0.0)
   is_safe([still, state(3.0, from), still, state(3.0 + moved, to)], job.request())
 }
@@ -47,4 +49,15 @@ test "it finds a jump between any two samples, even if the speed is unlimited" {
   jump_at = each(1..5)
   states = List.filled_by(5, at => state(if at < jump_at { 0.0 } else { 1e-6 }, 0.0))
   expect not is_safe(states, job.request())
+}
+
+fn allows_start(start_speed: F64, velocities: [F64]) -> Bool {
+  job = Job { ..unit_job(2, [0.0, 0.0]), start_speed }
+  is_safe(velocities.map(velocity => state(0.0, velocity)), job.request())
+}
+
+test "it finds a start that's faster or slower than the one asked for" {
+  expect allows_start(0.5, [0.3, -0.4]) and allows_start(0.0, [0.0, 0.0])
+  expect not allows_start(each(0.0, 0.3, 0.4, 0.4999999, 0.5000001), [0.3, -0.4])
+  expect not allows_start(1e-100, [0.0, 0.0])
 }

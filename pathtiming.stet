@@ -57,6 +57,10 @@ export fn time_path(
     }
   }
 
+  // The arm starts at the speed that was asked for. So with the two claims above, a start is only
+  // accepted along with a motion that keeps the limits from it.
+  claim if succeeds { rules.has_speed(velocities[..joints], request.start_speed) }
+
   // The first and last samples are the path's ends, bit for bit, and the arm ends at rest.
   claim if succeeds { result.counts.samples >= 2 }
   claim if succeeds {
@@ -95,6 +99,8 @@ export fn time_path(
     velocities[at] = state.velocity
     accelerations[at] = state.acceleration
   }
+
+  prove identical(velocities[..joints], states[..joints].map(state => state.velocity))
 
   stretches[..named.size].copy_from(named)
   Summary { counts, max_deviation: schedule.max_deviation() }

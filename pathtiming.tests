@@ -148,6 +148,21 @@ test "the fastest start that a refusal names is accepted, and anything more chan
   expect outputs == before
 }
 
+test "a start that's barely over the fastest, or too slow to square, is accepted" {
+  job = unit_job(2, [0.0, 0.0, 3.0, 4.0])
+  start_speed = each(fastest_start(job) * (1.0 + 0.99e-8), 1e-149, 1e-160, 1e-170, 5e-324)
+  expect run(Job { ..job, start_speed }) succeeds
+}
+
+test "a moving start is directed at the first waypoint that isn't a repeat" (seed: u32) {
+  job = moving_job(seed)
+  leg = job.legs().first() else return
+  (from, to) = (leg.waypoints[0], leg.waypoints[1])
+  for j, velocity in run(job).velocities.first_items(job.limits.size) {
+    expect velocity.is_near(job.start_speed * (to[j] - from[j]) / distance(from, to), 1e-12)
+  }
+}
+
 test "a stop at the first waypoint rules out a moving start" {
   expect fastest_start(Job { ..unit_job(1, [0.0, 0.0, 1.0]), stops: [each(0, 1)] }) == 0.0
 }

@@ -28,3 +28,14 @@ pub spec fn is_in_reach(
     and (moved - leaving * period).abs() <= drift + slack
     and (moved - arriving * period).abs() <= drift + slack
 }
+
+// Says that the vector of joint velocities is as long as the starting speed, to within 2 parts in
+// 1e8. A speed under 1e-150 may count as zero.
+pub spec fn has_speed(velocities: [F64], speed: F64) -> Bool {
+  (squares(velocities).sqrt() - speed).abs() <= 2e-8 * speed + 1e-150
+}
+
+pub spec fn squares(numbers: [F64]) -> F64 {
+  last = numbers.last() else return 0.0
+  squares(numbers[..numbers.size - 1]) + last * last
+}
