@@ -46,15 +46,15 @@ const same_place = 1e-9
 // Returns the numbers of the first and last waypoint of each leg. Each leg starts where the one
 // before it ends, and the arm moves on all of them.
 pub fn leg_ends(route: Route) -> List<(Size, Size)> {
-  claim every ends in result { ends.0 <= ends.1 < route.waypoint_count }
+  claim every ends in result { ends.0 < ends.1 < route.waypoint_count }
 
   var is_stop = List.filled(route.waypoint_count, false)
   for stop in route.stops { is_stop[stop] = true }
   is_stop[route.waypoint_count - 1] = true
 
   var ends = List<(Size, Size)>(), first: Size = 0, previous_stop: Size = 0
-  for last, is_end in is_stop {
-    if not is_end { continue }
+  for last in 1..route.waypoint_count {
+    if not is_stop[last] { continue }
 
     // A stop at a repeat of the one before needs no leg. But near repeats can add up, so it also
     // has to be a repeat of the waypoint at which the arm is resting.

@@ -45,6 +45,14 @@ pub fn time_leg(take spans: List<Span>, limits: [JointLimits], start_speed: F64)
     fails Refusal {
   require every span in spans { span.cubics.size == limits.size }
   claim if succeeds { has_joints(result, limits.size) }
+  claim if fails :start_too_fast(_) { start_speed > 0.0 }
+  claim if max_start_speed(old spans, limits) returns most {
+    if start_speed > most * (1.0 + 1e-8) {
+      fails :start_too_fast(named) and identical(named, most)
+    } else {
+      never fails :start_too_fast(_)
+    }
+  }
 
   var leg = divide(spans, limits)
   fastest_pace = pass_backward(edit leg, limits)
@@ -56,6 +64,14 @@ pub fn time_leg(take spans: List<Span>, limits: [JointLimits], start_speed: F64)
   pass_forward(edit leg, limits, min(start_speed * start_speed, fastest_pace))
   if leg.any(timed => timed.steps.any(step => not is_precise(step.exit))) { fail :out_of_range }
   leg
+}
+
+// Returns the speed from which the arm can just brake for all of a leg. Only claims call this.
+pub fn max_start_speed(spans: [Span], limits: [JointLimits]) -> F64 fails Refusal {
+  require every span in spans { span.cubics.size == limits.size }
+
+  var leg = divide(spans, limits)
+  pass_backward(edit leg, limits).sqrt()
 }
 
 // A pace that has overflowed, or lost digits by underflowing, can't be trusted to keep a limit.

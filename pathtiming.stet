@@ -7,7 +7,7 @@ import ./check
 import ./request { Counts, Refusal, Request, Route }
 import ./rules
 import ./sampling
-import ./schedule { Schedule }
+import ./schedule { Schedule, max_start_speed }
 import ./stretches as naming { Stretch }
 
 pub data Summary {
@@ -60,6 +60,22 @@ export fn time_path(
   // The arm starts at the speed that was asked for. So with the two claims above, a start is only
   // accepted along with a motion that keeps the limits from it.
   claim if succeeds { rules.has_speed(velocities[..joints], request.start_speed) }
+
+  // A start is refused as too fast just when it's over a speed that depends only on the path and
+  // the limits, and the refusal names that speed.
+  claim if Route.of_request(request) returns path {
+    if max_start_speed(path, request.limits) returns most {
+      if request.start_speed > most * (1.0 + 1e-8) {
+        fails :start_too_fast(named) and identical(named, most)
+      } else {
+        never fails :start_too_fast(_)
+      }
+    }
+  }
+
+  // A start from rest is never too fast, and a stop at the first waypoint rules out any other.
+  claim if fails :start_too_fast(_) { request.start_speed > 0.0 }
+  claim if request.stops.has(0) and request.start_speed > 0.0 { fails }
 
   // The first and last samples are the path's ends, bit for bit, and the arm ends at rest.
   claim if succeeds { result.counts.samples >= 2 }

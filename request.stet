@@ -75,7 +75,9 @@ pub type Route {
 
 pub fn Route.of_request(request: Request) -> Route fails Refusal {
   claim if succeeds {
-    identical(result.angles, request.waypoints) and result.joint_count == request.limits.size
+    identical(result.angles, request.waypoints)
+      and result.joint_count == request.limits.size
+      and result.stops == request.stops
   }
 
   Request { waypoints: angles, limits, stops, period, start_speed } = request

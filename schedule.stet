@@ -2,7 +2,7 @@
 
 import ./curve
 import ./passes { TimedSpan }
-import ./request { Refusal, Request, Route }
+import ./request { JointLimits, Refusal, Request, Route }
 
 // The arm waits at a leg's end for what's left of the last period, so a sample falls on each stop.
 pub data Leg { spans: List<TimedSpan>, last_waypoint: Size, periods: Size }
@@ -17,6 +17,14 @@ const max_periods = 1 << 47
 pub fn Schedule.of_route(route: Route, request: Request) -> Schedule fails Refusal {
   require route.joint_count == request.limits.size
   claim if succeeds { result.is_for(route) }
+  claim if route.stops.has(0) and request.start_speed > 0.0 { fails }
+  claim if max_start_speed(route, request.limits) returns most {
+    if request.start_speed > most * (1.0 + 1e-8) {
+      fails :start_too_fast(named) and identical(named, most)
+    } else {
+      never fails :start_too_fast(_)
+    }
+  }
 
   ends = curve.leg_ends(route)
   is_held = ends.is_empty() or route.stops.any(stop => stop < ends[0].1)
@@ -33,6 +41,16 @@ pub fn Schedule.of_route(route: Route, request: Request) -> Schedule fails Refus
   }
 
   Schedule { legs, periods: total }
+}
+
+// Returns the speed from which the arm can just brake for the first leg, or zero if it has to be at
+// rest before it sets off. Only claims call this.
+pub fn max_start_speed(route: Route, limits: [JointLimits]) -> F64 fails Refusal {
+  require route.joint_count == limits.size
+
+  (first, last) = curve.leg_ends(route).first() else return 0.0
+  if route.stops.any(stop => stop < last) { return 0.0 }
+  passes.max_start_speed(curve.fit(route, first, last), limits)
 }
 
 pub spec fn Schedule.is_for(self, route: Route) -> Bool {
