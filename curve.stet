@@ -47,6 +47,21 @@ const same_place = 1e-9
 // before it ends, and the arm moves on all of them.
 pub fn leg_ends(route: Route) -> List<(Size, Size)> {
   claim every ends in result { ends.0 < ends.1 < route.waypoint_count }
+  claim every i, ends in result { ends.0 == reached(result[..i]) }
+
+  // No leg runs through a stop, other than a repeat of its start. Once the legs are done, so is the
+  // path.
+  claim every ends in result {
+    every stop in route.stops {
+      if ends.0 <= stop < ends.1 { route.is_repeat(ends.0, stop) }
+    }
+  }
+
+  claim every stop in route.stops {
+    if stop >= reached(result) { route.is_repeat(reached(result), stop) }
+  }
+
+  claim route.is_repeat(reached(result), route.waypoint_count - 1)
 
   var is_stop = List.filled(route.waypoint_count, false)
   for stop in route.stops { is_stop[stop] = true }
@@ -54,6 +69,11 @@ pub fn leg_ends(route: Route) -> List<(Size, Size)> {
 
   var ends = List<(Size, Size)>(), first: Size = 0, previous_stop: Size = 0
   for last in 1..route.waypoint_count {
+    invariant first == reached(ends) and first <= previous_stop < last
+    invariant every stop in first..last {
+      if is_stop[stop] { route.is_repeat(first, stop) }
+    }
+
     if not is_stop[last] { continue }
 
     // A stop at a repeat of the one before needs no leg. But near repeats can add up, so it also
@@ -70,6 +90,11 @@ pub fn leg_ends(route: Route) -> List<(Size, Size)> {
   ends
 }
 
+// Returns the waypoint at which some legs leave the arm.
+pub spec fn reached(legs: [(Size, Size)]) -> Int {
+  if legs.last() is some(ends) { ends.1 } else { 0 }
+}
+
 // Returns the first of the repeats that lead up to waypoint `last`, looking back as far as `first`.
 fn arrival(route: Route, first: Size, last: Size) -> Size {
   require first <= last < route.waypoint_count
@@ -81,6 +106,7 @@ fn arrival(route: Route, first: Size, last: Size) -> Size {
 
 fn is_same_place(route: Route, one: Size, other: Size) -> Bool {
   require one < route.waypoint_count, other < route.waypoint_count
+  claim if result { route.is_repeat(one, other) }
 
   distance(route, one, other) < same_place
 }
@@ -231,10 +257,38 @@ fn straight_spans(route: Route, first: Size, last: Size) -> List<Span> {
 
 fn distance(route: Route, from: Size, to: Size) -> F64 {
   require from < route.waypoint_count, to < route.waypoint_count
+  claim if result < same_place {
+    every joint, angle in route.waypoint(from) {
+      (route.waypoint(to)[joint] - angle).abs() <= 1.01e-9
+    }
+  }
 
   var sum = 0.0
-  for joint, angle in route.waypoint(from) { sum += (route.waypoint(to)[joint] - angle).powi(2) }
+  for joint, angle in route.waypoint(from) {
+    invariant not sum < 0.0
+    invariant if sum.sqrt() < same_place {
+      every done in 0..joint {
+        (route.waypoint(to)[done] - route.waypoint(from)[done]).abs() <= 1.01e-9
+      }
+    }
+
+    change = route.waypoint(to)[joint] - angle
+    prove if (sum + change * change).sqrt() < same_place {
+      sum.sqrt() < same_place and change.abs() <= 1.01e-9
+    } by {
+      short_parts(sum, change)
+    }
+
+    sum += change * change
+  }
+
   sum.sqrt()
+}
+
+proof fn short_parts(sum: F64, change: F64) {
+  require not sum < 0.0, (sum + change * change).sqrt() < same_place
+  claim sum.sqrt() < same_place
+  claim change.abs() <= 1.01e-9
 }
 
 // Bends one joint's straight lines so that its slope and its bend are continuous. The slopes at the

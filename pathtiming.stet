@@ -30,6 +30,7 @@ export fn time_path(
   edit stretches: [Stretch],
 ) -> Summary fails Refusal {
   spec joints = request.limits.size
+  spec waypoint_count = request.waypoints.size / max(joints, 1)
 
   claim terminates
 
@@ -88,6 +89,20 @@ export fn time_path(
     }
   }
 
+  // The arm rests at each stop, or at a repeat of it. If that's also a repeat of the last waypoint,
+  // the last sample may stand for it.
+  claim if succeeds {
+    every stop in request.stops {
+      any waypoint in 0..waypoint_count {
+        rules.is_repeat(request.waypoints, joints, waypoint, stop)
+          and (rules.is_repeat(request.waypoints, joints, waypoint, waypoint_count - 1)
+            or any sample in 0..result.counts.samples {
+              rules.rests_at(request, positions, velocities, sample, waypoint)
+            })
+      }
+    }
+  }
+
   // Each stretch names one of the arm's joints.
   claim if succeeds {
     every stretch in stretches[..result.counts.stretches] { 0 <= stretch.joint < joints }
@@ -117,6 +132,14 @@ export fn time_path(
   }
 
   prove identical(velocities[..joints], states[..joints].map(state => state.velocity))
+
+  prove waypoint_count == route.waypoint_count
+  prove every number, leg in schedule.legs {
+    sample = sampling.ticks(schedule.legs[..number])
+    0 <= sample < counts.samples
+      and (leg.start_speed != 0.0
+        or rules.rests_at(request, positions, velocities, sample, leg.first_waypoint))
+  }
 
   stretches[..named.size].copy_from(named)
   Summary { counts, max_deviation: schedule.max_deviation() }

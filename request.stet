@@ -1,5 +1,7 @@
 // What the planner asks for, and the reasons that a request can be refused.
 
+import ./rules
+
 // Speeds are in radians per second, and accelerations in radians per second squared. Each limit
 // applies in both directions.
 pub data JointLimits { max_speed: F64, max_acceleration: F64 }
@@ -106,6 +108,10 @@ pub fn Route.waypoint(self, number: Size) -> [F64] {
   require number < @waypoint_count
 
   @angles[number * @joint_count..(number + 1) * @joint_count]
+}
+
+pub spec fn Route.is_repeat(self, one: Int, other: Int) -> Bool {
+  rules.is_repeat(@angles, @joint_count, one, other)
 }
 
 fn JointLimits.is_usable(self) -> Bool {

@@ -39,3 +39,36 @@ pub spec fn squares(numbers: [F64]) -> F64 {
   last = numbers.last() else return 0.0
   squares(numbers[..numbers.size - 1]) + last * last
 }
+
+// Returns the numbers of one waypoint or one sample.
+pub spec fn row(numbers: [F64], joints: Int, number: Int) -> [F64] {
+  is_there = 0 <= number * joints <= (number + 1) * joints <= numbers.size
+  if is_there { numbers[number * joints..(number + 1) * joints] } else { [] }
+}
+
+// Says that two waypoints count as one. The extra 1% is for rounding.
+pub spec fn is_repeat(waypoints: [F64], joints: Int, one: Int, other: Int) -> Bool {
+  opaque
+
+  (from, to) = (row(waypoints, joints, one), row(waypoints, joints, other))
+  one == other
+    or (from.size == to.size == joints
+      and every joint in 0..joints { (to[joint] - from[joint]).abs() <= 1.01e-9 })
+}
+
+// Says that a sample is exactly at a waypoint, with every joint at rest.
+pub spec fn rests_at(
+  request: Request,
+  positions: [F64],
+  velocities: [F64],
+  sample: Int,
+  waypoint: Int,
+) -> Bool {
+  joints = request.limits.size
+  (angles, at) = (row(request.waypoints, joints, waypoint), sample * joints)
+  angles.size == joints
+    and 0 <= at <= min(positions.size, velocities.size) - joints
+    and every joint, angle in angles {
+      identical(positions[at + joint], angle) and velocities[at + joint] == 0.0
+    }
+}

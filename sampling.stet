@@ -21,27 +21,65 @@ pub fn sample(schedule: Schedule, route: Route, period: F64) -> List<State> {
       and last.velocity == 0.0
   }
 
+  claim every number, leg in schedule.legs {
+    sets_off(
+      result,
+      ticks(schedule.legs[..number]) * joints,
+      route.waypoint(leg.first_waypoint),
+      leg,
+    )
+  }
+
   var states = List<State>()
   if schedule.periods == 0 { add_rest(edit states, route.waypoint(0)) }
   for number, leg in schedule.legs {
-    invariant states.size
-      == (Int(schedule.periods == 0) + schedule.legs[..number].sum(done => done.periods)) * joints
+    invariant states.size == (Int(schedule.periods == 0) + ticks(schedule.legs[..number])) * joints
+    invariant if schedule.periods == 0 {
+      every joint in 0..joints { identical(states[joint].position, route.angles[joint]) }
+    }
 
-    add_leg(edit states, leg, route.waypoint(leg.last_waypoint), period)
+    invariant every i, done in schedule.legs[..number] {
+      sets_off(
+        states,
+        ticks(schedule.legs[..i]) * joints,
+        route.waypoint(done.first_waypoint),
+        done,
+      )
+    }
+
+    (start, end) = (route.waypoint(leg.first_waypoint), route.waypoint(leg.last_waypoint))
+    add_leg(edit states, leg, start, end, period)
   }
 
   add_rest(edit states, route.waypoint(route.waypoint_count - 1))
+  prove if schedule.legs.size > 0 {
+    schedule.periods > 0
+      and schedule.legs[0].first_waypoint == 0
+      and sets_off(states, 0, route.waypoint(0), schedule.legs[0])
+  }
 
-  // The curve's own first angle could differ in the sign of a zero.
-  for joint, angle in route.waypoint(0) { states[joint].position = angle }
   states
 }
 
-// Adds a sample for each of a leg's periods. Its end is the first sample of whatever follows.
-fn add_leg(edit states: List<State>, leg: Leg, end: [F64], period: F64) {
-  proved require has_joints(leg.spans, end.size)
-  claim states.size == old states.size + leg.periods * end.size
+pub spec fn ticks(legs: [Leg]) -> Int { legs.sum(leg => leg.periods) }
 
+// Says that the sample which begins at index `at` has a leg's first angles, and is at rest if the
+// leg starts that way.
+pub spec fn sets_off(states: [State], at: Int, angles: [F64], leg: Leg) -> Bool {
+  0 <= at <= states.size - angles.size and every joint, angle in angles {
+    identical(states[at + joint].position, angle)
+      and (leg.start_speed != 0.0 or states[at + joint].velocity == 0.0)
+  }
+}
+
+// Adds a sample for each of a leg's periods. Its end is the first sample of whatever follows.
+fn add_leg(edit states: List<State>, leg: Leg, start: [F64], end: [F64], period: F64) {
+  proved require has_joints(leg.spans, end.size) and start.size == end.size and leg.periods > 0
+  claim states.size == old states.size + leg.periods * end.size
+  claim every at, state in old states { identical(states[at], state) }
+  claim sets_off(states, old states.size, start, leg)
+
+  first = states.size
   var tick = 0, start_time = 0.0
   for timed in leg.spans {
     for step in timed.steps {
@@ -59,6 +97,13 @@ fn add_leg(edit states: List<State>, leg: Leg, end: [F64], period: F64) {
 
   // Rounding can put the last tick at the very moment that the arm arrives.
   for _ in tick..leg.periods { add_rest(edit states, end) }
+
+  // The curve gives these same numbers, apart from the sign of a zero. Setting them makes a stop
+  // exact without relying on its arithmetic.
+  for joint, angle in start {
+    states[first + joint].position = angle
+    if leg.start_speed == 0.0 { states[first + joint].velocity = 0.0 }
+  }
 }
 
 fn state_of(cubic: Cubic, motion: Motion) -> State {
@@ -73,6 +118,7 @@ fn state_of(cubic: Cubic, motion: Motion) -> State {
 
 fn add_rest(edit states: List<State>, angles: [F64]) {
   claim states.size == old states.size + angles.size
+  claim every at, state in old states { identical(states[at], state) }
   claim every joint, angle in angles {
     added = states[old states.size + joint]
     identical(added.position, angle) and added.velocity == 0.0

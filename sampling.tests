@@ -60,6 +60,12 @@ test "the ends are exact when there are stops at near repeats of them" {
   expect states[0].position == 0.0 and states.last() == at_rest(1.0 + 1e-12)
 }
 
+test "stops at near repeats are made at the first of them, bit for bit" {
+  job = Job { ..unit_job(1, [1.0, -0.0, 1e-12, -1.0]), stops: [2, 1], period: 0.3 }
+  stop = states_of(job)[7]
+  expect (stop.position.bits(), stop.velocity) == (F64(-0.0).bits(), 0.0)
+}
+
 test "a period that divides the duration, to within rounding, loses no sample" {
   job = unit_job(1, [0.0, 1.0])
   [leg] =

@@ -5,7 +5,13 @@ import ./passes { TimedSpan }
 import ./request { JointLimits, Refusal, Request, Route }
 
 // The arm waits at a leg's end for what's left of the last period, so a sample falls on each stop.
-pub data Leg { spans: List<TimedSpan>, last_waypoint: Size, periods: Size }
+pub data Leg {
+  spans: List<TimedSpan>,
+  first_waypoint: Size,
+  last_waypoint: Size,
+  start_speed: F64,
+  periods: Size,
+}
 
 // There are no legs if the arm doesn't move.
 pub type Schedule { pub readonly legs: List<Leg>, pub readonly periods: Size }
@@ -15,8 +21,12 @@ pub type Schedule { pub readonly legs: List<Leg>, pub readonly periods: Size }
 const max_periods = 1 << 47
 
 pub fn Schedule.of_route(route: Route, request: Request) -> Schedule fails Refusal {
-  require route.joint_count == request.limits.size
+  require route.joint_count == request.limits.size, request.start_speed >= 0.0
   claim if succeeds { result.is_for(route) }
+  claim if succeeds {
+    every stop in route.stops { result.makes_stop(route, stop) }
+  }
+
   claim if route.stops.has(0) and request.start_speed > 0.0 { fails }
   claim if max_start_speed(route, request.limits) returns most {
     if request.start_speed > most * (1.0 + 1e-8) {
@@ -32,11 +42,25 @@ pub fn Schedule.of_route(route: Route, request: Request) -> Schedule fails Refus
 
   var legs = List<Leg>(), total = 0
   for number, (first, last) in ends {
+    invariant legs.size == number
+    invariant every i, leg in legs {
+      (leg.first_waypoint, leg.last_waypoint) == ends[i]
+        and (leg.start_speed == 0.0 or (i == 0 and not is_held))
+    }
+
+    invariant every stop in route.stops {
+      if stop < reached(legs) {
+        any leg in legs {
+          leg.start_speed == 0.0 and route.is_repeat(leg.first_waypoint, stop)
+        }
+      }
+    }
+
     start_speed = if number == 0 { request.start_speed } else { 0.0 }
     spans = passes.time_leg(curve.fit(route, first, last), request.limits, start_speed)
     wanted = max((duration(spans) / request.period).ceil(), 1.0)
     periods = wanted.to_int(0, max_periods - total) else fail :out_of_range
-    legs.push(Leg { spans, last_waypoint: last, periods })
+    legs.push(Leg { spans, first_waypoint: first, last_waypoint: last, start_speed, periods })
     total += periods
   }
 
@@ -54,9 +78,25 @@ pub fn max_start_speed(route: Route, limits: [JointLimits]) -> F64 fails Refusal
 }
 
 pub spec fn Schedule.is_for(self, route: Route) -> Bool {
-  every leg in @legs {
-    passes.has_joints(leg.spans, route.joint_count) and leg.last_waypoint < route.waypoint_count
+  every number, leg in @legs {
+    passes.has_joints(leg.spans, route.joint_count)
+      and leg.first_waypoint == reached(@legs[..number])
+      and leg.first_waypoint < leg.last_waypoint < route.waypoint_count
+      and leg.periods > 0
   }
+}
+
+// Returns the waypoint at which some legs leave the arm.
+pub spec fn reached(legs: [Leg]) -> Int {
+  if legs.last() is some(leg) { leg.last_waypoint } else { 0 }
+}
+
+// Says that a leg sets off from rest at a stop, or else that the path ends there.
+pub spec fn Schedule.makes_stop(self, route: Route, stop: Int) -> Bool {
+  end = reached(@legs)
+  (any leg in @legs {
+    leg.start_speed == 0.0 and route.is_repeat(leg.first_waypoint, stop)
+  }) or (route.is_repeat(end, stop) and route.is_repeat(end, route.waypoint_count - 1))
 }
 
 // There's a sample for each of the path's ends, even if the arm doesn't move.
