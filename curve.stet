@@ -48,6 +48,7 @@ const same_place = 1e-9
 pub fn leg_ends(route: Route) -> List<(Size, Size)> {
   claim every ends in result { ends.0 < ends.1 < route.waypoint_count }
   claim every i, ends in result { ends.0 == reached(result[..i]) }
+  claim every ends in result { moves(route, ends.0, ends.1) }
 
   // No leg runs through a stop, other than a repeat of its start. Once the legs are done, so is the
   // path.
@@ -95,9 +96,36 @@ pub spec fn reached(legs: [(Size, Size)]) -> Int {
   if legs.last() is some(ends) { ends.1 } else { 0 }
 }
 
+// Says that a leg is more than the repeats of its last waypoint.
+pub spec fn moves(route: Route, first: Int, last: Int) -> Bool {
+  0 <= first <= last < route.waypoint_count
+    and any number in first..last { not is_same_place(route, number, last) }
+}
+
+// Says that spans lead from one waypoint to another, in order and with no gap.
+pub spec fn joins(spans: [Span], first: Int, last: Int) -> Bool {
+  spans.size > 0
+    and spans[0].from_waypoint == first
+    and spans[spans.size - 1].to_waypoint == last
+    and (every span in spans { span.from_waypoint < span.to_waypoint <= last })
+    and every i in 1..spans.size { follows(spans[i - 1], spans[i]) }
+}
+
+pub spec fn follows(before: Span, after: Span) -> Bool {
+  before.from_waypoint <= after.from_waypoint <= before.to_waypoint <= after.to_waypoint
+}
+
+pub spec fn have_same_ends(spans: [Span], others: [Span]) -> Bool {
+  spans.size == others.size and every i, span in spans {
+    span.from_waypoint == others[i].from_waypoint and span.to_waypoint == others[i].to_waypoint
+  }
+}
+
 // Returns the first of the repeats that lead up to waypoint `last`, looking back as far as `first`.
 fn arrival(route: Route, first: Size, last: Size) -> Size {
   require first <= last < route.waypoint_count
+  claim first <= result <= last
+  claim (result > first) == moves(route, first, last)
 
   var number = last
   while number > first and is_same_place(route, number - 1, last) { number -= 1 }
@@ -116,6 +144,8 @@ fn is_same_place(route: Route, one: Size, other: Size) -> Bool {
 pub fn fit(route: Route, first: Size, last: Size) -> List<Span> {
   require first <= last < route.waypoint_count
   claim every span in result { span.cubics.size == route.joint_count }
+
+  claim if moves(route, first, last) { joins(result, first, last) }
 
   // No span strays beyond the leg's allowance. One that has overflowed gives NaN, and is refused
   // when it's timed.
@@ -138,11 +168,16 @@ const halving_share = 0.75
 
 // Returns a spline that's within `allowed` of the lines, by halving those that it strays from.
 fn tighten(take lines: List<Span>, joint_count: Size, allowed: F64) -> List<Span> {
+  spec first = if (old lines).first() is some(line) { line.from_waypoint } else { 0 }
+  spec last = if (old lines).last() is some(line) { line.to_waypoint } else { 0 }
+
   require every line in lines { line.cubics.size == joint_count }
   require not allowed < 0.0
   claim every span in result {
     span.cubics.size == joint_count and not span.max_deviation() > allowed
   }
+
+  claim if joins(old lines, first, last) { joins(result, first, last) }
 
   near = halving_share * allowed
   prove allowed.is_nan() or near <= allowed
@@ -151,6 +186,7 @@ fn tighten(take lines: List<Span>, joint_count: Size, allowed: F64) -> List<Span
     // A span strays by no more than its length, so the halving soon ends. The proof only uses that
     // each pass adds a span.
     decreases Size.max_items() - lines.size
+    invariant if joins(old lines, first, last) { joins(lines, first, last) }
 
     spans = spline(lines, joint_count, allowed)
     if not spans.any(span => span.max_deviation() > allowed) { return spans }
@@ -158,6 +194,11 @@ fn tighten(take lines: List<Span>, joint_count: Size, allowed: F64) -> List<Span
     var finer = List<Span>()
     for i, line in lines {
       invariant finer.size >= i + Int(any done in 0..i { spans[done].max_deviation() > allowed })
+      invariant i > 0 or finer.is_empty()
+      invariant if i > 0 and joins(lines, first, last) {
+        joins(finer, first, lines[i - 1].to_waypoint)
+          and finer[finer.size - 1].from_waypoint == lines[i - 1].from_waypoint
+      }
 
       if spans[i].max_deviation() > near { finer.extend(line.halves()) } else { finer.push(line) }
     }
@@ -172,6 +213,7 @@ const rounding_share = 1e-14
 fn spline(lines: [Span], joint_count: Size, allowed: F64) -> List<Span> {
   require every line in lines { line.cubics.size == joint_count }
   claim result.size == lines.size and every span in result { span.cubics.size == joint_count }
+  claim have_same_ends(result, lines)
 
   var spans = copy lines
   for joint in 0..joint_count { smooth(edit spans, joint) }
@@ -233,12 +275,16 @@ fn offset(before: Span, after: Span) -> F64 {
 fn straight_spans(route: Route, first: Size, last: Size) -> List<Span> {
   require first <= last < route.waypoint_count
   claim every span in result { span.cubics.size == route.joint_count }
+  claim if moves(route, first, last) { joins(result, first, last) }
 
   // The leg ends exactly at `last`, so the repeats that lead up to it are left out.
   end = arrival(route, first, last)
 
   var spans = List<Span>(), from = first
-  for next in first + 1..=end {
+  for next in first + 1..end + 1 {
+    invariant if spans.is_empty() { from == first } else { joins(spans, first, from) }
+    invariant if next > end and end > first { from == last and spans.size > 0 } else { from < next }
+
     to = if next == end { last } else { next }
     length = distance(route, from, to)
     if next < end and length < same_place { continue }
@@ -296,6 +342,7 @@ proof fn short_parts(sum: F64, change: F64) {
 fn smooth(edit spans: [Span], joint: Size) {
   require every span in spans { joint < span.cubics.size }
   claim every i in 0..spans.size { spans[i].cubics.size == (old spans)[i].cubics.size }
+  claim have_same_ends(spans, old spans)
 
   if spans.is_empty() { return }
 

@@ -31,6 +31,18 @@ pub spec fn has_joints(leg: [TimedSpan], count: Int) -> Bool {
   every timed in leg { timed.span.cubics.size == count }
 }
 
+// Says that a leg has just these spans, each with some steps.
+pub spec fn is_timing_of(leg: [TimedSpan], spans: [Span]) -> Bool {
+  leg.size == spans.size
+    and every i, timed in leg { identical(timed.span, spans[i]) and timed.steps.size > 0 }
+}
+
+spec fn has_same_spans(leg: [TimedSpan], other: [TimedSpan]) -> Bool {
+  leg.size == other.size and every i, timed in leg {
+    identical(timed.span, other[i].span) and timed.steps.size == other[i].steps.size
+  }
+}
+
 // A step is held to its worst point, so it loses time in proportion to how much changes over it.
 // With this many steps to a leg and to a turn, the loss is well under 1%.
 const steps_per_leg = 500.0
@@ -44,7 +56,10 @@ const start_tolerance = 1e-8
 pub fn time_leg(take spans: List<Span>, limits: [JointLimits], start_speed: F64) -> List<TimedSpan>
     fails Refusal {
   require every span in spans { span.cubics.size == limits.size }
-  claim if succeeds { has_joints(result, limits.size) }
+  claim if succeeds {
+    has_joints(result, limits.size) and is_timing_of(result, old spans)
+  }
+
   claim if fails :start_too_fast(_) { start_speed > 0.0 }
   claim if max_start_speed(old spans, limits) returns most {
     if start_speed > most * (1.0 + 1e-8) {
@@ -81,7 +96,9 @@ fn is_precise(pace: F64) -> Bool {
 
 fn divide(take spans: List<Span>, limits: [JointLimits]) -> List<TimedSpan> fails Refusal {
   require every span in spans { span.cubics.size == limits.size }
-  claim if succeeds { has_joints(result, limits.size) }
+  claim if succeeds {
+    has_joints(result, limits.size) and is_timing_of(result, old spans)
+  }
 
   leg_length = spans.sum(span => span.length)
   var leg = List<TimedSpan>()
@@ -127,7 +144,7 @@ fn turn(span: Span, limits: [JointLimits]) -> F64 {
 // ahead, and returns that pace for the leg's start.
 fn pass_backward(edit leg: [TimedSpan], limits: [JointLimits]) -> F64 {
   proved require has_joints(leg, limits.size)
-  claim has_joints(leg, limits.size)
+  claim has_joints(leg, limits.size) and has_same_spans(leg, old leg)
 
   var constraints = Constraints.new(), pace = 0.0
   for edit timed in reverse leg {
@@ -144,7 +161,7 @@ fn pass_backward(edit leg: [TimedSpan], limits: [JointLimits]) -> F64 {
 // Accelerates as hard as the joints allow, within the exits that the backward pass set.
 fn pass_forward(edit leg: [TimedSpan], limits: [JointLimits], start_pace: F64) {
   proved require has_joints(leg, limits.size)
-  claim has_joints(leg, limits.size)
+  claim has_joints(leg, limits.size) and has_same_spans(leg, old leg)
 
   var constraints = Constraints.new(), pace = start_pace
   for edit timed in leg {

@@ -108,6 +108,24 @@ export fn time_path(
     every stretch in stretches[..result.counts.stretches] { 0 <= stretch.joint < joints }
   }
 
+  // The stretches cover the path, up to its last waypoint or a repeat of that. There are only none
+  // if the first waypoint is such a repeat.
+  claim if succeeds {
+    any end in 0..waypoint_count {
+      rules.lead_to(stretches[..result.counts.stretches], end)
+        and rules.is_repeat(request.waypoints, joints, end, waypoint_count - 1)
+    }
+  }
+
+  // They last until the last sample.
+  claim if succeeds {
+    if stretches[..result.counts.stretches].last() is some(last) {
+      identical(last.end_time, F64(result.counts.samples - 1) * request.period)
+    } else {
+      result.counts.samples == 2
+    }
+  }
+
   route = Route.of_request(request)
   schedule = Schedule.of_route(route, request)
   named = naming.find(schedule, request.limits, request.period)

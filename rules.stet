@@ -2,6 +2,7 @@
 // and share nothing with the code that they judge.
 
 import ./request { JointLimits, Request }
+import ./stretches { Stretch }
 
 // Says that a joint can make a move in one period, within its limits, given its velocities at both
 // ends. `at` is the index in the outputs at which it arrives.
@@ -70,5 +71,20 @@ pub spec fn rests_at(
     and 0 <= at <= min(positions.size, velocities.size) - joints
     and every joint, angle in angles {
       identical(positions[at + joint], angle) and velocities[at + joint] == 0.0
+    }
+}
+
+// Says that stretches lead from time 0 and waypoint 0 to waypoint `end`. Each starts when the one
+// before it ends, and their waypoints are in order, with none left out.
+pub spec fn lead_to(stretches: [Stretch], end: Int) -> Bool {
+  first = stretches.first() else return end == 0
+  first.start_time == 0.0
+    and first.from_waypoint == 0
+    and stretches[stretches.size - 1].to_waypoint == end
+    and (every stretch in stretches { 0 <= stretch.from_waypoint < stretch.to_waypoint <= end })
+    and every i in 1..stretches.size {
+      (before, after) = (stretches[i - 1], stretches[i])
+      identical(after.start_time, before.end_time)
+        and before.from_waypoint <= after.from_waypoint <= before.to_waypoint <= after.to_waypoint
     }
 }

@@ -27,6 +27,10 @@ pub fn Schedule.of_route(route: Route, request: Request) -> Schedule fails Refus
     every stop in route.stops { result.makes_stop(route, stop) }
   }
 
+  claim if succeeds {
+    route.is_repeat(reached(result.legs), route.waypoint_count - 1)
+  }
+
   claim if route.stops.has(0) and request.start_speed > 0.0 { fails }
   claim if max_start_speed(route, request.limits) returns most {
     if request.start_speed > most * (1.0 + 1e-8) {
@@ -43,6 +47,10 @@ pub fn Schedule.of_route(route: Route, request: Request) -> Schedule fails Refus
   var legs = List<Leg>(), total = 0
   for number, (first, last) in ends {
     invariant legs.size == number
+    invariant every leg in legs {
+      passes.has_joints(leg.spans, route.joint_count) and leg.is_whole() and leg.periods > 0
+    }
+
     invariant every i, leg in legs {
       (leg.first_waypoint, leg.last_waypoint) == ends[i]
         and (leg.start_speed == 0.0 or (i == 0 and not is_held))
@@ -57,14 +65,42 @@ pub fn Schedule.of_route(route: Route, request: Request) -> Schedule fails Refus
     }
 
     start_speed = if number == 0 { request.start_speed } else { 0.0 }
-    spans = passes.time_leg(curve.fit(route, first, last), request.limits, start_speed)
-    wanted = max((duration(spans) / request.period).ceil(), 1.0)
-    periods = wanted.to_int(0, max_periods - total) else fail :out_of_range
-    legs.push(Leg { spans, first_waypoint: first, last_waypoint: last, start_speed, periods })
-    total += periods
+    leg = Leg.between(route, request, first, last, start_speed)
+    if leg.periods > max_periods - total { fail :out_of_range }
+    total += leg.periods
+    legs.push(leg)
   }
 
   Schedule { legs, periods: total }
+}
+
+fn Leg.between(route: Route, request: Request, first: Size, last: Size, start_speed: F64) -> Leg
+    fails Refusal {
+  require route.joint_count == request.limits.size, first < last < route.waypoint_count
+  proved require curve.moves(route, first, last)
+  claim if succeeds {
+    passes.has_joints(result.spans, route.joint_count) and result.is_whole() and result.periods > 0
+  }
+
+  claim if succeeds {
+    (result.first_waypoint, result.last_waypoint) == (first, last)
+      and identical(result.start_speed, start_speed)
+  }
+
+  claim if fails :start_too_fast(_) { start_speed > 0.0 }
+  claim if passes.max_start_speed(curve.fit(route, first, last), request.limits) returns most {
+    if start_speed > most * (1.0 + 1e-8) {
+      fails :start_too_fast(named) and identical(named, most)
+    } else {
+      never fails :start_too_fast(_)
+    }
+  }
+
+  spans = passes.time_leg(curve.fit(route, first, last), request.limits, start_speed)
+  prove identical(spans.map(timed => timed.span), curve.fit(route, first, last))
+  wanted = max((duration(spans) / request.period).ceil(), 1.0)
+  periods = wanted.to_int(0, max_periods) else fail :out_of_range
+  Leg { spans, first_waypoint: first, last_waypoint: last, start_speed, periods }
 }
 
 // Returns the speed from which the arm can just brake for the first leg, or zero if it has to be at
@@ -83,7 +119,16 @@ pub spec fn Schedule.is_for(self, route: Route) -> Bool {
       and leg.first_waypoint == reached(@legs[..number])
       and leg.first_waypoint < leg.last_waypoint < route.waypoint_count
       and leg.periods > 0
+      and leg.is_whole()
   }
+}
+
+// Says that a leg's spans lead from its first waypoint to its last, and that each takes some steps.
+pub spec fn Leg.is_whole(self) -> Bool {
+  opaque
+
+  curve.joins(@spans.map(timed => timed.span), @first_waypoint, @last_waypoint)
+    and every timed in @spans { timed.steps.size > 0 }
 }
 
 // Returns the waypoint at which some legs leave the arm.
@@ -93,10 +138,9 @@ pub spec fn reached(legs: [Leg]) -> Int {
 
 // Says that a leg sets off from rest at a stop, or else that the path ends there.
 pub spec fn Schedule.makes_stop(self, route: Route, stop: Int) -> Bool {
-  end = reached(@legs)
   (any leg in @legs {
     leg.start_speed == 0.0 and route.is_repeat(leg.first_waypoint, stop)
-  }) or (route.is_repeat(end, stop) and route.is_repeat(end, route.waypoint_count - 1))
+  }) or route.is_repeat(reached(@legs), stop)
 }
 
 // There's a sample for each of the path's ends, even if the arm doesn't move.

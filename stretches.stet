@@ -6,7 +6,8 @@ import ./curve { Span }
 import ./demand { Demand }
 import ./passes { Step, has_joints }
 import ./request { JointLimits }
-import ./schedule { Schedule }
+import ./rules
+import ./schedule { Schedule, reached }
 
 // A part of the motion over which one limit of one joint keeps the arm from going faster.
 pub data Stretch {
@@ -32,17 +33,50 @@ const restricting_usage = 0.999
 const tie = 1e-6
 
 pub fn find(schedule: Schedule, limits: [JointLimits], period: F64) -> List<Stretch> {
-  proved require every leg in schedule.legs { has_joints(leg.spans, limits.size) }
-  require limits.size > 0
+  proved require every number, leg in schedule.legs {
+    has_joints(leg.spans, limits.size)
+      and leg.is_whole()
+      and leg.first_waypoint == reached(schedule.legs[..number])
+  }
+
+  require limits.size > 0, period.is_finite()
   claim every stretch in result { 0 <= stretch.joint < limits.size }
+  claim rules.lead_to(result, reached(schedule.legs))
+  claim result.is_empty() == schedule.legs.is_empty()
+  claim if result.last() is some(last) { identical(last.end_time, F64(schedule.periods) * period) }
 
   var stretches = List<Stretch>(), current: Limit? = none, ticks = 0
   for number, leg in schedule.legs {
     invariant ticks == schedule.legs[..number].sum(done => done.periods)
+    invariant stretches.is_empty() == (number == 0) and (current is none) == (number == 0)
+    invariant rules.lead_to(stretches, reached(schedule.legs[..number]))
 
+    spec spans = leg.spans.map(timed => timed.span)
     var time = 0.0
-    for timed in leg.spans {
-      for step in timed.steps {
+    for i, timed in leg.spans {
+      invariant stretches.is_empty() == (number == 0 and i == 0)
+        and (current is none) == stretches.is_empty()
+      invariant if stretches.is_empty() { time == 0.0 and ticks == 0 }
+      invariant rules.lead_to(
+        stretches,
+        if i == 0 { leg.first_waypoint } else { spans[i - 1].to_waypoint },
+      )
+      invariant if i > 0 {
+        stretches[stretches.size - 1].from_waypoint <= spans[i - 1].from_waypoint
+      }
+
+      prove identical(spans[i], timed.span)
+      spec before = if i == 0 { leg.first_waypoint } else { spans[i - 1].to_waypoint }
+      prove timed.span.from_waypoint <= before <= timed.span.to_waypoint
+      for k, step in timed.steps {
+        invariant stretches.is_empty() == (number == 0 and i == 0 and k == 0)
+          and (current is none) == stretches.is_empty()
+        invariant if stretches.is_empty() { time == 0.0 and ticks == 0 }
+        invariant rules.lead_to(stretches, if k == 0 { before } else { timed.span.to_waypoint })
+        invariant if stretches.last() is some(last) {
+          last.from_waypoint <= timed.span.from_waypoint
+        }
+
         limit = restriction(timed.span, step, limits, current)
         if current != limit {
           begin(edit stretches, limit, F64(ticks) * period + time, timed.span.from_waypoint)

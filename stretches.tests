@@ -1,4 +1,4 @@
-import ./helpers { Job, joint, planner_job, random_job, uneven_job, unit_job }
+import ./helpers { Job, PlainLeg, joint, planner_job, random_job, uneven_job, unit_job }
 import ./request { Route }
 import ./sampling
 
@@ -61,6 +61,29 @@ fn expect_covered(job: Job) {
   expect time == F64(schedule_of(job).periods) * job.period
 }
 
+test "all through a stretch, the arm is between the waypoints that it names" (seed: u32) {
+  expect_between_waypoints(each(random_job(seed), uneven_job(seed)))
+}
+
+fn expect_between_waypoints(job: Job) {
+  schedule = schedule_of(job)
+  states = sampling.sample(schedule, Route.of_request(job.request()), job.period)
+  deviation = schedule.max_deviation()
+  var sample = 0
+  for stretch in stretches_of(job) {
+    var part = PlainLeg { waypoints: [] }
+    for number in stretch.from_waypoint..=stretch.to_waypoint {
+      part.waypoints.push(copy job.waypoint(number))
+    }
+
+    while F64(sample) * job.period < stretch.end_time {
+      arm = states.chunk(sample, job.limits.size).map(state => state.position)
+      expect part.is_within(arm, deviation)
+      sample += 1
+    }
+  }
+}
+
 // A step is held to its worst point, and the steps at a change of limit are only partly at it, so a
 // few samples fall short.
 fn expect_named_joint_at_limit(take job: Job) {
@@ -98,5 +121,6 @@ test "a real arm's stretches cover its motion and name its joints, over hundreds
   set_time_limit(120s)
   job = planner_job(u32(each(0..6)), 200)
   expect_covered(job)
+  expect_between_waypoints(job)
   expect_named_joint_at_limit(job)
 }
