@@ -149,9 +149,7 @@ pub fn fit(route: Route, first: Size, last: Size) -> List<Span> {
 
   // No span strays beyond the leg's allowance. One that has overflowed gives NaN, and is refused
   // when it's timed.
-  claim every span in result {
-    not span.max_deviation() > allowance(straight_spans(route, first, last))
-  }
+  claim every span in result { not span.max_deviation() > leg_allowance(route, first, last) }
 
   var spans = straight_spans(route, first, last)
   allowed = allowance(spans)
@@ -160,6 +158,13 @@ pub fn fit(route: Route, first: Size, last: Size) -> List<Span> {
 
   // Few legs get this far, so it's faster to find the lines again than to keep a copy of them.
   tighten(straight_spans(route, first, last), route.joint_count, allowed)
+}
+
+// Only claims call this.
+pub fn leg_allowance(route: Route, first: Size, last: Size) -> F64 {
+  require first <= last < route.waypoint_count
+
+  allowance(straight_spans(route, first, last))
 }
 
 // Halving a span can push the next one over the allowance, and so on down the leg, at the cost of a

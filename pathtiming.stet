@@ -4,6 +4,7 @@
 must not panic
 
 import ./check
+import ./curve
 import ./request { Counts, Refusal, Request, Route }
 import ./rules
 import ./sampling
@@ -126,6 +127,26 @@ export fn time_path(
     }
   }
 
+  // The deviation that's reported covers every span of every leg's curve.
+  claim if succeeds {
+    path = Route.of_request(request)
+    every (first, last) in curve.leg_ends(path) {
+      every span in curve.fit(path, first, last) { span.max_deviation() <= result.max_deviation }
+    }
+  }
+
+  // It's within any clearance that all the legs' allowances are.
+  claim if succeeds {
+    path = Route.of_request(request)
+    every clearance: F64 {
+      is_enough = clearance >= 0.0 and every (first, last) in curve.leg_ends(path) {
+        curve.leg_allowance(path, first, last) <= clearance
+      }
+
+      if is_enough { result.max_deviation <= clearance }
+    }
+  }
+
   route = Route.of_request(request)
   schedule = Schedule.of_route(route, request)
   named = naming.find(schedule, request.limits, request.period)
@@ -134,6 +155,9 @@ export fn time_path(
   if counts.samples > room / route.joint_count or counts.stretches > stretches.size {
     fail :no_room(counts)
   }
+
+  max_deviation = schedule.max_deviation()
+  if max_deviation.is_nan() { fail :out_of_range }
 
   // The outputs aren't touched until nothing more can go wrong.
   states = sampling.sample(schedule, route, request.period)
@@ -160,7 +184,7 @@ export fn time_path(
   }
 
   stretches[..named.size].copy_from(named)
-  Summary { counts, max_deviation: schedule.max_deviation() }
+  Summary { counts, max_deviation }
 }
 
 // Says what a refusal means, in English.

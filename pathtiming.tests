@@ -367,6 +367,18 @@ test "a wide corner before a stop doesn't let the arm stray after it" {
   expect reported_deviation(job) == 0.125
 }
 
+test "the deviation that's reported is the widest corner's, whichever leg that's on" {
+  wide = each(0..3)
+  var job = arm_job([0.0, 0.0])
+  for leg in 0..3 {
+    (size, start) = (if leg == wide { 1.0 } else { 0.5 }, copy job.waypoint(2 * leg))
+    job.waypoints.extend([start[0] + size, start[1], start[0] + size, start[1] + size])
+    job.stops.push(2 * leg + 2)
+  }
+
+  expect reported_deviation(job) == 0.125
+}
+
 test "a start along a tiny step is refused if the arm couldn't turn within the allowance" {
   // From 0.064 rad/s, joint 1 needs more than 0.0002 rad to brake.
   job = arm_job([0.0, 0.0, 0.0, 0.0001, 2.0, 0.0])

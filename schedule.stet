@@ -31,6 +31,13 @@ pub fn Schedule.of_route(route: Route, request: Request) -> Schedule fails Refus
     route.is_repeat(reached(result.legs), route.waypoint_count - 1)
   }
 
+  claim if succeeds {
+    result.legs.size == curve.leg_ends(route).size
+      and every i, (first, last) in curve.leg_ends(route) {
+        identical(result.legs[i].curve(), curve.fit(route, first, last))
+      }
+  }
+
   claim if route.stops.has(0) and request.start_speed > 0.0 { fails }
   claim if max_start_speed(route, request.limits) returns most {
     if request.start_speed > most * (1.0 + 1e-8) {
@@ -47,6 +54,10 @@ pub fn Schedule.of_route(route: Route, request: Request) -> Schedule fails Refus
   var legs = List<Leg>(), total = 0
   for number, (first, last) in ends {
     invariant legs.size == number
+    invariant every i, leg in legs {
+      identical(leg.curve(), curve.fit(route, ends[i].0, ends[i].1))
+    }
+
     invariant every leg in legs {
       passes.has_joints(leg.spans, route.joint_count) and leg.is_whole() and leg.periods > 0
     }
@@ -87,6 +98,7 @@ fn Leg.between(route: Route, request: Request, first: Size, last: Size, start_sp
       and identical(result.start_speed, start_speed)
   }
 
+  claim if succeeds { identical(result.curve(), curve.fit(route, first, last)) }
   claim if fails :start_too_fast(_) { start_speed > 0.0 }
   claim if passes.max_start_speed(curve.fit(route, first, last), request.limits) returns most {
     if start_speed > most * (1.0 + 1e-8) {
@@ -123,11 +135,13 @@ pub spec fn Schedule.is_for(self, route: Route) -> Bool {
   }
 }
 
+pub spec fn Leg.curve(self) -> [curve.Span] { @spans.map(timed => timed.span) }
+
 // Says that a leg's spans lead from its first waypoint to its last, and that each takes some steps.
 pub spec fn Leg.is_whole(self) -> Bool {
   opaque
 
-  curve.joins(@spans.map(timed => timed.span), @first_waypoint, @last_waypoint)
+  curve.joins(@curve(), @first_waypoint, @last_waypoint)
     and every timed in @spans { timed.steps.size > 0 }
 }
 
@@ -147,6 +161,14 @@ pub spec fn Schedule.makes_stop(self, route: Route, stop: Int) -> Bool {
 pub fn Schedule.sample_count(self) -> Size { max(@periods, 1) + 1 }
 
 pub fn Schedule.max_deviation(self) -> F64 {
+  claim result.is_nan() or every leg in @legs {
+    every span in leg.curve() { span.max_deviation() <= result }
+  }
+
+  claim result.is_nan() or result == 0.0 or any leg in @legs {
+    any span in leg.curve() { span.max_deviation() == result }
+  }
+
   var deviation = 0.0
   for leg in @legs {
     for timed in leg.spans { deviation = max(deviation, timed.span.max_deviation()) }
