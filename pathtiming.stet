@@ -43,6 +43,15 @@ export fn time_path(
       and identical(stretches, old stretches)
   }
 
+  // A success leaves any room to spare as it was.
+  claim if succeeds {
+    (filled, count) = (result.counts.samples * joints, result.counts.stretches)
+    identical(positions[filled..], (old positions)[filled..])
+      and identical(velocities[filled..], (old velocities)[filled..])
+      and identical(accelerations[filled..], (old accelerations)[filled..])
+      and identical(stretches[count..], (old stretches)[count..])
+  }
+
   // Every sample is within its joint's limits.
   claim if succeeds {
     every at in 0..result.counts.samples * joints {
