@@ -1,4 +1,4 @@
-import ./helpers { Job, unit_job }
+import ./helpers { Job, random_job, uneven_job, unit_job }
 
 fn states_of(job: Job) -> List<State> {
   route = Route.of_request(job.request())
@@ -33,6 +33,14 @@ test "the arm waits at a stop for the next tick" {
   // Each move takes 2 seconds, which is under 7 periods.
   states = states_of(Job { ..unit_job(1, [0.0, 1.0, 2.0]), stops: [1], period: 0.3 })
   expect states.size == 15 and states[7].position == 1.0 and states[7].velocity == 0.0
+}
+
+test "it never waits for as long as a period, or leaves before it has arrived" (seed: u32) {
+  job = each(random_job(seed), uneven_job(seed))
+  for leg in Schedule.of_route(Route.of_request(job.request()), job.request()).legs {
+    seconds = leg.spans.sum(timed => timed.steps.sum(step => step.duration()))
+    expect -1e-12 < F64(leg.periods) * job.period - seconds < job.period + 1e-12
+  }
 }
 
 test "only the first leg has a moving start, which is toward the next waypoint" {

@@ -145,6 +145,47 @@ static void test_many_tiny_steps() {
   }
 }
 
+// Seven joints wander in steps from 0.0003 to 0.03 rad, rounded to 0.001, with a stop now and then.
+static void test_a_planners_path() {
+  std::mt19937 random(4);
+  auto share = [&] { return random() / 4294967296.0; };
+  Path path = {.waypoints = {}, .limits = seven_joints};
+  std::vector<double> angles(7), heading(7);
+  for (int number = 0; number < 2000; number++) {
+    const double length = 0.03 * std::pow(10, -2 * share());
+    for (int joint = 0; joint < 7; joint++) {
+      heading[joint] = 0.95 * heading[joint] + 0.4 * (share() - 0.5);
+      angles[joint] += length * heading[joint];
+      path.waypoints.push_back(std::round(angles[joint] * 1000) / 1000);
+    }
+    if (number % 100 == 99) path.stops.push_back(number);
+  }
+
+  Trajectory out;
+  path.start_speed = 1e9;
+  const auto refusal = pathtiming::time_path(path, out);
+  EXPECT(refusal && refusal->kind == pathtiming_Refusal_start_too_fast);
+  path.start_speed = refusal->start_too_fast;
+  out = test_at_size("2,000 uneven, rounded waypoints", path);
+
+  double speed = 0;
+  for (int joint = 0; joint < 7; joint++) speed = std::hypot(speed, out.velocities[joint]);
+  EXPECT(speed > 0 && std::abs(speed - path.start_speed) < 1e-12);
+
+  // The stops are made in order.
+  size_t sample = 0;
+  auto rests_at = [&](int64_t stop) {
+    for (int joint = 0; joint < 7; joint++) {
+      if (out.positions[sample * 7 + joint] != path.waypoints[stop * 7 + joint]) return false;
+      if (out.velocities[sample * 7 + joint] != 0) return false;
+    }
+    return true;
+  };
+  for (int64_t stop : path.stops) {
+    while (!rests_at(stop)) EXPECT(++sample < out.samples);
+  }
+}
+
 int main() {
   test_a_trapezoid();
   test_a_refusal_changes_no_byte();
@@ -154,4 +195,5 @@ int main() {
   test_at_size("100,000 waypoints on a smooth path", smooth_path(100000));
   test_at_size("2,000 scattered waypoints", random_path(3, 2000, 0.5));
   test_many_tiny_steps();
+  test_a_planners_path();
 }
