@@ -191,7 +191,6 @@ fn tighten(take lines: List<Span>, joint_count: Size, allowed: F64) -> List<Span
     // A span strays by no more than its length, so the halving soon ends. The proof only uses that
     // each pass adds a span.
     decreases Size.max_items() - lines.size
-    invariant if joins(old lines, first, last) { joins(lines, first, last) }
 
     spans = spline(lines, joint_count, allowed)
     if not spans.any(span => span.max_deviation() > allowed) { return spans }

@@ -38,6 +38,7 @@ pub fn Schedule.of_route(route: Route, request: Request) -> Schedule fails Refus
       }
   }
 
+  claim if fails :start_too_fast(_) { request.start_speed > 0.0 }
   claim if route.stops.has(0) and request.start_speed > 0.0 { fails }
   claim if max_start_speed(route, request.limits) returns most {
     if request.start_speed > most * (1.0 + 1e-8) {
