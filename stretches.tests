@@ -1,4 +1,5 @@
 import ./helpers { Job, PlainLeg, joint, planner_job, random_job, uneven_job, unit_job }
+import ./passes { Motion }
 import ./request { Route }
 import ./sampling
 
@@ -84,20 +85,49 @@ fn expect_between_waypoints(job: Job) {
   }
 }
 
-// A step is held to its worst point, and the steps at a change of limit are only partly at it, so a
-// few samples fall short.
+// Returns each sample's span, and the motions at the two ends of the step that it falls in.
+fn steps_of_samples(job: Job) -> List<(Span, [Motion; 2])> {
+  var found = List<(Span, [Motion; 2])>()
+  for leg in schedule_of(job).legs {
+    var time = 0.0, tick = 0
+    for timed in leg.spans {
+      for step in timed.steps {
+        time += step.duration()
+        while tick < leg.periods and F64(tick) * job.period <= time {
+          found.push((timed.span, [step.motion_at(0.0), step.motion_at(1.0)]))
+          tick += 1
+        }
+      }
+    }
+  }
+
+  found
+}
+
+// A step is held to its worst point, so a joint may reach its limit at just one end of it. The
+// steps at a change of limit are only partly at it, so a few samples fall short even so.
 fn expect_named_joint_at_limit(take job: Job) {
   job.period = 0.001
   states = sampling.sample(schedule_of(job), Route.of_request(job.request()), job.period)
+  steps = steps_of_samples(job)
   var samples = 0, short = 0
   for stretch in stretches_of(job) {
     limits = job.limits[stretch.joint]
     while F64(samples) * job.period < stretch.end_time {
       state = states[samples * job.limits.size + stretch.joint]
+      var speed = state.velocity.abs(), acceleration = state.acceleration.abs()
+      cubic = steps[samples].0.cubics[stretch.joint]
+      for end in steps[samples].1 {
+        (slope, bend) = (cubic.slope_at(end.distance), cubic.bend_at(end.distance))
+        speed = max(speed, slope.abs() * end.speed)
+        acceleration =
+          max(acceleration, (slope * end.acceleration + bend * end.speed.powi(2)).abs())
+      }
+
       usage = if stretch.is_speed_limit {
-        state.velocity.abs() / limits.max_speed
+        speed / limits.max_speed
       } else {
-        state.acceleration.abs() / limits.max_acceleration
+        acceleration / limits.max_acceleration
       }
 
       samples += 1
@@ -109,11 +139,17 @@ fn expect_named_joint_at_limit(take job: Job) {
   expect short <= (samples * 3).ceil_div(100)
 }
 
-test "at 97% of the samples, the joint that's named is within 5% of its limit" (seed: u32) {
+test "at 97% of the samples, the named joint comes within 5% of its limit in that step" (
+  seed: u32,
+) {
   expect_named_joint_at_limit(each(random_job(seed), uneven_job(seed)))
 }
 
-test "it is where a long span ends in a hairpin, too" {
+test "it does where a joint's acceleration changes by a tenth of its limit in each step" {
+  expect_named_joint_at_limit(uneven_job(1562393449))
+}
+
+test "it does where a long span ends in a hairpin, too" {
   expect_named_joint_at_limit(random_job(6915748))
 }
 
