@@ -7,14 +7,15 @@
   at 10 rad/s², the fastest that's accepted is 0.044 rad/s. From rest, the path is timed.
 
 ## Rules that must always hold
-1. No joint is ever told to move or accelerate faster than its limit.
+1. No joint is ever told to move or accelerate faster than its limit, whether by its velocities
+   and accelerations or by a jump in its positions.
 2. The first and last samples are exactly the path's ends.
-3. A starting speed from which the limits can't be kept is refused, and a refusal of any kind leaves
-   my outputs as they were.
+3. The arm starts at the speed that I ask for. One from which the limits can't be kept is refused, and
+   a refusal of any kind leaves my outputs as they were.
 4. The arm passes through my waypoints in order, and is at rest at each stop and at the end.
 5. The arm isn't needlessly slow: it takes within 1% of the least time that the curve allows, plus
    less than a period at each stop and at the end.
-6. Each stretch names the joint that restricts it.
+6. The stretches cover the whole motion, and each names the joint that restricts it.
 7. On each leg, no joint strays from my straight lines by more than the leg's greatest offset, plus
    1e-9 rad. The reported deviation is a true bound, and no more than the largest such allowance.
    README.md says what a leg and an offset are.
@@ -28,11 +29,13 @@
   to the neighboring waypoint, and between two neighboring stops it is that line.
 - Waypoints in a row that are within 1e-9 rad of each other count as one. Stops that are that close to
   the waypoint where the arm is resting are all made there, and the next stretch is numbered from it.
+- If the last waypoint is that close to the last stop, the last sample steps to it, whatever the limits.
 - A path that goes nowhere gives two samples and no stretches.
 - A stop at the first waypoint, or a path that goes nowhere, makes any moving start impossible.
 - A refused starting speed comes with the fastest that would be accepted. One that's over that by less
   than a part in 1e8 is taken as equal to it, so a start at exactly a joint's limit is accepted.
 - Acceleration can jump from one sample to the next, since the spec has no limit on jerk.
-- Limits have to be positive and finite. The largest double can stand for no limit.
+- Limits have to be positive and finite. The largest double can stand for no limit. If it does so for
+  every limit, the timing may overflow, and is then refused as out of range.
 - Angles aren't wrapped, and joints have no limits on position.
 - When two joints restrict a stretch equally, either one is named.

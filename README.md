@@ -58,13 +58,14 @@ keep it out of the control loop.
 ## How it works
 | File | Its job |
 |-|-|
-| pathtiming.stet | The exports, their claims, and a last check of the samples |
+| pathtiming.stet, rules.stet | The exports, their claims, and the terms that those use |
 | request.stet | Checks the request |
 | curve.stet | Fits a cubic spline to each leg, from one stop to the next, adding points of the straight lines until it's within the allowance |
 | demand.stet, constraints.stet | Bound each joint over the whole of a short step, and not only at its ends |
 | passes.stet | Works backward to the speeds from which the arm can brake, then accelerates within them |
 | schedule.stet, sampling.stet | Put the legs on the controller's clock, and sample them |
 | stretches.stet | Names the restricting joints |
+| check.stet | Makes a last check of the samples |
 | hosts/cpp/ | The C++ caller, its demo and its tests, which test/hosts.sh runs |
 
 For seven joints at a period of 1 ms, the C++ caller takes about 10 ms for 20 scattered waypoints or
@@ -72,25 +73,51 @@ For seven joints at a period of 1 ms, the C++ caller takes about 10 ms for 20 sc
 A tiny step that the curve has to be tightened around adds about 10 ms.
 
 ## What's proved, and what's tested
-**Proved** of `pathtiming_time_path`, for every input:
-- A refusal of any kind leaves all four outputs as they were.
+The claims are on `time_path` in pathtiming.stet, and cover every input to `pathtiming_time_path`.
+Here a *repeat* of a waypoint is one that's within 1.01e-9 rad of it in every joint.
+
+**Proved:**
+- A refusal of any kind leaves all four outputs as they were, and a success leaves any room to spare.
 - The first and last samples are the path's ends, bit for bit, and the last has no velocity.
-- The joint that a stretch names exists.
+- For each stop, there's a sample with no velocity that's exactly at that waypoint or at a repeat of
+  it. If that's also a repeat of the last waypoint, the last sample may stand for it. That the stops
+  are made in order, and on the right visit if the path comes by twice, is only tested.
+- A start is refused as too fast just when it's more than a part in 1e8 over the fastest that the
+  library works out from the path and the limits, and the refusal names that speed. Working it out
+  rightly is only tested. A start from rest is never too fast, and a stop at the first waypoint rules
+  out every other.
+- The stretches run from time 0 to the last sample, each starting when the one before it ends. Each
+  names a joint that exists, and two waypoints that exist, the earlier first. Those go in order, with
+  no gap, from waypoint 0 to the last or a repeat of it. There are no stretches only if the first
+  waypoint is such a repeat and there are just two samples. That the times in between go forward, and
+  that the arm is then between those waypoints, is only tested.
+- `max_deviation` is at least the bound of every part of every leg's curve, and is no more than the
+  largest allowance, as the library works those out. A curve is checked against its allowance on
+  every call, and tightened until it passes. That the bounds and the allowances are worked out
+  rightly, and that the samples lie on the curve, is only tested.
 - The call ends, and doesn't panic. Running out of memory isn't covered, and that tightening a curve
   ends long before memory does is only tested.
 
-**Checked on every call:** each sample's velocities and accelerations are within their limits, with no
-tolerance. It's proved that nothing is written without passing that check. That good requests do pass
-it is only tested. Each leg's curve is also checked against its allowance, and tightened until it
-passes. It's proved that the fit returns no curve whose bound is over its allowance, as the library
-works those two out. That it works them out rightly is only tested.
+**Checked on every call.** It's proved that nothing is written unless all of these hold. That good
+requests do pass is only tested, as is that they aren't refused as out of range.
+- Each sample's velocities and accelerations are within their limits, with no tolerance.
+- The positions don't jump. From one sample to the next, a joint moves no further than its speed limit
+  allows, and ends up no further from coasting, at either sample's velocity, than its acceleration
+  limit allows. The tolerance is 1e-9 rad, plus 1e-12 of the path's largest angle and of how far the
+  joint would have come since the start at each of those two velocities.
+- The first sample's speed is the one that you asked for, to within 2 parts in 1e8, plus 1e-150. So a
+  start is only accepted along with samples that keep the limits from it and end at rest.
 
 **Only tested:**
-- The limits hold between the samples too, and the positions agree with the velocities.
-- The arm passes each waypoint in order and rests at each stop.
-- Each sample is within its leg's allowance and within `max_deviation`, which is no more than the
-  largest allowance. A spline that's within its allowance from the start isn't tightened.
+- The limits hold between the samples too, and the accelerations add up to the velocities.
+- A moving start is directed at the next waypoint, and the arm passes each waypoint in order.
+- Each sample is within its leg's allowance and within `max_deviation`. A spline that's within its
+  allowance from the start isn't tightened.
 - The duration, and the fastest starting speed that's accepted, are within 1% of a plain solver's on
-  the same curve. On straight moves they match the textbook's.
-- The joint that a stretch names is the one at its limit, and the stretches cover the whole motion.
+  the same curve. On straight moves they match the textbook's. The wait at a stop is under a period.
+- The joint that a stretch names is the one at its limit: for 97% of the samples, it comes within 5%
+  of that limit in the short step that the sample falls in.
 - The C++ caller.
+
+The tests draw small jobs with repeats and tiny steps, and jobs for six or seven joints with up to 300
+uneven, rounded waypoints. The C++ tests run up to 100,000 waypoints through the built library.
