@@ -14,6 +14,12 @@ pub fn is_safe(states: [State], request: Request) -> Bool {
 
 fn keeps_limits(states: [State], limits: [JointLimits]) -> Bool {
   require limits.size > 0
+  claim if result {
+    every at, state in states {
+      state.velocity.abs() <= limits[at % limits.size].max_speed
+        and state.acceleration.abs() <= limits[at % limits.size].max_acceleration
+    }
+  }
 
   for at, state in states {
     JointLimits { max_speed, max_acceleration } = limits[at % limits.size]
