@@ -109,6 +109,34 @@ pub fn planner_job(seed: u32, waypoint_count: Size) -> Job {
   job
 }
 
+// Two or three joints whose limits are up to 3,000 times apart. Each line moves one joint or all of
+// them, and may be cut into even parts. In half of the jobs, a slow joint's moves are short too.
+pub fn lopsided_job(seed: u32) -> Job {
+  var rng = random.new(seed)
+  joint_count = 2 + rng.below(2)
+  limits = List.filled_by(joint_count, _ => {
+    joint(3.0 * [1.0, 1.0, 0.03, 0.001][rng.below(4)], 30.0 * [1.0, 0.3, 0.01, 3e-4][rng.below(4)])
+  })
+
+  is_scaled = rng.below(2) == 0
+  var job = Job { waypoints: List.filled(joint_count, 0.0), limits }
+  for _ in 0..2 + rng.below(2) {
+    (mover, parts) = (rng.below(2 * joint_count), [1, 1, 8][rng.below(3)])
+    changes = List.filled_by(joint_count, j => {
+      reach = if is_scaled { limits[j].max_speed / 3.0 } else { 1.0 }
+      if mover == j or mover >= joint_count { reach * (4.0 * rng.float() - 2.0) } else { 0.0 }
+    })
+
+    for _ in 0..parts {
+      for change in changes {
+        job.waypoints.push(job.waypoints[job.waypoints.size - joint_count] + change / F64(parts))
+      }
+    }
+  }
+
+  job
+}
+
 pub fn distance(from: [F64], to: [F64]) -> F64 {
   List.filled_by(from.size, j => (to[j] - from[j]).powi(2)).sum().sqrt()
 }

@@ -1,0 +1,105 @@
+// Compares the library with the best that any motion along its curve could do.
+//
+// The plain solver in passes.tests holds the acceleration steady over a step, as the library does,
+// so it shares the library's errors where the limits are far apart. This one only uses what's true
+// of every motion: no joint is over its speed limit, and the square of a joint's speed changes by
+// at most twice its acceleration limit times the angle that it turns through.
+
+import ./curve
+import ./helpers { Job, lopsided_job, random_job }
+import ./request { Route }
+import ./schedule { Schedule }
+
+// One joint over one cell of an even grid. At each end, the square of its speed is the pace times
+// `start` or `end`, and the two can differ by `change`.
+data Crossing { start: F64, end: F64, change: F64 }
+
+data Cell { width: F64, crossings: List<Crossing>, entry_cap: F64, exit_cap: F64 }
+
+const cells_per_span = 1000
+
+fn cells_of(job: Job) -> List<Cell> {
+  var cells = List<Cell>()
+  for span in curve.fit(Route.of_request(job.request()), 0, job.waypoint_count() - 1) {
+    width = span.length / F64(cells_per_span)
+    for i in 0..cells_per_span { cells.push(cell_at(job, span, F64(i) * width, width)) }
+  }
+
+  cells
+}
+
+fn cell_at(job: Job, span: curve.Span, from: F64, width: F64) -> Cell {
+  var cell = Cell { width, crossings: [], entry_cap: F64.infinity(), exit_cap: F64.infinity() }
+  for j, cubic in span.cubics {
+    limits = job.limits[j]
+    (start, end) = (cubic.slope_at(from), cubic.slope_at(from + width))
+    cell.entry_cap = min(cell.entry_cap, (limits.max_speed / start).powi(2))
+    cell.exit_cap = min(cell.exit_cap, (limits.max_speed / end).powi(2))
+    if start * end > 0.0 {
+      change = limits.max_acceleration * (start + end).abs() * width
+      cell.crossings.push(Crossing { start: start * start, end: end * end, change })
+    } else {
+      // The joint turns around, so it has to come to rest inside the cell.
+      cap = limits.max_acceleration * width / (end - start).abs()
+      (cell.entry_cap, cell.exit_cap) = (min(cell.entry_cap, cap), min(cell.exit_cap, cap))
+    }
+  }
+
+  cell
+}
+
+// Returns the greatest pace at which the arm could enter each cell, and still end at rest.
+fn ceilings_of(cells: [Cell]) -> List<F64> {
+  var ceilings = List.filled(cells.size + 1, 0.0)
+  for i, cell in reverse cells {
+    exit = min(ceilings[i + 1], cell.exit_cap)
+    var entry = cell.entry_cap
+    for one in cell.crossings {
+      entry = min(entry, (one.end * exit + one.change) / one.start)
+
+      // The least exit that one joint can brake to can't be over the most that another can reach.
+      for other in cell.crossings {
+        conflict = one.start * other.end - other.start * one.end
+        if conflict > 0.0 {
+          entry = min(entry, (one.change * other.end + other.change * one.end) / conflict)
+        }
+      }
+    }
+
+    (ceilings[i], ceilings[i + 1]) = (entry, exit)
+  }
+
+  ceilings
+}
+
+fn ideal_seconds(job: Job) -> F64 {
+  cells = cells_of(job)
+  ceilings = ceilings_of(cells)
+  var pace = job.start_speed.powi(2), total = 0.0
+  for i, cell in cells {
+    var next = ceilings[i + 1]
+    for each in cell.crossings {
+      next = min(next, (each.start * pace + each.change) / each.end)
+    }
+
+    total += 2.0 * cell.width / (pace.sqrt() + next.sqrt())
+    pace = next
+  }
+
+  total
+}
+
+fn seconds(take job: Job) -> F64 {
+  job.period = 1e-6
+  F64(Schedule.of_route(Route.of_request(job.request()), job.request()).periods) * job.period
+}
+
+fn expect_ideal_time(job: Job) {
+  ideal = ideal_seconds(job)
+  expect seconds(job).is_near(ideal, 0.01 * ideal)
+}
+
+test "the motion takes the ideal time, within 1%, however far apart the limits are" (seed: u32) {
+  set_time_limit(120s)
+  expect_ideal_time(each(lopsided_job(seed), Job { ..random_job(seed), stops: [] }))
+}
