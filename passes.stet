@@ -27,6 +27,16 @@ pub fn Step.motion_at(self, share: F64) -> Motion {
 
 pub data TimedSpan { span: Span, steps: List<Step> }
 
+// Returns the seconds that a leg takes.
+pub fn duration(leg: [TimedSpan]) -> F64 {
+  var time = 0.0
+  for timed in leg {
+    for step in timed.steps { time += step.duration() }
+  }
+
+  time
+}
+
 pub spec fn has_joints(leg: [TimedSpan], count: Int) -> Bool {
   every timed in leg { timed.span.cubics.size == count }
 }
@@ -44,9 +54,19 @@ spec fn has_same_spans(leg: [TimedSpan], other: [TimedSpan]) -> Bool {
 }
 
 // A step is held to its worst point, so it loses time in proportion to how much changes over it.
-// With this many steps to a leg and to a turn, the loss is well under 1%.
-const steps_per_leg = 500.0
-const steps_per_turn = 150.0
+// A leg starts with this many steps to its length and to a turn. For joints whose limits are alike,
+// halving those once is enough.
+const steps_per_leg = 256.0
+const steps_per_turn = 75.0
+
+// Halving the steps wins back about half of what they lose, and nearer a third where they're far
+// too long. So once it gains less than this factor, under 1% is left.
+const worthwhile_gain = 1.004
+
+// A leg with more steps than this, which take 32 MB, isn't halved again. Every leg gets there
+// within `max_halvings`.
+const many_steps = 1 << 20
+const max_halvings = 13
 
 // The passes leave room for rounding, so they find a fastest start that's a little low. A starting
 // speed that's over it by less than this share, such as a joint's exact limit, is taken as equal.
@@ -69,14 +89,17 @@ pub fn time_leg(take spans: List<Span>, limits: [JointLimits], start_speed: F64)
     }
   }
 
-  var leg = divide(spans, limits)
-  fastest_pace = pass_backward(edit leg, limits)
+  var leg = time_finely(spans, limits)
+  if start_speed > 0.0 {
+    fastest_pace = pass_backward(edit leg, limits)
 
-  // A curve starts with slopes of length 1, so its speed there is that of the joint velocities.
-  fastest = fastest_pace.sqrt()
-  if start_speed > fastest * (1.0 + start_tolerance) { fail :start_too_fast(fastest) }
+    // A curve starts with slopes of length 1, so its speed there is that of the joint velocities.
+    fastest = fastest_pace.sqrt()
+    if start_speed > fastest * (1.0 + start_tolerance) { fail :start_too_fast(fastest) }
 
-  pass_forward(edit leg, limits, min(start_speed * start_speed, fastest_pace))
+    pass_forward(edit leg, limits, min(start_speed * start_speed, fastest_pace))
+  }
+
   if leg.any(timed => timed.steps.any(step => not is_precise(step.exit))) { fail :out_of_range }
   leg
 }
@@ -85,8 +108,38 @@ pub fn time_leg(take spans: List<Span>, limits: [JointLimits], start_speed: F64)
 pub fn max_start_speed(spans: [Span], limits: [JointLimits]) -> F64 fails Refusal {
   require every span in spans { span.cubics.size == limits.size }
 
-  var leg = divide(spans, limits)
+  var leg = time_finely(spans, limits)
   pass_backward(edit leg, limits).sqrt()
+}
+
+// Times a leg from rest, on steps that are halved until that stops helping. How short they have to
+// be can't be told from the curve alone, since the joints' limits may be far apart.
+fn time_finely(take spans: List<Span>, limits: [JointLimits]) -> List<TimedSpan> fails Refusal {
+  require every span in spans { span.cubics.size == limits.size }
+  claim if succeeds {
+    has_joints(result, limits.size) and is_timing_of(result, old spans)
+  }
+
+  var leg = divide(spans, limits), coarser = time_from_rest(edit leg, limits)
+  for _ in 0..max_halvings {
+    for edit timed in leg { timed.steps = halved(timed.steps) }
+    finer = time_from_rest(edit leg, limits)
+    has_helped = coarser > finer * worthwhile_gain
+    if not has_helped or leg.sum(timed => i128(timed.steps.size)) > many_steps { break }
+    coarser = finer
+  }
+
+  leg
+}
+
+// Makes both passes, and returns the seconds that the leg takes.
+fn time_from_rest(edit leg: [TimedSpan], limits: [JointLimits]) -> F64 {
+  proved require has_joints(leg, limits.size)
+  claim has_joints(leg, limits.size) and has_same_spans(leg, old leg)
+
+  _ = pass_backward(edit leg, limits)
+  pass_forward(edit leg, limits, 0.0)
+  duration(leg)
 }
 
 // A pace that has overflowed, or lost digits by underflowing, can't be trusted to keep a limit.
@@ -114,6 +167,13 @@ fn divide(take spans: List<Span>, limits: [JointLimits]) -> List<TimedSpan> fail
   }
 
   leg
+}
+
+fn halved(steps: [Step]) -> List<Step> {
+  List.filled_by(2 * steps.size, i => {
+    width = steps[i / 2].width / 2.0
+    Step { from: steps[i / 2].from + F64(i % 2) * width, width }
+  })
 }
 
 // Steps are shortest near the waypoints, since that's where the arm crawls into a stop or a

@@ -111,7 +111,7 @@ fn Leg.between(route: Route, request: Request, first: Size, last: Size, start_sp
 
   spans = passes.time_leg(curve.fit(route, first, last), request.limits, start_speed)
   prove identical(spans.map(timed => timed.span), curve.fit(route, first, last))
-  wanted = max((duration(spans) / request.period).ceil(), 1.0)
+  wanted = max((passes.duration(spans) / request.period).ceil(), 1.0)
   periods = wanted.to_int(0, max_periods) else fail :out_of_range
   Leg { spans, first_waypoint: first, last_waypoint: last, start_speed, periods }
 }
@@ -176,13 +176,4 @@ pub fn Schedule.max_deviation(self) -> F64 {
   }
 
   deviation
-}
-
-fn duration(spans: [TimedSpan]) -> F64 {
-  var time = 0.0
-  for timed in spans {
-    for step in timed.steps { time += step.duration() }
-  }
-
-  time
 }
