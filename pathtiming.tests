@@ -419,3 +419,10 @@ test "a joint with little acceleration isn't held back where it nearly stands st
   job = arm_job([0.0, 0.0, 0.2, 1.05, 1.45, 0.73, 2.3, -1.9])
   expect seconds(Job { ..job, limits: [joint(3.0, 0.1), joint(3.0, 30.0)] }) <= 1.01 * 9.594
 }
+
+// The curve allows 1.545 rad/s.
+test "a start that a joint with little acceleration can brake from isn't refused" {
+  var job = arm_job([0.0, 0.0, 1.2, 0.3, 1.8, 0.7, 0.3, -1.7])
+  job.limits = [joint(3.0, 30.0), joint(3.0, 0.1)]
+  expect run(Job { ..job, start_speed: 1.52 }) succeeds
+}
