@@ -137,6 +137,14 @@ pub fn lopsided_job(seed: u32) -> Job {
   job
 }
 
+// Two joints on scattered waypoints. One has so little acceleration that it brakes for most of the
+// way.
+pub fn weak_job(seed: u32) -> Job {
+  var rng = random.new(seed)
+  limits = [joint(3.0, 30.0), joint(3.0, [0.3, 0.1, 0.03, 0.01][rng.below(4)])]
+  Job { waypoints: List.filled_by(2 * (3 + rng.below(3)), _ => 2.0 * rng.float()), limits }
+}
+
 pub fn distance(from: [F64], to: [F64]) -> F64 {
   List.filled_by(from.size, j => (to[j] - from[j]).powi(2)).sum().sqrt()
 }

@@ -6,9 +6,9 @@
 // at most twice its acceleration limit times the angle that it turns through.
 
 import ./curve
-import ./helpers { Job, lopsided_job, random_job }
+import ./helpers { Job, lopsided_job, random_job, weak_job }
 import ./request { Route }
-import ./schedule { Schedule }
+import ./schedule { Schedule, max_start_speed }
 
 // One joint over one cell of an even grid. At each end, the square of its speed is the pace times
 // `start` or `end`, and the two can differ by `change`.
@@ -94,6 +94,11 @@ fn seconds(take job: Job) -> F64 {
   F64(Schedule.of_route(Route.of_request(job.request()), job.request()).periods) * job.period
 }
 
+// A job of each kind, with no stops.
+fn any_leg(seed: u32) -> Job {
+  each(lopsided_job(seed), weak_job(seed), Job { ..random_job(seed), stops: [] })
+}
+
 fn expect_ideal_time(job: Job) {
   ideal = ideal_seconds(job)
   expect seconds(job).is_near(ideal, 0.01 * ideal)
@@ -101,5 +106,15 @@ fn expect_ideal_time(job: Job) {
 
 test "the motion takes the ideal time, within 1%, however far apart the limits are" (seed: u32) {
   set_time_limit(120s)
-  expect_ideal_time(each(lopsided_job(seed), Job { ..random_job(seed), stops: [] }))
+  expect_ideal_time(any_leg(seed))
+}
+
+fn fastest_start(job: Job) -> F64 { max_start_speed(Route.of_request(job.request()), job.limits) }
+
+test "so does one from a moving start, and the fastest start is the ideal one" (seed: u32) {
+  set_time_limit(120s)
+  job = any_leg(seed)
+  (fastest, ideal) = (fastest_start(job), ceilings_of(cells_of(job))[0].sqrt())
+  expect fastest.is_near(ideal, 0.01 * ideal)
+  expect_ideal_time(Job { ..job, start_speed: fastest * each(0.01, 0.5, 1.0) })
 }
