@@ -2,8 +2,8 @@
 //
 // The plain solver in passes.tests holds the acceleration steady over a step, as the library does,
 // so it shares the library's errors where the limits are far apart. This one only uses what's true
-// of every motion: no joint is over its speed limit, and the square of a joint's speed changes by
-// at most twice its acceleration limit times the angle that it turns through.
+// of every motion: no joint is over a limit at any point, and the square of a joint's speed changes
+// by at most twice its acceleration limit times the angle that it turns through.
 
 import ./curve
 import ./helpers { Job, lopsided_job, random_job, weak_job }
@@ -28,13 +28,30 @@ fn cells_of(job: Job) -> List<Cell> {
   cells
 }
 
+// Returns the greatest pace at which the joints can all be within their limits at one point.
+fn cap_at(job: Job, span: curve.Span, at: F64) -> F64 {
+  var cap = F64.infinity()
+  for j, one in span.cubics {
+    cap = min(cap, (job.limits[j].max_speed / one.slope_at(at)).powi(2))
+
+    // Two joints have to agree on the acceleration along the curve.
+    for k, other in span.cubics[..j] {
+      conflict = one.bend_at(at) * other.slope_at(at) - other.bend_at(at) * one.slope_at(at)
+      room = job.limits[j].max_acceleration * other.slope_at(at).abs()
+        + job.limits[k].max_acceleration * one.slope_at(at).abs()
+      if conflict != 0.0 { cap = min(cap, room / conflict.abs()) }
+    }
+  }
+
+  cap
+}
+
 fn cell_at(job: Job, span: curve.Span, from: F64, width: F64) -> Cell {
-  var cell = Cell { width, crossings: [], entry_cap: F64.infinity(), exit_cap: F64.infinity() }
+  (entry_cap, exit_cap) = (cap_at(job, span, from), cap_at(job, span, from + width))
+  var cell = Cell { width, crossings: [], entry_cap, exit_cap }
   for j, cubic in span.cubics {
     limits = job.limits[j]
     (start, end) = (cubic.slope_at(from), cubic.slope_at(from + width))
-    cell.entry_cap = min(cell.entry_cap, (limits.max_speed / start).powi(2))
-    cell.exit_cap = min(cell.exit_cap, (limits.max_speed / end).powi(2))
     if start * end > 0.0 {
       change = limits.max_acceleration * (start + end).abs() * width
       cell.crossings.push(Crossing { start: start * start, end: end * end, change })
@@ -54,16 +71,8 @@ fn ceilings_of(cells: [Cell]) -> List<F64> {
   for i, cell in reverse cells {
     exit = min(ceilings[i + 1], cell.exit_cap)
     var entry = cell.entry_cap
-    for one in cell.crossings {
-      entry = min(entry, (one.end * exit + one.change) / one.start)
-
-      // The least exit that one joint can brake to can't be over the most that another can reach.
-      for other in cell.crossings {
-        conflict = one.start * other.end - other.start * one.end
-        if conflict > 0.0 {
-          entry = min(entry, (one.change * other.end + other.change * one.end) / conflict)
-        }
-      }
+    for each in cell.crossings {
+      entry = min(entry, (each.end * exit + each.change) / each.start)
     }
 
     (ceilings[i], ceilings[i + 1]) = (entry, exit)
@@ -111,10 +120,17 @@ test "the motion takes the ideal time, within 1%, however far apart the limits a
 
 fn fastest_start(job: Job) -> F64 { max_start_speed(Route.of_request(job.request()), job.limits) }
 
-test "so does one from a moving start, and the fastest start is the ideal one" (seed: u32) {
-  set_time_limit(120s)
-  job = any_leg(seed)
+fn expect_ideal_start(job: Job) {
   (fastest, ideal) = (fastest_start(job), ceilings_of(cells_of(job))[0].sqrt())
   expect fastest.is_near(ideal, 0.01 * ideal)
   expect_ideal_time(Job { ..job, start_speed: fastest * each(0.01, 0.5, 1.0) })
+}
+
+test "so does one from a moving start, and the fastest start is the ideal one" (seed: u32) {
+  set_time_limit(120s)
+  expect_ideal_start(any_leg(seed))
+}
+
+test "it is where two joints conflict at the very first point, too" {
+  expect_ideal_start(weak_job(9))
 }
