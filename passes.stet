@@ -89,7 +89,7 @@ pub fn time_leg(take spans: List<Span>, limits: [JointLimits], start_speed: F64)
     }
   }
 
-  var leg = time_finely(spans, limits)
+  var leg = time_finely(spans, limits, is_moving: start_speed > 0.0)
   if start_speed > 0.0 {
     fastest_pace = pass_backward(edit leg, limits)
 
@@ -108,38 +108,57 @@ pub fn time_leg(take spans: List<Span>, limits: [JointLimits], start_speed: F64)
 pub fn max_start_speed(spans: [Span], limits: [JointLimits]) -> F64 fails Refusal {
   require every span in spans { span.cubics.size == limits.size }
 
-  var leg = time_finely(spans, limits)
+  var leg = time_finely(spans, limits, is_moving: true)
   pass_backward(edit leg, limits).sqrt()
 }
 
 // Times a leg from rest, on steps that are halved until that stops helping. How short they have to
 // be can't be told from the curve alone, since the joints' limits may be far apart.
-fn time_finely(take spans: List<Span>, limits: [JointLimits]) -> List<TimedSpan> fails Refusal {
+//
+// If the arm is moving, the steps are made to suit its fastest start too. They don't depend on its
+// actual speed, so the one that a refusal names is accepted.
+fn time_finely(take spans: List<Span>, limits: [JointLimits], is_moving: Bool) -> List<TimedSpan>
+    fails Refusal {
   require every span in spans { span.cubics.size == limits.size }
   claim if succeeds {
     has_joints(result, limits.size) and is_timing_of(result, old spans)
   }
 
-  var leg = divide(spans, limits), coarser = time_from_rest(edit leg, limits)
+  var leg = divide(spans, limits), coarser = try_steps(edit leg, limits, is_moving)
   for _ in 0..max_halvings {
     for edit timed in leg { timed.steps = halved(timed.steps) }
-    finer = time_from_rest(edit leg, limits)
-    has_helped = coarser > finer * worthwhile_gain
-    if not has_helped or leg.sum(timed => i128(timed.steps.size)) > many_steps { break }
+    finer = try_steps(edit leg, limits, is_moving)
+    if not finer.beats(coarser) or leg.sum(timed => i128(timed.steps.size)) > many_steps { break }
     coarser = finer
   }
 
   leg
 }
 
-// Makes both passes, and returns the seconds that the leg takes.
-fn time_from_rest(edit leg: [TimedSpan], limits: [JointLimits]) -> F64 {
+// How well a leg's steps serve. The first two are zero unless the arm is moving.
+data Trial { fastest_start: F64, seconds_from_fastest: F64, seconds_from_rest: F64 }
+
+fn Trial.beats(self, other: Trial) -> Bool {
+  @fastest_start > other.fastest_start * worthwhile_gain
+    or @seconds_from_fastest * worthwhile_gain < other.seconds_from_fastest
+    or @seconds_from_rest * worthwhile_gain < other.seconds_from_rest
+}
+
+// Times a leg from its fastest start, if the arm is moving, and then leaves it timed from rest.
+fn try_steps(edit leg: [TimedSpan], limits: [JointLimits], is_moving: Bool) -> Trial {
   proved require has_joints(leg, limits.size)
   claim has_joints(leg, limits.size) and has_same_spans(leg, old leg)
 
-  _ = pass_backward(edit leg, limits)
+  fastest_pace = pass_backward(edit leg, limits)
+  var fastest_start = 0.0, seconds_from_fastest = 0.0
+  if is_moving {
+    // This lowers the exits, but not below any that a slower start could reach.
+    pass_forward(edit leg, limits, fastest_pace)
+    (fastest_start, seconds_from_fastest) = (fastest_pace.sqrt(), duration(leg))
+  }
+
   pass_forward(edit leg, limits, 0.0)
-  duration(leg)
+  Trial { fastest_start, seconds_from_fastest, seconds_from_rest: duration(leg) }
 }
 
 // A pace that has overflowed, or lost digits by underflowing, can't be trusted to keep a limit.
