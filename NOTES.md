@@ -5,6 +5,17 @@
   sake of rule 7, but the start is directed along that step, and the arm may have no room to turn.
   Rules 1, 3 and 7 are kept, so such a start is refused as too fast. For (0, 0), (0, 0.0001), (2, 0)
   at 10 rad/s², the fastest that's accepted is 0.044 rad/s. From rest, the path is timed.
+  Replanning from the middle of a bend can be refused for the same reason, as the arm isn't heading
+  straight for the next waypoint. The alternative is to pass each joint's starting velocity.
+- **Should the last sample step to a last waypoint that's within 1e-9 rad of the last stop?** It does,
+  whatever the limits, which keeps rule 2 and bends rule 1. A controller that works out accelerations
+  from the positions can see up to 0.001 rad/s² over the limit at a period of 1 ms, and 10 rad/s² at
+  10 µs. The alternative is to make that stop at the last waypoint, and not exactly at its own.
+- **Should rounding in a dense path be smoothed away?** Rule 4 is kept, so the arm follows every kink.
+  A smooth 8 s motion takes 51 s if it's given as 100,000 waypoints that are rounded to 1e-6 rad. The
+  alternative is a tolerance within which a waypoint may be missed.
+- **What should happen where only a joint with no limits moves?** There's no least time for that, so
+  it may be refused as out of range. The alternative is to make the move in a single period.
 
 ## Rules that must always hold
 1. No joint is ever told to move or accelerate faster than its limit, whether by its velocities
@@ -29,13 +40,15 @@
   to the neighboring waypoint, and between two neighboring stops it is that line.
 - Waypoints in a row that are within 1e-9 rad of each other count as one. Stops that are that close to
   the waypoint where the arm is resting are all made there, and the next stretch is numbered from it.
-- If the last waypoint is that close to the last stop, the last sample steps to it, whatever the limits.
 - A path that goes nowhere gives two samples and no stretches.
 - A stop at the first waypoint, or a path that goes nowhere, makes any moving start impossible.
 - A refused starting speed comes with the fastest that would be accepted. One that's over that by less
   than a part in 1e8 is taken as equal to it, so a start at exactly a joint's limit is accepted.
 - Acceleration can jump from one sample to the next, since the spec has no limit on jerk.
 - Limits have to be positive and finite. The largest double can stand for no limit. If it does so for
-  every limit, the timing may overflow, and is then refused as out of range.
+  both limits of every joint that moves on some part of the path, the timing may overflow, and is then
+  refused as out of range.
+- A leg's steps aren't halved again once it has a million, so one that needs more is timed safely, but
+  may miss rule 5's 1%, or have a fastest start that's more than 1% too low.
 - Angles aren't wrapped, and joints have no limits on position.
 - When two joints restrict a stretch equally, either one is named.

@@ -62,22 +62,26 @@ keep it out of the control loop.
 | request.stet | Checks the request |
 | curve.stet | Fits a cubic spline to each leg, from one stop to the next, adding points of the straight lines until it's within the allowance |
 | demand.stet, constraints.stet | Bound each joint over the whole of a short step, and not only at its ends |
-| passes.stet | Works backward to the speeds from which the arm can brake, then accelerates within them |
+| passes.stet | Works backward to the speeds from which the arm can brake, then accelerates within them. Halves the steps until that gains under 0.4% |
 | schedule.stet, sampling.stet | Put the legs on the controller's clock, and sample them |
 | stretches.stet | Names the restricting joints |
 | check.stet | Makes a last check of the samples |
 | hosts/cpp/ | The C++ caller, its demo and its tests, which test/hosts.sh runs |
 
 For seven joints at a period of 1 ms, the C++ caller takes about 10 ms for 20 scattered waypoints or
-1,000 on a smooth path, and about a second for 2,000 scattered ones, which are ten minutes of motion.
-A tiny step that the curve has to be tightened around adds about 10 ms.
+1,000 on a smooth path, and about 1.5 s for 2,000 scattered ones, which are ten minutes of motion.
+- A tiny step that the curve has to be tightened around adds about 10 ms.
+- A moving start adds about half to the cost of the first leg.
+- Limits that are thousands of times apart can need so many steps that one leg takes seconds.
+- Rounding puts a kink at each waypoint of a dense path, which slows both the arm and the call.
+  100,000 waypoints that are rounded to 1e-6 rad take about a minute and 1 GB, so thin them out first.
 
 ## What's proved, and what's tested
 The claims are on `time_path` in pathtiming.stet, and cover every input to `pathtiming_time_path`.
 Here a *repeat* of a waypoint is one that's within 1.01e-9 rad of it in every joint.
 
 **Proved:**
-- A refusal of any kind leaves all four outputs as they were, and a success leaves any room to spare.
+- A refusal of any kind leaves all four outputs as they were, and a success leaves any spare room as it was.
 - The first and last samples are the path's ends, bit for bit, and the last has no velocity.
 - For each stop, there's a sample with no velocity that's exactly at that waypoint or at a repeat of
   it. If that's also a repeat of the last waypoint, the last sample may stand for it. That the stops
@@ -113,10 +117,12 @@ requests do pass is only tested, as is that they aren't refused as out of range.
 - A moving start is directed at the next waypoint, and the arm passes each waypoint in order.
 - Each sample is within its leg's allowance and within `max_deviation`. A spline that's within its
   allowance from the start isn't tightened.
-- The duration, and the fastest starting speed that's accepted, are within 1% of a plain solver's on
-  the same curve. On straight moves they match the textbook's. The wait at a stop is under a period.
+- The duration, and the fastest starting speed that's accepted, are within 1% of the best that any
+  motion along the same curve could do, even with limits that are 3,000 times apart. On straight moves
+  they match the textbook's. The wait at a stop is under a period.
 - The joint that a stretch names is the one at its limit: for 97% of the samples, it comes within 5%
   of that limit in the short step that the sample falls in.
+- The sizes that a refusal asks for are enough.
 - The C++ caller.
 
 The tests draw small jobs with repeats and tiny steps, and jobs for six or seven joints with up to 300
