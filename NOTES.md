@@ -1,43 +1,45 @@
 # Notes
 
 ## Open questions about the spec
-- **What should a moving start do when a tiny step comes first?** No path is to be refused for the
-  sake of rule 7, but the start is directed along that step, and the arm may have no room to turn.
-  Rules 1, 3 and 7 are kept, so such a start is refused as too fast. For (0, 0), (0, 0.0001), (2, 0)
-  at 10 rad/s², the fastest that's accepted is 0.044 rad/s. From rest, the path is timed.
-  Replanning from the middle of a bend can be refused for the same reason, as the arm isn't heading
-  straight for the next waypoint. The alternative is to pass each joint's starting velocity.
-- **Should the last sample step to a last waypoint that's within 1e-9 rad of the last stop?** It does,
-  whatever the limits, which keeps rule 2 and bends rule 1. A controller that works out accelerations
-  from the positions can see up to 0.001 rad/s² over the limit at a period of 1 ms, and 10 rad/s² at
-  10 µs. The alternative is to make that stop at the last waypoint, and not exactly at its own.
-- **Should rounding in a dense path be smoothed away?** Rule 4 is kept, so the arm follows every kink.
-  A smooth 8 s motion takes 51 s if it's given as 100,000 waypoints that are rounded to 1e-6 rad. The
-  alternative is a tolerance within which a waypoint may be missed.
-- **What should happen where only a joint with no limits moves?** There's no least time for that, so
-  it may be refused as out of range. The alternative is to make the move in a single period.
+- **May a start from rest take another curve than a moving start?** With a clearance, the curve isn't
+  to depend on the starting speed, yet a leg from rest has to be as fast as the straight move, and a
+  moving start has to head for the next waypoint. So the first leg has one curve from rest, and one for
+  every speed above zero. The alternative is one curve, which would leave a moving start almost no room.
 
 ## Rules that must always hold
 1. No joint is ever told to move or accelerate faster than its limit, whether by its velocities
-   and accelerations or by a jump in its positions.
+   and accelerations or by a jump in its positions. The one exception is the last sample, which
+   steps to a last waypoint that's within 1e-9 rad of the last stop, whatever the limits.
 2. The first and last samples are exactly the path's ends.
 3. The arm starts at the speed that I ask for. One from which the limits can't be kept is refused, and
    a refusal of any kind leaves my outputs as they were.
-4. The arm passes through my waypoints in order, and is at rest at each stop and at the end.
+4. The arm is at rest exactly at each stop and at the end. With no clearance, it passes through all
+   my waypoints in order.
 5. The arm isn't needlessly slow: it takes within 1% of the least time that the curve allows, plus
    less than a period at each stop and at the end.
 6. The stretches cover the whole motion, and each names the joint that restricts it.
-7. On each leg, no joint strays from my straight lines by more than the leg's greatest offset, plus
-   1e-9 rad. The reported deviation is a true bound, and no more than the largest such allowance.
-   README.md says what a leg and an offset are.
+7. With no clearance, no joint strays from a leg's straight lines by more than the leg's greatest
+   offset, plus 1e-9 rad. The reported deviation is a true bound, and no more than the largest such
+   allowance. README.md says what a leg and an offset are.
+8. When I give a clearance, the arm follows my path in order, and no joint ever strays from it by more
+   than that, plus 1e-9 rad. The reported deviation is a true bound, and no more than the clearance.
+   Rules 1 to 6 hold just as they do without one.
 
 ## Other rules that a user would notice
 - The starting speed is one number, the length of the vector of joint velocities, directed from the
-  first waypoint toward the next one.
+  first waypoint toward the next one, even if a clearance lets the arm miss that. A start that leaves
+  no room to turn is refused as too fast.
+- A clearance has to be finite and at least 1e-6 rad. Zero is refused, and never means "none given".
+  No path from rest is refused because a good clearance is too tight for it.
+- If the straight line between a leg's ends stays inside half the clearance, then from rest the leg
+  takes at most 1% longer than that straight move, plus the usual wait.
+- A leg from rest that comes back to where it began, without leaving the clearance, is one period of
+  standing still. No joint restricts that, so any may be named.
 - A sample falls exactly on each stop and on the end. The arm waits there for the rest of a period,
   and that wait belongs to the stretch that brought it there. It doesn't dwell any longer.
-- The path may have a corner at a stop. It leaves and reaches a stop or an end along the straight line
-  to the neighboring waypoint, and between two neighboring stops it is that line.
+- The path may have a corner at a stop. Between two neighboring stops it's the straight line. With no
+  clearance, it leaves and reaches a stop or an end along the line to the neighboring waypoint. With
+  one, it may leave from rest in any direction, and arrive from any.
 - Waypoints in a row that are within 1e-9 rad of each other count as one. Stops that are that close to
   the waypoint where the arm is resting are all made there, and the next stretch is numbered from it.
 - A path that goes nowhere gives two samples and no stretches.
