@@ -121,7 +121,8 @@ requests do pass is only tested, as is that they aren't refused as out of range.
   motion along the same curve could do, even with limits that are 3,000 times apart. On straight moves
   they match the textbook's. The wait at a stop is under a period.
 - The joint that a stretch names is the one at its limit: for 97% of the samples, it comes within 5%
-  of that limit in the short step that the sample falls in.
+  of that limit in the short step that the sample falls in. Going by the samples alone, it's within 5%
+  of the limit at 93% of them, and within 10% at 97%.
 - The sizes that a refusal asks for are enough.
 - The C++ caller.
 

@@ -153,10 +153,52 @@ test "it does where a long span ends in a hairpin, too" {
   expect_named_joint_at_limit(random_job(6915748))
 }
 
+// Returns how near the named joint is to its limit at each sample, going only by what a caller
+// gets.
+fn usages_of(take job: Job) -> List<F64> {
+  job.period = 0.001
+  schedule = schedule_of(job)
+  states = sampling.sample(schedule, Route.of_request(job.request()), job.period)
+  var usages = List<F64>()
+  for stretch in find(schedule, job.limits, job.period) {
+    limits = job.limits[stretch.joint]
+    while F64(usages.size) * job.period < stretch.end_time {
+      state = states[usages.size * job.limits.size + stretch.joint]
+      usages.push(
+        if stretch.is_speed_limit {
+          state.velocity.abs() / limits.max_speed
+        } else {
+          state.acceleration.abs() / limits.max_acceleration
+        }
+      )
+    }
+  }
+
+  usages
+}
+
+// These are the tightest whole percentages that 1.2 million drawn jobs all met.
+fn expect_samples_at_limit(job: Job) {
+  usages = usages_of(job)
+  expect usages.count(usage => usage < 0.95) <= (usages.size * 7).ceil_div(100)
+  expect usages.count(usage => usage < 0.9) <= (usages.size * 3).ceil_div(100)
+}
+
+test "the named joint is within 5% of its limit at 93% of the samples, and within 10% at 97%" (
+  seed: u32,
+) {
+  expect_samples_at_limit(each(random_job(seed), uneven_job(seed)))
+}
+
+test "it is on the jobs that came nearest to those bounds" {
+  expect_samples_at_limit(each(random_job(4397), uneven_job(18752), uneven_job(1562393449)))
+}
+
 test "a real arm's stretches cover its motion and name its joints, over hundreds of waypoints" {
   set_time_limit(120s)
   job = planner_job(u32(each(0..6)), 200)
   expect_covered(job)
   expect_between_waypoints(job)
   expect_named_joint_at_limit(job)
+  expect_samples_at_limit(job)
 }
