@@ -1,4 +1,4 @@
-// Fits a smooth curve through the waypoints.
+// Fits a smooth curve through the waypoints, for a request that gives no clearance.
 //
 // The stops divide the path into legs. Each leg gets a cubic spline of its own, so the path may
 // have a corner at a stop, and nowhere else. A place on a spline is given by the distance along the
@@ -21,14 +21,23 @@ pub fn Cubic.slope_at(self, at: F64) -> F64 { @slope + at * (@bend + at * @twist
 
 pub fn Cubic.bend_at(self, at: F64) -> F64 { @bend + at * @twist }
 
-// The curve from one waypoint to the next, or a part of that, with a cubic for each joint. Both of
-// its ends are on the straight line between those waypoints.
-pub data Span { from_waypoint: Size, to_waypoint: Size, length: F64, cubics: List<Cubic> }
+// The curve from one waypoint to a later one, or a part of that, with a cubic for each joint.
+pub data Span {
+  from_waypoint: Size,
+  to_waypoint: Size,
+  length: F64,
+  cubics: List<Cubic>,
+  // How far it may be from the path, if it was made within a clearance. A spline's span has none,
+  // since both of its ends are on the straight line between its waypoints.
+  deviation: F64? = none,
+}
 
-// Returns an angle that no joint strays beyond, from the straight line between the span's ends.
+// Returns an angle that no joint strays beyond, from the straight lines between the waypoints.
 pub fn Span.max_deviation(self) -> F64 {
-  // A cubic's distance from that line is t * (1 - t) * length times a blend of how far its two end
-  // slopes are from the line's, where t goes from 0 to 1.
+  if @deviation is some(bound) { return bound }
+
+  // A cubic's distance from the line between its ends is t * (1 - t) * length times a blend of how
+  // far its two end slopes are from the line's, where t goes from 0 to 1.
   var turn = 0.0
   for cubic in @cubics {
     straight = cubic.slope + @length * (cubic.bend / 2.0 + @length * cubic.twist / 6.0)
@@ -276,7 +285,7 @@ fn offset(before: Span, after: Span) -> F64 {
   unit * sum.sqrt()
 }
 
-fn straight_spans(route: Route, first: Size, last: Size) -> List<Span> {
+pub fn straight_spans(route: Route, first: Size, last: Size) -> List<Span> {
   require first <= last < route.waypoint_count
   claim every span in result { span.cubics.size == route.joint_count }
   claim if moves(route, first, last) { joins(result, first, last) }

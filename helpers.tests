@@ -1,7 +1,7 @@
 // Requests for the tests to share.
 
 import random
-import ./request { JointLimits, Request }
+import ./request { JointLimits, Refusal, Request, Route }
 
 // A request that owns its arrays.
 pub data Job {
@@ -10,6 +10,7 @@ pub data Job {
   stops: List<Int> = [],
   period: F64 = 0.01,
   start_speed: F64 = 0.0,
+  clearance: F64? = none,
 }
 
 pub fn Job.request(self) -> Request {
@@ -21,6 +22,8 @@ pub fn Job.request(self) -> Request {
     start_speed: @start_speed,
   }
 }
+
+pub fn Job.route(self) -> Route fails Refusal { Route.of_request(@request(), @clearance) }
 
 pub fn Job.waypoint_count(self) -> Int { @waypoints.size / @limits.size }
 

@@ -8,23 +8,50 @@ import ./curve
 import ./request { Counts, Refusal, Request, Route }
 import ./rules
 import ./sampling
-import ./schedule { Schedule, max_start_speed }
+import ./schedule { Schedule, leg_curve, max_start_speed }
 import ./stretches as naming { Stretch }
 
 pub data Summary {
   // How much of the outputs was filled. The rest is left as it was.
   counts: Counts,
   // No joint strays further than this many radians from the straight lines between the waypoints.
-  // It's at most 1e-9 more than the greatest distance of a waypoint, other than a stop, from the
-  // segment between its neighbors. Compare it with the clearance that the planner left.
+  // It's no more than the clearance. If none was given, it's at most 1e-9 more than the greatest
+  // distance of a waypoint, other than a stop, from the segment between its neighbors.
   max_deviation: F64,
 }
 
 // Times a path, and fills the outputs with its samples and stretches. Sample k is at k periods from
 // the start, and its joint j is at index k * joints + j. To learn how much room that takes, pass
-// empty outputs.
+// empty outputs. The arm passes through every waypoint.
 export fn time_path(
   request: Request,
+  edit positions: [F64],
+  edit velocities: [F64],
+  edit accelerations: [F64],
+  edit stretches: [Stretch],
+) -> Summary fails Refusal {
+  answer(request, none, edit positions, edit velocities, edit accelerations, edit stretches)
+}
+
+// Does the same, but the arm follows the path in order with no joint more than `clearance` radians
+// from it, and may miss any waypoint that isn't an end or a stop. The clearance has to be finite,
+// and at least 1e-6.
+export fn time_path_within(
+  request: Request,
+  clearance: F64,
+  edit positions: [F64],
+  edit velocities: [F64],
+  edit accelerations: [F64],
+  edit stretches: [Stretch],
+) -> Summary fails Refusal {
+  answer(request, clearance, edit positions, edit velocities, edit accelerations, edit stretches)
+}
+
+// The clearance isn't a field of the request, since a C caller that was written without one would
+// leave it unset.
+fn answer(
+  request: Request,
+  clearance: F64?,
   edit positions: [F64],
   edit velocities: [F64],
   edit accelerations: [F64],
@@ -74,7 +101,7 @@ export fn time_path(
 
   // A start is refused as too fast just when it's over a speed that depends only on the path and
   // the limits, and the refusal names that speed.
-  claim if Route.of_request(request) returns path {
+  claim if Route.of_request(request, clearance) returns path {
     if max_start_speed(path, request.limits) returns most {
       if request.start_speed > most * (1.0 + 1e-8) {
         fails :start_too_fast(named) and identical(named, most)
@@ -138,25 +165,25 @@ export fn time_path(
 
   // The deviation that's reported covers every span of every leg's curve.
   claim if succeeds {
-    path = Route.of_request(request)
+    path = Route.of_request(request, clearance)
     every (first, last) in curve.leg_ends(path) {
-      every span in curve.fit(path, first, last) { span.max_deviation() <= result.max_deviation }
+      every span in leg_curve(path, first, last) { span.max_deviation() <= result.max_deviation }
     }
   }
 
-  // It's within any clearance that all the legs' allowances are.
-  claim if succeeds {
-    path = Route.of_request(request)
-    every clearance: F64 {
-      is_enough = clearance >= 0.0 and every (first, last) in curve.leg_ends(path) {
-        curve.leg_allowance(path, first, last) <= clearance
+  // With no clearance, it's within any bound that all the legs' allowances are.
+  claim if succeeds and clearance is none {
+    path = Route.of_request(request, clearance)
+    every bound: F64 {
+      is_enough = bound >= 0.0 and every (first, last) in curve.leg_ends(path) {
+        curve.leg_allowance(path, first, last) <= bound
       }
 
-      if is_enough { result.max_deviation <= clearance }
+      if is_enough { result.max_deviation <= bound }
     }
   }
 
-  route = Route.of_request(request)
+  route = Route.of_request(request, clearance)
   schedule = Schedule.of_route(route, request)
   named = naming.find(schedule, request.limits, request.period)
   counts = Counts { samples: schedule.sample_count(), stretches: named.size }

@@ -27,7 +27,19 @@ fn outputs_for(job: Job, counts: Counts) -> Outputs {
 }
 
 fn Outputs.fill(edit self, job: Job) -> Summary fails Refusal {
-  time_path(job.request(), edit @positions, edit @velocities, edit @accelerations, edit @stretches)
+  request = job.request()
+  if job.clearance is some(clearance) {
+    time_path_within(
+      request,
+      clearance,
+      edit @positions,
+      edit @velocities,
+      edit @accelerations,
+      edit @stretches,
+    )
+  } else {
+    time_path(request, edit @positions, edit @velocities, edit @accelerations, edit @stretches)
+  }
 }
 
 fn room_for(job: Job) -> Counts fails Refusal {
@@ -200,6 +212,7 @@ test "a last waypoint that's a near repeat of a stop is reached, however slow th
 test describe {
   :bad_stop(9)         => "there is no waypoint 9 to stop at"
   :start_too_fast(0.5) => "the starting speed can be at most 0.5"
+  :bad_clearance       => "the clearance has to be finite, and at least 1e-6 rad"
 }
 
 test "the acceleration doesn't chatter while one joint cruises through a bend" {
@@ -425,4 +438,46 @@ test "a start that a joint with little acceleration can brake from isn't refused
   var job = arm_job([0.0, 0.0, 1.2, 0.3, 1.8, 0.7, 0.3, -1.7])
   job.limits = [joint(3.0, 30.0), joint(3.0, 0.1)]
   expect run(Job { ..job, start_speed: 1.52 }) succeeds
+}
+
+fn corner_job(clearance: F64) -> Job {
+  Job { ..arm_job([0.0, 0.0, 1.0, 0.0, 1.0, 1.0]), clearance }
+}
+
+test "a clearance keeps the arm from swinging wide before a corner" {
+  job = Job { ..arm_job([0.0, 0.0, 2.0, 0.0, 2.0, 2.0, 2.01, 2.0]), clearance: 0.01 }
+  expect_between(run(job).positions, 1, -0.01, 2.01)
+  expect seconds(job) <= 2.43
+}
+
+test "a clearance is used to cut a corner, unless there's a stop at it" {
+  expect seconds(corner_job(0.1)) <= 1.22
+
+  job = Job { ..corner_job(0.1), stops: [1] }
+  Outputs { positions, velocities, .. } = run(job)
+  stop = positions.chunks(2).list().find_where(arm => arm == [1.0, 0.0]) else panic("it stops")
+  expect velocities.chunk(stop, 2) == [0.0, 0.0] and seconds(job) <= 1.42
+}
+
+test "where the path doubles back, so does the arm" {
+  job = Job { ..arm_job([0.0, 1.0, 0.5, 2.0]), limits: [joint(2.0, 10.0)], clearance: 0.1 }
+  Outputs { positions, velocities, .. } = run(job)
+  peak = velocities.find_where(velocity => velocity < 0.0) else panic("it turns back")
+  expect 0.9 <= (positions[..=peak].max() else 0.0) <= 1.1
+  expect 0.4 <= (positions[peak..].min() else 0.0) <= 0.6
+  expect positions.last() == 2.0
+}
+
+test "a bad clearance is refused, and changes nothing" {
+  var outputs = run(corner_job(0.1))
+  before = copy outputs
+  bad = each(0.0, -0.0, -1.0, 1e-7, 0.999999e-6, F64.infinity(), F64.nan())
+  expect outputs.fill(corner_job(bad)) fails :bad_clearance
+  expect outputs == before
+}
+
+test "the tightest clearance takes no longer than a stop, and the widest is accepted too" {
+  job = corner_job(each(1e-6, F64.max_value()))
+  expect run(job) succeeds
+  expect seconds(job) <= 1.42
 }

@@ -44,6 +44,8 @@ pub type Refusal =
   | no_room(Counts)
   // The last check found a sample that's wrong. That takes a bug in the library.
   | failed_check
+  // The clearance isn't finite, or is under 1e-6 rad.
+  | bad_clearance
 
 Refusal is Shown {
   fn text(self) -> Text {
@@ -61,6 +63,7 @@ Refusal is Shown {
       :no_room(needed) =>
         "the outputs need {needed.samples} samples and {needed.stretches} stretches"
       :failed_check => "the timing failed its own check"
+      :bad_clearance => "the clearance has to be finite, and at least 1e-6 rad"
     }
   }
 }
@@ -71,15 +74,20 @@ pub type Route {
   pub readonly joint_count: Size,
   pub readonly waypoint_count: Size,
   pub readonly stops: [Int],
+  // How many radians each joint may stray from the straight lines, if the planner said.
+  pub readonly clearance: F64?,
 }
   claim @joint_count > 0 and @waypoint_count > 0 and @angles.size == @waypoint_count * @joint_count
   claim every stop in @stops { 0 <= stop < @waypoint_count }
 
-pub fn Route.of_request(request: Request) -> Route fails Refusal {
+const min_clearance = 1e-6
+
+pub fn Route.of_request(request: Request, clearance: F64? = none) -> Route fails Refusal {
   claim if succeeds {
     identical(result.angles, request.waypoints)
       and result.joint_count == request.limits.size
       and result.stops == request.stops
+      and identical(result.clearance, clearance)
   }
 
   Request { waypoints: angles, limits, stops, period, start_speed } = request
@@ -99,8 +107,11 @@ pub fn Route.of_request(request: Request) -> Route fails Refusal {
 
   if not is_positive(period) { fail :bad_period }
   if not (start_speed == 0.0 or is_positive(start_speed)) { fail :bad_start_speed }
+  if clearance is some(given) and not (given.is_finite() and given >= min_clearance) {
+    fail :bad_clearance
+  }
 
-  Route { angles, joint_count: limits.size, waypoint_count, stops }
+  Route { angles, joint_count: limits.size, waypoint_count, stops, clearance }
 }
 
 // Returns the angle of each joint at a waypoint.

@@ -1,5 +1,6 @@
 // Times each leg of the path, and lays the legs end to end on the controller's clock.
 
+import ./corners
 import ./curve
 import ./passes { TimedSpan }
 import ./request { JointLimits, Refusal, Request, Route }
@@ -34,7 +35,7 @@ pub fn Schedule.of_route(route: Route, request: Request) -> Schedule fails Refus
   claim if succeeds {
     result.legs.size == curve.leg_ends(route).size
       and every i, (first, last) in curve.leg_ends(route) {
-        identical(result.legs[i].curve(), curve.fit(route, first, last))
+        identical(result.legs[i].curve(), leg_curve(route, first, last))
       }
   }
 
@@ -56,7 +57,7 @@ pub fn Schedule.of_route(route: Route, request: Request) -> Schedule fails Refus
   for number, (first, last) in ends {
     invariant legs.size == number
     invariant every i, leg in legs {
-      identical(leg.curve(), curve.fit(route, ends[i].0, ends[i].1))
+      identical(leg.curve(), leg_curve(route, ends[i].0, ends[i].1))
     }
 
     invariant every leg in legs {
@@ -99,9 +100,9 @@ fn Leg.between(route: Route, request: Request, first: Size, last: Size, start_sp
       and identical(result.start_speed, start_speed)
   }
 
-  claim if succeeds { identical(result.curve(), curve.fit(route, first, last)) }
+  claim if succeeds { identical(result.curve(), leg_curve(route, first, last)) }
   claim if fails :start_too_fast(_) { start_speed > 0.0 }
-  claim if passes.max_start_speed(curve.fit(route, first, last), request.limits) returns most {
+  claim if passes.max_start_speed(leg_curve(route, first, last), request.limits) returns most {
     if start_speed > most * (1.0 + 1e-8) {
       fails :start_too_fast(named) and identical(named, most)
     } else {
@@ -109,11 +110,24 @@ fn Leg.between(route: Route, request: Request, first: Size, last: Size, start_sp
     }
   }
 
-  spans = passes.time_leg(curve.fit(route, first, last), request.limits, start_speed)
-  prove identical(spans.map(timed => timed.span), curve.fit(route, first, last))
+  spans = passes.time_leg(leg_curve(route, first, last), request.limits, start_speed)
+  prove identical(spans.map(timed => timed.span), leg_curve(route, first, last))
   wanted = max((passes.duration(spans) / request.period).ceil(), 1.0)
   periods = wanted.to_int(0, max_periods) else fail :out_of_range
   Leg { spans, first_waypoint: first, last_waypoint: last, start_speed, periods }
+}
+
+// The share of a clearance that's used. The rest is room for rounding.
+const usable_share = 0.99
+
+pub fn leg_curve(route: Route, first: Size, last: Size) -> List<curve.Span> {
+  require first <= last < route.waypoint_count
+  claim every span in result { span.cubics.size == route.joint_count }
+  claim if curve.moves(route, first, last) { curve.joins(result, first, last) }
+
+  clearance = route.clearance else return curve.fit(route, first, last)
+  lines = curve.straight_spans(route, first, last)
+  corners.round(lines, route.joint_count, usable_share * clearance)
 }
 
 // Returns the speed from which the arm can just brake for the first leg, or zero if it has to be at
@@ -123,7 +137,7 @@ pub fn max_start_speed(route: Route, limits: [JointLimits]) -> F64 fails Refusal
 
   (first, last) = curve.leg_ends(route).first() else return 0.0
   if route.stops.any(stop => stop < last) { return 0.0 }
-  passes.max_start_speed(curve.fit(route, first, last), limits)
+  passes.max_start_speed(leg_curve(route, first, last), limits)
 }
 
 pub spec fn Schedule.is_for(self, route: Route) -> Bool {
