@@ -89,6 +89,11 @@ pub fn time_leg(take spans: List<Span>, limits: [JointLimits], start_speed: F64)
     }
   }
 
+  // A clearance can leave a leg with nowhere to go. That takes no time, at any pace.
+  if start_speed == 0.0 and spans.size == 1 and spans[0].length == 0.0 {
+    return [TimedSpan { span: spans[0], steps: [Step { from: 0.0, width: 0.0, entry: 1.0 }] }]
+  }
+
   var leg = time_finely(spans, limits, is_moving: start_speed > 0.0)
   if start_speed > 0.0 {
     fastest_pace = pass_backward(edit leg, limits)

@@ -166,8 +166,10 @@ fn answer(
   // The deviation that's reported covers every span of every leg's curve.
   claim if succeeds {
     path = Route.of_request(request, clearance)
-    every (first, last) in curve.leg_ends(path) {
-      every span in leg_curve(path, first, last) { span.max_deviation() <= result.max_deviation }
+    every i, (first, last) in curve.leg_ends(path) {
+      every span in leg_curve(path, first, last, i == 0 and request.start_speed > 0.0) {
+        span.max_deviation() <= result.max_deviation
+      }
     }
   }
 

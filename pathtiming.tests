@@ -1,5 +1,5 @@
 import random
-import ./helpers { Job, distance, joint, planner_job, random_job, uneven_job, unit_job }
+import ./helpers { Job, blend, distance, joint, planner_job, random_job, uneven_job, unit_job }
 import ./request { JointLimits }
 
 const untouched = 777.0
@@ -480,4 +480,56 @@ test "the tightest clearance takes no longer than a stop, and the widest is acce
   job = corner_job(each(1e-6, F64.max_value()))
   expect run(job) succeeds
   expect seconds(job) <= 1.42
+}
+
+test "a zigzag that's well inside the clearance is one straight move" {
+  var job = Job { ..arm_job([]), clearance: 0.001 }
+  for i in 0..=2000 { job.waypoints.extend([F64(i) / 1000.0, F64(i % 2) * 0.0001]) }
+
+  stretches = run(job).stretches
+  expect seconds(job) <= 1.213 and reported_deviation(job).is_near(0.0001, 1e-6)
+  expect stretches[0].from_waypoint == 0 and stretches[stretches.size - 1].to_waypoint == 2000
+}
+
+// Seven joints on a smooth path, with their angles rounded to three places.
+fn rounded_job(clearance: F64) -> Job {
+  waypoints = List.filled_by(7000, at => {
+    ((2.0 * F64(at / 7) / 999.0 + F64(at % 7)).sin() * 1000.0).round() / 1000.0
+  })
+
+  Job { ..arm_job(waypoints), limits: List.filled(7, joint(2.0, 10.0)), clearance }
+}
+
+test "a clearance smooths away the rounding of a smooth path" {
+  expect seconds(rounded_job(0.005)) <= 1.25
+}
+
+// The waypoints are scattered around points that go along the line, so they often double back.
+test "a leg that's within half the clearance of a line takes as long as that straight move" (
+  seed: u32,
+) {
+  var rng = random.new(seed), job = random_job(seed)
+  clearance = F64(10).pow(-6.0 * rng.float())
+  (start, end) = (copy job.waypoint(0), copy job.waypoint(1))
+  (job.waypoints, job.stops, job.period) = (start + end, [], 0.001)
+  straight = seconds(job)
+
+  (job.waypoints, job.clearance) = (start, clearance)
+  for share in List.filled_by(rng.below(30), _ => F64(rng.below(9)) / 8.0).sorted() {
+    for angle in blend(start, end, share) {
+      job.waypoints.push(angle + clearance * F64(rng.below(3) - 1) / 2.0)
+    }
+  }
+
+  job.waypoints.extend(end)
+  expect seconds(job) == straight
+}
+
+test "a leg that comes back without leaving the clearance is a period of standing still" {
+  job = Job { ..arm_job([1.0, 2.0, 1.05, 2.0, 1.0, 1.95, 1.0, 2.0]), clearance: 0.1 }
+  Outputs { positions, velocities, stretches, .. } = run(job)
+  expect positions == [1.0, 2.0, 1.0, 2.0] and velocities == [0.0; 4]
+  expect stretches.map(each => (each.from_waypoint, each.to_waypoint, each.end_time))
+    == [(0, 3, 0.001)]
+  expect reported_deviation(job).is_near(0.05, 0.001)
 }

@@ -2,6 +2,7 @@
 
 import ./corners
 import ./curve
+import ./outline
 import ./passes { TimedSpan }
 import ./request { JointLimits, Refusal, Request, Route }
 
@@ -35,7 +36,10 @@ pub fn Schedule.of_route(route: Route, request: Request) -> Schedule fails Refus
   claim if succeeds {
     result.legs.size == curve.leg_ends(route).size
       and every i, (first, last) in curve.leg_ends(route) {
-        identical(result.legs[i].curve(), leg_curve(route, first, last))
+        identical(
+          result.legs[i].curve(),
+          leg_curve(route, first, last, i == 0 and request.start_speed > 0.0),
+        )
       }
   }
 
@@ -57,7 +61,10 @@ pub fn Schedule.of_route(route: Route, request: Request) -> Schedule fails Refus
   for number, (first, last) in ends {
     invariant legs.size == number
     invariant every i, leg in legs {
-      identical(leg.curve(), leg_curve(route, ends[i].0, ends[i].1))
+      identical(
+        leg.curve(),
+        leg_curve(route, ends[i].0, ends[i].1, i == 0 and request.start_speed > 0.0),
+      )
     }
 
     invariant every leg in legs {
@@ -100,9 +107,15 @@ fn Leg.between(route: Route, request: Request, first: Size, last: Size, start_sp
       and identical(result.start_speed, start_speed)
   }
 
-  claim if succeeds { identical(result.curve(), leg_curve(route, first, last)) }
+  claim if succeeds {
+    identical(result.curve(), leg_curve(route, first, last, start_speed > 0.0))
+  }
+
   claim if fails :start_too_fast(_) { start_speed > 0.0 }
-  claim if passes.max_start_speed(leg_curve(route, first, last), request.limits) returns most {
+  claim if passes.max_start_speed(
+    leg_curve(route, first, last, is_moving: true),
+    request.limits,
+  ) returns most {
     if start_speed > most * (1.0 + 1e-8) {
       fails :start_too_fast(named) and identical(named, most)
     } else {
@@ -110,8 +123,9 @@ fn Leg.between(route: Route, request: Request, first: Size, last: Size, start_sp
     }
   }
 
-  spans = passes.time_leg(leg_curve(route, first, last), request.limits, start_speed)
-  prove identical(spans.map(timed => timed.span), leg_curve(route, first, last))
+  spans =
+    passes.time_leg(leg_curve(route, first, last, start_speed > 0.0), request.limits, start_speed)
+  prove identical(spans.map(timed => timed.span), leg_curve(route, first, last, start_speed > 0.0))
   wanted = max((passes.duration(spans) / request.period).ceil(), 1.0)
   periods = wanted.to_int(0, max_periods) else fail :out_of_range
   Leg { spans, first_waypoint: first, last_waypoint: last, start_speed, periods }
@@ -120,14 +134,21 @@ fn Leg.between(route: Route, request: Request, first: Size, last: Size, start_sp
 // The share of a clearance that's used. The rest is room for rounding.
 const usable_share = 0.99
 
-pub fn leg_curve(route: Route, first: Size, last: Size) -> List<curve.Span> {
+// Returns a leg's curve, which is the same for every starting speed above zero.
+pub fn leg_curve(route: Route, first: Size, last: Size, is_moving: Bool) -> List<curve.Span> {
   require first <= last < route.waypoint_count
   claim every span in result { span.cubics.size == route.joint_count }
   claim if curve.moves(route, first, last) { curve.joins(result, first, last) }
 
   clearance = route.clearance else return curve.fit(route, first, last)
-  lines = curve.straight_spans(route, first, last)
-  corners.round(lines, route.joint_count, usable_share * clearance)
+  reach = usable_share * clearance
+  lines = if is_moving {
+    curve.straight_spans(route, first, last)
+  } else {
+    outline.from_rest(route, first, last, reach)
+  }
+
+  corners.round(lines, route.joint_count, reach)
 }
 
 // Returns the speed from which the arm can just brake for the first leg, or zero if it has to be at
@@ -137,7 +158,7 @@ pub fn max_start_speed(route: Route, limits: [JointLimits]) -> F64 fails Refusal
 
   (first, last) = curve.leg_ends(route).first() else return 0.0
   if route.stops.any(stop => stop < last) { return 0.0 }
-  passes.max_start_speed(leg_curve(route, first, last), limits)
+  passes.max_start_speed(leg_curve(route, first, last, is_moving: true), limits)
 }
 
 pub spec fn Schedule.is_for(self, route: Route) -> Bool {
