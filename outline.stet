@@ -12,7 +12,7 @@ const line_share = 0.5
 // Returns lines that are within `reach` of a leg. If one will do, it has no corners to leave room
 // for. It has no length if the leg comes back to where it began.
 pub fn from_rest(route: Route, first: Size, last: Size, reach: F64) -> List<Span> {
-  require first <= last < route.waypoint_count
+  require first < last < route.waypoint_count
   claim every line in result { line.cubics.size == route.joint_count }
 
   whole = chord(route, route.waypoint(first), first, last)
@@ -21,6 +21,52 @@ pub fn from_rest(route: Route, first: Size, last: Size, reach: F64) -> List<Span
   var lines = List<Span>()
   add_lines(edit lines, route, route.waypoint(first), first, last, line_share * reach)
   lines
+}
+
+// Returns lines that are within `reach` of a leg, the first of which heads for the next waypoint.
+pub fn from_moving(route: Route, first: Size, last: Size, reach: F64) -> List<Span> {
+  require first < last < route.waypoint_count
+  claim every line in result { line.cubics.size == route.joint_count }
+
+  (path, tolerance) = (curve.straight_spans(route, first, last), line_share * reach)
+  heading = path.first() else return []
+  if heading.to_waypoint == last { return [measured(heading, route, tolerance)] }
+
+  // Even if the path turns at once, the arm may carry on by the tolerance. On a leg that's shorter
+  // than that, it would only have to come back.
+  room = min(tolerance, path.sum(line => line.length) / 2.0)
+  var lead = measured(lead_in(route, heading, last, room, tolerance), route, tolerance)
+  (end, next) = (lead.cubics.map(cubic => cubic.angle_at(lead.length)), lead.to_waypoint)
+  lead.deviation = max(lead.max_deviation(), gap(end, route.waypoint(next)))
+
+  var lines: List<Span> = [lead]
+  add_lines(edit lines, route, end, next, last, tolerance)
+  lines
+}
+
+// Extends a leg's first line to `room`, and on for as long as it follows the path. It ends near a
+// waypoint and not at it, so it takes at most half of them, and leaves the rest for coming back.
+fn lead_in(route: Route, heading: Span, last: Size, room: F64, tolerance: F64) -> Span {
+  require heading.from_waypoint < heading.to_waypoint < last < route.waypoint_count
+  require heading.cubics.size == route.joint_count
+  claim result.cubics.size == route.joint_count
+  claim result.from_waypoint == heading.from_waypoint < result.to_waypoint < last
+
+  ray = Span { ..heading, length: F64.infinity() }
+  var along = max(heading.length, room), to = heading.to_waypoint
+  while to < heading.to_waypoint + (last - heading.to_waypoint) / 2 {
+    invariant heading.to_waypoint <= to < last
+
+    along = first_near(ray, along, route.waypoint(to + 1), tolerance) else break
+    to += 1
+  }
+
+  // It's better to end beside that waypoint than at the first place that's near enough.
+  angles = route.waypoint(to)
+  var beside = 0.0
+  for joint, cubic in ray.cubics { beside += cubic.slope * (angles[joint] - cubic.angle) }
+  length = first_near(ray, max(along, beside), angles, tolerance) else along
+  Span { ..heading, to_waypoint: to, length }
 }
 
 // Adds lines that lead to waypoint `last` from `start`, which is near waypoint `first`.
@@ -120,16 +166,27 @@ fn first_near(line: Span, along: F64, angles: [F64], tolerance: F64) -> F64? {
 
 // Gives a line its deviation, which is nearly the least tolerance within which it still follows.
 fn measured(take line: Span, route: Route, tolerance: F64) -> Span {
-  require line.to_waypoint < route.waypoint_count, line.cubics.size == route.joint_count
+  require line.from_waypoint < line.to_waypoint < route.waypoint_count
+  require line.cubics.size == route.joint_count
 
-  if follows(line, route, 0.0) { return Span { ..line, deviation: 0.0 } }
+  start_gap = gap(line.cubics.map(cubic => cubic.angle), route.waypoint(line.from_waypoint))
+  if follows(line, route, start_gap) { return Span { ..line, deviation: start_gap } }
 
   // A tolerance may be of any size, so this halves the range of its logarithm.
-  var low = F64.epsilon(), high = tolerance
+  var low = max(start_gap, F64.epsilon()), high = tolerance
   for _ in 0..14 {
     middle = low.sqrt() * high.sqrt()
     if follows(line, route, middle) { high = middle } else { low = middle }
   }
 
   Span { ..line, deviation: high }
+}
+
+// Returns the most that any joint differs by.
+fn gap(angles: [F64], others: [F64]) -> F64 {
+  require angles.size == others.size
+
+  var greatest = 0.0
+  for joint, angle in angles { greatest = max(greatest, (others[joint] - angle).abs()) }
+  greatest
 }

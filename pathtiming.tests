@@ -533,3 +533,34 @@ test "a leg that comes back without leaving the clearance is a period of standin
     == [(0, 3, 0.001)]
   expect reported_deviation(job).is_near(0.05, 0.001)
 }
+
+test "a clearance gives a start along a tiny step room to turn" {
+  job = Job { ..arm_job([0.0, 0.0, 0.0, 0.0001, 2.0, 0.0]), clearance: 0.01 }
+  velocities = run(Job { ..job, start_speed: 0.1 }).velocities
+  expect velocities[0] == 0.0 and velocities[1].is_near(0.1, 1e-15)
+  expect run(Job { ..job, start_speed: 0.5 }) fails :start_too_fast(fastest_start(job))
+  expect run(Job { ..job, start_speed: fastest_start(job) }) succeeds
+}
+
+test "a moving start along waypoints that are in line is the straight move, however short" {
+  length = each(2.0, 0.002)
+  straight = arm_job([0.0, 0.0, length, 0.0])
+  var job = Job { ..arm_job([]), clearance: 0.1 }
+  for share in [0.0, 0.0, 0.001, 0.4, 0.9, 0.999, 1.0, 1.0] {
+    job.waypoints.extend([share * length, 0.0])
+  }
+
+  start_speed = fastest_start(straight)
+  expect fastest_start(job).is_near(start_speed, 1e-9)
+  expect seconds(Job { ..job, start_speed })
+    .is_near(seconds(Job { ..straight, start_speed }), 0.0011)
+}
+
+test "a moving start into a smooth bend keeps most of the speed that it has with no clearance" {
+  var job = arm_job([])
+  for i in 0..=300 {
+    job.waypoints.extend([0.2 * (F64(i) / 100.0).sin(), 0.2 * (F64(i) / 100.0).cos()])
+  }
+
+  expect fastest_start(Job { ..job, clearance: each(1e-4, 1e-3, 1e-2) }) >= 0.8 * fastest_start(job)
+}

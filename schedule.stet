@@ -136,14 +136,14 @@ const usable_share = 0.99
 
 // Returns a leg's curve, which is the same for every starting speed above zero.
 pub fn leg_curve(route: Route, first: Size, last: Size, is_moving: Bool) -> List<curve.Span> {
-  require first <= last < route.waypoint_count
+  require first < last < route.waypoint_count
   claim every span in result { span.cubics.size == route.joint_count }
   claim if curve.moves(route, first, last) { curve.joins(result, first, last) }
 
   clearance = route.clearance else return curve.fit(route, first, last)
   reach = usable_share * clearance
   lines = if is_moving {
-    curve.straight_spans(route, first, last)
+    outline.from_moving(route, first, last, reach)
   } else {
     outline.from_rest(route, first, last, reach)
   }
