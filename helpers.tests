@@ -148,6 +148,15 @@ pub fn weak_job(seed: u32) -> Job {
   Job { waypoints: List.filled_by(2 * (3 + rng.below(3)), _ => 2.0 * rng.float()), limits }
 }
 
+// Gives a job a clearance from 1e-6 to 3 rad. Some are round numbers, which tie with rounded
+// angles.
+pub fn Job.with_clearance(self, seed: u32) -> Job {
+  var rng = random.new(seed ^ 0x5555)
+  round = [1e-6, 1e-4, 0.001, 0.002, 0.01, 0.02][rng.below(6)]
+  clearance = if rng.below(4) == 0 { round } else { 3.0 * F64(3e6).pow(-rng.float().powi(2)) }
+  Job { ..self, clearance }
+}
+
 pub fn distance(from: [F64], to: [F64]) -> F64 {
   List.filled_by(from.size, j => (to[j] - from[j]).powi(2)).sum().sqrt()
 }
@@ -211,4 +220,51 @@ pub fn PlainLeg.is_within(self, arm: [F64], reach: F64) -> Bool {
   }
 
   false
+}
+
+// Says whether a point can go along the leg's lines, never backward, and stay within `reach` of an
+// arm that goes straight from each of its places to the next. This is Alt and Godau's test of the
+// Frechet distance, which tries every pace.
+pub fn PlainLeg.is_followed(self, places: [List<F64>], reach: F64) -> Bool {
+  // The least share of each line at which the point could be, when the arm is at its latest place.
+  var shares = List<F64?>.filled(@waypoints.size - 1, none)
+  shares[0] = least_share(places[0], @waypoints[0], @waypoints[0], 0.0, reach)
+  for i in 1..places.size {
+    // The least share of the arm's move at which the point could pass on to the next line.
+    var passing: F64? = none
+    for line, edit share in shares {
+      if share is none and passing is none { continue }
+
+      (from, to) = (@waypoints[line], @waypoints[line + 1])
+      line_low = if passing is none { share else 0.0 } else { 0.0 }
+      move_low = if share is none { passing else 0.0 } else { 0.0 }
+      share = least_share(places[i], from, to, line_low, reach)
+      passing = least_share(to, places[i - 1], places[i], move_low, reach)
+    }
+  }
+
+  end = @waypoints[@waypoints.size - 1]
+  shares[shares.size - 1] is not none
+    and least_share(places[places.size - 1], end, end, 0.0, reach) is not none
+}
+
+// Returns the least share of a line, from `least` up, at which it's within `reach` of a point.
+fn least_share(point: [F64], from: [F64], to: [F64], least: F64, reach: F64) -> F64? {
+  var low = least, high = 1.0
+  for j, angle in point {
+    one = (angle - (reach + 1e-13) - from[j]) / (to[j] - from[j])
+    other = (angle + (reach + 1e-13) - from[j]) / (to[j] - from[j])
+    (low, high) = (max(low, min(one, other)), min(high, max(one, other)))
+  }
+
+  if low <= high { low } else { none }
+}
+
+test "the plain test of following minds the order, the ends, and what lies between two places" {
+  leg = PlainLeg { waypoints: [[0.0], [1.0], [0.5], [2.0]] }
+  expect leg.is_followed([[0.0], [0.9], [0.6], [2.0]], 0.1)
+  expect not leg.is_followed([[0.0], [0.89], [0.6], [2.0]], 0.1)
+  expect not leg.is_followed([[0.0], [1.0], [0.5], [1.0], [0.5], [2.0]], 0.1)
+  expect not leg.is_followed([[0.0], [1.0], [0.5], [1.8]], 0.1)
+  expect leg.is_followed([[0.0], [2.0]], 0.25) and not leg.is_followed([[0.0], [2.0]], 0.24)
 }

@@ -168,9 +168,13 @@ test "a start that's barely over the fastest, or too slow to square, is accepted
 
 test "a moving start is directed at the first waypoint that isn't a repeat" (seed: u32) {
   job = moving_job(seed)
+  expect_heading(job, run(job))
+}
+
+fn expect_heading(job: Job, outputs: Outputs) {
   leg = job.legs().first() else return
   (from, to) = (leg.waypoints[0], leg.waypoints[1])
-  for j, velocity in run(job).velocities.first_items(job.limits.size) {
+  for j, velocity in outputs.velocities.first_items(job.limits.size) {
     expect velocity.is_near(job.start_speed * (to[j] - from[j]) / distance(from, to), 1e-12)
   }
 }
@@ -245,8 +249,7 @@ fn run_at_any_scale(take job: Job) -> Outputs fails Refusal {
   run(job)
 }
 
-test "limits of wildly different sizes are kept, on paths of any size" (seed: u32) {
-  set_time_limit(120s)
+fn wild_job(seed: u32) -> Job {
   var rng = random.new(seed), job = each(random_job(seed), uneven_job(seed))
   for edit limits in job.limits {
     limits = joint(F64(10).powi(rng.below(25) - 12), F64(10).powi(rng.below(25) - 12))
@@ -254,7 +257,12 @@ test "limits of wildly different sizes are kept, on paths of any size" (seed: u3
 
   scale = F64(10).powi(rng.below(17) - 8)
   job.waypoints = job.waypoints.map(angle => angle * scale)
-  expect run_at_any_scale(job) succeeds
+  job
+}
+
+test "limits of wildly different sizes are kept, on paths of any size" (seed: u32) {
+  set_time_limit(120s)
+  expect run_at_any_scale(wild_job(seed)) succeeds
 }
 
 test "the largest number can stand for no limit" {
@@ -262,7 +270,8 @@ test "the largest number can stand for no limit" {
     each(joint(F64.max_value(), 1.0), joint(1.0, F64.max_value())),
     joint(F64.max_value(), F64.max_value()),
   ]
-  expect run(Job { waypoints: [0.0, 0.0, 1.0, 0.5, 2.0, 0.0], limits }) succeeds
+  clearance: F64? = each(none, 1e-6, 0.1)
+  expect run(Job { waypoints: [0.0, 0.0, 1.0, 0.5, 2.0, 0.0], limits, clearance }) succeeds
 }
 
 test "numbers whose squares don't fit in a float are out of range" {
@@ -273,6 +282,7 @@ test "numbers whose squares don't fit in a float are out of range" {
   )
 
   expect run(job) fails :out_of_range
+  expect run(Job { ..job, clearance: 0.1 }) fails :out_of_range
 }
 
 test "an acceleration that overflows is out of range, and not a bug in the library" {
@@ -563,4 +573,61 @@ test "a moving start into a smooth bend keeps most of the speed that it has with
   }
 
   expect fastest_start(Job { ..job, clearance: each(1e-4, 1e-3, 1e-2) }) >= 0.8 * fastest_start(job)
+}
+
+fn expect_rules_within_clearance(take job: Job, start_share: F64) {
+  job.start_speed = fastest_start(job) * start_share
+  var outputs = outputs_for(job, room_for(job))
+  reported = outputs.fill(job).max_deviation
+  expect job.clearance is some(clearance) and reported <= clearance
+
+  expect_limits_between_samples(job, outputs)
+  expect_start_and_end(job, outputs)
+  expect_heading(job, outputs)
+  expect_legs_followed(job, outputs, reported)
+}
+
+// Each leg lasts until the next sample with no velocity, which has to be exactly at its end.
+fn expect_legs_followed(job: Job, outputs: Outputs, reported: F64) {
+  (joints, legs) = (job.limits.size, job.legs())
+
+  // Between two samples, the arm may be this far from the straight line that joins them.
+  sag = (job.limits.map(each => each.max_acceleration).max() else 0.0) * job.period.powi(2) / 8.0
+  var sample = 0
+  for leg in legs {
+    var places: List<List<F64>> = [copy outputs.positions.chunk(sample, joints)]
+    loop {
+      sample += 1
+      places.push(copy outputs.positions.chunk(sample, joints))
+      expect leg.is_within(places[places.size - 1], reported)
+      if outputs.velocities.chunk(sample, joints).all(velocity => velocity == 0.0) { break }
+    }
+
+    expect places.last() == leg.waypoints.last()
+    expect leg.is_followed(places, reported + sag)
+  }
+
+  expect legs.is_empty() or (sample + 1) * joints == outputs.positions.size
+}
+
+test "the arm follows the path within a clearance, and keeps its limits, ends and stops" (
+  seed: u32,
+) {
+  set_time_limit(120s)
+  job = each(random_job(seed), uneven_job(seed), planner_job(seed, 15))
+  expect_rules_within_clearance(job.with_clearance(seed), F64(seed % 3) / 2.0)
+}
+
+test "it does on hundreds of a planner's waypoints, too" {
+  set_time_limit(120s)
+  seed = u32(each(0..12))
+  expect_rules_within_clearance(planner_job(seed, 300).with_clearance(seed), F64(seed % 3) / 2.0)
+}
+
+test "no clearance is too tight for a path from rest, whatever its size and its limits" (
+  seed: u32,
+) {
+  set_time_limit(120s)
+  job = wild_job(seed).with_clearance(seed)
+  expect run_at_any_scale(Job { ..job, clearance: each(job.clearance, 1e-6) }) succeeds
 }
