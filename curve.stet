@@ -32,6 +32,8 @@ pub data Span {
   deviation: F64? = none,
 }
 
+pub fn Span.is_in_clearance(self) -> Bool { @deviation is not none }
+
 // Returns an angle that no joint strays beyond, from the straight lines between the waypoints.
 pub fn Span.max_deviation(self) -> F64 {
   if @deviation is some(bound) { return bound }

@@ -7,8 +7,7 @@
 
 import ./curve
 import ./helpers { Job, lopsided_job, random_job, weak_job }
-import ./request { Route }
-import ./schedule { Schedule, max_start_speed }
+import ./schedule { Schedule, leg_curve, max_start_speed }
 
 // One joint over one cell of an even grid. At each end, the square of its speed is the pace times
 // `start` or `end`, and the two can differ by `change`.
@@ -20,7 +19,7 @@ const cells_per_span = 1000
 
 fn cells_of(job: Job) -> List<Cell> {
   var cells = List<Cell>()
-  for span in curve.fit(Route.of_request(job.request()), 0, job.waypoint_count() - 1) {
+  for span in leg_curve(job.route(), 0, job.waypoint_count() - 1, job.start_speed > 0.0) {
     width = span.length / F64(cells_per_span)
     for i in 0..cells_per_span { cells.push(cell_at(job, span, F64(i) * width, width)) }
   }
@@ -100,7 +99,7 @@ fn ideal_seconds(job: Job) -> F64 {
 
 fn seconds(take job: Job) -> F64 {
   job.period = 1e-6
-  F64(Schedule.of_route(Route.of_request(job.request()), job.request()).periods) * job.period
+  F64(Schedule.of_route(job.route(), job.request()).periods) * job.period
 }
 
 // A job of each kind, with no stops.
@@ -118,10 +117,11 @@ test "the motion takes the ideal time, within 1%, however far apart the limits a
   expect_ideal_time(any_leg(seed))
 }
 
-fn fastest_start(job: Job) -> F64 { max_start_speed(Route.of_request(job.request()), job.limits) }
+fn fastest_start(job: Job) -> F64 { max_start_speed(job.route(), job.limits) }
 
 fn expect_ideal_start(job: Job) {
-  (fastest, ideal) = (fastest_start(job), ceilings_of(cells_of(job))[0].sqrt())
+  fastest = fastest_start(job)
+  ideal = ceilings_of(cells_of(Job { ..job, start_speed: fastest }))[0].sqrt()
   expect fastest.is_near(ideal, 0.01 * ideal)
   expect_ideal_time(Job { ..job, start_speed: fastest * each(0.01, 0.5, 1.0) })
 }
@@ -133,4 +133,16 @@ test "so does one from a moving start, and the fastest start is the ideal one" (
 
 test "it is where two joints conflict at the very first point, too" {
   expect_ideal_start(weak_job(9))
+}
+
+test "the time and the fastest start are the ideal ones within a clearance, too" (seed: u32) {
+  set_time_limit(120s)
+  job = any_leg(seed).with_clearance(seed)
+  if job.legs().is_empty() { return }
+  if seed % 2 == 0 { expect_ideal_time(job) } else { expect_ideal_start(job) }
+}
+
+test "they are where the first halvings of a tight corner gain little" {
+  seed = u32(each(732, 1357, 2741))
+  expect_ideal_time(weak_job(seed).with_clearance(seed))
 }

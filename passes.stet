@@ -59,12 +59,16 @@ spec fn has_same_spans(leg: [TimedSpan], other: [TimedSpan]) -> Bool {
 const steps_per_leg = 256.0
 const steps_per_turn = 75.0
 
+// A clearance leaves straight spans, which have no turn, though the arm may speed up and brake on
+// each. So a span also gets its share of this many, going by its length beside its neighbors'.
+const steps_per_line = 24.0
+
 // Halving the steps wins back about half of what they lose, and nearer a third where they're far
 // too long. So once it gains less than this factor, under 1% is left.
 const worthwhile_gain = 1.004
 
-// A leg with more steps than this, which take 32 MB, isn't halved again. Every leg gets there
-// within `max_halvings`.
+// A leg with more steps than this, which take 32 MB, isn't halved again. One that's halved all over
+// gets there within `max_halvings`.
 const many_steps = 1 << 20
 const max_halvings = 13
 
@@ -130,40 +134,68 @@ fn time_finely(take spans: List<Span>, limits: [JointLimits], is_moving: Bool) -
   }
 
   var leg = divide(spans, limits), coarser = try_steps(edit leg, limits, is_moving)
+  var is_gaining = List.filled(leg.size, true)
   for _ in 0..max_halvings {
-    for edit timed in leg { timed.steps = halved(timed.steps) }
+    for i, edit timed in leg {
+      if is_gaining[i] { timed.steps = halved(timed.steps) }
+    }
+
     finer = try_steps(edit leg, limits, is_moving)
-    if not finer.beats(coarser) or leg.sum(timed => i128(timed.steps.size)) > many_steps { break }
+    is_gaining = List.filled_by(leg.size, i => finer.beats(coarser, i))
+    if not is_gaining.has(true) or leg.sum(timed => i128(timed.steps.size)) > many_steps { break }
     coarser = finer
   }
 
   leg
 }
 
-// How well a leg's steps serve. The first two are zero unless the arm is moving.
-data Trial { fastest_start: F64, seconds_from_fastest: F64, seconds_from_rest: F64 }
+// The seconds from the fastest start, which are zero unless the arm is moving, and from rest.
+data Times { from_fastest: F64, from_rest: F64 }
 
-fn Trial.beats(self, other: Trial) -> Bool {
+fn Times.beat(self, other: Times) -> Bool {
+  @from_fastest * worthwhile_gain < other.from_fastest
+    or @from_rest * worthwhile_gain < other.from_rest
+}
+
+// How well a leg's steps serve. The fastest start is zero unless the arm is moving.
+data Trial { fastest_start: F64, leg: Times, spans: List<Times> }
+
+// Says whether it's worth halving a span's steps again.
+fn Trial.beats(self, other: Trial, span: Size) -> Bool {
+  require span < @spans.size, span < other.spans.size
+
   @fastest_start > other.fastest_start * worthwhile_gain
-    or @seconds_from_fastest * worthwhile_gain < other.seconds_from_fastest
-    or @seconds_from_rest * worthwhile_gain < other.seconds_from_rest
+    or @leg.beat(other.leg)
+    or @spans[span].beat(other.spans[span])
 }
 
 // Times a leg from its fastest start, if the arm is moving, and then leaves it timed from rest.
 fn try_steps(edit leg: [TimedSpan], limits: [JointLimits], is_moving: Bool) -> Trial {
   proved require has_joints(leg, limits.size)
   claim has_joints(leg, limits.size) and has_same_spans(leg, old leg)
+  claim result.spans.size == leg.size
 
   fastest_pace = pass_backward(edit leg, limits)
-  var fastest_start = 0.0, seconds_from_fastest = 0.0
+  untimed = Times { from_fastest: 0.0, from_rest: 0.0 }
+  var trial = Trial { fastest_start: 0.0, leg: untimed, spans: List.filled(leg.size, untimed) }
   if is_moving {
     // This lowers the exits, but not below any that a slower start could reach.
     pass_forward(edit leg, limits, fastest_pace)
-    (fastest_start, seconds_from_fastest) = (fastest_pace.sqrt(), duration(leg))
+    (trial.fastest_start, trial.leg.from_fastest) = (fastest_pace.sqrt(), duration(leg))
+    for i, timed in leg { trial.spans[i].from_fastest = own_seconds(timed) }
   }
 
   pass_forward(edit leg, limits, 0.0)
-  Trial { fastest_start, seconds_from_fastest, seconds_from_rest: duration(leg) }
+  trial.leg.from_rest = duration(leg)
+  for i, timed in leg { trial.spans[i].from_rest = own_seconds(timed) }
+  trial
+}
+
+// Returns the seconds by which a span is judged on its own. A clearance leaves tight corners, and
+// if the limits are far apart, long steps can nearly stop the arm at one. The whole leg then gains
+// little from the first halvings, and much from later ones. A spline is only judged as a whole.
+fn own_seconds(timed: TimedSpan) -> F64 {
+  if timed.span.is_in_clearance() { timed.steps.sum(step => step.duration()) } else { 0.0 }
 }
 
 // A pace that has overflowed, or lost digits by underflowing, can't be trusted to keep a limit.
@@ -178,9 +210,15 @@ fn divide(take spans: List<Span>, limits: [JointLimits]) -> List<TimedSpan> fail
   }
 
   leg_length = spans.sum(span => span.length)
+  lengths = spans.map(span => span.length)
   var leg = List<TimedSpan>()
-  for span in take spans {
-    wanted = max(steps_per_leg * span.length / leg_length, steps_per_turn * turn(span, limits))
+  for i, span in take spans {
+    var wanted = max(steps_per_leg * span.length / leg_length, steps_per_turn * turn(span, limits))
+    if span.is_in_clearance() {
+      nearby = lengths[max(i - 1, 0)..min(i + 2, lengths.size)].sum()
+      wanted = max(wanted, steps_per_line * span.length / nearby)
+    }
+
     count = wanted.ceil().to_int(1, 1 << 16) else fail :out_of_range
     steps = List.filled_by(count, number => {
       from = span.length * eased(F64(number) / F64(count))

@@ -2,6 +2,7 @@ import random
 import ./curve
 import ./helpers { Job, joint, planner_job, random_job, uneven_job, unit_job }
 import ./request { Route }
+import ./schedule
 
 fn spans_of(job: Job) -> List<Span> {
   curve.fit(Route.of_request(job.request()), 0, job.waypoint_count() - 1)
@@ -152,4 +153,14 @@ test "the fastest start on a curve is the plain version's, within 1%" {
   plain = plain_ceilings(job, plain_points(job, 1000))[0].sqrt()
   expect timed(Job { ..job, start_speed: 0.99 * plain }) succeeds
   expect timed(Job { ..job, start_speed: 1.01 * plain + 1e-9 }) fails :start_too_fast(_)
+}
+
+// A leg with a million steps isn't halved again, so its first steps have to be good enough.
+test "the lines between hundreds of tight corners are well timed after one halving" {
+  var job = Job { ..unit_job(2, []), limits: List.filled(2, joint(1.0, 100.0)), clearance: 1e-6 }
+  for i in 0..=300 { job.waypoints.extend([F64((i + 1) / 2), F64(i / 2)]) }
+
+  var leg = divide(schedule.leg_curve(job.route(), 0, 300, is_moving: false), job.limits)
+  for edit each in leg { each.steps = halved(each.steps) }
+  expect try_steps(edit leg, job.limits, is_moving: false).leg.from_rest <= 1.01 * 300.0 * 1.01
 }

@@ -1,11 +1,8 @@
 import ./helpers { Job, PlainLeg, joint, planner_job, random_job, uneven_job, unit_job }
 import ./passes { Motion }
-import ./request { Route }
 import ./sampling
 
-fn schedule_of(job: Job) -> Schedule {
-  Schedule.of_route(Route.of_request(job.request()), job.request())
-}
+fn schedule_of(job: Job) -> Schedule { Schedule.of_route(job.route(), job.request()) }
 
 fn stretches_of(job: Job) -> List<Stretch> { find(schedule_of(job), job.limits, job.period) }
 
@@ -68,7 +65,7 @@ test "all through a stretch, the arm is between the waypoints that it names" (se
 
 fn expect_between_waypoints(job: Job) {
   schedule = schedule_of(job)
-  states = sampling.sample(schedule, Route.of_request(job.request()), job.period)
+  states = sampling.sample(schedule, job.route(), job.period)
   deviation = schedule.max_deviation()
   var sample = 0
   for stretch in stretches_of(job) {
@@ -108,7 +105,7 @@ fn steps_of_samples(job: Job) -> List<(Span, [Motion; 2])> {
 // steps at a change of limit are only partly at it, so a few samples fall short even so.
 fn expect_named_joint_at_limit(take job: Job) {
   job.period = 0.001
-  states = sampling.sample(schedule_of(job), Route.of_request(job.request()), job.period)
+  states = sampling.sample(schedule_of(job), job.route(), job.period)
   steps = steps_of_samples(job)
   var samples = 0, short = 0
   for stretch in stretches_of(job) {
@@ -158,7 +155,7 @@ test "it does where a long span ends in a hairpin, too" {
 fn usages_of(take job: Job) -> List<F64> {
   job.period = 0.001
   schedule = schedule_of(job)
-  states = sampling.sample(schedule, Route.of_request(job.request()), job.period)
+  states = sampling.sample(schedule, job.route(), job.period)
   var usages = List<F64>()
   for stretch in find(schedule, job.limits, job.period) {
     limits = job.limits[stretch.joint]
@@ -196,9 +193,23 @@ test "it is on the jobs that came nearest to those bounds" {
 
 test "a real arm's stretches cover its motion and name its joints, over hundreds of waypoints" {
   set_time_limit(120s)
-  job = planner_job(u32(each(0..6)), 200)
+  expect_stretch_rules(planner_job(u32(each(0..6)), 200))
+}
+
+fn expect_stretch_rules(job: Job) {
   expect_covered(job)
   expect_between_waypoints(job)
   expect_named_joint_at_limit(job)
   expect_samples_at_limit(job)
+}
+
+test "the stretches keep those rules within a clearance" (seed: u32) {
+  set_time_limit(120s)
+  expect_stretch_rules(each(random_job(seed), uneven_job(seed)).with_clearance(seed))
+}
+
+test "a real arm's do, too" {
+  set_time_limit(120s)
+  seed = u32(each(0..12))
+  expect_stretch_rules(planner_job(seed, 200).with_clearance(seed))
 }
