@@ -10,6 +10,7 @@ import ./rules
 import ./sampling
 import ./schedule { Schedule, leg_curve, max_start_speed }
 import ./stretches as naming { Stretch }
+import ./tracking
 
 pub data Summary {
   // How much of the outputs was filled. The rest is left as it was.
@@ -185,6 +186,21 @@ fn answer(
     }
   }
 
+  // With a clearance, it's no more than that, and the samples follow the path in order within it.
+  claim if succeeds and clearance is some(given) {
+    result.max_deviation <= given
+      and rules.follows_path(
+        request,
+        positions[..result.counts.samples * joints],
+        result.max_deviation,
+      )
+  }
+
+  // A bad clearance is always refused, and no other is called bad.
+  spec is_bad = clearance is some(given) and not 1e-6 <= given <= F64.max_value()
+  claim if is_bad { fails }
+  claim if fails :bad_clearance { is_bad }
+
   route = Route.of_request(request, clearance)
   schedule = Schedule.of_route(route, request)
   named = naming.find(schedule, request.limits, request.period)
@@ -203,6 +219,13 @@ fn answer(
     // If no joint has a limit to speak of, the acceleration along the curve can overflow.
     if states.any(state => state.acceleration.abs() == F64.infinity()) { fail :out_of_range }
     fail :failed_check
+  }
+
+  if clearance is some(given) {
+    draft = states.map(state => state.position)
+    if not (max_deviation <= given and tracking.follows_path(request, draft, max_deviation)) {
+      fail :failed_check
+    }
   }
 
   for at, state in states {

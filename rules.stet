@@ -3,6 +3,7 @@
 
 import ./request { JointLimits, Request }
 import ./stretches { Stretch }
+import ./tracking { Place }
 
 // Says that a joint can make a move in one period, within its limits, given its velocities at both
 // ends. `at` is the index in the outputs at which it arrives.
@@ -87,4 +88,66 @@ pub spec fn lead_to(stretches: [Stretch], end: Int) -> Bool {
       identical(after.start_time, before.end_time)
         and before.from_waypoint <= after.from_waypoint <= before.to_waypoint <= after.to_waypoint
     }
+}
+
+// Says that samples follow the whole path in order, within `reach` and a little for rounding.
+pub spec fn follows_path(request: Request, positions: [F64], reach: F64) -> Bool {
+  slack = 1e-9 + 1e-14 * (request.waypoints.map(angle => angle.abs()).max() else 0.0)
+  (any places: [Place] { keeps_to(request, positions, places, reach + slack) })
+    and any visits: [Int] { passes_by(request, positions, visits, reach + slack) }
+}
+
+// Says that each sample is within `reach` of its place, and that those never go backward.
+pub spec fn keeps_to(request: Request, positions: [F64], places: [Place], reach: F64) -> Bool {
+  places.size == positions.size / max(request.limits.size, 1)
+    and (every sample, place in places { is_near(request, positions, sample, place, reach) })
+    and every i in 1..places.size {
+      (before, after) = (places[i - 1], places[i])
+      before.waypoint < after.waypoint
+        or (before.waypoint == after.waypoint and before.share <= after.share)
+    }
+}
+
+// Says that a place is on the path, and that no joint of a sample is further than `reach` from it.
+pub spec fn is_near(
+  request: Request,
+  positions: [F64],
+  sample: Int,
+  place: Place,
+  reach: F64,
+) -> Bool {
+  joints = request.limits.size
+  next = min(place.waypoint + 1, request.waypoints.size / max(joints, 1) - 1)
+  (from, to) =
+    (row(request.waypoints, joints, place.waypoint), row(request.waypoints, joints, next))
+  arm = row(positions, joints, sample)
+  arm.size == from.size == to.size == joints
+    and 0.0 <= place.share <= 1.0
+    and every joint in 0..joints {
+      (arm[joint] - (from[joint] + place.share * (to[joint] - from[joint]))).abs() <= reach
+    }
+}
+
+// Says that the arm passes each waypoint at that waypoint's sample, and that those are in order.
+pub spec fn passes_by(request: Request, positions: [F64], visits: [Int], reach: F64) -> Bool {
+  visits.size == request.waypoints.size / max(request.limits.size, 1)
+    and (every waypoint, sample in visits {
+      is_passing(request, positions, sample, waypoint, reach)
+    })
+    and every i in 1..visits.size { visits[i - 1] <= visits[i] }
+}
+
+// The arm may be nearest to a waypoint between two samples, so this allows for a period's travel.
+pub spec fn is_passing(
+  request: Request,
+  positions: [F64],
+  sample: Int,
+  waypoint: Int,
+  reach: F64,
+) -> Bool {
+  joints = request.limits.size
+  (arm, angles) = (row(positions, joints, sample), row(request.waypoints, joints, waypoint))
+  arm.size == angles.size == joints and every joint, limits in request.limits {
+    (arm[joint] - angles[joint]).abs() <= reach + limits.max_speed * request.period
+  }
 }
