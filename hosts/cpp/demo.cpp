@@ -17,6 +17,7 @@ int main() {
       .limits = {{1.5, 6.0}, {1.2, 5.0}, {2.5, 8.0}},
       .stops = {2},
       .period = 0.001,
+      .clearance = 0.05,  // The planner kept this far from everything, in each joint.
   };
 
   pathtiming::Trajectory trajectory;

@@ -186,6 +186,47 @@ static void test_a_planners_path() {
   }
 }
 
+static void test_a_clearance_of_zero_is_refused() {
+  Path path = {.waypoints = {0, 0, 1, 0, 1, 1}, .limits = {{2, 10}, {2, 10}}, .clearance = 0.1};
+  Trajectory out = timed(path);
+  const Trajectory before = out;
+  EXPECT(out.samples <= 1221 && out.max_deviation <= 0.1);
+
+  path.clearance = 0;
+  const auto refusal = pathtiming::time_path(path, out);
+  EXPECT(refusal && refusal->kind == pathtiming_Refusal_bad_clearance);
+  EXPECT(out.positions == before.positions);
+}
+
+static void test_a_clearance_smooths_a_dense_rounded_path() {
+  Path path = {.waypoints = {}, .limits = {7, {2, 10}}, .clearance = 1e-4};
+  for (int number = 0; number < 100000; number++) {
+    for (int joint = 0; joint < 7; joint++) {
+      path.waypoints.push_back(std::round(std::sin(16.0 * number / 99999 + joint) * 1e6) / 1e6);
+    }
+  }
+
+  const auto start = std::chrono::steady_clock::now();
+  const Trajectory out = test_at_size("100,000 rounded waypoints, within 1e-4 rad", path);
+  EXPECT(std::chrono::steady_clock::now() - start < std::chrono::seconds(5));
+  EXPECT(out.samples <= 8401 && out.max_deviation <= 1e-4);
+
+  // The waypoints are within 1e-6 rad of the sines, whose phase can be read from joint 0 and joint 1.
+  for (size_t at = 0; at < out.positions.size(); at += 7) {
+    const double *arm = &out.positions[at];
+    const double phase = std::atan2(arm[0], (arm[1] - arm[0] * std::cos(1)) / std::sin(1));
+    for (int joint = 0; joint < 7; joint++) {
+      EXPECT(std::abs(arm[joint] - std::sin(phase + joint)) <= 1e-4);
+    }
+  }
+}
+
+static void test_many_corners_within(double clearance) {
+  Path path = random_path(3, 2000, 0.5);
+  path.clearance = clearance;
+  EXPECT(test_at_size("2,000 scattered waypoints, with a clearance", path).max_deviation <= clearance);
+}
+
 int main() {
   test_a_trapezoid();
   test_a_refusal_changes_no_byte();
@@ -196,4 +237,8 @@ int main() {
   test_at_size("2,000 scattered waypoints", random_path(3, 2000, 0.5));
   test_many_tiny_steps();
   test_a_planners_path();
+  test_a_clearance_of_zero_is_refused();
+  test_a_clearance_smooths_a_dense_rounded_path();
+  test_many_corners_within(1e-6);
+  test_many_corners_within(0.1);
 }

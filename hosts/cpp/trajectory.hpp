@@ -13,13 +13,16 @@
 
 namespace pathtiming {
 
-// pathtiming_Request in pathtiming.h explains each field.
+// pathtiming_Request in pathtiming.h explains each field but the last.
 struct Path {
   std::vector<double> waypoints;
   std::vector<pathtiming_JointLimits> limits;
   std::vector<int64_t> stops = {};
   double period = 0.001;
   double start_speed = 0;
+  // How many radians each joint may stray from the straight lines, which has to be at least 1e-6.
+  // With none, the arm passes through every waypoint.
+  std::optional<double> clearance = std::nullopt;
 };
 
 // Joint j of sample k is at index k * joints + j.
@@ -42,10 +45,15 @@ struct Trajectory {
 
   Trajectory made;
   auto fill = [&] {
-    return pathtiming_time_path(&request, {made.positions.data(), made.positions.size()},
-                                {made.velocities.data(), made.velocities.size()},
-                                {made.accelerations.data(), made.accelerations.size()},
-                                {made.stretches.data(), made.stretches.size()});
+    const pathtiming_MutableF64Slice positions = {made.positions.data(), made.positions.size()},
+        velocities = {made.velocities.data(), made.velocities.size()},
+        accelerations = {made.accelerations.data(), made.accelerations.size()};
+    const pathtiming_MutableStretchSlice stretches = {made.stretches.data(), made.stretches.size()};
+    if (!path.clearance) {
+      return pathtiming_time_path(&request, positions, velocities, accelerations, stretches);
+    }
+    return pathtiming_time_path_within(&request, *path.clearance, positions, velocities,
+                                       accelerations, stretches);
   };
 
   // Empty outputs are always refused, and a good request's refusal says how much room it needs.
