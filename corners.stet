@@ -4,16 +4,26 @@
 // its cut. Over the parabola each joint's slope changes evenly, from one line's to the other's. So
 // it keeps step with a point that goes along the lines, and is furthest from that at the corner.
 
-import ./curve { Cubic, Span }
+import ./curve { Cubic, Span, joins }
 
 // Returns a curve with no jump in its slopes, that's within `reach` of the path that the lines
 // stand for. It leaves along the first line.
 pub fn round(lines: [Span], joint_count: Size, reach: F64) -> List<Span> {
+  spec first = if lines.first() is some(line) { line.from_waypoint } else { 0 }
+  spec last = if lines.last() is some(line) { line.to_waypoint } else { 0 }
+
   require every line in lines { line.cubics.size == joint_count }
   claim every span in result { span.cubics.size == joint_count }
+  claim if joins(lines, first, last) { joins(result, first, last) }
 
   var spans = List<Span>(), entry_cut = 0.0
   for i, line in lines {
+    invariant i > 0 or spans.is_empty()
+    invariant if i > 0 and joins(lines, first, last) {
+      joins(spans, first, lines[i - 1].to_waypoint)
+        and spans[spans.size - 1].from_waypoint == lines[i - 1].from_waypoint
+    }
+
     if i > 0 { spans.push(second_half(lines[i - 1], line, entry_cut)) }
 
     is_last = i == lines.size - 1

@@ -3,7 +3,7 @@
 // A line *follows* some waypoints if a point that goes along it, never backward, can come within
 // a tolerance of each in turn. It's then as near to the straight lines between them, too.
 
-import ./curve { Cubic, Span }
+import ./curve { Cubic, Span, joins }
 import ./request { Route }
 
 // The lines may stray by this share of the reach. The rest is for cutting their corners.
@@ -14,6 +14,7 @@ const line_share = 0.5
 pub fn from_rest(route: Route, first: Size, last: Size, reach: F64) -> List<Span> {
   require first < last < route.waypoint_count
   claim every line in result { line.cubics.size == route.joint_count }
+  claim joins(result, first, last)
 
   whole = chord(route, route.waypoint(first), first, last)
   if follows(whole, route, reach) { return [measured(whole, route, reach)] }
@@ -27,6 +28,7 @@ pub fn from_rest(route: Route, first: Size, last: Size, reach: F64) -> List<Span
 pub fn from_moving(route: Route, first: Size, last: Size, reach: F64) -> List<Span> {
   require first < last < route.waypoint_count
   claim every line in result { line.cubics.size == route.joint_count }
+  claim if curve.moves(route, first, last) { joins(result, first, last) }
 
   (path, tolerance) = (curve.straight_spans(route, first, last), line_share * reach)
   heading = path.first() else return []
@@ -78,12 +80,21 @@ fn add_lines(
   last: Size,
   tolerance: F64,
 ) {
-  require first <= last < route.waypoint_count, start.size == route.joint_count
+  spec origin = if (old lines).first() is some(line) { line.from_waypoint } else { first }
+  spec is_joined = (old lines).is_empty() or joins(old lines, origin, first)
+
+  require first < last < route.waypoint_count, start.size == route.joint_count
   require every line in lines { line.cubics.size == route.joint_count }
   claim every line in lines { line.cubics.size == route.joint_count }
+  claim if is_joined { joins(lines, origin, last) }
 
   var from = first
   while from < last {
+    invariant first <= from <= last
+    invariant if is_joined {
+      if lines.is_empty() { from == first == origin } else { joins(lines, origin, from) }
+    }
+
     decreases last - from
 
     angles = if from == first { start } else { route.waypoint(from) }

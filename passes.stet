@@ -84,6 +84,7 @@ pub fn time_leg(take spans: List<Span>, limits: [JointLimits], start_speed: F64)
     has_joints(result, limits.size) and is_timing_of(result, old spans)
   }
 
+  claim never fails :bad_clearance
   claim if fails :start_too_fast(_) { start_speed > 0.0 }
   claim if max_start_speed(old spans, limits) returns most {
     if start_speed > most * (1.0 + 1e-8) {
@@ -116,6 +117,7 @@ pub fn time_leg(take spans: List<Span>, limits: [JointLimits], start_speed: F64)
 // Returns the speed from which the arm can just brake for all of a leg. Only claims call this.
 pub fn max_start_speed(spans: [Span], limits: [JointLimits]) -> F64 fails Refusal {
   require every span in spans { span.cubics.size == limits.size }
+  claim if succeeds { not result < 0.0 }
 
   var leg = time_finely(spans, limits, is_moving: true)
   pass_backward(edit leg, limits).sqrt()

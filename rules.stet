@@ -101,11 +101,12 @@ pub spec fn follows_path(request: Request, positions: [F64], reach: F64) -> Bool
 pub spec fn keeps_to(request: Request, positions: [F64], places: [Place], reach: F64) -> Bool {
   places.size == positions.size / max(request.limits.size, 1)
     and (every sample, place in places { is_near(request, positions, sample, place, reach) })
-    and every i in 1..places.size {
-      (before, after) = (places[i - 1], places[i])
-      before.waypoint < after.waypoint
-        or (before.waypoint == after.waypoint and before.share <= after.share)
-    }
+    and every i in 1..places.size { is_onward(places[i - 1], places[i]) }
+}
+
+pub spec fn is_onward(before: Place, after: Place) -> Bool {
+  before.waypoint < after.waypoint
+    or (before.waypoint == after.waypoint and before.share <= after.share)
 }
 
 // Says that a place is on the path, and that no joint of a sample is further than `reach` from it.

@@ -43,6 +43,7 @@ pub fn Schedule.of_route(route: Route, request: Request) -> Schedule fails Refus
       }
   }
 
+  claim never fails :bad_clearance
   claim if fails :start_too_fast(_) { request.start_speed > 0.0 }
   claim if route.stops.has(0) and request.start_speed > 0.0 { fails }
   claim if max_start_speed(route, request.limits) returns most {
@@ -60,6 +61,10 @@ pub fn Schedule.of_route(route: Route, request: Request) -> Schedule fails Refus
   var legs = List<Leg>(), total = 0
   for number, (first, last) in ends {
     invariant legs.size == number
+    invariant if number > 0 and max_start_speed(route, request.limits) returns most {
+      not request.start_speed > most * (1.0 + 1e-8)
+    }
+
     invariant every i, leg in legs {
       identical(
         leg.curve(),
@@ -111,6 +116,7 @@ fn Leg.between(route: Route, request: Request, first: Size, last: Size, start_sp
     identical(result.curve(), leg_curve(route, first, last, start_speed > 0.0))
   }
 
+  claim never fails :bad_clearance
   claim if fails :start_too_fast(_) { start_speed > 0.0 }
   claim if passes.max_start_speed(
     leg_curve(route, first, last, is_moving: true),
@@ -155,6 +161,7 @@ pub fn leg_curve(route: Route, first: Size, last: Size, is_moving: Bool) -> List
 // rest before it sets off. Only claims call this.
 pub fn max_start_speed(route: Route, limits: [JointLimits]) -> F64 fails Refusal {
   require route.joint_count == limits.size
+  claim if succeeds { not result < 0.0 }
 
   (first, last) = curve.leg_ends(route).first() else return 0.0
   if route.stops.any(stop => stop < last) { return 0.0 }

@@ -61,6 +61,10 @@ fn keeps_to(request: Request, positions: [F64], places: [Place], reach: F64) -> 
 
   var before = Place { waypoint: 0, share: 0.0 }
   for sample, place in places {
+    invariant sample == 0 or identical(before, places[sample - 1])
+    invariant every i in 0..sample { rules.is_near(request, positions, i, places[i], reach) }
+    invariant every i in 1..sample { rules.is_onward(places[i - 1], places[i]) }
+
     is_onward = place.waypoint > before.waypoint
       or (place.waypoint == before.waypoint and place.share >= before.share)
     is_on_path = 0 <= place.waypoint < request.waypoints.size / joints and 0.0 <= place.share <= 1.0
