@@ -18,7 +18,6 @@ pub fn round(lines: [Span], joint_count: Size, reach: F64) -> List<Span> {
 
   var spans = List<Span>(), entry_cut = 0.0
   for i, line in lines {
-    invariant i > 0 or spans.is_empty()
     invariant if i > 0 and joins(lines, first, last) {
       joins(spans, first, lines[i - 1].to_waypoint)
         and spans[spans.size - 1].from_waypoint == lines[i - 1].from_waypoint

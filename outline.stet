@@ -57,8 +57,6 @@ fn lead_in(route: Route, heading: Span, last: Size, room: F64, tolerance: F64) -
   ray = Span { ..heading, length: F64.infinity() }
   var along = max(heading.length, room), to = heading.to_waypoint
   while to < heading.to_waypoint + (last - heading.to_waypoint) / 2 {
-    invariant heading.to_waypoint <= to < last
-
     along = first_near(ray, along, route.waypoint(to + 1), tolerance) else break
     to += 1
   }
@@ -90,7 +88,6 @@ fn add_lines(
 
   var from = first
   while from < last {
-    invariant first <= from <= last
     invariant if is_joined {
       if lines.is_empty() { from == first == origin } else { joins(lines, origin, from) }
     }

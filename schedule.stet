@@ -65,6 +65,7 @@ pub fn Schedule.of_route(route: Route, request: Request) -> Schedule fails Refus
       not request.start_speed > most * (1.0 + 1e-8)
     }
 
+    // Each leg so far is a whole timing of its own curve.
     invariant every i, leg in legs {
       identical(
         leg.curve(),
