@@ -458,10 +458,12 @@ test "a clearance keeps the arm from swinging wide before a corner" {
   job = Job { ..arm_job([0.0, 0.0, 2.0, 0.0, 2.0, 2.0, 2.01, 2.0]), clearance: 0.01 }
   expect_between(run(job).positions, 1, -0.01, 2.01)
   expect seconds(job) <= 2.43
+  expect_rules_within_clearance(job, 0.0)
 }
 
 test "a clearance is used to cut a corner, unless there's a stop at it" {
   expect seconds(corner_job(0.1)) <= 1.22
+  expect_rules_within_clearance(Job { ..corner_job(0.1), stops: each([], [1]) }, 0.0)
 
   job = Job { ..corner_job(0.1), stops: [1] }
   Outputs { positions, velocities, .. } = run(job)
@@ -476,6 +478,7 @@ test "where the path doubles back, so does the arm" {
   expect 0.9 <= (positions[..=peak].max() else 0.0) <= 1.1
   expect 0.4 <= (positions[peak..].min() else 0.0) <= 0.6
   expect positions.last() == 2.0
+  expect_rules_within_clearance(job, 0.0)
 }
 
 test "a bad clearance is refused, and changes nothing" {
@@ -488,8 +491,8 @@ test "a bad clearance is refused, and changes nothing" {
 
 test "the tightest clearance takes no longer than a stop, and the widest is accepted too" {
   job = corner_job(each(1e-6, F64.max_value()))
-  expect run(job) succeeds
   expect seconds(job) <= 1.42
+  expect_rules_within_clearance(job, 0.0)
 }
 
 test "a zigzag that's well inside the clearance is one straight move" {
@@ -499,6 +502,7 @@ test "a zigzag that's well inside the clearance is one straight move" {
   stretches = run(job).stretches
   expect seconds(job) <= 1.213 and reported_deviation(job).is_near(0.0001, 1e-6)
   expect stretches[0].from_waypoint == 0 and stretches[stretches.size - 1].to_waypoint == 2000
+  expect_rules_within_clearance(job, 0.0)
 }
 
 // Seven joints on a smooth path, with their angles rounded to three places.
@@ -512,6 +516,7 @@ fn rounded_job(clearance: F64) -> Job {
 
 test "a clearance smooths away the rounding of a smooth path" {
   expect seconds(rounded_job(0.005)) <= 1.25
+  expect_rules_within_clearance(rounded_job(0.005), 0.0)
 }
 
 // The waypoints are scattered around points that go along the line, so they often double back.
@@ -544,12 +549,20 @@ test "a leg that comes back without leaving the clearance is a period of standin
   expect reported_deviation(job).is_near(0.05, 0.001)
 }
 
+test "so is one between two stops, and the stretches carry on through it" {
+  job = Job { ..arm_job([0.0, 0.0, 1.0, 0.0, 1.0, 0.05, 1.0, 0.0, 2.0, 0.0]), clearance: 0.1 }
+  Outputs { positions, stretches, .. } = run(Job { ..job, stops: [1, 3] })
+  expect positions[2 * 701..2 * 703] == [1.0, 0.0, 1.0, 0.0]
+  expect stretches.map(each => (each.from_waypoint, each.to_waypoint))
+    == [(0, 1), (0, 1), (0, 4), (3, 4), (3, 4)]
+}
+
 test "a clearance gives a start along a tiny step room to turn" {
   job = Job { ..arm_job([0.0, 0.0, 0.0, 0.0001, 2.0, 0.0]), clearance: 0.01 }
   velocities = run(Job { ..job, start_speed: 0.1 }).velocities
   expect velocities[0] == 0.0 and velocities[1].is_near(0.1, 1e-15)
   expect run(Job { ..job, start_speed: 0.5 }) fails :start_too_fast(fastest_start(job))
-  expect run(Job { ..job, start_speed: fastest_start(job) }) succeeds
+  expect_rules_within_clearance(job, each(0.1 / fastest_start(job), 1.0))
 }
 
 test "a moving start along waypoints that are in line is the straight move, however short" {
