@@ -33,8 +33,8 @@
   No path from rest is refused because a good clearance is too tight for it.
 - If the straight line between a leg's ends stays inside half the clearance, then from rest the leg
   takes at most 1% longer than that straight move, plus the usual wait.
-- A leg from rest that comes back to where it began, without leaving the clearance, is one period of
-  standing still. No joint restricts that, so any may be named.
+- A leg from rest that comes back to where it began, and stays within 99% of the clearance of there,
+  is one period of standing still. No joint restricts that, so any may be named.
 - A sample falls exactly on each stop and on the end. The arm waits there for the rest of a period,
   and that wait belongs to the stretch that brought it there. It doesn't dwell any longer.
 - The path may have a corner at a stop. Between two neighboring stops it's the straight line. With no

@@ -3,7 +3,8 @@
 Finds the fastest timing of a robot arm's fixed joint path, for a planner written in C++. You pass
 waypoints, each joint's speed and acceleration limits, and any stops. It fills arrays of positions,
 velocities and accelerations at your controller's period, and names the joint that restricts each
-stretch. It keeps no state, so any thread may call it.
+stretch. Give it the clearance that your planner left, and it cuts corners and smooths away noise
+without leaving that. It keeps no state, so any thread may call it.
 
 ## Building and running
 This builds the library and the demo, which times a pick-and-place move:
@@ -25,6 +26,7 @@ int main() {
       .stops = {1},                           // be at rest at waypoint 1
       .period = 0.001,
       .start_speed = 0,
+      .clearance = 0.01,                      // radians in each joint, or leave it out
   };
 
   pathtiming::Trajectory out;
@@ -38,34 +40,62 @@ int main() {
 }
 ```
 
-**The smooth curve leaves the straight lines between your waypoints, up to a limit.** On each leg, no
-joint strays from them by more than that leg's *allowance*, which is its greatest offset plus 1e-9 rad.
-- A *leg* runs from the start or a stop to the next stop or the end.
+## How far the arm leaves your path
+The smooth curve leaves the straight lines between your waypoints, up to a limit. Each *leg* has a
+curve of its own, and runs from the start or a stop to the next stop or the end. `max_deviation` is a
+bound for the whole motion. At angles of millions of radians, rounding alone can be more than the
+1e-9 rad that's allowed for it below.
+
+### With a clearance
+Picture a point that goes along your straight lines, at any pace but never backward. No joint is ever
+further than the clearance from some such point, plus 1e-9 rad, and `max_deviation` is no more than the
+clearance. The ends and the stops are exact, and any other waypoint may be missed. A clearance has to be
+finite and at least 1e-6, so leave it out to give none: zero is refused.
+
+A leg's curve is made of lines and parabolas, within 99% of the clearance:
+1. From rest, if the straight line between the leg's ends will do, that's the curve.
+2. Otherwise, straight lines skip from waypoint to waypoint, each going as far as it can while it
+   follows the path within half of that room. This leaves out the noise.
+3. For a moving start, the first line heads for your next waypoint. It carries on past that while it
+   follows the path, which gives the arm room to turn. It's the same for every speed above zero.
+4. Each corner between two lines becomes a parabola, as wide as the rest of the room allows. It takes
+   at most half of a line that has a corner at its other end too.
+
+So:
+- To smooth away noise, give at least four times its size, such as 0.002 for angles that are rounded
+  to three places.
+- A tight clearance makes the arm slow down for each corner, so it can be slower than none.
+- A stretch names waypoints that those lines join. It does lie between them, but they can be far
+  apart: on a straight leg, every stretch reaches from its first waypoint to its last.
+
+### With no clearance
+The arm passes through every waypoint. On each leg, no joint strays from the lines by more than that
+leg's *allowance*, which is its greatest offset plus 1e-9 rad.
 - The *offset* of a waypoint inside a leg is its Euclidean distance, in joint angles, from the segment
   between its two neighbors. A leg with no waypoint inside it has an offset of zero. Waypoints in a
   row that are within 1e-9 rad count as one.
 
-`max_deviation` is a bound for the whole motion, and is no more than the largest allowance. Compare it
-with the clearance that your planner left. If it's too large, add waypoints or stops. One wide corner
-sets the allowance of its whole leg, so a tiny step elsewhere on that leg can swing the arm as far.
-At angles of millions of radians, rounding alone can be more than the 1e-9.
+`max_deviation` is no more than the largest allowance. One wide corner sets the allowance of its whole
+leg, so a tiny step elsewhere on that leg can swing the arm as far.
 
-To fill buffers of your own, call `pathtiming_time_path`, which dist/c/pathtiming.h documents. If
-they're too small, it's refused with the sizes that it needs. They mustn't overlap. A call allocates
-memory, including a draft as large as the samples, and aborts the process if there's none left. So
-keep it out of the control loop.
+## Your own buffers
+Call `pathtiming_time_path`, or `pathtiming_time_path_within` to give a clearance, as
+dist/c/pathtiming.h documents. If the buffers are too small, it's refused with the sizes that it needs.
+They mustn't overlap. A call allocates memory, including a draft as large as the samples, and aborts
+the process if there's none left. So keep it out of the control loop.
 
 ## How it works
 | File | Its job |
 |-|-|
 | pathtiming.stet, rules.stet | The exports, their claims, and the terms that those use |
 | request.stet | Checks the request |
-| curve.stet | Fits a cubic spline to each leg, from one stop to the next, adding points of the straight lines until it's within the allowance |
+| curve.stet | With no clearance, fits a cubic spline to each leg, adding points of the straight lines until it's within the allowance |
+| outline.stet, corners.stet | With a clearance, find a leg's lines, and round their corners |
 | demand.stet, constraints.stet | Bound each joint over the whole of a short step, and not only at its ends |
 | passes.stet | Works backward to the speeds from which the arm can brake, then accelerates within them. Halves the steps until that gains under 0.4% |
 | schedule.stet, sampling.stet | Put the legs on the controller's clock, and sample them |
 | stretches.stet | Names the restricting joints |
-| check.stet | Makes a last check of the samples |
+| check.stet, tracking.stet | Make a last check of the samples, against the limits and against a clearance |
 | hosts/cpp/ | The C++ caller, its demo and its tests, which test/hosts.sh runs |
 
 For seven joints at a period of 1 ms, the C++ caller takes about 10 ms for 20 scattered waypoints or
@@ -74,31 +104,34 @@ For seven joints at a period of 1 ms, the C++ caller takes about 10 ms for 20 sc
 - A moving start adds about half to the cost of the first leg.
 - Limits that are thousands of times apart can need so many steps that one leg takes seconds.
 - Rounding puts a kink at each waypoint of a dense path, which slows both the arm and the call.
-  100,000 waypoints that are rounded to 1e-6 rad take about a minute and 1 GB, so thin them out first.
+  100,000 waypoints that are rounded to 1e-6 rad take about a minute and 1 GB. With a
+  clearance of 1e-4 they take 0.3 s, and with one of 1e-6, which is too tight to smooth them, 15 s.
 
 ## What's proved, and what's tested
-The claims are on `time_path` in pathtiming.stet, and cover every input to `pathtiming_time_path`.
+The claims are on `answer` in pathtiming.stet, and cover every request, with or without a clearance.
+Each of the two exports is one call of it. That they pass their arguments on rightly is only tested.
 Here a *repeat* of a waypoint is one that's within 1.01e-9 rad of it in every joint.
 
 **Proved:**
 - A refusal of any kind leaves all four outputs as they were, and a success leaves any spare room as it was.
+- A clearance that isn't finite or is under 1e-6 is always refused, and no other is called bad.
 - The first and last samples are the path's ends, bit for bit, and the last has no velocity.
 - For each stop, there's a sample with no velocity that's exactly at that waypoint or at a repeat of
   it. If that's also a repeat of the last waypoint, the last sample may stand for it. That the stops
   are made in order, and on the right visit if the path comes by twice, is only tested.
 - A start is refused as too fast just when it's more than a part in 1e8 over the fastest that the
-  library works out from the path and the limits, and the refusal names that speed. Working it out
-  rightly is only tested. A start from rest is never too fast, and a stop at the first waypoint rules
-  out every other.
+  library works out from the path, the limits and any clearance, and the refusal names that speed.
+  Working it out rightly is only tested. A start from rest is never too fast, and a stop at the first
+  waypoint rules out every other.
 - The stretches run from time 0 to the last sample, each starting when the one before it ends. Each
   names a joint that exists, and two waypoints that exist, the earlier first. Those go in order, with
   no gap, from waypoint 0 to the last or a repeat of it. There are no stretches only if the first
   waypoint is such a repeat and there are just two samples. That the times in between go forward, and
   that the arm is then between those waypoints, is only tested.
-- `max_deviation` is at least the bound of every part of every leg's curve, and is no more than the
-  largest allowance, as the library works those out. A curve is checked against its allowance on
-  every call, and tightened until it passes. That the bounds and the allowances are worked out
-  rightly, and that the samples lie on the curve, is only tested.
+- `max_deviation` is at least the bound of every part of every leg's curve. With no clearance, it's no
+  more than the largest allowance, as the library works those out: a curve is checked against its
+  allowance on every call, and tightened until it passes. That the bounds and the allowances are
+  worked out rightly, and that the samples lie on the curve, is only tested.
 - The call ends, and doesn't panic. Running out of memory isn't covered, and that tightening a curve
   ends long before memory does is only tested.
 
@@ -111,12 +144,20 @@ requests do pass is only tested, as is that they aren't refused as out of range.
   joint would have come since the start at each of those two velocities.
 - The first sample's speed is the one that you asked for, to within 2 parts in 1e8, plus 1e-150. So a
   start is only accepted along with samples that keep the limits from it and end at rest.
+- With a clearance, `max_deviation` is no more than it. Each sample is within `max_deviation` of a
+  point on your straight lines, in every joint, and those points never go backward. Each waypoint in
+  turn has a sample that's as near, give or take a period's travel at the joints' speed limits. The
+  tolerance is 1e-9 rad, plus 1e-14 of the path's largest angle.
 
 **Only tested:**
 - The limits hold between the samples too, and the accelerations add up to the velocities.
-- A moving start is directed at the next waypoint, and the arm passes each waypoint in order.
-- Each sample is within its leg's allowance and within `max_deviation`. A spline that's within its
-  allowance from the start isn't tightened.
+- A moving start is directed at the next waypoint.
+- With no clearance, the arm passes each waypoint in order, and each sample is within its leg's
+  allowance and within `max_deviation`. A spline that's within its allowance from the start isn't
+  tightened.
+- With a clearance, the arm follows each leg within it between the samples too. A leg that's within
+  half of it from a straight line takes as long as that straight move. No clearance is too tight for a
+  path from rest.
 - The duration, and the fastest starting speed that's accepted, are within 1% of the best that any
   motion along the same curve could do, even with limits that are 3,000 times apart. On straight moves
   they match the textbook's. The wait at a stop is under a period.

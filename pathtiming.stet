@@ -100,8 +100,8 @@ fn answer(
   // accepted along with a motion that keeps the limits from it.
   claim if succeeds { rules.has_speed(velocities[..joints], request.start_speed) }
 
-  // A start is refused as too fast just when it's over a speed that depends only on the path and
-  // the limits, and the refusal names that speed.
+  // A start is refused as too fast just when it's over a speed that depends only on the path, the
+  // limits and the clearance, and the refusal names that speed.
   claim if Route.of_request(request, clearance) returns path {
     if max_start_speed(path, request.limits) returns most {
       if request.start_speed > most * (1.0 + 1e-8) {
