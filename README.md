@@ -21,12 +21,12 @@ Your own program is built the same way, with `-I hosts/cpp`:
 
 int main() {
   pathtiming::Path path = {
-      .waypoints = {0, 0,  1, 0.5,  1.5, 2},  // three waypoints of two joints, in radians
-      .limits = {{1.0, 4.0}, {2.0, 3.0}},     // each joint's speed and acceleration
-      .stops = {1},                           // be at rest at waypoint 1
+      .waypoints = {0, 0,  1, 0.5,  1.5, 2,  2, 2},  // four waypoints of two joints, in radians
+      .limits = {{1.0, 4.0}, {2.0, 3.0}},            // each joint's speed and acceleration
+      .stops = {1},                                  // be at rest at waypoint 1
       .period = 0.001,
       .start_speed = 0,
-      .clearance = 0.01,                      // radians in each joint, or leave it out
+      .clearance = 0.01,                             // radians in each joint, or leave it out
   };
 
   pathtiming::Trajectory out;
