@@ -644,3 +644,35 @@ test "no clearance is too tight for a path from rest, whatever its size and its 
   job = wild_job(seed).with_clearance(seed)
   expect run_at_any_scale(Job { ..job, clearance: each(job.clearance, 1e-6) }) succeeds
 }
+
+// Boils down every bit of a job's answer.
+fn fingerprint(job: Job) -> u64 fails Refusal {
+  var outputs = outputs_for(job, room_for(job))
+  var numbers: List<F64> = [outputs.fill(job).max_deviation]
+  numbers.append(outputs.positions + outputs.velocities + outputs.accelerations)
+  for each in outputs.stretches {
+    numbers.extend([each.start_time, each.end_time, F64(each.from_waypoint), F64(each.to_waypoint)])
+    numbers.extend([F64(each.joint), F64(Int(each.is_speed_limit))])
+  }
+
+  var hash: u64 = 0
+  for number in numbers {
+    hash = ((hash ^ (hash >> 32)) +% number.bits()) *% 0x100000001b3
+  }
+
+  hash
+}
+
+test "with no duration, the answers are what they were before one could be given" {
+  var hash: u64 = 0
+  for number in 0..30 {
+    seed = u32(number)
+    for drawn in [random_job(seed), uneven_job(seed), planner_job(seed, 15)] {
+      job = if seed % 2 == 0 { drawn } else { drawn.with_clearance(seed) }
+      start_speed = fastest_start(job) * F64(seed % 3) / 2.0
+      hash = hash *% 31 +% fingerprint(Job { ..job, start_speed })
+    }
+  }
+
+  expect hash == 14654810261383797916
+}
