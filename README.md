@@ -79,8 +79,8 @@ leg's *allowance*, which is its greatest offset plus 1e-9 rad.
 leg, so a tiny step elsewhere on that leg can swing the arm as far.
 
 ## Your own buffers
-Call `pathtiming_time_path`, or `pathtiming_time_path_within` to give a clearance, as
-dist/c/pathtiming.h documents. If the buffers are too small, it's refused with the sizes that it needs.
+Call `pathtiming_time_path_with`, as dist/c/pathtiming.h documents. The older `pathtiming_time_path` and
+`pathtiming_time_path_within` still work. If the buffers are too small, it's refused with the sizes that it needs.
 They mustn't overlap. A call allocates memory, including a draft as large as the samples, and aborts
 the process if there's none left. So keep it out of the control loop.
 
@@ -108,8 +108,9 @@ For seven joints at a period of 1 ms, the C++ caller takes about 10 ms for 20 sc
   clearance of 1e-4 they take 0.3 s, and with one of 1e-6, which is too tight to smooth them, 15 s.
 
 ## What's proved, and what's tested
-The claims are on `answer` in pathtiming.stet, and cover every request, with or without a clearance.
-Each of the two exports is one call of it. That they pass their arguments on rightly is only tested.
+The claims are on `time_path_with` in pathtiming.stet, which is the call that the C++ caller makes.
+They cover every request, with or without a clearance. Each of the two older exports is one call of it.
+That those pass their arguments on rightly is only tested.
 Here a *repeat* of a waypoint is one that's within 1.01e-9 rad of it in every joint.
 
 **Proved:**

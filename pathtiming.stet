@@ -23,34 +23,12 @@ pub data Summary {
 
 // Times a path, and fills the outputs with its samples and stretches. Sample k is at k periods from
 // the start, and its joint j is at index k * joints + j. To learn how much room that takes, pass
-// empty outputs. The arm passes through every waypoint.
-export fn time_path(
-  request: Request,
-  edit positions: [F64],
-  edit velocities: [F64],
-  edit accelerations: [F64],
-  edit stretches: [Stretch],
-) -> Summary fails Refusal {
-  answer(request, none, edit positions, edit velocities, edit accelerations, edit stretches)
-}
-
-// Does the same, but the arm follows the path in order with no joint more than `clearance` radians
-// from it, and may miss any waypoint that isn't an end or a stop. The clearance has to be finite,
-// and at least 1e-6.
-export fn time_path_within(
-  request: Request,
-  clearance: F64,
-  edit positions: [F64],
-  edit velocities: [F64],
-  edit accelerations: [F64],
-  edit stretches: [Stretch],
-) -> Summary fails Refusal {
-  answer(request, clearance, edit positions, edit velocities, edit accelerations, edit stretches)
-}
-
-// The clearance isn't a field of the request, since a C caller that was written without one would
-// leave it unset.
-fn answer(
+// empty outputs.
+//
+// With a clearance, the arm follows the path in order with no joint more than that many radians
+// from it, and may miss any waypoint that isn't an end or a stop. It has to be finite, and at least
+// 1e-6. With none, the arm passes through every waypoint.
+export fn time_path_with(
   request: Request,
   clearance: F64?,
   edit positions: [F64],
@@ -246,6 +224,36 @@ fn answer(
 
   stretches[..named.size].copy_from(named)
   Summary { counts, max_deviation }
+}
+
+// Calls `time_path_with`, with no clearance.
+export fn time_path(
+  request: Request,
+  edit positions: [F64],
+  edit velocities: [F64],
+  edit accelerations: [F64],
+  edit stretches: [Stretch],
+) -> Summary fails Refusal {
+  time_path_with(request, none, edit positions, edit velocities, edit accelerations, edit stretches)
+}
+
+// Calls `time_path_with`, with a clearance.
+export fn time_path_within(
+  request: Request,
+  clearance: F64,
+  edit positions: [F64],
+  edit velocities: [F64],
+  edit accelerations: [F64],
+  edit stretches: [Stretch],
+) -> Summary fails Refusal {
+  time_path_with(
+    request,
+    clearance,
+    edit positions,
+    edit velocities,
+    edit accelerations,
+    edit stretches,
+  )
 }
 
 // Says what a refusal means, in English.

@@ -27,19 +27,14 @@ fn outputs_for(job: Job, counts: Counts) -> Outputs {
 }
 
 fn Outputs.fill(edit self, job: Job) -> Summary fails Refusal {
-  request = job.request()
-  if job.clearance is some(clearance) {
-    time_path_within(
-      request,
-      clearance,
-      edit @positions,
-      edit @velocities,
-      edit @accelerations,
-      edit @stretches,
-    )
-  } else {
-    time_path(request, edit @positions, edit @velocities, edit @accelerations, edit @stretches)
-  }
+  time_path_with(
+    job.request(),
+    job.clearance,
+    edit @positions,
+    edit @velocities,
+    edit @accelerations,
+    edit @stretches,
+  )
 }
 
 fn room_for(job: Job) -> Counts fails Refusal {
@@ -675,4 +670,27 @@ test "with no duration, the answers are what they were before one could be given
   }
 
   expect hash == 14654810261383797916
+}
+
+fn Outputs.fill_by_older_call(edit self, job: Job) -> Summary fails Refusal {
+  request = job.request()
+  if job.clearance is some(clearance) {
+    time_path_within(
+      request,
+      clearance,
+      edit @positions,
+      edit @velocities,
+      edit @accelerations,
+      edit @stretches,
+    )
+  } else {
+    time_path(request, edit @positions, edit @velocities, edit @accelerations, edit @stretches)
+  }
+}
+
+test "the older calls give the same answers" (seed: u32) {
+  job = each(random_job(seed), random_job(seed).with_clearance(seed))
+  var outputs = outputs_for(job, room_for(job)), older = outputs_for(job, room_for(job))
+  expect older.fill_by_older_call(job) == outputs.fill(job)
+  expect older == outputs
 }

@@ -6,7 +6,8 @@ import ./rules
 // applies in both directions.
 pub data JointLimits { max_speed: F64, max_acceleration: F64 }
 
-// Joints and waypoints are numbered from 0.
+// Joints and waypoints are numbered from 0. What's optional is passed beside the request, since a C
+// caller that was written before a new field would leave it unset.
 pub data Request {
   // The joint angles in radians, one waypoint after another.
   waypoints: [F64],

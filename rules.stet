@@ -1,5 +1,5 @@
-// The terms in which `time_path` makes its claims. They speak only of the request and the outputs,
-// and share nothing with the code that they judge.
+// The terms in which `time_path_with` makes its claims. They speak only of the request and the
+// outputs, and share nothing with the code that they judge.
 
 import ./request { JointLimits, Request }
 import ./stretches { Stretch }

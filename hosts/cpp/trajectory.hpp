@@ -43,17 +43,18 @@ struct Trajectory {
       .start_speed = path.start_speed,
   };
 
+  auto or_none = [](std::optional<double> number) {
+    return pathtiming_F64OrNone{.is_some = number.has_value(), .value = number.value_or(0)};
+  };
+
   Trajectory made;
   auto fill = [&] {
     const pathtiming_MutableF64Slice positions = {made.positions.data(), made.positions.size()},
         velocities = {made.velocities.data(), made.velocities.size()},
         accelerations = {made.accelerations.data(), made.accelerations.size()};
     const pathtiming_MutableStretchSlice stretches = {made.stretches.data(), made.stretches.size()};
-    if (!path.clearance) {
-      return pathtiming_time_path(&request, positions, velocities, accelerations, stretches);
-    }
-    return pathtiming_time_path_within(&request, *path.clearance, positions, velocities,
-                                       accelerations, stretches);
+    return pathtiming_time_path_with(&request, or_none(path.clearance), positions, velocities,
+                                     accelerations, stretches);
   };
 
   // Empty outputs are always refused, and a good request's refusal says how much room it needs.
