@@ -11,6 +11,7 @@ pub data Job {
   period: F64 = 0.01,
   start_speed: F64 = 0.0,
   clearance: F64? = none,
+  duration: F64? = none,
 }
 
 pub fn Job.request(self) -> Request {

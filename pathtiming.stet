@@ -5,7 +5,7 @@ must not panic
 
 import ./check
 import ./curve
-import ./request { Counts, Refusal, Request, Route }
+import ./request { Counts, Refusal, Request, Route, is_positive }
 import ./rules
 import ./sampling
 import ./schedule { Schedule, leg_curve, max_start_speed }
@@ -28,9 +28,13 @@ pub data Summary {
 // With a clearance, the arm follows the path in order with no joint more than that many radians
 // from it, and may miss any waypoint that isn't an end or a stop. It has to be finite, and at least
 // 1e-6. With none, the arm passes through every waypoint.
+//
+// With a duration, the motion is slowed along the same curve, so that the last sample is at the
+// whole number of periods that's nearest to that many seconds. With none, it's the fastest.
 export fn time_path_with(
   request: Request,
   clearance: F64?,
+  duration: F64?,
   edit positions: [F64],
   edit velocities: [F64],
   edit accelerations: [F64],
@@ -180,7 +184,10 @@ export fn time_path_with(
   claim if fails :bad_clearance { is_bad }
 
   route = Route.of_request(request, clearance)
-  schedule = Schedule.of_route(route, request)
+  if duration is some(seconds) and not is_positive(seconds) { fail :bad_duration }
+
+  var schedule = Schedule.of_route(route, request)
+  if duration is some(seconds) { schedule = schedule.slowed_to(seconds, request) }
   named = naming.find(schedule, request.limits, request.period)
   counts = Counts { samples: schedule.sample_count(), stretches: named.size }
   room = min(positions.size, min(velocities.size, accelerations.size))
@@ -226,7 +233,7 @@ export fn time_path_with(
   Summary { counts, max_deviation }
 }
 
-// Calls `time_path_with`, with no clearance.
+// Calls `time_path_with`, with no clearance and no duration.
 export fn time_path(
   request: Request,
   edit positions: [F64],
@@ -234,10 +241,18 @@ export fn time_path(
   edit accelerations: [F64],
   edit stretches: [Stretch],
 ) -> Summary fails Refusal {
-  time_path_with(request, none, edit positions, edit velocities, edit accelerations, edit stretches)
+  time_path_with(
+    request,
+    none,
+    none,
+    edit positions,
+    edit velocities,
+    edit accelerations,
+    edit stretches,
+  )
 }
 
-// Calls `time_path_with`, with a clearance.
+// Calls `time_path_with`, with a clearance and no duration.
 export fn time_path_within(
   request: Request,
   clearance: F64,
@@ -249,6 +264,7 @@ export fn time_path_within(
   time_path_with(
     request,
     clearance,
+    none,
     edit positions,
     edit velocities,
     edit accelerations,

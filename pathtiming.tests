@@ -30,6 +30,7 @@ fn Outputs.fill(edit self, job: Job) -> Summary fails Refusal {
   time_path_with(
     job.request(),
     job.clearance,
+    job.duration,
     edit @positions,
     edit @velocities,
     edit @accelerations,
@@ -209,9 +210,11 @@ test "a last waypoint that's a near repeat of a stop is reached, however slow th
 }
 
 test describe {
-  :bad_stop(9)         => "there is no waypoint 9 to stop at"
-  :start_too_fast(0.5) => "the starting speed can be at most 0.5"
-  :bad_clearance       => "the clearance has to be finite, and at least 1e-6 rad"
+  :bad_stop(9)             => "there is no waypoint 9 to stop at"
+  :start_too_fast(0.5)     => "the starting speed can be at most 0.5"
+  :bad_clearance           => "the clearance has to be finite, and at least 1e-6 rad"
+  :bad_duration            => "the duration has to be positive and finite"
+  :duration_too_short(1.5) => "the duration is too short: the motion takes at least 1.5 s"
 }
 
 test "the acceleration doesn't chatter while one joint cruises through a bend" {
@@ -693,4 +696,94 @@ test "the older calls give the same answers" (seed: u32) {
   var outputs = outputs_for(job, room_for(job)), older = outputs_for(job, room_for(job))
   expect older.fill_by_older_call(job) == outputs.fill(job)
   expect older == outputs
+}
+
+// One joint goes from 0 to 2, which takes 1.201 s at its fastest.
+fn line_job(duration: F64?) -> Job {
+  Job { ..arm_job([0.0, 2.0]), limits: [joint(2.0, 10.0)], duration }
+}
+
+fn peak(numbers: [F64]) -> F64 { numbers.map(number => number.abs()).max() else 0.0 }
+
+test "twice the time takes half the speed and a quarter of the acceleration" {
+  Outputs { positions, velocities, accelerations, .. } = run(line_job(2.4))
+  expect positions.size == 2401
+  expect peak(velocities).is_near(1.0, 0.01) and peak(accelerations).is_near(2.5, 0.025)
+  expect positions[1200].is_near(1.0, 0.005) and positions.last() == 2.0
+}
+
+test "a duration is taken to the nearest whole number of periods" {
+  expect run(line_job(2.4004)).positions.size == 2401
+  expect run(line_job(2.4006)).positions.size == 2402
+  expect run(line_job(1.2006)).positions.size == 1202
+  expect run(Job { ..line_job(2.25), period: 0.5 }).positions.size == 6
+}
+
+test "a duration that's too short is refused with the fastest time, and changes nothing" {
+  var outputs = run(line_job(2.4))
+  before = copy outputs
+  least = seconds(line_job(none))
+  expect least.is_near(1.201, 1e-15)
+  expect outputs.fill(line_job(each(1.0, 1.2004, 5e-324))) fails :duration_too_short(least)
+  expect outputs == before
+  expect run(line_job(1.201)).positions.size == 1202
+}
+
+test "the time that such a refusal names gives the same answer as no duration" (seed: u32) {
+  job = moving_job(seed)
+  too_short = Job { ..job, duration: seconds(job) - 0.6 * job.period }
+  expect run(too_short) fails :duration_too_short(seconds(job))
+  expect fingerprint(Job { ..job, duration: seconds(job) }) == fingerprint(job)
+}
+
+test "a very long duration is all spent moving" {
+  velocities = run(line_job(600.0)).velocities
+  expect velocities.size == 600001 and peak(velocities).is_near(0.004, 0.00004)
+  expect velocities[1..600000].all(velocity => velocity > 0.0)
+}
+
+test "the stretches of a slowed move name the limit that would restrict it at full speed" {
+  Outputs { positions, velocities, stretches, .. } =
+    run(Job { ..arm_job([0.0, 0.0, 0.05, 0.1]), duration: 2.0 })
+  expect distance(positions.chunk(1000, 2), [0.025, 0.05]) <= 0.001
+  expect peak(velocities.chunks(2).map(arm => arm[1])).is_near(0.1, 0.001)
+  expect stretches.all(each => each.joint == 1 and not each.is_speed_limit)
+  expect stretches.last()?.end_time == 2.0
+}
+
+test "a duration keeps to the curve that a clearance gives" {
+  job = Job { ..corner_job(0.1), duration: 4.496 }
+  (fast, slow) = (run(corner_job(0.1)).positions, run(job).positions)
+  expect fast.size == 2 * 1125 and slow.size == 2 * 4497
+  for at, position in fast { expect slow[at / 2 * 8 + at % 2].is_near(position, 0.003) }
+  expect reported_deviation(job) == reported_deviation(corner_job(0.1))
+}
+
+test "a path that goes nowhere stands still for its duration" {
+  job = Job { ..arm_job([0.5, 0.5]), duration: 0.1 }
+  Outputs { positions, velocities, stretches, .. } = run(job)
+  expect positions == List.filled(202, 0.5) and velocities == List.filled(202, 0.0)
+  expect stretches.is_empty()
+  expect run(Job { ..job, duration: 0.0004 }) fails :duration_too_short(job.period)
+}
+
+test "a leg that stands still only gets extra time if no leg moves" {
+  job = Job { ..line_job(3.0), waypoints: [0.0, 1.0, 1.05, 1.0], stops: [1], clearance: 0.1 }
+  expect run(job).velocities.last_items(3).map(velocity => velocity > 0.0) == [true, false, false]
+
+  Outputs { positions, stretches, .. } = run(Job { ..job, waypoints: [1.0, 1.0, 1.05, 1.0] })
+  expect positions == List.filled(3001, 1.0) and stretches.last()?.end_time == 3.0
+}
+
+test "a bad duration is refused, and changes nothing" {
+  var outputs = run(line_job(2.4))
+  before = copy outputs
+  bad = each(0.0, -0.0, -1.0, F64.infinity(), F64.nan())
+  expect outputs.fill(line_job(bad)) fails :bad_duration
+  expect outputs == before
+}
+
+test "a duration that's too long to count, or too slow to square, is out of range" {
+  expect run(line_job(each(1e12, F64.max_value()))) fails :out_of_range
+  expect run(Job { ..line_job(1e200), period: 1e198 }) fails :out_of_range
 }

@@ -47,6 +47,13 @@ pub type Refusal =
   | failed_check
   // The clearance isn't finite, or is under 1e-6 rad.
   | bad_clearance
+  // The duration isn't positive and finite.
+  | bad_duration
+  // The motion can't be that quick. These are the seconds that it takes with no duration.
+  | duration_too_short(F64)
+  // The arm has to brake all the way from its starting speed. These are the most seconds that it
+  // could take.
+  | duration_too_long(F64)
 
 Refusal is Shown {
   fn text(self) -> Text {
@@ -65,6 +72,10 @@ Refusal is Shown {
         "the outputs need {needed.samples} samples and {needed.stretches} stretches"
       :failed_check => "the timing failed its own check"
       :bad_clearance => "the clearance has to be finite, and at least 1e-6 rad"
+      :bad_duration => "the duration has to be positive and finite"
+      :duration_too_short(least) => "the duration is too short: the motion takes at least {least} s"
+      :duration_too_long(most) =>
+        "the duration is too long: from that starting speed, the motion takes at most {most} s"
     }
   }
 }
@@ -130,4 +141,4 @@ fn JointLimits.is_usable(self) -> Bool {
   is_positive(@max_speed) and is_positive(@max_acceleration)
 }
 
-fn is_positive(number: F64) -> Bool { number.is_finite() and number > 0.0 }
+pub fn is_positive(number: F64) -> Bool { number.is_finite() and number > 0.0 }

@@ -30,11 +30,15 @@ pub fn sample(schedule: Schedule, route: Route, period: F64) -> List<State> {
     )
   }
 
+  spec idle = if schedule.legs.is_empty() { schedule.sample_count() - 1 } else { 0 }
   var states = List<State>()
-  if schedule.periods == 0 { add_rest(edit states, route.waypoint(0)) }
+  if schedule.legs.is_empty() {
+    for _ in 1..schedule.sample_count() { add_rest(edit states, route.waypoint(0)) }
+  }
+
   for number, leg in schedule.legs {
-    invariant states.size == (Int(schedule.periods == 0) + ticks(schedule.legs[..number])) * joints
-    invariant if schedule.periods == 0 {
+    invariant states.size == (idle + ticks(schedule.legs[..number])) * joints
+    invariant if schedule.legs.is_empty() {
       every joint in 0..joints { identical(states[joint].position, route.angles[joint]) }
     }
 
@@ -82,7 +86,8 @@ fn add_leg(edit states: List<State>, leg: Leg, start: [F64], end: [F64], period:
   first = states.size
   var tick = 0, start_time = 0.0
   for timed in leg.spans {
-    for step in timed.steps {
+    for fastest in timed.steps {
+      step = leg.slowdown.apply(fastest)
       end_time = start_time + step.duration()
       while tick < leg.periods and F64(tick) * period < end_time {
         share = (F64(tick) * period - start_time) / (end_time - start_time)

@@ -5,19 +5,23 @@ import ./curve
 import ./outline
 import ./passes { TimedSpan }
 import ./request { JointLimits, Refusal, Request, Route }
+import ./slowing { Slowdown }
 
 // The arm waits at a leg's end for what's left of the last period, so a sample falls on each stop.
 pub data Leg {
+  // These are timed at full speed.
   spans: List<TimedSpan>,
   first_waypoint: Size,
   last_waypoint: Size,
   start_speed: F64,
   periods: Size,
+  slowdown: Slowdown = Slowdown {},
 }
 
 // There are no legs if the arm doesn't move.
 pub type Schedule { pub readonly legs: List<Leg>, pub readonly periods: Size }
-  claim @periods == @legs.sum(leg => leg.periods) and @periods <= max_periods
+  claim @legs.is_empty() or @periods == @legs.sum(leg => leg.periods)
+  claim @periods <= max_periods
 
 // No list can be longer, and a count of periods this large is still exact as a float.
 const max_periods = 1 << 47
@@ -133,9 +137,75 @@ fn Leg.between(route: Route, request: Request, first: Size, last: Size, start_sp
   spans =
     passes.time_leg(leg_curve(route, first, last, start_speed > 0.0), request.limits, start_speed)
   prove identical(spans.map(timed => timed.span), leg_curve(route, first, last, start_speed > 0.0))
-  wanted = max((passes.duration(spans) / request.period).ceil(), 1.0)
-  periods = wanted.to_int(0, max_periods) else fail :out_of_range
+  periods = periods_for(passes.duration(spans), request.period) else fail :out_of_range
   Leg { spans, first_waypoint: first, last_waypoint: last, start_speed, periods }
+}
+
+// Returns the periods that a leg needs, with its wait, or none if they're too many to count.
+fn periods_for(seconds: F64, period: F64) -> Size? {
+  max((seconds / period).ceil(), 1.0).to_int(0, max_periods)
+}
+
+// Slows the fastest schedule, so that it lasts for the whole number of periods that's nearest to a
+// duration.
+pub fn Schedule.slowed_to(take self, duration: F64, request: Request) -> Schedule fails Refusal {
+  periods = (duration / request.period).round().to_int(0, max_periods) else fail :out_of_range
+  least = @sample_count() - 1
+  if periods < least { fail :duration_too_short(F64(least) * request.period) }
+  if @legs.is_empty() { return Schedule { legs: [], periods } }
+
+  extras = extra_periods(@legs, periods - least, request)
+  var legs = take @legs
+  for number, edit leg in legs { leg.lengthen(extras[number], request.period) }
+  Schedule { legs, periods }
+}
+
+// Shares some extra periods among the legs, in proportion to their own. One that stands still would
+// only be a wait, so it gets none unless they all do.
+fn extra_periods(legs: [Leg], extra: Size, request: Request) -> List<Size> fails Refusal {
+  require legs.size > 0
+
+  is_still = not legs.any(leg => leg.moves())
+  var weights = legs.map(leg => if leg.moves() or is_still { leg.periods } else { 0 })
+  if legs[0].start_speed > 0.0 and extra > 0 {
+    weights[0] = 0
+    if weights.sum() == 0 {
+      fail :duration_too_long(F64(legs.sum(leg => leg.periods)) * request.period)
+    }
+  }
+
+  share(extra, weights)
+}
+
+// Divides a total in proportion to some weights. Each remainder is carried on, so that no running
+// total is out by as much as 1.
+fn share(total: Size, weights: [Size]) -> List<Size> {
+  require weights.sum() > 0
+
+  whole = weights.sum()
+  var shares = List<Size>(), carry: i128 = 0
+  for weight in weights {
+    due = i128(total) * i128(weight) + carry
+    shares.push(Int(due / i128(whole)))
+    carry = due % i128(whole)
+  }
+
+  shares
+}
+
+fn Leg.moves(self) -> Bool { passes.duration(@spans) > 0.0 }
+
+// A slowed leg ends this share of a period early, so that rounding can't make it late.
+const early_share = 0.01
+
+fn Leg.lengthen(edit self, extra: Size, period: F64) fails Refusal {
+  @periods += extra
+  if extra == 0 or not @moves() { return }
+
+  @slowdown = Slowdown.to_last(@spans, (F64(@periods) - early_share) * period)
+
+  // If the paces have underflowed, the leg doesn't take the time that it should.
+  if periods_for(@slowdown.duration(@spans), period) != @periods { fail :out_of_range }
 }
 
 // The share of a clearance that's used. The rest is room for rounding.

@@ -9,7 +9,8 @@ import ./request { JointLimits }
 import ./rules
 import ./schedule { Schedule, reached }
 
-// A part of the motion over which one limit of one joint keeps the arm from going faster.
+// A part of the motion over which one limit of one joint keeps the arm from going faster. If
+// it's slowed to a duration, that's the limit which would do so at full speed.
 pub data Stretch {
   // In seconds from the first sample. Each stretch starts where the one before it ends.
   start_time: F64,
@@ -84,7 +85,7 @@ pub fn find(schedule: Schedule, limits: [JointLimits], period: F64) -> List<Stre
         }
 
         if edit stretches.last() is some(last) { last.to_waypoint = timed.span.to_waypoint }
-        time += step.duration()
+        time += leg.slowdown.apply(step).duration()
       }
     }
 

@@ -13,7 +13,7 @@
 
 namespace pathtiming {
 
-// pathtiming_Request in pathtiming.h explains each field but the last.
+// pathtiming_Request in pathtiming.h explains each field but the last two.
 struct Path {
   std::vector<double> waypoints;
   std::vector<pathtiming_JointLimits> limits;
@@ -23,6 +23,8 @@ struct Path {
   // How many radians each joint may stray from the straight lines, which has to be at least 1e-6.
   // With none, the arm passes through every waypoint.
   std::optional<double> clearance = std::nullopt;
+  // The seconds that the motion should take, to the nearest period. With none, it's the fastest.
+  std::optional<double> duration = std::nullopt;
 };
 
 // Joint j of sample k is at index k * joints + j.
@@ -33,7 +35,7 @@ struct Trajectory {
   double max_deviation = 0;  // In radians, from the straight lines between the waypoints.
 };
 
-// Replaces `out` with the path's fastest timing, or else returns the reason and leaves it as it was.
+// Replaces `out` with the path's timing, or else returns the reason and leaves it as it was.
 [[nodiscard]] inline std::optional<pathtiming_Refusal> time_path(const Path &path, Trajectory &out) {
   const pathtiming_Request request = {
       .waypoints = {path.waypoints.data(), path.waypoints.size()},
@@ -53,8 +55,8 @@ struct Trajectory {
         velocities = {made.velocities.data(), made.velocities.size()},
         accelerations = {made.accelerations.data(), made.accelerations.size()};
     const pathtiming_MutableStretchSlice stretches = {made.stretches.data(), made.stretches.size()};
-    return pathtiming_time_path_with(&request, or_none(path.clearance), positions, velocities,
-                                     accelerations, stretches);
+    return pathtiming_time_path_with(&request, or_none(path.clearance), or_none(path.duration),
+                                     positions, velocities, accelerations, stretches);
   };
 
   // Empty outputs are always refused, and a good request's refusal says how much room it needs.
