@@ -787,3 +787,66 @@ test "a duration that's too long to count, or too slow to square, is out of rang
   expect run(line_job(each(1e12, F64.max_value()))) fails :out_of_range
   expect run(Job { ..line_job(1e200), period: 1e198 }) fails :out_of_range
 }
+
+// A small job of each kind, with or without a clearance.
+fn any_job(seed: u32) -> Job {
+  job = each(random_job(seed), uneven_job(seed))
+  if seed / 3 % 2 == 0 { job } else { job.with_clearance(seed) }
+}
+
+// Gives a job a duration, from its fastest time to ten times that. Many are only a little longer.
+fn with_duration(job: Job, seed: u32) -> Job fails Refusal {
+  var rng = random.new(seed ^ 0x3333)
+  Job { ..job, duration: seconds(job) * (1.0 + 9.0 * rng.float().powi(4)) }
+}
+
+fn expect_rules_with_duration(job: Job) {
+  var outputs = outputs_for(job, room_for(job))
+  reported = outputs.fill(job).max_deviation
+  expect job.duration is some(duration) and seconds(job).is_near(duration, job.period / 2.0 + 1e-12)
+  expect reported == reported_deviation(Job { ..job, duration: none })
+
+  expect_limits_between_samples(job, outputs)
+  expect_start_and_end(job, outputs)
+  expect_heading(job, outputs)
+
+  // This also finds a wait of a period or more, since a leg ends at the first sample that's at
+  // rest.
+  if job.clearance is none {
+    expect_waypoints_and_stops(job, outputs)
+    expect_near_lines(job, outputs, reported)
+  } else if peak(outputs.velocities) > 0.0 {
+    expect_legs_followed(job, outputs, reported)
+  }
+}
+
+test "a slowed arm arrives on time, and keeps its limits, its path, its ends and its stops" (
+  seed: u32,
+) {
+  set_time_limit(120s)
+  expect_rules_with_duration(with_duration(any_job(seed), seed))
+}
+
+// A leg's wait is spread over it, so the film may be behind by that much of a fast period.
+test "from rest, three times the duration is the same film at a third of the speed" (seed: u32) {
+  job = Job { ..each(random_job(seed), uneven_job(seed)), period: 0.005 }
+  (fast, slow) = (run(job), run(Job { ..job, duration: 3.0 * seconds(job) }))
+  joints = job.limits.size
+  for at, position in fast.positions {
+    JointLimits { max_speed, max_acceleration } = job.limits[at % joints]
+    later = at / joints * 3 * joints + at % joints
+    expect slow.positions[later].is_near(position, max_speed * job.period)
+    expect (3.0 * slow.velocities[later]).is_near(
+      fast.velocities[at],
+      2.0 * max_acceleration * job.period,
+    )
+  }
+}
+
+test "a duration changes when the stretches are, and nothing else about them" (seed: u32) {
+  job = with_duration(any_job(seed), seed)
+  untimed = run(Job { ..job, duration: none }).stretches
+    .map(each => Stretch { ..each, start_time: 0.0, end_time: 0.0 })
+  expect run(job).stretches.map(each => Stretch { ..each, start_time: 0.0, end_time: 0.0 })
+    == untimed
+}

@@ -2,7 +2,10 @@ import ./helpers { Job, PlainLeg, joint, planner_job, random_job, uneven_job, un
 import ./passes { Motion }
 import ./sampling
 
-fn schedule_of(job: Job) -> Schedule { Schedule.of_route(job.route(), job.request()) }
+fn schedule_of(job: Job) -> Schedule {
+  fastest = Schedule.of_route(job.route(), job.request())
+  if job.duration is some(duration) { fastest.slowed_to(duration, job.request()) } else { fastest }
+}
 
 fn stretches_of(job: Job) -> List<Stretch> { find(schedule_of(job), job.limits, job.period) }
 
@@ -212,4 +215,20 @@ test "a real arm's do, too" {
   set_time_limit(120s)
   seed = u32(each(0..12))
   expect_stretch_rules(planner_job(seed, 200).with_clearance(seed))
+}
+
+test "the stretches of a slowed motion cover it, and keep step with the arm" (seed: u32) {
+  var job = each(random_job(seed), uneven_job(seed), random_job(seed).with_clearance(seed))
+  job.duration = F64(schedule_of(job).sample_count()) * job.period * (1.0 + F64(seed % 7) / 3.0)
+  if job.legs().is_empty() { return }
+
+  expect_covered(job)
+  expect_between_waypoints(job)
+}
+
+test "a slowed move's cruise begins and ends where it does in the samples" {
+  job = Job { ..unit_job(1, [0.0, 4.0]), duration: 15.0 }
+  expect summary_of(job) == "0a 0-1, 0s 0-1, 0a 0-1"
+  cruise = stretches_of(job)[1]
+  expect cruise.start_time.is_near(3.0, 0.04) and cruise.end_time.is_near(12.0, 0.04)
 }
