@@ -70,6 +70,17 @@ pub fn Constraints.fastest_exit(self, entry: F64) -> F64 {
   min(@exit_cap, lowest(@speeding_up, entry).at(entry))
 }
 
+// Returns the least exit pace that can be braked to from `entry`.
+pub fn Constraints.slowest_exit(self, entry: F64) -> F64 {
+  var exit = 0.0
+  for line in @braking {
+    if line.at(exit) < entry { exit = (entry - line.offset) / line.slope }
+  }
+
+  // Where a line is nearly flat, rounding can put that far above what another line allows.
+  min(exit, @fastest_exit(entry))
+}
+
 // Returns the greatest entry pace from which the arm can leave at no more than `max_exit`. It can
 // do so from any lesser pace too.
 pub fn Constraints.fastest_entry(self, max_exit: F64) -> F64 {

@@ -91,10 +91,25 @@ test "from any allowed entry, the fastest exit is within the limits" (seed: u32)
   }
 }
 
+test "so is the slowest exit, and none that's any slower is" (seed: u32) {
+  var rng = random.new(seed)
+  demands = random_demands(edit rng)
+  constraints = constraints_of(demands)
+  entry = constraints.fastest_entry(each(0.0, 0.2, 100.0)) * each(0.0, 0.5, 1.0)
+  exit = constraints.slowest_exit(entry)
+  for demand in demands {
+    expect demand.peak_speed(entry, exit) <= limits.max_speed
+    expect demand.peak_acceleration(entry, exit) <= limits.max_acceleration
+  }
+
+  expect exit == 0.0 or not can_enter(demands, entry * (1.0 + 1e-7), exit)
+}
+
 test "rounding doesn't break a limit over a very short step" {
   demand = demand_of(0.7, 0.0, each(1e-9, 3e-11, 1e-13))
   constraints = constraints_of([demand])
   pace = F64(each(1..20)) / 3.1
   expect demand.peak_acceleration(pace, constraints.fastest_exit(pace)) <= 1.0
   expect demand.peak_acceleration(constraints.fastest_entry(pace), pace) <= 1.0
+  expect demand.peak_acceleration(pace, constraints.slowest_exit(pace)) <= 1.0
 }

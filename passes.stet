@@ -298,6 +298,31 @@ fn pass_forward(edit leg: [TimedSpan], limits: [JointLimits], start_pace: F64) {
   }
 }
 
+// Brakes as hard as the joints allow from the start of a timed leg. Returns the steps that this
+// takes in each span, until the arm is at rest.
+pub fn brake(leg: [TimedSpan], limits: [JointLimits]) -> List<List<Step>> {
+  proved require has_joints(leg, limits.size)
+
+  var constraints = Constraints.new(), braking = List<List<Step>>()
+  var pace = leg.first()?.steps.first()?.entry else return []
+  for timed in leg {
+    if pace == 0.0 { break }
+
+    var steps = List<Step>()
+    for step in timed.steps {
+      constrain(edit constraints, timed.span, step, limits)
+      exit = min(step.exit, constraints.slowest_exit(pace))
+      steps.push(Step { ..step, entry: pace, exit })
+      pace = exit
+      if pace == 0.0 { break }
+    }
+
+    braking.push(steps)
+  }
+
+  braking
+}
+
 fn constrain(edit constraints: Constraints, span: Span, step: Step, limits: [JointLimits]) {
   require span.cubics.size == limits.size
 

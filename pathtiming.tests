@@ -827,6 +827,41 @@ test "a slowed arm arrives on time, and keeps its limits, its path, its ends and
   expect_rules_with_duration(with_duration(any_job(seed), seed))
 }
 
+// Gives a job a moving start, if it allows one.
+fn with_start(job: Job, share: F64) -> Job fails Refusal {
+  Job { ..job, start_speed: fastest_start(job) * share }
+}
+
+test "so does one that's moving, for any duration unless it starts within 1% of the fastest" (
+  seed: u32,
+) {
+  set_time_limit(120s)
+  job = with_start(any_job(seed), [1e-6, 0.1, 0.5, 0.9, 0.99][seed % 5])
+  expect_rules_with_duration(with_duration(job, seed))
+}
+
+// Returns the job's duration, or the longest that's accepted if it's too long.
+fn longest_duration(job: Job) -> F64? fails Refusal {
+  _ = room_for(job) catch :duration_too_long(most) { return most }
+  job.duration
+}
+
+test "from the fastest start, a duration is met, or else the longest that a refusal names is" (
+  seed: u32,
+) {
+  set_time_limit(120s)
+  job = with_duration(with_start(any_job(seed), [1.0, 1.0, 0.99999][seed % 3]), seed)
+  expect_rules_with_duration(Job { ..job, duration: longest_duration(job) })
+}
+
+test "a real arm keeps those rules with a duration, too" {
+  set_time_limit(120s)
+  seed = u32(each(0..12))
+  drawn = planner_job(seed, 100)
+  job = with_start(if seed < 6 { drawn } else { drawn.with_clearance(seed) }, F64(seed % 3) * 0.49)
+  expect_rules_with_duration(with_duration(job, seed))
+}
+
 // A leg's wait is spread over it, so the film may be behind by that much of a fast period.
 test "from rest, three times the duration is the same film at a third of the speed" (seed: u32) {
   job = Job { ..each(random_job(seed), uneven_job(seed)), period: 0.005 }
@@ -844,9 +879,49 @@ test "from rest, three times the duration is the same film at a third of the spe
 }
 
 test "a duration changes when the stretches are, and nothing else about them" (seed: u32) {
-  job = with_duration(any_job(seed), seed)
+  job = with_duration(with_start(any_job(seed), F64(seed % 3) * 0.49), seed)
   untimed = run(Job { ..job, duration: none }).stretches
     .map(each => Stretch { ..each, start_time: 0.0, end_time: 0.0 })
   expect run(job).stretches.map(each => Stretch { ..each, start_time: 0.0, end_time: 0.0 })
     == untimed
+}
+
+test "a moving start keeps its speed, sheds it, and then spreads the time over the rest" {
+  velocities = run(Job { ..line_job(20.0), start_speed: 2.0 }).velocities
+  expect velocities.size == 20001 and velocities[0].is_near(2.0, 1e-8)
+
+  // Braking takes 0.2 s and 0.2 rad. At full speed, the rest would take 1 s.
+  expect velocities[250..16000].all(velocity => velocity.is_near(2.0 / 19.8, 0.001))
+  expect velocities[16000..20000].all(velocity => velocity > 0.0)
+}
+
+// The fastest start is a hair under 2 rad/s, and braking from it takes all of the first 0.2 rad.
+fn braking_job(duration: F64) -> Job fails Refusal {
+  with_start(Job { ..line_job(duration), waypoints: [0.0, 0.2] }, 1.0)
+}
+
+test "a start that has to brake all the way can't take longer, and that changes nothing" {
+  var outputs = run(braking_job(0.201))
+  before = copy outputs
+  most = seconds(braking_job(0.201))
+  expect outputs.fill(braking_job(each(0.202, 1.0))) fails :duration_too_long(most)
+  expect outputs == before
+  expect describe(:duration_too_long(0.5))
+    == "the duration is too long: from that starting speed, the motion takes at most 0.5 s"
+}
+
+test "it can with a little more room, or a leg after it to take the time" {
+  expect_rules_with_duration(Job { ..braking_job(5.0), waypoints: [0.0, 0.201] })
+
+  job = Job { ..braking_job(5.0), waypoints: [0.0, 0.2, 1.0], stops: [1] }
+  expect_rules_with_duration(job)
+  expect run(job).velocities.find(0.0) == 201
+}
+
+test "a start that's too fast is refused as that, whatever the duration" {
+  expect run(Job { ..braking_job(each(0.01, 9.0)), start_speed: 2.1 }) fails :start_too_fast(_)
+}
+
+test "a start that's too slow to square can be slowed too" {
+  expect run(Job { ..line_job(2.4), start_speed: each(1e-149, 1e-160, 1e-170, 5e-324) }) succeeds
 }

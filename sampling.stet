@@ -85,9 +85,9 @@ fn add_leg(edit states: List<State>, leg: Leg, start: [F64], end: [F64], period:
 
   first = states.size
   var tick = 0, start_time = 0.0
-  for timed in leg.spans {
-    for fastest in timed.steps {
-      step = leg.slowdown.apply(fastest)
+  for i, timed in leg.spans {
+    for k, fastest in timed.steps {
+      step = leg.slowdown.apply(fastest, i, k)
       end_time = start_time + step.duration()
       while tick < leg.periods and F64(tick) * period < end_time {
         share = (F64(tick) * period - start_time) / (end_time - start_time)

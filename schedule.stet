@@ -156,7 +156,7 @@ pub fn Schedule.slowed_to(take self, duration: F64, request: Request) -> Schedul
 
   extras = extra_periods(@legs, periods - least, request)
   var legs = take @legs
-  for number, edit leg in legs { leg.lengthen(extras[number], request.period) }
+  for number, edit leg in legs { leg.lengthen(extras[number], request) }
   Schedule { legs, periods }
 }
 
@@ -167,14 +167,27 @@ fn extra_periods(legs: [Leg], extra: Size, request: Request) -> List<Size> fails
 
   is_still = not legs.any(leg => leg.moves())
   var weights = legs.map(leg => if leg.moves() or is_still { leg.periods } else { 0 })
-  if legs[0].start_speed > 0.0 and extra > 0 {
-    weights[0] = 0
-    if weights.sum() == 0 {
-      fail :duration_too_long(F64(legs.sum(leg => leg.periods)) * request.period)
-    }
+  extras = share(extra, weights)
+  spare = legs[0].spare_periods(request) else return extras
+  if extras[0] <= spare { return extras }
+
+  // The first leg can't take its share, so the others have to.
+  weights[0] = 0
+  if weights.sum() == 0 {
+    fail :duration_too_long(F64(legs.sum(leg => leg.periods) + spare) * request.period)
   }
 
-  share(extra, weights)
+  var shifted = share(extra - spare, weights)
+  shifted[0] = spare
+  shifted
+}
+
+// Returns how many more periods a leg could take, or none if there's no end to them.
+fn Leg.spare_periods(self, request: Request) -> Size? {
+  if @start_speed == 0.0 { return none }
+
+  seconds = Slowdown.slowest(@spans, request.limits).duration(@spans)
+  (try periods_for(seconds, request.period)) - @periods
 }
 
 // Divides a total in proportion to some weights. Each remainder is carried on, so that no running
@@ -198,14 +211,15 @@ fn Leg.moves(self) -> Bool { passes.duration(@spans) > 0.0 }
 // A slowed leg ends this share of a period early, so that rounding can't make it late.
 const early_share = 0.01
 
-fn Leg.lengthen(edit self, extra: Size, period: F64) fails Refusal {
+fn Leg.lengthen(edit self, extra: Size, request: Request) fails Refusal {
   @periods += extra
   if extra == 0 or not @moves() { return }
 
-  @slowdown = Slowdown.to_last(@spans, (F64(@periods) - early_share) * period)
+  seconds = (F64(@periods) - early_share) * request.period
+  @slowdown = Slowdown.to_last(@spans, request.limits, seconds)
 
   // If the paces have underflowed, the leg doesn't take the time that it should.
-  if periods_for(@slowdown.duration(@spans), period) != @periods { fail :out_of_range }
+  if periods_for(@slowdown.duration(@spans), request.period) != @periods { fail :out_of_range }
 }
 
 // The share of a clearance that's used. The rest is room for rounding.

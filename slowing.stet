@@ -1,31 +1,71 @@
 // Slows a leg's fastest timing, so that it takes a given time.
 //
-// Scaling every pace by the square of a rate plays the motion like a film at that rate. Velocities
-// shrink by the rate and accelerations by its square, so the limits still hold.
+// The slowed timing is a blend of two that keep the limits: the fastest, and the slowest, in which
+// the arm brakes as hard as it can and then stays at rest. Every constraint is linear in the paces,
+// so the blend keeps them too, and it starts at the speed that they both do. Wherever the slowest
+// is at rest, which from rest is everywhere, the blend is the fastest played like a slow film.
 
-import ./passes { Step, TimedSpan }
+import ./passes { Step, TimedSpan, has_joints }
+import ./request { JointLimits }
 
 // The default leaves every step as it is.
-pub data Slowdown { rate: F64 = 1.0 }
-
-// Returns the slowdown with which a leg takes `seconds`, which is longer than it takes now.
-pub fn Slowdown.to_last(leg: [TimedSpan], seconds: F64) -> Slowdown {
-  Slowdown { rate: passes.duration(leg) / seconds }
+pub data Slowdown {
+  // How fast the film is played, from 0 to 1.
+  rate: F64 = 1.0,
+  // The steps of the slowest timing in each span, for as long as the arm is moving.
+  braking: List<List<Step>> = [],
 }
 
-// Returns a step as the arm really takes it.
-pub fn Slowdown.apply(self, step: Step) -> Step {
-  Step { ..step, entry: @scale(step.entry), exit: @scale(step.exit) }
+// Returns a leg's slowest timing. It takes forever, unless the arm has to brake all the way.
+pub fn Slowdown.slowest(leg: [TimedSpan], limits: [JointLimits]) -> Slowdown {
+  proved require has_joints(leg, limits.size)
+
+  Slowdown { rate: 0.0, braking: passes.brake(leg, limits) }
 }
 
-// The rate's square could underflow where the result doesn't.
-fn Slowdown.scale(self, pace: F64) -> F64 { @rate * (@rate * pace) }
+// Returns the slowdown with which a leg takes `seconds`, which is longer than it takes now, or else
+// takes as long as it can.
+pub fn Slowdown.to_last(leg: [TimedSpan], limits: [JointLimits], seconds: F64) -> Slowdown {
+  proved require has_joints(leg, limits.size)
+
+  var slowdown = Slowdown.slowest(leg, limits)
+  if slowdown.braking.is_empty() { return Slowdown { rate: passes.duration(leg) / seconds } }
+
+  // The rate may be of any size, so this halves the range of its bits.
+  var too_slow: u64 = 0, in_time = F64(1).bits()
+  while in_time - too_slow > 1 {
+    invariant too_slow < in_time
+    decreases in_time - too_slow
+
+    middle = too_slow + (in_time - too_slow) / 2
+    slowdown.rate = F64.from_bits(middle)
+    if slowdown.duration(leg) <= seconds { in_time = middle } else { too_slow = middle }
+  }
+
+  slowdown.rate = F64.from_bits(in_time)
+  slowdown
+}
+
+// Returns a step as the arm really takes it, given its span's number and its own in that span.
+pub fn Slowdown.apply(self, fastest: Step, span: Size, number: Size) -> Step {
+  slowest = @braking.get(span)?.get(number) else Step { ..fastest, entry: 0.0, exit: 0.0 }
+  Step {
+    ..fastest,
+    entry: @blend(slowest.entry, fastest.entry),
+    exit: @blend(slowest.exit, fastest.exit),
+  }
+}
+
+// A pace goes by the square of the rate, which could underflow where the result doesn't.
+fn Slowdown.blend(self, slowest: F64, fastest: F64) -> F64 {
+  slowest + @rate * (@rate * (fastest - slowest))
+}
 
 // Returns the seconds that a leg takes when it's slowed.
 pub fn Slowdown.duration(self, leg: [TimedSpan]) -> F64 {
   var time = 0.0
-  for timed in leg {
-    for step in timed.steps { time += @apply(step).duration() }
+  for i, timed in leg {
+    for k, step in timed.steps { time += @apply(step, i, k).duration() }
   }
 
   time

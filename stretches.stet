@@ -85,7 +85,7 @@ pub fn find(schedule: Schedule, limits: [JointLimits], period: F64) -> List<Stre
         }
 
         if edit stretches.last() is some(last) { last.to_waypoint = timed.span.to_waypoint }
-        time += leg.slowdown.apply(step).duration()
+        time += leg.slowdown.apply(step, i, k).duration()
       }
     }
 

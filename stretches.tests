@@ -1,6 +1,7 @@
 import ./helpers { Job, PlainLeg, joint, planner_job, random_job, uneven_job, unit_job }
 import ./passes { Motion }
 import ./sampling
+import ./schedule { max_start_speed }
 
 fn schedule_of(job: Job) -> Schedule {
   fastest = Schedule.of_route(job.route(), job.request())
@@ -219,6 +220,7 @@ test "a real arm's do, too" {
 
 test "the stretches of a slowed motion cover it, and keep step with the arm" (seed: u32) {
   var job = each(random_job(seed), uneven_job(seed), random_job(seed).with_clearance(seed))
+  job.start_speed = max_start_speed(job.route(), job.limits) * F64(seed % 3) * 0.49
   job.duration = F64(schedule_of(job).sample_count()) * job.period * (1.0 + F64(seed % 7) / 3.0)
   if job.legs().is_empty() { return }
 
