@@ -4,7 +4,8 @@ Finds the fastest timing of a robot arm's fixed joint path, for a planner writte
 waypoints, each joint's speed and acceleration limits, and any stops. It fills arrays of positions,
 velocities and accelerations at your controller's period, and names the joint that restricts each
 stretch. Give it the clearance that your planner left, and it cuts corners and smooths away noise
-without leaving that. It keeps no state, so any thread may call it.
+without leaving that. Give it a duration, and it slows the motion to take that long. It keeps no state,
+so any thread may call it.
 
 ## Building and running
 This builds the library and the demo, which times a pick-and-place move:
@@ -39,6 +40,38 @@ int main() {
   std::printf("%zu samples, within %g rad of the path\n", out.samples, out.max_deviation);
 }
 ```
+
+## Making two arms arrive together
+Time each arm at its fastest, and then give both the longer of the two times as their duration. With the
+same period, they get the same number of samples.
+
+```cpp
+std::optional<pathtiming_Refusal> time_together(pathtiming::Path left, pathtiming::Path right,
+                                                pathtiming::Trajectory &left_out,
+                                                pathtiming::Trajectory &right_out) {
+  pathtiming::Trajectory left_fastest, right_fastest;
+  if (auto refusal = pathtiming::time_path(left, left_fastest)) return refusal;
+  if (auto refusal = pathtiming::time_path(right, right_fastest)) return refusal;
+
+  left.duration = right.duration = std::max((left_fastest.samples - 1) * left.period,
+                                            (right_fastest.samples - 1) * right.period);
+  if (auto refusal = pathtiming::time_path(left, left_out)) return refusal;
+  return pathtiming::time_path(right, right_out);
+}
+```
+
+A duration is in seconds, and is taken to the nearest whole number of periods. The arm keeps to the same
+curve, with or without a clearance, and the motion is played like a slow film: twice the time takes half
+the speed and a quarter of the acceleration. The stretches name the joints that would restrict it at
+full speed.
+- A duration has to be positive and finite, so leave it out to give none: zero is refused.
+- One that's too short is refused as `duration_too_short`, with the fastest time, which is accepted.
+- A moving start keeps the speed that you ask for. The arm sheds speed within its limits until it's in
+  step with the film, and the longer the duration, the harder it brakes.
+- So a start that has to brake all the way to the end can't take any longer. That's refused as
+  `duration_too_long`, with the longest time that's accepted. It only happens within 1% of the fastest
+  start.
+- Memory goes by the number of samples, so a duration of years needs more than there is.
 
 ## How far the arm leaves your path
 The smooth curve leaves the straight lines between your waypoints, up to a limit. Each *leg* has a
@@ -79,10 +112,10 @@ leg's *allowance*, which is its greatest offset plus 1e-9 rad.
 leg, so a tiny step elsewhere on that leg can swing the arm as far.
 
 ## Your own buffers
-Call `pathtiming_time_path_with`, as dist/c/pathtiming.h documents. The older `pathtiming_time_path` and
-`pathtiming_time_path_within` still work. If the buffers are too small, it's refused with the sizes that it needs.
-They mustn't overlap. A call allocates memory, including a draft as large as the samples, and aborts
-the process if there's none left. So keep it out of the control loop.
+Call `pathtiming_time_path_with`, as dist/c/pathtiming.h documents. If the buffers are too small, it's
+refused with the sizes that it needs. They mustn't overlap. A call allocates memory, including a draft as
+large as the samples, and aborts the process if there's none left. So keep it out of the control loop.
+The older `pathtiming_time_path` and `pathtiming_time_path_within` still work, and take no duration.
 
 ## How it works
 | File | Its job |
@@ -93,7 +126,8 @@ the process if there's none left. So keep it out of the control loop.
 | outline.stet, corners.stet | With a clearance, find a leg's lines, and round their corners |
 | demand.stet, constraints.stet | Bound each joint over the whole of a short step, and not only at its ends |
 | passes.stet | Works backward to the speeds from which the arm can brake, then accelerates within them. Halves the steps until that gains under 0.4% |
-| schedule.stet, sampling.stet | Put the legs on the controller's clock, and sample them |
+| schedule.stet, sampling.stet | Put the legs on the controller's clock, share a duration among them, and sample them |
+| slowing.stet | Slows a leg to its share, by blending its fastest timing with its hardest braking |
 | stretches.stet | Names the restricting joints |
 | check.stet, tracking.stet | Make a last check of the samples, against the limits and against a clearance |
 | hosts/cpp/ | The C++ caller, its demo and its tests, which test/hosts.sh runs |

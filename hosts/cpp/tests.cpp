@@ -1,4 +1,5 @@
 // Tests the built library from C++, including on paths that are too large for its own tests.
+#include <algorithm>
 #include <chrono>
 #include <cmath>
 #include <cstdio>
@@ -227,6 +228,52 @@ static void test_many_corners_within(double clearance) {
   EXPECT(test_at_size("2,000 scattered waypoints, with a clearance", path).max_deviation <= clearance);
 }
 
+// This is README.md's way to make two arms arrive together.
+static void test_two_arms_arrive_together() {
+  Path left = random_path(5, 20, 0.5), right = smooth_path(1000);
+  left.stops = {7};
+  right.clearance = 0.01;
+  right.start_speed = 0.5;
+
+  const size_t samples = std::max(timed(left).samples, timed(right).samples);
+  left.duration = right.duration = (samples - 1) * left.period;
+  for (const Path &path : {left, right}) {
+    const Trajectory out = timed(path);
+    expect_safe(path, out);
+    EXPECT(out.samples == samples && out.stretches.back().end_time == *path.duration);
+  }
+}
+
+static void test_a_duration_that_is_refused() {
+  Path path = {.waypoints = {0, 2}, .limits = {{2, 10}}, .duration = 2.4};
+  Trajectory out = timed(path);
+  const Trajectory before = out;
+  EXPECT(out.samples == 2401);
+
+  for (double bad : {0.0, -1.0, double(INFINITY), double(NAN)}) {
+    path.duration = bad;
+    const auto refusal = pathtiming::time_path(path, out);
+    EXPECT(refusal && refusal->kind == pathtiming_Refusal_bad_duration);
+  }
+
+  path.duration = 1;
+  const auto refusal = pathtiming::time_path(path, out);
+  EXPECT(refusal && refusal->kind == pathtiming_Refusal_duration_too_short);
+  EXPECT(std::abs(refusal->duration_too_short - 1.201) < 1e-12);
+  EXPECT(out.positions == before.positions);
+
+  path.duration = refusal->duration_too_short;
+  EXPECT(timed(path).samples == 1202);
+}
+
+static void test_a_long_duration_from_a_moving_start() {
+  Path path = smooth_path(100000);
+  path.start_speed = 1;
+  path.duration = 1200;
+  const Trajectory out = test_at_size("100,000 waypoints, slowed to 20 minutes", path);
+  EXPECT(out.samples == 1200001 && out.velocities[out.velocities.size() - 14] != 0);
+}
+
 int main() {
   test_a_trapezoid();
   test_a_refusal_changes_no_byte();
@@ -241,4 +288,7 @@ int main() {
   test_a_clearance_smooths_a_dense_rounded_path();
   test_many_corners_within(1e-6);
   test_many_corners_within(0.1);
+  test_two_arms_arrive_together();
+  test_a_duration_that_is_refused();
+  test_a_long_duration_from_a_moving_start();
 }
