@@ -84,7 +84,7 @@ pub fn time_leg(take spans: List<Span>, limits: [JointLimits], start_speed: F64)
     has_joints(result, limits.size) and is_timing_of(result, old spans)
   }
 
-  claim never fails :bad_clearance
+  claim never fails :bad_clearance | :bad_duration | :duration_too_short(_) | :duration_too_long(_)
   claim if fails :start_too_fast(_) { start_speed > 0.0 }
   claim if max_start_speed(old spans, limits) returns most {
     if start_speed > most * (1.0 + 1e-8) {

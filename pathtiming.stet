@@ -42,6 +42,7 @@ export fn time_path_with(
 ) -> Summary fails Refusal {
   spec joints = request.limits.size
   spec waypoint_count = request.waypoints.size / max(joints, 1)
+  spec is_bad_duration = duration is some(seconds) and not 0.0 < seconds <= F64.max_value()
 
   claim terminates
 
@@ -84,7 +85,7 @@ export fn time_path_with(
 
   // A start is refused as too fast just when it's over a speed that depends only on the path, the
   // limits and the clearance, and the refusal names that speed.
-  claim if Route.of_request(request, clearance) returns path {
+  claim if not is_bad_duration and Route.of_request(request, clearance) returns path {
     if max_start_speed(path, request.limits) returns most {
       if request.start_speed > most * (1.0 + 1e-8) {
         fails :start_too_fast(named) and identical(named, most)
@@ -142,7 +143,7 @@ export fn time_path_with(
     if stretches[..result.counts.stretches].last() is some(last) {
       identical(last.end_time, F64(result.counts.samples - 1) * request.period)
     } else {
-      result.counts.samples == 2
+      duration is not none or result.counts.samples == 2
     }
   }
 
@@ -183,11 +184,49 @@ export fn time_path_with(
   claim if is_bad { fails }
   claim if fails :bad_clearance { is_bad }
 
+  // So is a bad duration.
+  claim if is_bad_duration { fails }
+  claim if fails :bad_duration { is_bad_duration }
+
+  // The last sample is at the whole number of periods that's nearest to the duration.
+  claim if succeeds and duration is some(seconds) {
+    F64(result.counts.samples - 1) == (seconds / request.period).round()
+  }
+
+  // With no duration, the motion has the periods of the fastest schedule. A duration is refused as
+  // too short just when it rounds to fewer, and the refusal names their time.
+  claim if not is_bad_duration and Route.of_request(request, clearance) returns path {
+    if Schedule.of_route(path, request) returns fastest {
+      least = fastest.sample_count() - 1
+      if duration is some(seconds) and (seconds / request.period).round() < F64(least) {
+        fails :duration_too_short(named) and identical(named, F64(least) * request.period)
+      } else {
+        never fails :duration_too_short(_)
+      }
+    }
+  }
+
+  claim if succeeds and duration is none {
+    fastest = Schedule.of_route(Route.of_request(request, clearance), request)
+    result.counts.samples == fastest.sample_count()
+  }
+
+  // No duration is too long for a start from rest.
+  claim if fails :duration_too_long(_) { duration is not none and request.start_speed > 0.0 }
+
   route = Route.of_request(request, clearance)
   if duration is some(seconds) and not is_positive(seconds) { fail :bad_duration }
 
   var schedule = Schedule.of_route(route, request)
   if duration is some(seconds) { schedule = schedule.slowed_to(seconds, request) }
+  prove schedule.legs.size == curve.leg_ends(route).size
+    and every i, (first, last) in curve.leg_ends(route) {
+      identical(
+        schedule.legs[i].curve(),
+        leg_curve(route, first, last, i == 0 and request.start_speed > 0.0),
+      )
+    }
+
   named = naming.find(schedule, request.limits, request.period)
   counts = Counts { samples: schedule.sample_count(), stretches: named.size }
   room = min(positions.size, min(velocities.size, accelerations.size))

@@ -29,6 +29,7 @@ const max_periods = 1 << 47
 pub fn Schedule.of_route(route: Route, request: Request) -> Schedule fails Refusal {
   require route.joint_count == request.limits.size, request.start_speed >= 0.0
   claim if succeeds { result.is_for(route) }
+  claim if succeeds and result.legs.is_empty() { result.periods == 0 }
   claim if succeeds {
     every stop in route.stops { result.makes_stop(route, stop) }
   }
@@ -47,7 +48,7 @@ pub fn Schedule.of_route(route: Route, request: Request) -> Schedule fails Refus
       }
   }
 
-  claim never fails :bad_clearance
+  claim never fails :bad_clearance | :bad_duration | :duration_too_short(_) | :duration_too_long(_)
   claim if fails :start_too_fast(_) { request.start_speed > 0.0 }
   claim if route.stops.has(0) and request.start_speed > 0.0 { fails }
   claim if max_start_speed(route, request.limits) returns most {
@@ -121,7 +122,7 @@ fn Leg.between(route: Route, request: Request, first: Size, last: Size, start_sp
     identical(result.curve(), leg_curve(route, first, last, start_speed > 0.0))
   }
 
-  claim never fails :bad_clearance
+  claim never fails :bad_clearance | :bad_duration | :duration_too_short(_) | :duration_too_long(_)
   claim if fails :start_too_fast(_) { start_speed > 0.0 }
   claim if passes.max_start_speed(
     leg_curve(route, first, last, is_moving: true),
@@ -149,6 +150,27 @@ fn periods_for(seconds: F64, period: F64) -> Size? {
 // Slows the fastest schedule, so that it lasts for the whole number of periods that's nearest to a
 // duration.
 pub fn Schedule.slowed_to(take self, duration: F64, request: Request) -> Schedule fails Refusal {
+  spec fastest = (old self).sample_count() - 1
+
+  proved require every leg in @legs {
+    passes.has_joints(leg.spans, request.limits.size) and leg.periods > 0
+  }
+
+  proved require duration > 0.0 and request.period > 0.0
+  claim if succeeds {
+    result.periods > 0 and F64(result.periods) == (duration / request.period).round()
+  }
+
+  claim if succeeds { are_slowed(result.legs, (old self).legs) }
+  claim if (duration / request.period).round() < F64(fastest) {
+    fails :duration_too_short(named) and identical(named, F64(fastest) * request.period)
+  } else {
+    never fails :duration_too_short(_)
+  }
+
+  claim if fails :duration_too_long(_) { request.start_speed > 0.0 }
+  claim never fails :bad_clearance | :bad_duration | :start_too_fast(_)
+
   periods = (duration / request.period).round().to_int(0, max_periods) else fail :out_of_range
   least = @sample_count() - 1
   if periods < least { fail :duration_too_short(F64(least) * request.period) }
@@ -160,20 +182,36 @@ pub fn Schedule.slowed_to(take self, duration: F64, request: Request) -> Schedul
   Schedule { legs, periods }
 }
 
+// Says that some legs are the fastest ones, along the same curves, and are no quicker.
+pub spec fn are_slowed(legs: [Leg], fastest: [Leg]) -> Bool {
+  legs.size == fastest.size and every i, leg in legs {
+    leg.periods >= fastest[i].periods
+      and identical(leg, Leg { ..fastest[i], periods: leg.periods, slowdown: leg.slowdown })
+  }
+}
+
 // Shares some extra periods among the legs, in proportion to their own. One that stands still would
 // only be a wait, so it gets none unless they all do.
 fn extra_periods(legs: [Leg], extra: Size, request: Request) -> List<Size> fails Refusal {
-  require legs.size > 0
+  proved require legs.size > 0 and legs.sum(leg => leg.periods) <= max_periods
+  proved require every leg in legs {
+    passes.has_joints(leg.spans, request.limits.size) and leg.periods > 0
+  }
+
+  claim if succeeds { result.size == legs.size and result.sum() == extra }
+  claim if fails { fails :duration_too_long(_) and request.start_speed > 0.0 }
 
   is_still = not legs.any(leg => leg.moves())
   var weights = legs.map(leg => if leg.moves() or is_still { leg.periods } else { 0 })
   extras = share(extra, weights)
+  if not request.start_speed > 0.0 { return extras }
+
   spare = legs[0].spare_periods(request) else return extras
   if extras[0] <= spare { return extras }
 
   // The first leg can't take its share, so the others have to.
   weights[0] = 0
-  if weights.sum() == 0 {
+  if weights.all(weight => weight == 0) {
     fail :duration_too_long(F64(legs.sum(leg => leg.periods) + spare) * request.period)
   }
 
@@ -184,23 +222,29 @@ fn extra_periods(legs: [Leg], extra: Size, request: Request) -> List<Size> fails
 
 // Returns how many more periods a leg could take, or none if there's no end to them.
 fn Leg.spare_periods(self, request: Request) -> Size? {
-  if @start_speed == 0.0 { return none }
+  proved require passes.has_joints(@spans, request.limits.size)
 
   seconds = Slowdown.slowest(@spans, request.limits).duration(@spans)
-  (try periods_for(seconds, request.period)) - @periods
+  max(try periods_for(seconds, request.period), @periods) - @periods
 }
 
 // Divides a total in proportion to some weights. Each remainder is carried on, so that no running
 // total is out by as much as 1.
 fn share(total: Size, weights: [Size]) -> List<Size> {
-  require weights.sum() > 0
+  proved require weights.any(weight => weight > 0)
+  claim result.size == weights.size and result.sum() == total
+  claim every i, weight in weights { weight > 0 or result[i] == 0 }
 
-  whole = weights.sum()
+  whole = weights.sum(weight => i128(weight))
   var shares = List<Size>(), carry: i128 = 0
-  for weight in weights {
+  for i, weight in weights {
+    invariant shares.size == i and 0 <= carry < whole
+    invariant shares.sum() * whole + carry == total * weights[..i].sum(each => i128(each))
+    invariant every k in 0..i { weights[k] > 0 or shares[k] == 0 }
+
     due = i128(total) * i128(weight) + carry
-    shares.push(Int(due / i128(whole)))
-    carry = due % i128(whole)
+    shares.push(Int(due / whole))
+    carry = due % whole
   }
 
   shares
@@ -212,6 +256,11 @@ fn Leg.moves(self) -> Bool { passes.duration(@spans) > 0.0 }
 const early_share = 0.01
 
 fn Leg.lengthen(edit self, extra: Size, request: Request) fails Refusal {
+  proved require passes.has_joints(@spans, request.limits.size) and @periods + extra <= max_periods
+  claim identical(self, Leg { ..old self, periods: @periods, slowdown: @slowdown })
+  claim @periods == old @periods + extra
+  claim if fails { fails :out_of_range }
+
   @periods += extra
   if extra == 0 or not @moves() { return }
 
