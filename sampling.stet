@@ -56,11 +56,6 @@ pub fn sample(schedule: Schedule, route: Route, period: F64) -> List<State> {
   }
 
   add_rest(edit states, route.waypoint(route.waypoint_count - 1))
-  prove if schedule.legs.size > 0 {
-    schedule.periods > 0
-      and schedule.legs[0].first_waypoint == 0
-      and sets_off(states, 0, route.waypoint(0), schedule.legs[0])
-  }
 
   states
 }

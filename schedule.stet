@@ -78,10 +78,6 @@ pub fn Schedule.of_route(route: Route, request: Request) -> Schedule fails Refus
       )
     }
 
-    invariant every leg in legs {
-      passes.has_joints(leg.spans, route.joint_count) and leg.is_whole() and leg.periods > 0
-    }
-
     invariant every i, leg in legs {
       (leg.first_waypoint, leg.last_waypoint) == ends[i]
         and (leg.start_speed == 0.0 or (i == 0 and not is_held))

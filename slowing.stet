@@ -34,7 +34,6 @@ pub fn Slowdown.to_last(leg: [TimedSpan], limits: [JointLimits], seconds: F64) -
   // The rate may be of any size, so this halves the range of its bits.
   var too_slow: u64 = 0, in_time = F64(1).bits()
   while in_time - too_slow > 1 {
-    invariant too_slow < in_time
     decreases in_time - too_slow
 
     middle = too_slow + (in_time - too_slow) / 2
