@@ -136,6 +136,7 @@ For seven joints at a period of 1 ms, the C++ caller takes about 10 ms for 20 sc
 1,000 on a smooth path, and about 1.5 s for 2,000 scattered ones, which are ten minutes of motion.
 - A tiny step that the curve has to be tightened around adds about 10 ms.
 - A moving start adds about half to the cost of the first leg.
+- A duration costs little more than its samples. Twenty minutes of motion take about a second.
 - Limits that are thousands of times apart can need so many steps that one leg takes seconds.
 - Rounding puts a kink at each waypoint of a dense path, which slows both the arm and the call.
   100,000 waypoints that are rounded to 1e-6 rad take about a minute and 1 GB. With a
@@ -143,26 +144,30 @@ For seven joints at a period of 1 ms, the C++ caller takes about 10 ms for 20 sc
 
 ## What's proved, and what's tested
 The claims are on `time_path_with` in pathtiming.stet, which is the call that the C++ caller makes.
-They cover every request, with or without a clearance. Each of the two older exports is one call of it.
-That those pass their arguments on rightly is only tested.
+They cover every request, with or without a clearance or a duration. The C++ around that call is only
+tested, as is that the two older exports pass their arguments on to it rightly.
 Here a *repeat* of a waypoint is one that's within 1.01e-9 rad of it in every joint.
 
 **Proved:**
 - A refusal of any kind leaves all four outputs as they were, and a success leaves any spare room as it was.
-- A clearance that isn't finite or is under 1e-6 is always refused, and no other is called bad.
+- A clearance that isn't finite or is under 1e-6 is always refused, and no other is called bad. So is
+  a duration that isn't positive and finite.
+- When a duration is accepted, the last sample is at the whole number of periods that's nearest to it.
+- An otherwise good request is refused as too short just when that's fewer periods than it takes with no
+  duration, and the refusal names their time. No duration is called too long for a start from rest.
 - The first and last samples are the path's ends, bit for bit, and the last has no velocity.
 - For each stop, there's a sample with no velocity that's exactly at that waypoint or at a repeat of
   it. If that's also a repeat of the last waypoint, the last sample may stand for it. That the stops
   are made in order, and on the right visit if the path comes by twice, is only tested.
-- A start is refused as too fast just when it's more than a part in 1e8 over the fastest that the
-  library works out from the path, the limits and any clearance, and the refusal names that speed.
-  Working it out rightly is only tested. A start from rest is never too fast, and a stop at the first
-  waypoint rules out every other.
+- An otherwise good request is refused as too fast just when its start is more than a part in 1e8 over
+  the fastest that the library works out from the path, the limits and any clearance, and the refusal
+  names that speed. Working it out rightly is only tested. A start from rest is never too fast, and a
+  stop at the first waypoint rules out every other.
 - The stretches run from time 0 to the last sample, each starting when the one before it ends. Each
   names a joint that exists, and two waypoints that exist, the earlier first. Those go in order, with
   no gap, from waypoint 0 to the last or a repeat of it. There are no stretches only if the first
-  waypoint is such a repeat and there are just two samples. That the times in between go forward, and
-  that the arm is then between those waypoints, is only tested.
+  waypoint is such a repeat and, with no duration, there are just two samples. That the times in between
+  go forward, and that the arm is then between those waypoints, is only tested.
 - `max_deviation` is at least the bound of every part of every leg's curve. With no clearance, it's no
   more than the largest allowance, as the library works those out: a curve is checked against its
   allowance on every call, and tightened until it passes. That the bounds and the allowances are
@@ -193,12 +198,17 @@ requests do pass is only tested, as is that they aren't refused as out of range.
 - With a clearance, the arm follows each leg within it between the samples too. A leg that's within
   half of it from a straight line takes as long as that straight move. No clearance is too tight for a
   path from rest.
-- The duration, and the fastest starting speed that's accepted, are within 1% of the best that any
+- The fastest time, and the fastest starting speed that's accepted, are within 1% of the best that any
   motion along the same curve could do, even with limits that are 3,000 times apart. On straight moves
   they match the textbook's. The wait at a stop is under a period.
-- The joint that a stretch names is the one at its limit: for 97% of the samples, it comes within 5%
-  of that limit in the short step that the sample falls in. Going by the samples alone, it's within 5%
-  of the limit at 93% of them, and within 10% at 97%.
+- At full speed, the joint that a stretch names is the one at its limit: for 97% of the samples, it
+  comes within 5% of that limit in the short step that the sample falls in. Going by the samples alone,
+  it's within 5% of the limit at 93% of them, and within 10% at 97%.
+- A duration from rest gives the same film, played slowly. From any start, the waits stay under a period,
+  and the stretches name the same joints and waypoints.
+- The time that a refusal names as the shortest or the longest is accepted. So is any longer duration
+  than the shortest, from a start of up to 99% of the fastest.
+- With no duration, the answers are what they were before one could be given, bit for bit.
 - The sizes that a refusal asks for are enough.
 - The C++ caller.
 
