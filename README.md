@@ -146,28 +146,35 @@ For seven joints at a period of 1 ms, the C++ caller takes about 10 ms for 20 sc
 The claims are on `time_path_with` in pathtiming.stet, which is the call that the C++ caller makes.
 They cover every request, with or without a clearance or a duration. The C++ around that call is only
 tested, as is that the two older exports pass their arguments on to it rightly.
+
+Nothing proves that a good request is accepted, or that the library's fastest time and fastest start are
+the best that the arm could do. Those are only tested. So a refusal as too short or too fast doesn't
+prove that the arm couldn't do it, and REVIEWS.md has cases where it could.
+
 Here a *repeat* of a waypoint is one that's within 1.01e-9 rad of it in every joint.
 
 **Proved:**
 - A refusal of any kind leaves all four outputs as they were, and a success leaves any spare room as it was.
-- A clearance that isn't finite or is under 1e-6 is always refused, and no other is called bad. So is
-  a duration that isn't positive and finite.
+- A clearance that isn't finite or is under 1e-6 is always refused, and so is a duration that isn't
+  positive and finite. No other clearance or duration is called bad.
 - When a duration is accepted, the last sample is at the whole number of periods that's nearest to it.
-- An otherwise good request is refused as too short just when that's fewer periods than it takes with no
-  duration, and the refusal names their time. No duration is called too long for a start from rest.
+- In an otherwise good request, a duration is refused as too short just when it rounds to fewer periods
+  than the motion takes with no duration. The refusal names the time that it takes with none.
+- No duration is called too long for a start from rest.
 - The first and last samples are the path's ends, bit for bit, and the last has no velocity.
 - For each stop, there's a sample with no velocity that's exactly at that waypoint or at a repeat of
   it. If that's also a repeat of the last waypoint, the last sample may stand for it. That the stops
   are made in order, and on the right visit if the path comes by twice, is only tested.
 - An otherwise good request is refused as too fast just when its start is more than a part in 1e8 over
   the fastest that the library works out from the path, the limits and any clearance, and the refusal
-  names that speed. Working it out rightly is only tested. A start from rest is never too fast, and a
-  stop at the first waypoint rules out every other.
+  names that speed. A start from rest is never too fast, and a stop at the first waypoint rules out any
+  moving start.
 - The stretches run from time 0 to the last sample, each starting when the one before it ends. Each
   names a joint that exists, and two waypoints that exist, the earlier first. Those go in order, with
-  no gap, from waypoint 0 to the last or a repeat of it. There are no stretches only if the first
-  waypoint is such a repeat and, with no duration, there are just two samples. That the times in between
-  go forward, and that the arm is then between those waypoints, is only tested.
+  no gap, from waypoint 0 to the last or a repeat of it. That a stretch's joint is the one that restricts
+  it, that it ends after it starts, and that the arm is then between its waypoints, is only tested.
+- There's at least one stretch, unless the first waypoint is a repeat of the last. An answer with no
+  stretches and no duration has just two samples.
 - `max_deviation` is at least the bound of every part of every leg's curve. With no clearance, it's no
   more than the largest allowance, as the library works those out: a curve is checked against its
   allowance on every call, and tightened until it passes. That the bounds and the allowances are
@@ -175,8 +182,7 @@ Here a *repeat* of a waypoint is one that's within 1.01e-9 rad of it in every jo
 - The call ends, and doesn't panic. Running out of memory isn't covered, and that tightening a curve
   ends long before memory does is only tested.
 
-**Checked on every call.** It's proved that nothing is written unless all of these hold. That good
-requests do pass is only tested, as is that they aren't refused as out of range.
+**Checked on every call.** It's proved that nothing is written unless all of these hold.
 - Each sample's velocities and accelerations are within their limits, with no tolerance.
 - The positions don't jump. From one sample to the next, a joint moves no further than its speed limit
   allows, and ends up no further from coasting, at either sample's velocity, than its acceleration
@@ -199,8 +205,11 @@ requests do pass is only tested, as is that they aren't refused as out of range.
   half of it from a straight line takes as long as that straight move. No clearance is too tight for a
   path from rest.
 - The fastest time, and the fastest starting speed that's accepted, are within 1% of the best that any
-  motion along the same curve could do, even with limits that are 3,000 times apart. On straight moves
-  they match the textbook's. The wait at a stop is under a period.
+  motion along the same curve could do. That holds for the tests' jobs, with limits up to 3,000 times
+  apart, but not for every path. REVIEWS.md has one that misses it with acceleration limits 33 times
+  apart. At 1,000 times, it has a time that's 12% too long and a fastest start that's 34% too low.
+- On straight moves, the time and the fastest start match the textbook's. The wait at a stop is under a
+  period.
 - At full speed, the joint that a stretch names is the one at its limit: for 97% of the samples, it
   comes within 5% of that limit in the short step that the sample falls in. Going by the samples alone,
   it's within 5% of the limit at 93% of them, and within 10% at 97%.
