@@ -60,3 +60,64 @@ These follow from what README.md or NOTES.md says, but could hurt a user.
 - **A move out and back that fits inside the clearance isn't made.** 0, 0.009, 0, with a clearance of 0.01
   and a duration of 5, is accepted as 5 s of standing still. A small press or tap needs a stop at its far
   end. Should README.md warn of that?
+
+## 2027-01-09, of 64b17b8
+
+This looked where the review above didn't, on a release build of the same code.
+- 187,000 drawn jobs on grids, full of ties, some with the largest double as a limit. None was refused
+  with no duration, or failed the last check. Two had a stretch of no length, which is bug 2.
+- 88,000 were judged by their samples alone, at 3 to 20,000 periods a motion. All kept within
+  `max_deviation`, and made their waypoints and stops in order. Raw buffers that were full of garbage, or
+  one item short, were handled rightly.
+- 12,000 gave the same bits as the library from before durations, with its C++ caller or today's. So they
+  did with the host flushing to zero, rounding upward, or trapping floating-point errors.
+- A search of 470,000 jobs for a wrongly named joint found none whose named limit was under 80% used for
+  more than 3% of the motion.
+- With limits up to 50 times apart, a shape that's repeated 1,500 times in a leg kept its time to 0.2%.
+  At 1,000 times apart, the cap of a million steps cost up to 2.6% of the time and 5% of the fastest start.
+- Paths were reversed, mirrored, fed back from their own samples, and given repeats, which found bug 1.
+
+Below, every joint is limited to {2, 10} unless it says otherwise, and the period is 1 ms.
+
+### Bugs
+**1. With a clearance, repeating a waypoint can slow the motion, or have a good request refused.**
+- Right answer: the same as without the repeat. NOTES.md says that waypoints in a row that are within
+  1e-9 rad count as one, and with no clearance they did. A planner makes such repeats where it joins two
+  pieces of a path.
+- From rest: (0, 0), (0.2, 0.02), (0.4, 0.05), (0.4, 0.04), (0.5, 0.05), (0.7, 0.03), with a clearance of
+  0.02, takes 0.551 s, and accepts a duration of 0.6. With (0.4, 0.04) given twice it took 0.753 s, which
+  is 37% longer, and refused 0.6 as too short.
+- From a moving start: (0, 0), (0.01, 0), (0.11, -0.01), (1.11, -0.51), with a clearance of 0.05, accepts
+  a start of 1.5, and names 2.0 as the fastest. With (0.01, 0) given twice it refused 1.5, with "the
+  starting speed can be at most 1.0781954797319024".
+- At the end: (0, 0), (0.1, 0.01), (0.13, 0.04), with a clearance of 0.05 and a start of 0.5, takes
+  0.190 s. With the last waypoint given twice it took 0.261 s.
+- On short drawn paths whose bends are about the size of the clearance, one repeat moved the time from
+  rest by over 1% in 1 job in 450, and the fastest start in 1 in 80. It can move them either way.
+
+**2. A stretch can end at the moment that it starts.** This is small, and was only seen with acceleration
+limits of 1e12 or more.
+- Input: (0, 0), (0.5, 0.6), (1.5, 1.8), (1.5, 1.8), with limits {1, DBL_MAX}, {2, DBL_MAX}, a clearance of
+  0.01 and a start of 0.5.
+- Right answer: one stretch, for joint 0's speed, as there is without the repeat. README.md says that a
+  stretch ends after it starts, and NOTES.md that the largest double can stand for no limit.
+- What it did: gave three. The second starts and ends at 1.5000176381418577 s, and names joint 1's speed.
+
+### For the owner to decide
+These follow from what README.md or NOTES.md says, but could hurt a user. The first two would change
+answers that rule 10 pins, as would mending bug 1 or 2.
+- **An arm in a bend may not be able to carry on along its own motion.** Time (0, 0), (1, 0), (1, 1). Then
+  pass its samples from 620 on as the path, with that sample's speed of 1.581 as the start. It's refused,
+  with 1.319 as the fastest, and a clearance of 0.001 only makes that 1.382. Of every tenth sample, 19 in
+  123 are refused by more than 1%. Should replanning in mid-motion work?
+- **A wider clearance can refuse a start that a tighter one accepts.** (0, 0), (0.02, 0), (0.22, 0.02),
+  (0.32, 0.06) accepts a start of 2.0 with a clearance of 0.02, and at most 1.427 with 0.04. On short drawn
+  paths, doubling the clearance cost over 9% of the fastest start in 1 job in 20. README.md only warns of a
+  tight one. Should more room never be worse?
+- **With no clearance, a repeat that has been through a `float` halts the arm.** 0, 0.7, 0.7, 2 takes
+  1.201 s, and 1.401 s if the second 0.7 is `0.7f`. A straight move of six joints, with 100 points that
+  are each given both ways, takes 9.9 s in place of 1.45 s. With 10,000, the call takes 51 s and 1.8 GB.
+  A small clearance cures it. Should README.md warn of that?
+- **A joint with no limits can't move far on its own.** (0, 0), (1, 0), (1, 1), with a stop at 1 and both of
+  joint 1's limits at DBL_MAX, is refused as out of range. It's accepted if that joint moves by 0.01, or if
+  its limits are 1e9. A gripper could be such a joint. Should README.md suggest 1e9 for no limit?
