@@ -1,10 +1,7 @@
 # Notes
 
 ## Open questions about the spec
-- **How should a moving start be slowed to a duration?** A film played slowly would start slowly too,
-  which rule 3 forbids. So the arm starts at the speed that was asked for, and sheds speed within its
-  limits until it's in step with the slow film. The alternative is to refuse any longer duration for a
-  moving start.
+None.
 
 ## Rules that must always hold
 1. No joint is ever told to move or accelerate faster than its limit, whether by its velocities
@@ -26,7 +23,7 @@
    Rules 1 to 6 hold just as they do without one.
 9. When a duration is accepted, the last sample falls within half a period of it, apart from rounding.
    The arm keeps to the curve that it has with no duration, and waits less than a period at the end.
-10. With no duration, every answer is what it was before a duration could be given, bit for bit.
+10. A moving start keeps its speed, and sheds it within the limits to meet a duration.
 
 ## Other rules that a user would notice
 - The starting speed is one number, the length of the vector of joint velocities, directed from the

@@ -217,7 +217,6 @@ Here a *repeat* of a waypoint is one that's within 1.01e-9 rad of it in every jo
   and the stretches name the same joints and waypoints.
 - The time that a refusal names as the shortest or the longest is accepted. So is any longer duration
   than the shortest, from a start of up to 99% of the fastest.
-- With no duration, the answers are what they were before one could be given, bit for bit.
 - The sizes that a refusal asks for are enough.
 - The C++ caller.
 

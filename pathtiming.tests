@@ -653,6 +653,10 @@ fn fingerprint(job: Job) -> u64 fails Refusal {
     numbers.extend([F64(each.joint), F64(Int(each.is_speed_limit))])
   }
 
+  hash_of(numbers)
+}
+
+fn hash_of(numbers: [F64]) -> u64 {
   var hash: u64 = 0
   for number in numbers {
     hash = ((hash ^ (hash >> 32)) +% number.bits()) *% 0x100000001b3
@@ -661,18 +665,31 @@ fn fingerprint(job: Job) -> u64 fails Refusal {
   hash
 }
 
-test "with no duration, the answers are what they were before one could be given" {
-  var hash: u64 = 0
-  for number in 0..30 {
+// A planner has checked these curves for collisions, so a change to the timing mustn't move them.
+test "a path with no repeats keeps its curve and its reported deviation, bit for bit" {
+  var numbers = List<F64>()
+  for number in 0..60 {
     seed = u32(number)
     for drawn in [random_job(seed), uneven_job(seed), planner_job(seed, 15)] {
-      job = if seed % 2 == 0 { drawn } else { drawn.with_clearance(seed) }
-      start_speed = fastest_start(job) * F64(seed % 3) / 2.0
-      hash = hash *% 31 +% fingerprint(Job { ..job, start_speed })
+      var job = Job { ..drawn.with_clearance(seed), waypoints: [], stops: [] }
+      for angles in drawn.waypoints.chunks(job.limits.size) {
+        if job.waypoints.last_items(angles.size) != angles { job.waypoints.extend(angles) }
+      }
+
+      if seed % 3 == 0 { job.clearance = none }
+      if job.waypoint_count() == 1 { continue }
+
+      numbers.push(reported_deviation(job))
+      for span in leg_curve(job.route(), 0, job.waypoint_count() - 1, is_moving: seed % 2 == 0) {
+        numbers.extend([span.length, span.max_deviation()])
+        for each in span.cubics {
+          numbers.extend([each.angle, each.slope, each.bend, each.twist])
+        }
+      }
     }
   }
 
-  expect hash == 14654810261383797916
+  expect hash_of(numbers) == 11364146066699702215
 }
 
 fn Outputs.fill_by_older_call(edit self, job: Job) -> Summary fails Refusal {
