@@ -942,3 +942,44 @@ test "a start that's too fast is refused as that, whatever the duration" {
 test "a start that's too slow to square can be slowed too" {
   expect run(Job { ..line_job(2.4), start_speed: each(1e-149, 1e-160, 1e-170, 5e-324) }) succeeds
 }
+
+// Gives one of a job's waypoints twice. The second copy is moved by `shift` in its last joint.
+fn with_repeat(take job: Job, number: Size, shift: F64 = 0.0) -> Job {
+  after = (number + 1) * job.limits.size
+  var repeat = copy job.waypoint(number)
+  if shift != 0.0 { repeat[repeat.size - 1] += shift }
+  job.waypoints = job.waypoints[..after] + repeat + job.waypoints[after..]
+  job.stops = job.stops.map(stop => if stop > number { stop + 1 } else { stop })
+  job
+}
+
+// Returns every bit of a job's samples and its reported deviation.
+fn motion_of(job: Job) -> u64 fails Refusal {
+  Outputs { positions, velocities, accelerations, .. } = run(job)
+  hash_of(positions + velocities + accelerations + [reported_deviation(job)])
+}
+
+test "a waypoint that's given twice within a clearance doesn't slow the arm" {
+  waypoints = [0.0, 0.0, 0.2, 0.02, 0.4, 0.05, 0.4, 0.04, 0.5, 0.05, 0.7, 0.03]
+  once = Job { ..arm_job(waypoints), clearance: 0.02 }
+  twice = with_repeat(once, 3)
+  expect seconds(twice).is_near(0.551, 0.00551)
+  expect motion_of(twice) == motion_of(once)
+  expect run(Job { ..twice, duration: 0.6 }).positions.size == 2 * 601
+  expect run(twice).stretches.last()?.to_waypoint == 6
+  expect seconds(with_repeat(once, 3, 5e-10)).is_near(seconds(once), once.period)
+}
+
+test "nor does it lower the fastest start" {
+  once = Job { ..arm_job([0.0, 0.0, 0.01, 0.0, 0.11, -0.01, 1.11, -0.51]), clearance: 0.05 }
+  twice = with_repeat(once, 1)
+  expect motion_of(Job { ..twice, start_speed: 1.5 }) == motion_of(Job { ..once, start_speed: 1.5 })
+  expect run(Job { ..twice, start_speed: 3.0 }) fails :start_too_fast(fastest_start(once))
+  expect fastest_start(twice).is_near(2.0, 0.02)
+}
+
+test "nor does a last waypoint that's given twice slow a moving start" {
+  once = Job { ..arm_job([0.0, 0.0, 0.1, 0.01, 0.13, 0.04]), clearance: 0.05, start_speed: 0.5 }
+  expect seconds(with_repeat(once, 2)).is_near(0.190, 0.002)
+  expect motion_of(with_repeat(once, 2)) == motion_of(once)
+}
