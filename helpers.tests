@@ -149,6 +149,18 @@ pub fn weak_job(seed: u32) -> Job {
   Job { waypoints: List.filled_by(2 * (3 + rng.below(3)), _ => 2.0 * rng.float()), limits }
 }
 
+// Two joints on a short path, whose bends are about the size of its clearance. So it's a close call
+// which waypoints a line can skip.
+pub fn wavy_job(seed: u32) -> Job {
+  var rng = random.new(seed)
+  var job = Job { waypoints: [0.0, 0.0], limits: List.filled(2, joint(2.0, 10.0)), clearance: 0.02 }
+  for number in 1..3 + rng.below(8) {
+    job.waypoints.extend([job.waypoint(number - 1)[0] + 0.1 * rng.float(), 0.03 * rng.float()])
+  }
+
+  job
+}
+
 // Gives a job a clearance from 1e-6 to 3 rad. Some are round numbers, which tie with rounded
 // angles.
 pub fn Job.with_clearance(self, seed: u32) -> Job {

@@ -1,5 +1,7 @@
 import random
-import ./helpers { Job, blend, distance, joint, planner_job, random_job, uneven_job, unit_job }
+import ./helpers {
+  Job, blend, distance, joint, planner_job, random_job, uneven_job, unit_job, wavy_job,
+}
 import ./request { JointLimits }
 
 const untouched = 777.0
@@ -982,4 +984,54 @@ test "nor does a last waypoint that's given twice slow a moving start" {
   once = Job { ..arm_job([0.0, 0.0, 0.1, 0.01, 0.13, 0.04]), clearance: 0.05, start_speed: 0.5 }
   expect seconds(with_repeat(once, 2)).is_near(0.190, 0.002)
   expect motion_of(with_repeat(once, 2)) == motion_of(once)
+}
+
+// A job of each kind, that starts at rest, at its fastest, or in between.
+fn repeatable_job(seed: u32) -> Job fails Refusal {
+  job = if each(false, true) { any_job(seed) } else { wavy_job(seed) }
+  with_start(job, F64(seed % 3) / 2.0)
+}
+
+test "a repeat changes nothing but waypoint numbers, wherever it is and whichever copy is a stop" (
+  seed: u32,
+) {
+  set_time_limit(120s)
+  var rng = random.new(seed ^ 0x7777), once = repeatable_job(seed)
+  number = rng.below(once.waypoint_count())
+  if number > 0 and once.start_speed == 0.0 and rng.below(3) == 0 { once.stops.push(number) }
+  if rng.below(3) == 0 { once.duration = seconds(once) + 0.1 }
+  once.duration = longest_duration(once)
+
+  var twice = with_repeat(once, number)
+  for edit stop in twice.stops {
+    if stop == number { stop += rng.below(2) }
+  }
+
+  if once.stops.has(number) and rng.below(2) == 0 { twice.stops.extend([number, number + 1]) }
+  expect motion_of(twice) == motion_of(once)
+  expect fastest_start(twice) == fastest_start(once)
+  expect stretches_without(run(twice).stretches, number) == run(once).stretches
+}
+
+// Numbers some stretches as if the waypoint after `number` hadn't been given.
+fn stretches_without(stretches: [Stretch], number: Size) -> List<Stretch> {
+  stretches.map(each => Stretch {
+    ..each,
+    from_waypoint: each.from_waypoint - Int(each.from_waypoint > number),
+    to_waypoint: each.to_waypoint - Int(each.to_waypoint > number),
+  })
+}
+
+test "a near repeat counts as one too, and the reported deviation still covers it" (seed: u32) {
+  once = with_start(wavy_job(seed), F64(seed % 3) / 2.0)
+  number = Size(seed / 3) % (once.waypoint_count() - 1)
+  twice = with_repeat(once, number, each(-9.9e-10, 1e-16))
+  expect run(twice).positions == run(once).positions
+  expect reported_deviation(twice).is_near(reported_deviation(once), 1e-9)
+  expect_legs_followed(twice, run(twice), reported_deviation(twice))
+}
+
+test "it does on a straight move, which has no other deviation" {
+  job = with_repeat(Job { ..arm_job([0.0, 0.0, 1.0, 0.0]), clearance: 1e-6 }, each(0, 1), 9.9e-10)
+  expect_legs_followed(job, run(job), reported_deviation(job))
 }
