@@ -24,6 +24,8 @@ None.
 9. When a duration is accepted, the last sample falls within half a period of it, apart from rounding.
    The arm keeps to the curve that it has with no duration, and waits less than a period at the end.
 10. A moving start keeps its speed, and sheds it within the limits to meet a duration.
+11. Giving a waypoint twice in a row changes no sample, no reported deviation and no refusal, apart from
+    waypoint numbers, whichever copy is a stop.
 
 ## Other rules that a user would notice
 - The starting speed is one number, the length of the vector of joint velocities, directed from the
@@ -52,8 +54,10 @@ None.
 - The path may have a corner at a stop. Between two neighboring stops it's the straight line. With no
   clearance, it leaves and reaches a stop or an end along the line to the neighboring waypoint. With
   one, it may leave from rest in any direction, and arrive from any.
-- Waypoints in a row that are within 1e-9 rad of each other count as one. Stops that are that close to
-  the waypoint where the arm is resting are all made there, and the next stretch is numbered from it.
+- Waypoints in a row that are within 1e-9 rad of each other count as one. With a clearance, the distance
+  between them is added to the reported deviation, so that it's still a true bound. Stops that are that
+  close to the waypoint where the arm is resting are all made there, and the next stretch is numbered
+  from it.
 - A path that goes nowhere has no stretches. It stands still for its duration, or with none for one
   period, which is two samples.
 - A stop at the first waypoint, or a path that goes nowhere, makes any moving start impossible.

@@ -85,7 +85,8 @@ further than the clearance from some such point, plus 1e-9 rad, and `max_deviati
 clearance. The ends and the stops are exact, and any other waypoint may be missed. A clearance has to be
 finite and at least 1e-6, so leave it out to give none: zero is refused.
 
-A leg's curve is made of lines and parabolas, within 99% of the clearance:
+Waypoints in a row that are within 1e-9 rad count as one. A leg's curve is made of lines and parabolas,
+within 99% of the clearance:
 1. From rest, if the straight line between the leg's ends will do, that's the curve.
 2. Otherwise, straight lines skip from waypoint to waypoint, each going as far as it can while it
    follows the path within half of that room. This leaves out the noise.
@@ -217,6 +218,7 @@ Here a *repeat* of a waypoint is one that's within 1.01e-9 rad of it in every jo
   and the stretches name the same joints and waypoints.
 - The time that a refusal names as the shortest or the longest is accepted. So is any longer duration
   than the shortest, from a start of up to 99% of the fastest.
+- A waypoint that's given twice changes nothing but waypoint numbers, whichever copy is a stop.
 - The sizes that a refusal asks for are enough.
 - The C++ caller.
 

@@ -287,33 +287,52 @@ fn offset(before: Span, after: Span) -> F64 {
   unit * sum.sqrt()
 }
 
-pub fn straight_spans(route: Route, first: Size, last: Size) -> List<Span> {
+fn straight_spans(route: Route, first: Size, last: Size) -> List<Span> {
   require first <= last < route.waypoint_count
   claim every span in result { span.cubics.size == route.joint_count }
   claim if moves(route, first, last) { joins(result, first, last) }
 
-  // The leg ends exactly at `last`, so the repeats that lead up to it are left out.
-  end = arrival(route, first, last)
-
-  var spans = List<Span>(), from = first
-  for next in first + 1..end + 1 {
-    invariant if spans.is_empty() { from == first } else { joins(spans, first, from) }
-    invariant if next > end and end > first { from == last and spans.size > 0 } else { from < next }
-
-    to = if next == end { last } else { next }
+  numbers = Distinct.of_leg(route, first, last).numbers
+  List.filled_by(numbers.size - 1, i => {
+    (from, to) = (numbers[i], numbers[i + 1])
     length = distance(route, from, to)
-    if next < end and length < same_place { continue }
-
     cubics = List.filled_by(route.joint_count, joint => {
       angle = route.waypoint(from)[joint]
       Cubic { angle, slope: (route.waypoint(to)[joint] - angle) / length, bend: 0.0, twist: 0.0 }
     })
 
-    spans.push(Span { from_waypoint: from, to_waypoint: to, length, cubics })
-    from = to
+    Span { from_waypoint: from, to_waypoint: to, length, cubics }
+  })
+}
+
+// A leg's waypoints without their repeats. Every curve is made from these alone.
+pub data Distinct {
+  numbers: List<Size>,
+  // No waypoint that's left out is further than this from the one that stands for it.
+  spread: F64,
+}
+
+pub fn Distinct.of_leg(route: Route, first: Size, last: Size) -> Distinct {
+  require first <= last < route.waypoint_count
+  claim result.numbers.first() == first and every number in result.numbers { number <= last }
+  claim every i in 0..result.numbers.size {
+    every earlier in 0..i { result.numbers[earlier] < result.numbers[i] }
   }
 
-  spans
+  claim if moves(route, first, last) { result.numbers.size > 1 and result.numbers.last() == last }
+
+  // The leg ends exactly at `last`, so the repeats that lead up to it are left out.
+  end = arrival(route, first, last)
+
+  var numbers: List<Size> = [first], spread = 0.0
+  for next in first + 1..end {
+    away = distance(route, numbers[numbers.size - 1], next)
+    if away < same_place { spread = max(spread, away) } else { numbers.push(next) }
+  }
+
+  for repeat in end..last { spread = max(spread, distance(route, repeat, last)) }
+  if end > first { numbers.push(last) }
+  Distinct { numbers, spread }
 }
 
 fn distance(route: Route, from: Size, to: Size) -> F64 {

@@ -2,6 +2,8 @@
 //
 // A line *follows* some waypoints if a point that goes along it, never backward, can come within
 // a tolerance of each in turn. It's then as near to the straight lines between them, too.
+//
+// The route that's given here is just one leg, and has no repeats.
 
 import ./curve { Cubic, Span, joins }
 import ./request { Route }
@@ -11,28 +13,30 @@ const line_share = 0.5
 
 // Returns lines that are within `reach` of a leg. If one will do, it has no corners to leave room
 // for. It has no length if the leg comes back to where it began.
-pub fn from_rest(route: Route, first: Size, last: Size, reach: F64) -> List<Span> {
-  require first < last < route.waypoint_count
+pub fn from_rest(route: Route, reach: F64) -> List<Span> {
+  require route.waypoint_count > 1
   claim every line in result { line.cubics.size == route.joint_count }
-  claim joins(result, first, last)
+  claim joins(result, 0, route.waypoint_count - 1)
 
-  whole = chord(route, route.waypoint(first), first, last)
+  last = route.waypoint_count - 1
+  whole = chord(route, route.waypoint(0), 0, last)
   if follows(whole, route, reach) { return [measured(whole, route, reach)] }
 
   var lines = List<Span>()
-  add_lines(edit lines, route, route.waypoint(first), first, last, line_share * reach)
+  add_lines(edit lines, route, route.waypoint(0), 0, last, line_share * reach)
   lines
 }
 
 // Returns lines that are within `reach` of a leg, the first of which heads for the next waypoint.
-pub fn from_moving(route: Route, first: Size, last: Size, reach: F64) -> List<Span> {
-  require first < last < route.waypoint_count
+pub fn from_moving(route: Route, reach: F64) -> List<Span> {
+  require route.waypoint_count > 1
   claim every line in result { line.cubics.size == route.joint_count }
-  claim if curve.moves(route, first, last) { joins(result, first, last) }
+  claim joins(result, 0, route.waypoint_count - 1)
 
-  (path, tolerance) = (curve.straight_spans(route, first, last), line_share * reach)
-  heading = path.first() else return []
-  if heading.to_waypoint == last { return [measured(heading, route, tolerance)] }
+  (last, tolerance) = (route.waypoint_count - 1, line_share * reach)
+  path = List.filled_by(last, from => chord(route, route.waypoint(from), from, from + 1))
+  heading = path[0]
+  if last == 1 { return [measured(heading, route, tolerance)] }
 
   // Even if the path turns at once, the arm may carry on by the tolerance. On a leg that's shorter
   // than that, it would only have to come back.

@@ -1,7 +1,7 @@
 // Times each leg of the path, and lays the legs end to end on the controller's clock.
 
 import ./corners
-import ./curve
+import ./curve { Distinct, Span }
 import ./outline
 import ./passes { TimedSpan }
 import ./request { JointLimits, Refusal, Request, Route }
@@ -267,24 +267,39 @@ fn Leg.lengthen(edit self, extra: Size, request: Request) fails Refusal {
   if periods_for(@slowdown.duration(@spans), request.period) != @periods { fail :out_of_range }
 }
 
-// The share of a clearance that's used. The rest is room for rounding.
+// The share of a clearance that's used. The rest is room for rounding, and for near repeats.
 const usable_share = 0.99
 
 // Returns a leg's curve, which is the same for every starting speed above zero.
-pub fn leg_curve(route: Route, first: Size, last: Size, is_moving: Bool) -> List<curve.Span> {
+pub fn leg_curve(route: Route, first: Size, last: Size, is_moving: Bool) -> List<Span> {
   require first < last < route.waypoint_count
   claim every span in result { span.cubics.size == route.joint_count }
   claim if curve.moves(route, first, last) { curve.joins(result, first, last) }
 
   clearance = route.clearance else return curve.fit(route, first, last)
-  reach = usable_share * clearance
-  lines = if is_moving {
-    outline.from_moving(route, first, last, reach)
-  } else {
-    outline.from_rest(route, first, last, reach)
-  }
+  curve_within(route, first, last, is_moving, usable_share * clearance)
+}
 
-  corners.round(lines, route.joint_count, reach)
+fn curve_within(route: Route, first: Size, last: Size, is_moving: Bool, reach: F64) -> List<Span> {
+  require first < last < route.waypoint_count
+  claim every span in result { span.cubics.size == route.joint_count }
+  claim if curve.moves(route, first, last) { curve.joins(result, first, last) }
+
+  // The search for lines counts waypoints, so it's given a copy of the leg that has no repeats.
+  Distinct { numbers, spread } = Distinct.of_leg(route, first, last)
+  if numbers.size == 1 { return [] }
+
+  var angles = List<F64>()
+  for number in numbers { angles.extend(route.waypoint(number)) }
+  leg = Route.through(angles, route.joint_count, numbers.size)
+
+  lines = if is_moving { outline.from_moving(leg, reach) } else { outline.from_rest(leg, reach) }
+  corners.round(lines, route.joint_count, reach).map(span => Span {
+    ..span,
+    from_waypoint: numbers[span.from_waypoint],
+    to_waypoint: numbers[span.to_waypoint],
+    deviation: span.max_deviation() + spread,
+  })
 }
 
 // Returns the speed from which the arm can just brake for the first leg, or zero if it has to be at
@@ -308,7 +323,7 @@ pub spec fn Schedule.is_for(self, route: Route) -> Bool {
   }
 }
 
-pub spec fn Leg.curve(self) -> [curve.Span] { @spans.map(timed => timed.span) }
+pub spec fn Leg.curve(self) -> [Span] { @spans.map(timed => timed.span) }
 
 // Says that a leg's spans lead from its first waypoint to its last, and that each takes some steps.
 pub spec fn Leg.is_whole(self) -> Bool {
