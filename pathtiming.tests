@@ -1035,3 +1035,30 @@ test "it does on a straight move, which has no other deviation" {
   job = with_repeat(Job { ..arm_job([0.0, 0.0, 1.0, 0.0]), clearance: 1e-6 }, each(0, 1), 9.9e-10)
   expect_legs_followed(job, run(job), reported_deviation(job))
 }
+
+test "a start isn't refused where a weak joint that's nearly still has to get going" {
+  var job = Job { ..arm_job([0.0, 0.0, 0.0005, 0.2, 2.0, 2.0]), clearance: 0.05 }
+  job.limits = [joint(2.0, 0.5), joint(1.0, 500.0)]
+  expect run(Job { ..job, start_speed: 1.1 }) fails :start_too_fast(fastest_start(job))
+  expect 0.99 <= fastest_start(job) <= 1.00001
+
+  job.start_speed = each(0.8, 0.99)
+  expect_limits_between_samples(job, run(job))
+  expect_start_and_end(job, run(job))
+}
+
+test "nor is one with limits that are only 100 times apart" {
+  var job = Job { ..arm_job([0.0, 0.0, 0.0001, 0.05, 2.0, 2.0]), clearance: 0.02 }
+  job.limits = [joint(2.0, 1.0), joint(1.0, 100.0)]
+  expect run(Job { ..job, start_speed: 0.428 }) succeeds
+}
+
+test "a weak joint that slows down in a tight corner doesn't hold back the rest of the move" {
+  (acceleration, most) = each((300.0, 0.765), (30.0, 0.830), (10.0, 0.859))
+  var job = Job { ..arm_job([0.0, 0.0, 0.02, 0.003, 1.0, 0.03]), clearance: 0.0002 }
+  job.limits = [joint(2.0, acceleration), joint(5.0, 0.3)]
+  expect seconds(job) <= most
+  if most < 0.8 {
+    expect run(Job { ..job, duration: 0.8 }).positions.size == 2 * 801
+  }
+}
