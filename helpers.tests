@@ -149,6 +149,30 @@ pub fn weak_job(seed: u32) -> Job {
   Job { waypoints: List.filled_by(2 * (3 + rng.below(3)), _ => 2.0 * rng.float()), limits }
 }
 
+// A strong joint and one with up to 3,000 times less acceleration, on a path with one corner. The
+// weak one barely moves on one side of that, so the arm's speed has to change steeply in it. The
+// corner is either wide and sharp, or tight and shallow.
+pub fn grazing_job(seed: u32) -> Job {
+  var rng = random.new(seed)
+  (slight, steep, clearance) = if rng.below(2) == 0 {
+    (between(edit rng, 5e-4, 3e-3), between(edit rng, 0.3, 2.0), between(edit rng, 2e-3, 0.05))
+  } else {
+    (between(edit rng, 6e-3, 0.025), between(edit rng, 0.12, 0.3), between(edit rng, 1e-4, 6e-4))
+  }
+
+  (near, far) = (between(edit rng, 0.01, 0.1), between(edit rng, 0.3, 1.5))
+  (first, second) = if rng.below(2) == 0 { (slight, steep) } else { (steep, slight) }
+  strong = joint(between(edit rng, 1.0, 2.5), between(edit rng, 200.0, 900.0))
+  Job {
+    waypoints: [0.0, 0.0, near, first * near, near + far, first * near + second * far],
+    limits: [strong, joint(between(edit rng, 2.0, 5.0), between(edit rng, 0.3, 0.6))],
+    clearance,
+  }
+}
+
+// Draws a number whose logarithm is evenly spread.
+fn between(edit rng: random.Rng, low: F64, high: F64) -> F64 { low * (high / low).pow(rng.float()) }
+
 // Two joints on a short path, whose bends are about the size of its clearance. So it's a close call
 // which waypoints a line can skip.
 pub fn wavy_job(seed: u32) -> Job {

@@ -6,7 +6,7 @@
 // by at most twice its acceleration limit times the angle that it turns through.
 
 import ./curve
-import ./helpers { Job, lopsided_job, random_job, weak_job }
+import ./helpers { Job, grazing_job, lopsided_job, random_job, weak_job }
 import ./schedule { Schedule, leg_curve, max_start_speed }
 
 // One joint over one cell of an even grid. At each end, the square of its speed is the pace times
@@ -145,4 +145,23 @@ test "the time and the fastest start are the ideal ones within a clearance, too"
 test "they are where the first halvings of a tight corner gain little" {
   seed = u32(each(732, 1357, 2741))
   expect_ideal_time(weak_job(seed).with_clearance(seed))
+}
+
+test "they are where a weak joint barely moves on one side of a corner" (seed: u32) {
+  set_time_limit(120s)
+  expect_ideal_time(grazing_job(seed))
+  expect_ideal_start(grazing_job(seed))
+}
+
+// This needs no solver. The curve doesn't depend on the limits, so a higher one can only help.
+test "raising a limit never costs more than 1% of the time, or of the fastest start" (seed: u32) {
+  set_time_limit(120s)
+  var job = each(grazing_job(seed), weak_job(seed), lopsided_job(seed).with_clearance(seed))
+  job.start_speed = fastest_start(job) * F64(seed % 3) * 0.49
+
+  var raised = copy job
+  edit limits = raised.limits[Int(seed / 3) % job.limits.size]
+  if each(false, true) { limits.max_speed *= 2.0 } else { limits.max_acceleration *= 10.0 }
+  expect fastest_start(raised) >= 0.99 * fastest_start(job)
+  expect seconds(raised) <= 1.01 * seconds(job)
 }
