@@ -126,6 +126,7 @@ The older `pathtiming_time_path` and `pathtiming_time_path_within` still work, a
 | curve.stet | With no clearance, fits a cubic spline to each leg, adding points of the straight lines until it's within the allowance |
 | outline.stet, corners.stet | With a clearance, find a leg's lines, and round their corners |
 | demand.stet, constraints.stet | Bound each joint over the whole of a short step, and not only at its ends |
+| crossing.stet | Says what any motion at all asks of a joint over a step, which gives a timing that nothing can beat |
 | passes.stet | Works backward to the speeds from which the arm can brake, then accelerates within them. Halves the steps until that gains under 0.4% |
 | schedule.stet, sampling.stet | Put the legs on the controller's clock, share a duration among them, and sample them |
 | slowing.stet | Slows a leg to its share, by blending its fastest timing with its hardest braking |

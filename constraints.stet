@@ -4,6 +4,7 @@
 // faster at one end never forces the arm to go slower at the other, and taking the greatest pace at
 // each step in turn gives the fastest timing overall.
 
+import ./crossing { Crossing }
 import ./demand { Acceleration, Demand }
 import ./request { JointLimits }
 
@@ -47,6 +48,18 @@ pub fn Constraints.add_joint(edit self, demand: Demand, limits: JointLimits) {
   }
 }
 
+// Adds only what a joint's limits ask of every motion, which isn't enough to keep them.
+pub fn Constraints.add_crossing(edit self, crossing: Crossing, limits: JointLimits) {
+  (entry, exit) = (limits.max_speed / crossing.start_slope, limits.max_speed / crossing.end_slope)
+  @add_caps(entry * entry, exit * exit)
+  if crossing.acceleration() is some(acceleration) {
+    @add_acceleration(acceleration, limits.max_acceleration)
+  } else {
+    cap = limits.max_acceleration / crossing.least_bend
+    @add_caps(cap, cap)
+  }
+}
+
 fn Constraints.add_caps(edit self, entry: F64, exit: F64) {
   (@entry_cap, @exit_cap) = (min(@entry_cap, entry), min(@exit_cap, exit))
 }
@@ -63,6 +76,10 @@ fn Constraints.add_acceleration(edit self, acceleration: Acceleration, limit: F6
     cap = limit / (entry + exit)
     @add_caps(cap, cap)
   }
+}
+
+pub fn Constraints.allow(self, entry: F64, exit: F64) -> Bool {
+  entry <= @fastest_entry(exit) and exit <= @fastest_exit(entry)
 }
 
 // Returns the greatest exit pace that can be reached from `entry`.
