@@ -13,7 +13,9 @@ None.
 4. The arm is at rest exactly at each stop and at the end. With no clearance, it passes through all
    my waypoints in order.
 5. With no duration, the arm isn't needlessly slow: it takes within 1% of the least time that the curve
-   allows, plus less than a period at each stop and at the end.
+   allows, plus less than a period at each stop and at the end. The fastest start is within 1% of the
+   best too, so raising a limit never costs me more than that. The one exception is a leg that needs
+   over a million steps.
 6. The stretches cover the whole motion, and each names the joint that restricts it at full speed.
 7. With no clearance, no joint strays from a leg's straight lines by more than the leg's greatest
    offset, plus 1e-9 rad. The reported deviation is a true bound, and no more than the largest such

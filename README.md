@@ -127,7 +127,7 @@ The older `pathtiming_time_path` and `pathtiming_time_path_within` still work, a
 | outline.stet, corners.stet | With a clearance, find a leg's lines, and round their corners |
 | demand.stet, constraints.stet | Bound each joint over the whole of a short step, and not only at its ends |
 | crossing.stet | Says what any motion at all asks of a joint over a step, which gives a timing that nothing can beat |
-| passes.stet | Works backward to the speeds from which the arm can brake, then accelerates within them. Halves the steps until that gains under 0.4% |
+| passes.stet | Works backward to the speeds from which the arm can brake, then accelerates within them. Halves the steps that are to blame until that's within 0.5% of the timing that nothing can beat |
 | schedule.stet, sampling.stet | Put the legs on the controller's clock, share a duration among them, and sample them |
 | slowing.stet | Slows a leg to its share, by blending its fastest timing with its hardest braking |
 | stretches.stet | Names the restricting joints |
@@ -139,7 +139,9 @@ For seven joints at a period of 1 ms, the C++ caller takes about 10 ms for 20 sc
 - A tiny step that the curve has to be tightened around adds about 10 ms.
 - A moving start adds about half to the cost of the first leg.
 - A duration costs little more than its samples. Twenty minutes of motion take about a second.
-- Limits that are thousands of times apart can need so many steps that one leg takes seconds.
+- Limits that are millions of times apart can need so many steps that one leg takes seconds. So can
+  the largest double as one joint's acceleration limit, in a tight corner. A leg isn't refined beyond a
+  million steps, so it may then be more than 1% slower than it could be.
 - Rounding puts a kink at each waypoint of a dense path, which slows both the arm and the call.
   100,000 waypoints that are rounded to 1e-6 rad take about a minute and 1 GB. With a
   clearance of 1e-4 they take 0.3 s, and with one of 1e-6, which is too tight to smooth them, 15 s.
@@ -151,7 +153,7 @@ tested, as is that the two older exports pass their arguments on to it rightly.
 
 Nothing proves that a good request is accepted, or that the library's fastest time and fastest start are
 the best that the arm could do. Those are only tested. So a refusal as too short or too fast doesn't
-prove that the arm couldn't do it, and REVIEWS.md has cases where it could.
+prove that the arm couldn't do it.
 
 Here a *repeat* of a waypoint is one that's within 1.01e-9 rad of it in every joint.
 
@@ -207,9 +209,10 @@ Here a *repeat* of a waypoint is one that's within 1.01e-9 rad of it in every jo
   half of it from a straight line takes as long as that straight move. No clearance is too tight for a
   path from rest.
 - The fastest time, and the fastest starting speed that's accepted, are within 1% of the best that any
-  motion along the same curve could do. That holds for the tests' jobs, with limits up to 3,000 times
-  apart, but not for every path. REVIEWS.md has one that misses it with acceleration limits 33 times
-  apart. At 1,000 times, it has a time that's 12% too long and a fastest start that's 34% too low.
+  motion along the same curve could do, so raising a limit never costs more than that. Each call
+  compares them with a bound on every motion, and refines its steps until they're within 0.5% of it, or
+  a leg has a million. That the bound is right, and that the refining gets there, is tested against a
+  separate solver, with limits up to 3,000 times apart.
 - On straight moves, the time and the fastest start match the textbook's. The wait at a stop is under a
   period.
 - At full speed, the joint that a stretch names is the one at its limit: for 97% of the samples, it

@@ -1,6 +1,7 @@
 // Gives each step of a leg its pace, by a backward pass and then a forward one.
 
 import ./constraints { Constraints }
+import ./crossing { Crossing }
 import ./curve { Span }
 import ./demand { Demand }
 import ./request { JointLimits, Refusal }
@@ -53,9 +54,15 @@ spec fn has_same_spans(leg: [TimedSpan], other: [TimedSpan]) -> Bool {
   }
 }
 
+spec fn is_finer(leg: [TimedSpan], other: [TimedSpan]) -> Bool {
+  leg.size == other.size and every i, timed in leg {
+    identical(timed.span, other[i].span) and timed.steps.size >= other[i].steps.size
+  }
+}
+
 // A step is held to its worst point, so it loses time in proportion to how much changes over it.
-// A leg starts with this many steps to its length and to a turn. For joints whose limits are alike,
-// halving those once is enough.
+// A leg is cut into this many parts to its length and to a turn, and each part starts as two steps.
+// For joints whose limits are alike, that's enough.
 const steps_per_leg = 256.0
 const steps_per_turn = 75.0
 
@@ -63,14 +70,21 @@ const steps_per_turn = 75.0
 // each. So a span also gets its share of this many, going by its length beside its neighbors'.
 const steps_per_line = 24.0
 
-// Halving the steps wins back about half of what they lose, and nearer a third where they're far
-// too long. So once it gains less than this factor, under 1% is left.
-const worthwhile_gain = 1.004
+// A leg's time and its fastest start have to be within this share of the ideal ones.
+const allowed_loss = 0.005
 
-// A leg with more steps than this, which take 32 MB, isn't halved again. One that's halved all over
-// gets there within `max_halvings`.
+// Until they are, a step is halved if it holds the pace back by more than the first of these
+// shares, which costs half as much in speed, or if its time is in doubt by more than the second.
+// The doubt is a share of both the step's time and the mean, so it counts twice. Together they're
+// less than the loss that's allowed, so a leg that's too slow always has a step to halve.
+const allowed_lag = 0.005
+const allowed_doubt = 0.001
+
+// A leg with more steps than this, which take 32 MB, isn't halved again.
 const many_steps = 1 << 20
-const max_halvings = 13
+
+// Nor is a step that's less than this share of its span, since rounding blurs where it is.
+const narrowest_share = 1e-14
 
 // The passes leave room for rounding, so they find a fastest start that's a little low. A starting
 // speed that's over it by less than this share, such as a joint's exact limit, is taken as equal.
@@ -99,17 +113,18 @@ pub fn time_leg(take spans: List<Span>, limits: [JointLimits], start_speed: F64)
     return [TimedSpan { span: spans[0], steps: [Step { from: 0.0, width: 0.0, entry: 1.0 }] }]
   }
 
-  var leg = time_finely(spans, limits, is_moving: start_speed > 0.0)
+  var leg = divide(spans, limits), start_pace = 0.0
   if start_speed > 0.0 {
-    fastest_pace = pass_backward(edit leg, limits)
+    // This doesn't depend on the actual speed, so the one that a refusal names is accepted.
+    leg = time_finely(leg, limits, F64.infinity())
 
     // A curve starts with slopes of length 1, so its speed there is that of the joint velocities.
-    fastest = fastest_pace.sqrt()
+    fastest = first_pace(leg).sqrt()
     if start_speed > fastest * (1.0 + start_tolerance) { fail :start_too_fast(fastest) }
-
-    pass_forward(edit leg, limits, min(start_speed * start_speed, fastest_pace))
+    start_pace = min(start_speed * start_speed, first_pace(leg))
   }
 
+  leg = time_finely(leg, limits, start_pace)
   if leg.any(timed => timed.steps.any(step => not is_precise(step.exit))) { fail :out_of_range }
   leg
 }
@@ -119,85 +134,102 @@ pub fn max_start_speed(spans: [Span], limits: [JointLimits]) -> F64 fails Refusa
   require every span in spans { span.cubics.size == limits.size }
   claim if succeeds { not result < 0.0 }
 
-  var leg = time_finely(spans, limits, is_moving: true)
-  pass_backward(edit leg, limits).sqrt()
+  first_pace(time_finely(divide(spans, limits), limits, F64.infinity())).sqrt()
 }
 
-// Times a leg from rest, on steps that are halved until that stops helping. How short they have to
-// be can't be told from the curve alone, since the joints' limits may be far apart.
-//
-// If the arm is moving, the steps are made to suit its fastest start too. They don't depend on its
-// actual speed, so the one that a refusal names is accepted.
-fn time_finely(take spans: List<Span>, limits: [JointLimits], is_moving: Bool) -> List<TimedSpan>
-    fails Refusal {
-  require every span in spans { span.cubics.size == limits.size }
-  claim if succeeds {
-    has_joints(result, limits.size) and is_timing_of(result, old spans)
-  }
+fn first_pace(leg: [TimedSpan]) -> F64 { leg.first()?.steps.first()?.entry else 0.0 }
 
-  var leg = divide(spans, limits), coarser = try_steps(edit leg, limits, is_moving)
-  var is_gaining = List.filled(leg.size, true)
-  for _ in 0..max_halvings {
-    for i, edit timed in leg {
-      if is_gaining[i] { timed.steps = halved(timed.steps) }
-    }
+fn step_count(leg: [TimedSpan]) -> i128 { leg.sum(timed => i128(timed.steps.size)) }
 
-    finer = try_steps(edit leg, limits, is_moving)
-    is_gaining = List.filled_by(leg.size, i => finer.beats(coarser, i))
-    if not is_gaining.has(true) or leg.sum(timed => i128(timed.steps.size)) > many_steps { break }
-    coarser = finer
+// A safe timing keeps the limits all through each step. An ideal one only does what every motion
+// has to, so none that keeps the limits has a greater pace at the end of any step.
+type Timing = safe | ideal
+
+// Times a leg from `start_pace`, or from its fastest start if that's less, and halves its steps
+// until that's nearly ideal. What a halving gains is no guide to what's left, since steps that are
+// far too long for a weak joint can gain nothing for several halvings.
+fn time_finely(
+  take leg: List<TimedSpan>,
+  limits: [JointLimits],
+  start_pace: F64,
+) -> List<TimedSpan> {
+  proved require has_joints(leg, limits.size)
+  claim has_joints(result, limits.size) and is_finer(result, old leg)
+
+  time_steps(edit leg, limits, start_pace, :safe)
+  while step_count(leg) <= many_steps {
+    decreases many_steps - step_count(leg)
+
+    var ideal = copy leg
+    time_steps(edit ideal, limits, start_pace, :ideal)
+    least = ideal.sum(timed => timed.steps.sum(step => least_seconds(timed.span, step, limits)))
+    is_slow = duration(leg) > least * (1.0 + allowed_loss)
+      or first_pace(ideal).sqrt() > first_pace(leg).sqrt() * (1.0 + allowed_loss)
+    if not is_slow { break }
+
+    var finer = halved_where_needed(leg, ideal, limits, least / F64(step_count(leg)))
+    if step_count(finer) <= step_count(leg) { break }
+
+    // More steps lose more to rounding, which mustn't take away a start that was accepted.
+    time_steps(edit finer, limits, start_pace, :safe)
+    if first_pace(finer) < start_pace and first_pace(leg) == start_pace { break }
+    leg = finer
   }
 
   leg
 }
 
-// The seconds from the fastest start, which are zero unless the arm is moving, and from rest.
-data Times { from_fastest: F64, from_rest: F64 }
+// Returns a time that no motion can beat over a step, if its paces at the ends are no greater.
+fn least_seconds(span: Span, step: Step, limits: [JointLimits]) -> F64 {
+  require span.cubics.size == limits.size
 
-fn Times.beat(self, other: Times) -> Bool {
-  @from_fastest * worthwhile_gain < other.from_fastest
-    or @from_rest * worthwhile_gain < other.from_rest
-}
-
-// How well a leg's steps serve. The fastest start is zero unless the arm is moving.
-data Trial { fastest_start: F64, leg: Times, spans: List<Times> }
-
-// Says whether it's worth halving a span's steps again.
-fn Trial.beats(self, other: Trial, span: Size) -> Bool {
-  require span < @spans.size, span < other.spans.size
-
-  @fastest_start > other.fastest_start * worthwhile_gain
-    or @leg.beat(other.leg)
-    or @spans[span].beat(other.spans[span])
-}
-
-// Times a leg from its fastest start, if the arm is moving, and then leaves it timed from rest.
-fn try_steps(edit leg: [TimedSpan], limits: [JointLimits], is_moving: Bool) -> Trial {
-  proved require has_joints(leg, limits.size)
-  claim has_joints(leg, limits.size) and has_same_spans(leg, old leg)
-  claim result.spans.size == leg.size
-
-  fastest_pace = pass_backward(edit leg, limits)
-  untimed = Times { from_fastest: 0.0, from_rest: 0.0 }
-  var trial = Trial { fastest_start: 0.0, leg: untimed, spans: List.filled(leg.size, untimed) }
-  if is_moving {
-    // This lowers the exits, but not below any that a slower start could reach.
-    pass_forward(edit leg, limits, fastest_pace)
-    (trial.fastest_start, trial.leg.from_fastest) = (fastest_pace.sqrt(), duration(leg))
-    for i, timed in leg { trial.spans[i].from_fastest = own_seconds(timed) }
+  var seconds = 0.0
+  for joint, cubic in span.cubics {
+    crossing = Crossing.over(cubic, step.from, step.width)
+    seconds = max(seconds, crossing.least_seconds(step.entry, step.exit, limits[joint]))
   }
 
-  pass_forward(edit leg, limits, 0.0)
-  trial.leg.from_rest = duration(leg)
-  for i, timed in leg { trial.spans[i].from_rest = own_seconds(timed) }
-  trial
+  seconds
 }
 
-// Returns the seconds by which a span is judged on its own. A clearance leaves tight corners, and
-// if the limits are far apart, long steps can nearly stop the arm at one. The whole leg then gains
-// little from the first halvings, and much from later ones. A spline is only judged as a whole.
-fn own_seconds(timed: TimedSpan) -> F64 {
-  if timed.span.is_in_clearance() { timed.steps.sum(step => step.duration()) } else { 0.0 }
+fn halved_where_needed(
+  leg: [TimedSpan],
+  ideal: [TimedSpan],
+  limits: [JointLimits],
+  mean_seconds: F64,
+) -> List<TimedSpan> {
+  proved require has_joints(leg, limits.size) and has_same_spans(ideal, leg)
+  claim has_joints(result, limits.size) and is_finer(result, leg)
+
+  var finer = List<TimedSpan>(), constraints = Constraints.new()
+  for i, timed in leg {
+    var steps = List<Step>()
+    for k, step in timed.steps {
+      invariant steps.size >= k
+
+      best = ideal[i].steps[k]
+      least = least_seconds(timed.span, best, limits)
+      is_in_doubt = best.duration() > least + allowed_doubt * (least + mean_seconds)
+
+      // A step that lags isn't to blame if it would allow more, since another is holding it back.
+      (entry, exit) = (best.entry * (1.0 - allowed_lag), best.exit * (1.0 - allowed_lag))
+      var is_to_blame = step.entry < entry or step.exit < exit
+      if is_to_blame {
+        constrain(edit constraints, timed.span, step, limits, :safe)
+        is_to_blame = not constraints.allow(entry, exit)
+      }
+
+      if (is_in_doubt or is_to_blame) and step.width > narrowest_share * timed.span.length {
+        steps.extend(step.halves())
+      } else {
+        steps.push(step)
+      }
+    }
+
+    finer.push(TimedSpan { span: timed.span, steps })
+  }
+
+  finer
 }
 
 // A pace that has overflowed, or lost digits by underflowing, can't be trusted to keep a limit.
@@ -222,10 +254,13 @@ fn divide(take spans: List<Span>, limits: [JointLimits]) -> List<TimedSpan> fail
     }
 
     count = wanted.ceil().to_int(1, 1 << 16) else fail :out_of_range
-    steps = List.filled_by(count, number => {
+    var steps = List<Step>()
+    steps.reserve(2 * count)
+    for number in 0..count {
       from = span.length * eased(F64(number) / F64(count))
-      Step { from, width: span.length * eased(F64(number + 1) / F64(count)) - from }
-    })
+      to = span.length * eased(F64(number + 1) / F64(count))
+      steps.extend(Step { from, width: to - from }.halves())
+    }
 
     leg.push(TimedSpan { span, steps })
   }
@@ -233,11 +268,9 @@ fn divide(take spans: List<Span>, limits: [JointLimits]) -> List<TimedSpan> fail
   leg
 }
 
-fn halved(steps: [Step]) -> List<Step> {
-  List.filled_by(2 * steps.size, i => {
-    width = steps[i / 2].width / 2.0
-    Step { from: steps[i / 2].from + F64(i % 2) * width, width }
-  })
+fn Step.halves(self) -> [Step; 2] {
+  width = @width / 2.0
+  [Step { from: @from, width }, Step { from: @from + width, width }]
 }
 
 // Steps are shortest near the waypoints, since that's where the arm crawls into a stop or a
@@ -264,16 +297,25 @@ fn turn(span: Span, limits: [JointLimits]) -> F64 {
   max(slope_change / slope, if bend_change > 0.0 { bend_change / significant_bend } else { 0.0 })
 }
 
+// Gives each step its greatest paces, from `start_pace` or from the fastest start if that's less.
+fn time_steps(edit leg: [TimedSpan], limits: [JointLimits], start_pace: F64, timing: Timing) {
+  proved require has_joints(leg, limits.size)
+  claim has_joints(leg, limits.size) and has_same_spans(leg, old leg)
+
+  fastest_pace = pass_backward(edit leg, limits, timing)
+  pass_forward(edit leg, limits, min(start_pace, fastest_pace), timing)
+}
+
 // Sets each step's exit to the greatest pace from which the arm can still brake for all that lies
 // ahead, and returns that pace for the leg's start.
-fn pass_backward(edit leg: [TimedSpan], limits: [JointLimits]) -> F64 {
+fn pass_backward(edit leg: [TimedSpan], limits: [JointLimits], timing: Timing) -> F64 {
   proved require has_joints(leg, limits.size)
   claim has_joints(leg, limits.size) and has_same_spans(leg, old leg)
 
   var constraints = Constraints.new(), pace = 0.0
   for edit timed in reverse leg {
     for edit step in reverse timed.steps {
-      constrain(edit constraints, timed.span, step, limits)
+      constrain(edit constraints, timed.span, step, limits, timing)
       step.exit = pace
       pace = constraints.fastest_entry(pace)
     }
@@ -283,14 +325,14 @@ fn pass_backward(edit leg: [TimedSpan], limits: [JointLimits]) -> F64 {
 }
 
 // Accelerates as hard as the joints allow, within the exits that the backward pass set.
-fn pass_forward(edit leg: [TimedSpan], limits: [JointLimits], start_pace: F64) {
+fn pass_forward(edit leg: [TimedSpan], limits: [JointLimits], start_pace: F64, timing: Timing) {
   proved require has_joints(leg, limits.size)
   claim has_joints(leg, limits.size) and has_same_spans(leg, old leg)
 
   var constraints = Constraints.new(), pace = start_pace
   for edit timed in leg {
     for edit step in timed.steps {
-      constrain(edit constraints, timed.span, step, limits)
+      constrain(edit constraints, timed.span, step, limits, timing)
       step.entry = pace
       pace = min(step.exit, constraints.fastest_exit(pace))
       step.exit = pace
@@ -310,7 +352,7 @@ pub fn brake(leg: [TimedSpan], limits: [JointLimits]) -> List<List<Step>> {
 
     var steps = List<Step>()
     for step in timed.steps {
-      constrain(edit constraints, timed.span, step, limits)
+      constrain(edit constraints, timed.span, step, limits, :safe)
       exit = min(step.exit, constraints.slowest_exit(pace))
       steps.push(Step { ..step, entry: pace, exit })
       pace = exit
@@ -323,11 +365,20 @@ pub fn brake(leg: [TimedSpan], limits: [JointLimits]) -> List<List<Step>> {
   braking
 }
 
-fn constrain(edit constraints: Constraints, span: Span, step: Step, limits: [JointLimits]) {
+fn constrain(
+  edit constraints: Constraints,
+  span: Span,
+  step: Step,
+  limits: [JointLimits],
+  timing: Timing,
+) {
   require span.cubics.size == limits.size
 
   constraints.clear()
   for joint, cubic in span.cubics {
-    constraints.add_joint(Demand.over(cubic, step.from, step.width), limits[joint])
+    match timing {
+      :safe => constraints.add_joint(Demand.over(cubic, step.from, step.width), limits[joint])
+      :ideal => constraints.add_crossing(Crossing.over(cubic, step.from, step.width), limits[joint])
+    }
   }
 }

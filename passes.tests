@@ -156,11 +156,11 @@ test "the fastest start on a curve is the plain version's, within 1%" {
 }
 
 // A leg with a million steps isn't halved again, so its first steps have to be good enough.
-test "the lines between hundreds of tight corners are well timed after one halving" {
+test "the lines between hundreds of tight corners are well timed by their first steps" {
   var job = Job { ..unit_job(2, []), limits: List.filled(2, joint(1.0, 100.0)), clearance: 1e-6 }
   for i in 0..=300 { job.waypoints.extend([F64((i + 1) / 2), F64(i / 2)]) }
 
   var leg = divide(schedule.leg_curve(job.route(), 0, 300, is_moving: false), job.limits)
-  for edit each in leg { each.steps = halved(each.steps) }
-  expect try_steps(edit leg, job.limits, is_moving: false).leg.from_rest <= 1.01 * 300.0 * 1.01
+  time_steps(edit leg, job.limits, 0.0, :safe)
+  expect duration(leg) <= 1.01 * 300.0 * 1.01
 }

@@ -2,6 +2,7 @@ import random
 import ./helpers {
   Job, blend, distance, joint, planner_job, random_job, uneven_job, unit_job, wavy_job,
 }
+import ./passes
 import ./request { JointLimits }
 
 const untouched = 777.0
@@ -244,8 +245,8 @@ test "a corner is rounded by the deviation that's reported, unless there's a sto
 // Times a job at a period that gives it a few hundred samples, however long it takes.
 fn run_at_any_scale(take job: Job) -> Outputs fails Refusal {
   job.period = 1e300
-  while room_for(job).samples < 100 and job.period > 1e-300 { job.period /= 1e6 }
-  job.period *= F64(room_for(job).samples) / 300.0
+  legs = Schedule.of_route(job.route(), job.request()).legs
+  job.period = max(legs.sum(leg => passes.duration(leg.spans)) / 300.0, 1e-300)
   run(job)
 }
 
@@ -1043,8 +1044,11 @@ test "a start isn't refused where a weak joint that's nearly still has to get go
   expect 0.99 <= fastest_start(job) <= 1.00001
 
   job.start_speed = each(0.8, 0.99)
-  expect_limits_between_samples(job, run(job))
   expect_start_and_end(job, run(job))
+
+  // In a millisecond, the weak joint's room under its limit is less than the rounding of its angle.
+  job.period = 0.005
+  expect_limits_between_samples(job, run(job))
 }
 
 test "nor is one with limits that are only 100 times apart" {
