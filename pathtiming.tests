@@ -1066,3 +1066,20 @@ test "a weak joint that slows down in a tight corner doesn't hold back the rest 
     expect run(Job { ..job, duration: 0.8 }).positions.size == 2 * 801
   }
 }
+
+test "a duration or a period in the wrong unit is out of range, and changes nothing" {
+  var outputs = run(line_job(2.4))
+  before = copy outputs
+  job = each(line_job(2.4e9), Job { ..line_job(none), period: 1e-12 })
+  expect outputs.fill(job) fails :out_of_range
+  expect outputs == before
+}
+
+test "room is asked for up to 100,000,000 numbers in each output, and no more" {
+  expect room_for(line_job(99_999.999)).samples == 100_000_000
+  expect room_for(line_job(100_000.0)) fails :out_of_range
+
+  still = arm_job([0.5, 0.5])
+  expect room_for(Job { ..still, duration: 49_999.999 }).samples == 50_000_000
+  expect room_for(Job { ..still, duration: 50_000.0 }) fails :out_of_range
+}

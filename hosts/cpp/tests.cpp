@@ -266,6 +266,21 @@ static void test_a_duration_that_is_refused() {
   EXPECT(timed(path).samples == 1202);
 }
 
+static void test_the_wrong_unit_is_refused() {
+  const Path path = {.waypoints = {0, 2}, .limits = {{2, 10}}};
+  Trajectory out = timed(path);
+  const Trajectory before = out;
+
+  Path nanoseconds = path, picoseconds = path;
+  nanoseconds.duration = 2.4e9;
+  picoseconds.period = 1e-12;
+  for (const Path &mistaken : {nanoseconds, picoseconds}) {
+    const auto refusal = pathtiming::time_path(mistaken, out);
+    EXPECT(refusal && refusal->kind == pathtiming_Refusal_out_of_range);
+    EXPECT(out.samples == before.samples && out.positions == before.positions);
+  }
+}
+
 static void test_a_long_duration_from_a_moving_start() {
   Path path = smooth_path(100000);
   path.start_speed = 1;
@@ -290,5 +305,6 @@ int main() {
   test_many_corners_within(0.1);
   test_two_arms_arrive_together();
   test_a_duration_that_is_refused();
+  test_the_wrong_unit_is_refused();
   test_a_long_duration_from_a_moving_start();
 }
