@@ -63,6 +63,10 @@ export fn time_path_with(
       and identical(stretches[count..], (old stretches)[count..])
   }
 
+  // No output is ever filled with, or asked to have room for, over 100,000,000 numbers.
+  claim if succeeds { result.counts.samples * joints <= 100_000_000 }
+  claim if fails :no_room(needed) { needed.samples * joints <= 100_000_000 }
+
   // Every sample is within its joint's limits.
   claim if succeeds {
     every at in 0..result.counts.samples * joints {
