@@ -28,6 +28,8 @@ None.
 10. A moving start keeps its speed, and sheds it within the limits to meet a duration.
 11. Giving a waypoint twice in a row changes no sample, no reported deviation and no refusal, apart from
     waypoint numbers, whichever copy is a stop.
+12. A motion whose samples times joints would be over 100,000,000 is refused as out of range, before
+    any room is asked for.
 
 ## Other rules that a user would notice
 - The starting speed is one number, the length of the vector of joint velocities, directed from the
@@ -50,7 +52,8 @@ None.
 - A moving start that has to brake all the way to its first stop can't be slowed, so the later legs take
   the extra time. If none of them moves, the duration is refused as too long, with the longest that
   would be accepted.
-- A duration of more than 2^47 periods is refused as out of range, as any motion that long is.
+- If the fastest motion has too many samples for rule 12, it's refused as out of range with any good
+  duration. A duration that has too many is out of range even if it's also too long for its start.
 - A sample falls exactly on each stop and on the end. The arm waits there for the rest of a period,
   and that wait belongs to the stretch that brought it there. It doesn't dwell any longer.
 - The path may have a corner at a stop. Between two neighboring stops it's the straight line. With no

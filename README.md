@@ -71,7 +71,15 @@ full speed.
 - So a start that has to brake all the way to the end can't take any longer. That's refused as
   `duration_too_long`, with the longest time that's accepted. It only happens within 1% of the fastest
   start.
-- Memory goes by the number of samples, so a duration of years needs more than there is.
+- One that would need too many samples is refused as `out_of_range`. The next section has the limit.
+
+## The longest motion
+A motion's samples times its joints can be at most 100,000,000, which is about four hours for seven
+joints at 1 ms. One that would need more is refused as `out_of_range`, before any room is asked for.
+
+A motion at the limit needs 4.8 GB of memory: 2.4 GB for the three arrays, and as much again for a draft
+during the call. A clearance raises that to 5.8 GB for seven joints, and 7.2 GB for one. The C++ caller
+also keeps what `out` held until the call has succeeded.
 
 ## How far the arm leaves your path
 The smooth curve leaves the straight lines between your waypoints, up to a limit. Each *leg* has a
@@ -159,6 +167,8 @@ Here a *repeat* of a waypoint is one that's within 1.01e-9 rad of it in every jo
 
 **Proved:**
 - A refusal of any kind leaves all four outputs as they were, and a success leaves any spare room as it was.
+- No motion is accepted, and no room is asked for, whose samples times joints are over 100,000,000. That
+  such a motion is called out of range, and that one at the limit is accepted, is only tested.
 - A clearance that isn't finite or is under 1e-6 is always refused, and so is a duration that isn't
   positive and finite. No other clearance or duration is called bad.
 - When a duration is accepted, the last sample is at the whole number of periods that's nearest to it.
@@ -227,4 +237,5 @@ Here a *repeat* of a waypoint is one that's within 1.01e-9 rad of it in every jo
 - The C++ caller.
 
 The tests draw small jobs with repeats and tiny steps, and jobs for six or seven joints with up to 300
-uneven, rounded waypoints. The C++ tests run up to 100,000 waypoints through the built library.
+uneven, rounded waypoints. The C++ tests run up to 100,000 waypoints through the built library, and a
+motion at the limit, so they need 5 GB.

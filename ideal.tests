@@ -7,6 +7,7 @@
 
 import ./curve
 import ./helpers { Job, grazing_job, lopsided_job, random_job, weak_job }
+import ./passes
 import ./schedule { Schedule, leg_curve, max_start_speed }
 
 // One joint over one cell of an even grid. At each end, the square of its speed is the pace times
@@ -98,8 +99,8 @@ fn ideal_seconds(job: Job) -> F64 {
 }
 
 fn seconds(take job: Job) -> F64 {
-  job.period = 1e-6
-  F64(Schedule.of_route(job.route(), job.request()).periods) * job.period
+  job.period = 1.0
+  Schedule.of_route(job.route(), job.request()).legs.sum(leg => passes.duration(leg.spans))
 }
 
 // A job of each kind, with no stops.

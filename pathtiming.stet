@@ -23,7 +23,7 @@ pub data Summary {
 
 // Times a path, and fills the outputs with its samples and stretches. Sample k is at k periods from
 // the start, and its joint j is at index k * joints + j. To learn how much room that takes, pass
-// empty outputs.
+// empty outputs. A motion whose samples times joints would be over 100,000,000 is out of range.
 //
 // With a clearance, the arm follows the path in order with no joint more than that many radians
 // from it, and may miss any waypoint that isn't an end or a stop. It has to be finite, and at least

@@ -1083,3 +1083,8 @@ test "room is asked for up to 100,000,000 numbers in each output, and no more" {
   expect room_for(Job { ..still, duration: 49_999.999 }).samples == 50_000_000
   expect room_for(Job { ..still, duration: 50_000.0 }) fails :out_of_range
 }
+
+test "a fastest time that's out of range is never named, even to a duration that would fit" {
+  job = Job { ..arm_job([0.0, 0.0, 2.0, 0.0]), period: 2e-8, duration: each(none, 0.5) }
+  expect room_for(job) fails :out_of_range
+}

@@ -39,7 +39,8 @@ pub type Refusal =
   // The arm couldn't keep within its limits from that starting speed. This is the fastest that it
   // could.
   | start_too_fast(F64)
-  // The numbers are so large or small that the timing can't be worked out in double precision.
+  // The numbers are so large or small that the timing can't be worked out in double precision,
+  // or the samples times the joints would be over 100,000,000.
   | out_of_range
   // The outputs are too small. They need room for this much.
   | no_room(Counts)

@@ -82,10 +82,10 @@ test "a period that divides the duration, to within rounding, loses no sample" {
   expect states_of(Job { ..job, period: seconds / F64(each(1..120)) }).last() == at_rest(1.0)
 }
 
-test "more samples than could be counted are out of range" {
+test "too many samples are out of range" {
   expect states_of(Job { ..unit_job(1, [0.0, 1.0]), period: 1e-300 }) fails :out_of_range
 
-  // Each of these legs could be counted alone.
-  job = Job { ..unit_job(1, [0.0, 1.0, 2.0]), stops: [1], period: 2e-14 }
+  // At the longer period, each of these legs would fit alone.
+  job = Job { ..unit_job(1, [0.0, 1.0, 2.0]), stops: [1], period: each(2e-14, 3e-8) }
   expect Schedule.of_route(Route.of_request(job.request()), job.request()) fails :out_of_range
 }

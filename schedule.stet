@@ -23,12 +23,21 @@ pub type Schedule { pub readonly legs: List<Leg>, pub readonly periods: Size }
   claim @legs.is_empty() or @periods == @legs.sum(leg => leg.periods)
   claim @periods <= max_periods
 
-// No list can be longer, and a count of periods this large is still exact as a float.
-const max_periods = 1 << 47
+// A motion's samples times its joints can't be more, so that a slip of units can't fill the memory.
+const max_numbers = 100_000_000
+const max_periods = max_numbers - 1
+
+// Says whether a motion of this many periods is within that.
+pub fn fits(periods: Size, joint_count: Size) -> Bool {
+  i128(max(periods, 1) + 1) * i128(joint_count) <= max_numbers
+}
 
 pub fn Schedule.of_route(route: Route, request: Request) -> Schedule fails Refusal {
   require route.joint_count == request.limits.size, request.start_speed >= 0.0
-  claim if succeeds { result.is_for(route) }
+  claim if succeeds {
+    result.is_for(route) and fits(result.periods, route.joint_count)
+  }
+
   claim if succeeds and result.legs.is_empty() { result.periods == 0 }
   claim if succeeds {
     every stop in route.stops { result.makes_stop(route, stop) }
@@ -98,6 +107,7 @@ pub fn Schedule.of_route(route: Route, request: Request) -> Schedule fails Refus
     legs.push(leg)
   }
 
+  if not fits(total, route.joint_count) { fail :out_of_range }
   Schedule { legs, periods: total }
 }
 
@@ -138,7 +148,7 @@ fn Leg.between(route: Route, request: Request, first: Size, last: Size, start_sp
   Leg { spans, first_waypoint: first, last_waypoint: last, start_speed, periods }
 }
 
-// Returns the periods that a leg needs, with its wait, or none if they're too many to count.
+// Returns the periods that a leg needs, with its wait, or none if they're too many.
 fn periods_for(seconds: F64, period: F64) -> Size? {
   max((seconds / period).ceil(), 1.0).to_int(0, max_periods)
 }
@@ -157,6 +167,7 @@ pub fn Schedule.slowed_to(take self, duration: F64, request: Request) -> Schedul
     result.periods > 0 and F64(result.periods) == (duration / request.period).round()
   }
 
+  claim if succeeds { fits(result.periods, request.limits.size) }
   claim if succeeds { are_slowed(result.legs, (old self).legs) }
   claim if (duration / request.period).round() < F64(fastest) {
     fails :duration_too_short(named) and identical(named, F64(fastest) * request.period)
@@ -170,6 +181,7 @@ pub fn Schedule.slowed_to(take self, duration: F64, request: Request) -> Schedul
   periods = (duration / request.period).round().to_int(0, max_periods) else fail :out_of_range
   least = @sample_count() - 1
   if periods < least { fail :duration_too_short(F64(least) * request.period) }
+  if not fits(periods, request.limits.size) { fail :out_of_range }
   if @legs.is_empty() { return Schedule { legs: [], periods } }
 
   extras = extra_periods(@legs, periods - least, request)
@@ -216,7 +228,7 @@ fn extra_periods(legs: [Leg], extra: Size, request: Request) -> List<Size> fails
   shifted
 }
 
-// Returns how many more periods a leg could take, or none if there's no end to them.
+// Returns how many more periods a leg could take, or none if that's more than any motion has.
 fn Leg.spare_periods(self, request: Request) -> Size? {
   proved require passes.has_joints(@spans, request.limits.size)
 

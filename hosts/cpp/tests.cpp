@@ -289,6 +289,18 @@ static void test_a_long_duration_from_a_moving_start() {
   EXPECT(out.samples == 1200001 && out.velocities[out.velocities.size() - 14] != 0);
 }
 
+static void test_the_longest_motion() {
+  Path path = smooth_path(1000);
+  const size_t samples = 100'000'000 / 7;
+  path.duration = (samples - 1) * path.period;
+  EXPECT(test_at_size("The longest motion of seven joints", path).samples == samples);
+
+  Trajectory out;
+  path.duration = samples * path.period;
+  const auto refusal = pathtiming::time_path(path, out);
+  EXPECT(refusal && refusal->kind == pathtiming_Refusal_out_of_range);
+}
+
 int main() {
   test_a_trapezoid();
   test_a_refusal_changes_no_byte();
@@ -307,4 +319,5 @@ int main() {
   test_a_duration_that_is_refused();
   test_the_wrong_unit_is_refused();
   test_a_long_duration_from_a_moving_start();
+  test_the_longest_motion();
 }
