@@ -234,3 +234,34 @@ test "a slowed move's cruise begins and ends where it does in the samples" {
   cruise = stretches_of(job)[1]
   expect cruise.start_time.is_near(3.0, 0.04) and cruise.end_time.is_near(12.0, 0.04)
 }
+
+test "a stretch ends after it starts, even where the arm turns around in no time" {
+  job = Job {
+    waypoints: [0.0, 0.0, 0.4, 1.4, 0.3998, 1.3993, 0.4, 1.4],
+    limits: [joint(1.0, 1e15), joint(2.0, 1e15)],
+    period: 0.001,
+    start_speed: 0.5,
+    clearance: 0.1,
+  }
+
+  expect_covered(job)
+  expect summary_of(job).starts_with("1s ")
+}
+
+test "a straight move with no limit on acceleration is one stretch" {
+  job = Job {
+    waypoints: [0.0, 0.0, 0.5, 0.6, 1.5, 1.8, 1.5, 1.8],
+    limits: [joint(1.0, F64.max_value()), joint(2.0, F64.max_value())],
+    period: 0.001,
+    start_speed: 0.5,
+    clearance: 0.01,
+  }
+
+  expect summary_of(job) == "0s 0-3"
+}
+
+test "a leg that's too quick for the clock to show has one stretch, with its wait" {
+  job = Job { ..unit_job(2, [0.0, 0.0, 3.0, 0.0, 3.0, 3.0]), stops: [1], period: 1e20 }
+  expect_covered(job)
+  expect summary_of(job) == "0a 0-1, 0s 0-1, 0a 0-2, 1a 1-2"
+}
