@@ -142,6 +142,11 @@ export fn time_path_with(
     }
   }
 
+  // Each ends after it starts.
+  claim if succeeds {
+    every stretch in stretches[..result.counts.stretches] { stretch.start_time < stretch.end_time }
+  }
+
   // They last until the last sample.
   claim if succeeds {
     if stretches[..result.counts.stretches].last() is some(last) {

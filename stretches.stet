@@ -42,6 +42,7 @@ pub fn find(schedule: Schedule, limits: [JointLimits], period: F64) -> List<Stre
 
   require limits.size > 0, period.is_finite()
   claim every stretch in result { 0 <= stretch.joint < limits.size }
+  claim every stretch in result { stretch.start_time < stretch.end_time }
   claim rules.lead_to(result, reached(schedule.legs))
   claim result.is_empty() == schedule.legs.is_empty()
   claim if result.last() is some(last) { identical(last.end_time, F64(schedule.periods) * period) }
