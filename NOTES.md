@@ -16,7 +16,8 @@ None.
    allows, plus less than a period at each stop and at the end. The fastest start is within 1% of the
    best too, so raising a limit never costs me more than that. The one exception is a leg that needs
    over a million steps.
-6. The stretches cover the whole motion, and each names the joint that restricts it at full speed.
+6. The stretches cover the whole motion. Each ends after it starts, and names the joint that restricts it
+   at full speed.
 7. With no clearance, no joint strays from a leg's straight lines by more than the leg's greatest
    offset, plus 1e-9 rad. The reported deviation is a true bound, and no more than the largest such
    allowance. README.md says what a leg and an offset are.
@@ -75,4 +76,6 @@ None.
 - A leg's steps aren't halved again once it has a million, so one that needs more is timed safely, but
   may miss rule 5's 1%, or have a fastest start that's more than 1% too low.
 - Angles aren't wrapped, and joints have no limits on position.
+- A stretch that would be too short to show in its times is left out, and its waypoints go to the one
+  before it. That takes enormous limits or periods, and can depend on the duration.
 - When two joints restrict a stretch equally, either one is named.

@@ -183,10 +183,10 @@ Here a *repeat* of a waypoint is one that's within 1.01e-9 rad of it in every jo
   the fastest that the library works out from the path, the limits and any clearance, and the refusal
   names that speed. A start from rest is never too fast, and a stop at the first waypoint rules out any
   moving start.
-- The stretches run from time 0 to the last sample, each starting when the one before it ends. Each
-  names a joint that exists, and two waypoints that exist, the earlier first. Those go in order, with
-  no gap, from waypoint 0 to the last or a repeat of it. That a stretch's joint is the one that restricts
-  it, that it ends after it starts, and that the arm is then between its waypoints, is only tested.
+- The stretches run from time 0 to the last sample. Each starts when the one before it ends, and ends
+  after it starts. Each names a joint that exists, and two waypoints that exist, the earlier first. Those
+  go in order, with no gap, from waypoint 0 to the last or a repeat of it. That a stretch's joint is the
+  one that restricts it, and that the arm is then between its waypoints, is only tested.
 - There's at least one stretch, unless the first waypoint is a repeat of the last. An answer with no
   stretches and no duration has just two samples.
 - `max_deviation` is at least the bound of every part of every leg's curve. With no clearance, it's no
@@ -229,7 +229,7 @@ Here a *repeat* of a waypoint is one that's within 1.01e-9 rad of it in every jo
   comes within 5% of that limit in the short step that the sample falls in. Going by the samples alone,
   it's within 5% of the limit at 93% of them, and within 10% at 97%.
 - A duration from rest gives the same film, played slowly. From any start, the waits stay under a period,
-  and the stretches name the same joints and waypoints.
+  and the stretches name the same joints and waypoints, unless one is too short to show in its times.
 - The time that a refusal names as the shortest or the longest is accepted. So is any longer duration
   than the shortest, from a start of up to 99% of the fastest.
 - A waypoint that's given twice changes nothing but waypoint numbers, whichever copy is a stop.

@@ -37,10 +37,11 @@ pub fn find(schedule: Schedule, limits: [JointLimits], period: F64) -> List<Stre
   proved require every number, leg in schedule.legs {
     has_joints(leg.spans, limits.size)
       and leg.is_whole()
+      and leg.periods > 0
       and leg.first_waypoint == reached(schedule.legs[..number])
   }
 
-  require limits.size > 0, period.is_finite()
+  require limits.size > 0, period.is_finite(), period > 0.0
   claim every stretch in result { 0 <= stretch.joint < limits.size }
   claim every stretch in result { stretch.start_time < stretch.end_time }
   claim rules.lead_to(result, reached(schedule.legs))
@@ -94,7 +95,50 @@ pub fn find(schedule: Schedule, limits: [JointLimits], period: F64) -> List<Stre
   }
 
   if edit stretches.last() is some(last) { last.end_time = F64(ticks) * period }
-  stretches
+  without_instants(stretches)
+}
+
+// A step can be shorter than the rounding of the clock, which leaves a stretch with no length. Its
+// waypoints go to the stretch before it, and so does the next stretch if that names the same limit.
+fn without_instants(stretches: [Stretch]) -> List<Stretch> {
+  spec end = if stretches.last() is some(last) { last.to_waypoint } else { 0 }
+
+  proved require rules.lead_to(stretches, end)
+  proved require if stretches.last() is some(last) { last.end_time > 0.0 }
+  claim rules.lead_to(result, end) and result.is_empty() == stretches.is_empty()
+  claim identical(result.last()?.end_time, stretches.last()?.end_time)
+  claim every stretch in result { stretch.start_time < stretch.end_time }
+  claim every stretch in result {
+    any given in stretches { given.joint == stretch.joint }
+  }
+
+  end_time = stretches.last()?.end_time else return []
+  var kept = List<Stretch>()
+  for i, stretch in stretches {
+    invariant kept.is_empty() == (i == 0)
+    invariant rules.lead_to(kept, if i == 0 { 0 } else { stretches[i - 1].to_waypoint })
+    invariant if kept.last() is some(last) {
+      last.start_time < end_time
+        and identical(last.end_time, stretches[i - 1].end_time)
+        and last.from_waypoint <= stretches[i - 1].from_waypoint
+    }
+
+    invariant every k in 0..kept.size - 1 { kept[k].start_time < kept[k].end_time }
+
+    if edit kept.last() is some(last) and not stretch.can_follow(last, end_time) {
+      (last.end_time, last.to_waypoint) = (stretch.end_time, stretch.to_waypoint)
+    } else {
+      kept.push(stretch)
+    }
+  }
+
+  kept
+}
+
+// Rounding can also put a leg's last steps after its end, so this doesn't rely on the times' order.
+fn Stretch.can_follow(self, before: Stretch, end_time: F64) -> Bool {
+  before.start_time < @start_time < min(@end_time, end_time)
+    and (@joint, @is_speed_limit) != (before.joint, before.is_speed_limit)
 }
 
 fn begin(edit stretches: List<Stretch>, limit: Limit, time: F64, waypoint: Size) {
