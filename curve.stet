@@ -293,7 +293,15 @@ fn straight_spans(route: Route, first: Size, last: Size) -> List<Span> {
   claim if moves(route, first, last) { joins(result, first, last) }
 
   numbers = Distinct.of_leg(route, first, last).numbers
-  List.filled_by(numbers.size - 1, i => {
+
+  // With `filled_by`, the prover can't tell that this returns, which the claims on allowances need.
+  var spans = List<Span>()
+  for i in 0..numbers.size - 1 {
+    invariant spans.size == i
+    invariant every k, span in spans {
+      span.from_waypoint == numbers[k] and span.to_waypoint == numbers[k + 1]
+    }
+
     (from, to) = (numbers[i], numbers[i + 1])
     length = distance(route, from, to)
     cubics = List.filled_by(route.joint_count, joint => {
@@ -301,8 +309,10 @@ fn straight_spans(route: Route, first: Size, last: Size) -> List<Span> {
       Cubic { angle, slope: (route.waypoint(to)[joint] - angle) / length, bend: 0.0, twist: 0.0 }
     })
 
-    Span { from_waypoint: from, to_waypoint: to, length, cubics }
-  })
+    spans.push(Span { from_waypoint: from, to_waypoint: to, length, cubics })
+  }
+
+  spans
 }
 
 // A leg's waypoints without their repeats. Every curve is made from these alone.
@@ -326,6 +336,8 @@ pub fn Distinct.of_leg(route: Route, first: Size, last: Size) -> Distinct {
 
   var numbers: List<Size> = [first], spread = 0.0
   for next in first + 1..end {
+    invariant numbers.size <= next - first
+
     away = distance(route, numbers[numbers.size - 1], next)
     if away < same_place { spread = max(spread, away) } else { numbers.push(next) }
   }

@@ -99,6 +99,7 @@ pub fn time_leg(take spans: List<Span>, limits: [JointLimits], start_speed: F64)
   }
 
   claim never fails :bad_clearance | :bad_duration | :duration_too_short(_) | :duration_too_long(_)
+  claim never fails :no_room(_)
   claim if fails :start_too_fast(_) { start_speed > 0.0 }
   claim if max_start_speed(old spans, limits) returns most {
     if start_speed > most * (1.0 + 1e-8) {
@@ -158,6 +159,7 @@ fn time_finely(
 
   time_steps(edit leg, limits, start_pace, :safe)
   while step_count(leg) <= many_steps {
+    invariant has_joints(leg, limits.size) and is_finer(leg, old leg)
     decreases many_steps - step_count(leg)
 
     var ideal = copy leg

@@ -238,6 +238,7 @@ export fn time_path_with(
 
   named = naming.find(schedule, request.limits, request.period)
   counts = Counts { samples: schedule.sample_count(), stretches: named.size }
+  prove counts.samples * joints <= 100_000_000
   room = min(positions.size, min(velocities.size, accelerations.size))
   if counts.samples > room / route.joint_count or counts.stretches > stretches.size {
     fail :no_room(counts)
@@ -267,6 +268,7 @@ export fn time_path_with(
     accelerations[at] = state.acceleration
   }
 
+  prove identical(positions[..counts.samples * joints], states.map(state => state.position))
   prove identical(velocities[..joints], states[..joints].map(state => state.velocity))
 
   prove waypoint_count == route.waypoint_count

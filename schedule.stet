@@ -58,6 +58,7 @@ pub fn Schedule.of_route(route: Route, request: Request) -> Schedule fails Refus
   }
 
   claim never fails :bad_clearance | :bad_duration | :duration_too_short(_) | :duration_too_long(_)
+  claim never fails :no_room(_)
   claim if fails :start_too_fast(_) { request.start_speed > 0.0 }
   claim if route.stops.has(0) and request.start_speed > 0.0 { fails }
   claim if max_start_speed(route, request.limits) returns most {
@@ -129,6 +130,7 @@ fn Leg.between(route: Route, request: Request, first: Size, last: Size, start_sp
   }
 
   claim never fails :bad_clearance | :bad_duration | :duration_too_short(_) | :duration_too_long(_)
+  claim never fails :no_room(_)
   claim if fails :start_too_fast(_) { start_speed > 0.0 }
   claim if passes.max_start_speed(
     leg_curve(route, first, last, is_moving: true),
@@ -176,7 +178,7 @@ pub fn Schedule.slowed_to(take self, duration: F64, request: Request) -> Schedul
   }
 
   claim if fails :duration_too_long(_) { request.start_speed > 0.0 }
-  claim never fails :bad_clearance | :bad_duration | :start_too_fast(_)
+  claim never fails :bad_clearance | :bad_duration | :start_too_fast(_) | :no_room(_)
 
   periods = (duration / request.period).round().to_int(0, max_periods) else fail :out_of_range
   least = @sample_count() - 1

@@ -53,6 +53,7 @@ pub fn find(schedule: Schedule, limits: [JointLimits], period: F64) -> List<Stre
     invariant ticks == schedule.legs[..number].sum(done => done.periods)
     invariant stretches.is_empty() == (number == 0) and (current is none) == (number == 0)
     invariant rules.lead_to(stretches, reached(schedule.legs[..number]))
+    invariant every stretch in stretches { 0 <= stretch.joint < limits.size }
 
     spec spans = leg.spans.map(timed => timed.span)
     var time = 0.0
@@ -95,6 +96,7 @@ pub fn find(schedule: Schedule, limits: [JointLimits], period: F64) -> List<Stre
   }
 
   if edit stretches.last() is some(last) { last.end_time = F64(ticks) * period }
+  prove every stretch in stretches { 0 <= stretch.joint < limits.size }
   without_instants(stretches)
 }
 
