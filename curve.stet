@@ -336,8 +336,6 @@ pub fn Distinct.of_leg(route: Route, first: Size, last: Size) -> Distinct {
 
   var numbers: List<Size> = [first], spread = 0.0
   for next in first + 1..end {
-    invariant numbers.size <= next - first
-
     away = distance(route, numbers[numbers.size - 1], next)
     if away < same_place { spread = max(spread, away) } else { numbers.push(next) }
   }

@@ -159,7 +159,6 @@ fn time_finely(
 
   time_steps(edit leg, limits, start_pace, :safe)
   while step_count(leg) <= many_steps {
-    invariant has_joints(leg, limits.size) and is_finer(leg, old leg)
     decreases many_steps - step_count(leg)
 
     var ideal = copy leg

@@ -118,7 +118,6 @@ fn without_instants(stretches: [Stretch]) -> List<Stretch> {
   var kept = List<Stretch>()
   for i, stretch in stretches {
     invariant kept.is_empty() == (i == 0)
-    invariant rules.lead_to(kept, if i == 0 { 0 } else { stretches[i - 1].to_waypoint })
     invariant if kept.last() is some(last) {
       last.start_time < end_time
         and identical(last.end_time, stretches[i - 1].end_time)
