@@ -49,14 +49,19 @@ same period, they get the same number of samples.
 std::optional<pathtiming_Refusal> time_together(pathtiming::Path left, pathtiming::Path right,
                                                 pathtiming::Trajectory &left_out,
                                                 pathtiming::Trajectory &right_out) {
-  pathtiming::Trajectory left_fastest, right_fastest;
-  if (auto refusal = pathtiming::time_path(left, left_fastest)) return refusal;
-  if (auto refusal = pathtiming::time_path(right, right_fastest)) return refusal;
+  pathtiming::Trajectory left_motion, right_motion;
+  if (auto refusal = pathtiming::time_path(left, left_motion)) return refusal;
+  if (auto refusal = pathtiming::time_path(right, right_motion)) return refusal;
 
-  left.duration = right.duration = std::max((left_fastest.samples - 1) * left.period,
-                                            (right_fastest.samples - 1) * right.period);
-  if (auto refusal = pathtiming::time_path(left, left_out)) return refusal;
-  return pathtiming::time_path(right, right_out);
+  left.duration = right.duration = std::max((left_motion.samples - 1) * left.period,
+                                            (right_motion.samples - 1) * right.period);
+  if (auto refusal = pathtiming::time_path(left, left_motion)) return refusal;
+  if (auto refusal = pathtiming::time_path(right, right_motion)) return refusal;
+
+  // Neither output is changed unless both arms can do it.
+  left_out = std::move(left_motion);
+  right_out = std::move(right_motion);
+  return std::nullopt;
 }
 ```
 
