@@ -150,11 +150,12 @@ The older `pathtiming_time_path` and `pathtiming_time_path_within` still work, a
 For seven joints at a period of 1 ms, the C++ caller takes about 10 ms for 20 scattered waypoints or
 1,000 on a smooth path, and about 1.5 s for 2,000 scattered ones, which are ten minutes of motion.
 - A tiny step that the curve has to be tightened around adds about 10 ms.
-- A moving start adds about half to the cost of the first leg.
+- A moving start nearly doubles the cost of the first leg.
 - A duration costs little more than its samples. Twenty minutes of motion take about a second.
-- Limits that are millions of times apart can need so many steps that one leg takes seconds. So can
-  the largest double as one joint's acceleration limit, in a tight corner. A leg isn't refined beyond a
-  million steps, so it may then be more than 1% slower than it could be.
+- A tight corner needs more steps the further apart the acceleration limits are. At a thousand times, it
+  adds about a millisecond. At millions of times, or with the largest double for one of them, a leg can
+  take seconds. It isn't refined beyond a million steps, and may then miss the best time or the fastest
+  start by more than 1%.
 - Rounding puts a kink at each waypoint of a dense path, which slows both the arm and the call.
   100,000 waypoints that are rounded to 1e-6 rad take about a minute and 1 GB. With a
   clearance of 1e-4 they take 0.3 s, and with one of 1e-6, which is too tight to smooth them, 15 s.

@@ -187,6 +187,12 @@ static void test_a_planners_path() {
   }
 }
 
+// The weak joint's tiny step needs about as many steps as a leg may have. Too few give 1.396 s.
+static void test_limits_that_are_very_far_apart() {
+  const Path path = {.waypoints = {0, 0, 1, 1, 1, 1.0000001, 2, 2.0000001}, .limits = {{2, 1e9}, {2, 10}}};
+  EXPECT(test_at_size("Limits that are 1e8 times apart", path).samples <= 1321);
+}
+
 static void test_a_clearance_of_zero_is_refused() {
   Path path = {.waypoints = {0, 0, 1, 0, 1, 1}, .limits = {{2, 10}, {2, 10}}, .clearance = 0.1};
   Trajectory out = timed(path);
@@ -311,6 +317,7 @@ int main() {
   test_at_size("2,000 scattered waypoints", random_path(3, 2000, 0.5));
   test_many_tiny_steps();
   test_a_planners_path();
+  test_limits_that_are_very_far_apart();
   test_a_clearance_of_zero_is_refused();
   test_a_clearance_smooths_a_dense_rounded_path();
   test_many_corners_within(1e-6);
