@@ -1,64 +1,16 @@
 import random
+import ./calls {
+  Outputs, fastest_start, hash_of, outputs_for, room_for, run, untouched, untouched_stretch,
+}
+import ./expectations {
+  expect_heading, expect_legs_followed, expect_limits_between_samples, expect_near_lines,
+  expect_rules, expect_start_and_end, expect_waypoints_and_stops,
+}
 import ./helpers {
   Job, blend, distance, joint, planner_job, random_job, uneven_job, unit_job, wavy_job,
 }
 import ./passes
 import ./request { JointLimits }
-
-const untouched = 777.0
-
-const untouched_stretch = Stretch {
-  start_time: 7.0,
-  end_time: 7.0,
-  from_waypoint: 7,
-  to_waypoint: 7,
-  joint: 7,
-  is_speed_limit: true,
-}
-
-data Outputs {
-  positions: List<F64>,
-  velocities: List<F64>,
-  accelerations: List<F64>,
-  stretches: List<Stretch>,
-}
-
-fn outputs_for(job: Job, counts: Counts) -> Outputs {
-  numbers = List.filled(counts.samples * job.limits.size, untouched)
-  stretches = List.filled(counts.stretches, untouched_stretch)
-  Outputs { positions: numbers, velocities: numbers, accelerations: numbers, stretches }
-}
-
-fn Outputs.fill(edit self, job: Job) -> Summary fails Refusal {
-  time_path_with(
-    job.request(),
-    job.clearance,
-    job.duration,
-    edit @positions,
-    edit @velocities,
-    edit @accelerations,
-    edit @stretches,
-  )
-}
-
-fn room_for(job: Job) -> Counts fails Refusal {
-  var empty = outputs_for(job, Counts { samples: 0, stretches: 0 })
-  _ = empty.fill(job) catch :no_room(needed) { return needed }
-  panic("there's always a sample")
-}
-
-fn run(job: Job) -> Outputs fails Refusal {
-  counts = room_for(job)
-  var outputs = outputs_for(job, counts)
-  summary = outputs.fill(job)
-  expect summary.counts == counts
-  outputs
-}
-
-fn fastest_start(job: Job) -> F64 fails Refusal {
-  _ = room_for(Job { ..job, start_speed: 1e100 }) catch :start_too_fast(fastest) { return fastest }
-  panic("that start is too fast for any job")
-}
 
 // A random job of each kind, that starts at rest, at its fastest, or in between.
 fn moving_job(seed: u32) -> Job fails Refusal {
@@ -69,22 +21,6 @@ fn moving_job(seed: u32) -> Job fails Refusal {
 test "the positions alone show that the limits hold, between the samples too" (seed: u32) {
   job = moving_job(seed)
   expect_limits_between_samples(job, run(job))
-}
-
-fn expect_limits_between_samples(job: Job, outputs: Outputs) {
-  (joints, period) = (job.limits.size, job.period)
-  Outputs { positions, velocities, .. } = outputs
-  for at in joints..positions.size {
-    JointLimits { max_speed, max_acceleration } = job.limits[at % joints]
-    moved = positions[at] - positions[at - joints]
-    expect moved.abs() <= max_speed * period
-    expect (velocities[at] - velocities[at - joints]).abs() <= max_acceleration * period
-    expect (moved - velocities[at - joints] * period).abs()
-      <= max_acceleration * period * period / 2.0
-    if positions.get(at + joints) is some(next) {
-      expect (next - positions[at] - moved).abs() <= max_acceleration * period * period
-    }
-  }
 }
 
 test "stops that are each a near repeat of the last don't add up to a jump" {
@@ -115,35 +51,9 @@ test "the motion goes from the first waypoint at the starting speed to rest at t
   expect_start_and_end(job, run(job))
 }
 
-fn expect_start_and_end(job: Job, outputs: Outputs) {
-  joints = job.limits.size
-  Outputs { positions, velocities, accelerations, .. } = outputs
-  still = List.filled(joints, 0.0)
-  expect positions.first_items(joints) == job.waypoints.first_items(joints)
-  expect distance(still, velocities.first_items(joints)).is_near(job.start_speed, 1e-12)
-  expect positions.last_items(joints) == job.waypoints.last_items(joints)
-  expect velocities.last_items(joints) == still and accelerations.last_items(joints) == still
-}
-
 test "the arm passes each waypoint in order, and rests at each stop" (seed: u32) {
   job = moving_job(seed)
   expect_waypoints_and_stops(job, run(job))
-}
-
-fn expect_waypoints_and_stops(job: Job, outputs: Outputs) {
-  joints = job.limits.size
-  Outputs { positions, velocities, .. } = outputs
-  reach = job.limits.sum(each => each.max_speed.powi(2)).sqrt() * job.period / 2.0
-  var sample = 0
-  for number in 0..job.waypoint_count() {
-    loop {
-      expect sample * joints < positions.size
-      away = distance(positions.chunk(sample, joints), job.waypoint(number))
-      is_still = velocities.chunk(sample, joints).all(velocity => velocity == 0.0)
-      if (if job.stops.has(number) { away == 0.0 and is_still } else { away <= reach }) { break }
-      sample += 1
-    }
-  }
 }
 
 test "the fastest start that a refusal names is accepted, and anything more changes nothing" (
@@ -168,14 +78,6 @@ test "a start that's barely over the fastest, or too slow to square, is accepted
 test "a moving start is directed at the first waypoint that isn't a repeat" (seed: u32) {
   job = moving_job(seed)
   expect_heading(job, run(job))
-}
-
-fn expect_heading(job: Job, outputs: Outputs) {
-  leg = job.legs().first() else return
-  (from, to) = (leg.waypoints[0], leg.waypoints[1])
-  for j, velocity in outputs.velocities.first_items(job.limits.size) {
-    expect velocity.is_near(job.start_speed * (to[j] - from[j]) / distance(from, to), 1e-12)
-  }
 }
 
 test "a stop at the first waypoint rules out a moving start" {
@@ -292,55 +194,22 @@ test "an acceleration that overflows is out of range, and not a bug in the libra
   expect run_at_any_scale(Job { waypoints, limits }) fails :out_of_range
 }
 
-fn reported_deviation(job: Job) -> F64 fails Refusal {
-  var outputs = outputs_for(job, room_for(job))
-  outputs.fill(job).max_deviation
-}
-
 test "no joint strays beyond its leg's allowance, or beyond the deviation that's reported" (
   seed: u32,
 ) {
   job = Job { ..moving_job(seed), period: 0.005 }
-  expect_near_lines(job, run(job), reported_deviation(job))
-}
-
-fn expect_near_lines(job: Job, outputs: Outputs, reported: F64) {
-  (joints, legs) = (job.limits.size, job.legs())
-  Outputs { positions, velocities, .. } = outputs
-  var sample = 0
-  for leg in legs {
-    reach = min(leg.allowance(), reported)
-    loop {
-      expect leg.is_within(positions.chunk(sample, joints), reach)
-      sample += 1
-      if velocities.chunk(sample, joints).all(velocity => velocity == 0.0) { break }
-    }
-  }
-
-  expect legs.is_empty() or (sample + 1) * joints == positions.size
-  expect reported <= (legs.map(leg => leg.allowance()).max() else 0.0)
-}
-
-fn expect_rules_on_real_arm(seed: u32, waypoint_count: Size) {
-  var job = planner_job(seed, waypoint_count)
-  job.start_speed = fastest_start(job) * F64(seed % 3) / 2.0
-  var outputs = outputs_for(job, room_for(job))
-  reported = outputs.fill(job).max_deviation
-
-  expect_limits_between_samples(job, outputs)
-  expect_start_and_end(job, outputs)
-  expect_waypoints_and_stops(job, outputs)
-  expect_near_lines(job, outputs, reported)
+  expect_near_lines(job, run(job))
 }
 
 test "a real arm keeps those rules on a planner's path" (seed: u32) {
   set_time_limit(120s)
-  expect_rules_on_real_arm(seed, 15)
+  expect_rules(with_start(planner_job(seed, 15), F64(seed % 3) / 2.0))
 }
 
 test "it does on a path of hundreds of waypoints, too" {
   set_time_limit(120s)
-  expect_rules_on_real_arm(u32(each(0..6)), 300)
+  seed = u32(each(0..6))
+  expect_rules(with_start(planner_job(seed, 300), F64(seed % 3) / 2.0))
 }
 
 // Two joints, with limits of 2 rad/s and 10 rad/s^2, and a sample every millisecond.
@@ -358,7 +227,7 @@ fn expect_between(positions: [F64], joint_number: Int, low: F64, high: F64) {
 test "a tiny step before a long move doesn't swing the arm off it" {
   job = arm_job([0.0, 0.0, 0.0, 0.0001, 2.0, 0.0])
   expect_between(run(job).positions, 1, -0.0001, 0.0002)
-  expect reported_deviation(job) <= 0.0001 + 1e-9
+  expect run(job).max_deviation <= 0.0001 + 1e-9
   expect seconds(job) <= 1.27
 }
 
@@ -379,7 +248,7 @@ test "a short approach after a long move doesn't first send the arm the other wa
 test "backing off at the end of a move overshoots by no more than it backs off" {
   job = arm_job([0.0, 0.0, 2.0, 0.0, 1.99, 0.0])
   expect_between(run(job).positions, 0, -0.01, 2.01)
-  expect reported_deviation(job) <= 0.01 + 1e-9
+  expect run(job).max_deviation <= 0.01 + 1e-9
   expect seconds(job) <= 1.33
 }
 
@@ -388,7 +257,7 @@ test "a wide corner before a stop doesn't let the arm stray after it" {
   positions = run(job).positions
   stop = positions.chunks(2).list().find_where(arm => arm == [1.0, 1.0]) else panic("it stops")
   expect_between(positions[2 * stop..], 0, 0.9999, 1.0002)
-  expect reported_deviation(job) == 0.125
+  expect run(job).max_deviation == 0.125
 }
 
 test "the deviation that's reported is the widest corner's, whichever leg that's on" {
@@ -400,7 +269,7 @@ test "the deviation that's reported is the widest corner's, whichever leg that's
     job.stops.push(2 * leg + 2)
   }
 
-  expect reported_deviation(job) == 0.125
+  expect run(job).max_deviation == 0.125
 }
 
 test "a start along a tiny step is refused if the arm couldn't turn within the allowance" {
@@ -417,7 +286,7 @@ test "a start at full speed is accepted when a tiny step is far enough ahead" {
 
 test "a corner that's rounded by less than its offset isn't tightened" {
   job = arm_job([0.0, 0.0, 1.0, 0.0, 1.0, 1.0])
-  expect room_for(job).samples == 1241 and reported_deviation(job) == 0.125
+  expect room_for(job).samples == 1241 and run(job).max_deviation == 0.125
 }
 
 test "uneven waypoints that are in line are one straight move" {
@@ -459,12 +328,12 @@ test "a clearance keeps the arm from swinging wide before a corner" {
   job = Job { ..arm_job([0.0, 0.0, 2.0, 0.0, 2.0, 2.0, 2.01, 2.0]), clearance: 0.01 }
   expect_between(run(job).positions, 1, -0.01, 2.01)
   expect seconds(job) <= 2.43
-  expect_rules_within_clearance(job, 0.0)
+  expect_rules(job)
 }
 
 test "a clearance is used to cut a corner, unless there's a stop at it" {
   expect seconds(corner_job(0.1)) <= 1.22
-  expect_rules_within_clearance(Job { ..corner_job(0.1), stops: each([], [1]) }, 0.0)
+  expect_rules(Job { ..corner_job(0.1), stops: each([], [1]) })
 
   job = Job { ..corner_job(0.1), stops: [1] }
   Outputs { positions, velocities, .. } = run(job)
@@ -479,7 +348,7 @@ test "where the path doubles back, so does the arm" {
   expect 0.9 <= (positions[..=peak].max() else 0.0) <= 1.1
   expect 0.4 <= (positions[peak..].min() else 0.0) <= 0.6
   expect positions.last() == 2.0
-  expect_rules_within_clearance(job, 0.0)
+  expect_rules(job)
 }
 
 test "a bad clearance is refused, and changes nothing" {
@@ -493,7 +362,7 @@ test "a bad clearance is refused, and changes nothing" {
 test "the tightest clearance takes no longer than a stop, and the widest is accepted too" {
   job = corner_job(each(1e-6, F64.max_value()))
   expect seconds(job) <= 1.42
-  expect_rules_within_clearance(job, 0.0)
+  expect_rules(job)
 }
 
 test "a zigzag that's well inside the clearance is one straight move" {
@@ -501,9 +370,9 @@ test "a zigzag that's well inside the clearance is one straight move" {
   for i in 0..=2000 { job.waypoints.extend([F64(i) / 1000.0, F64(i % 2) * 0.0001]) }
 
   stretches = run(job).stretches
-  expect seconds(job) <= 1.213 and reported_deviation(job).is_near(0.0001, 1e-6)
+  expect seconds(job) <= 1.213 and run(job).max_deviation.is_near(0.0001, 1e-6)
   expect stretches[0].from_waypoint == 0 and stretches[stretches.size - 1].to_waypoint == 2000
-  expect_rules_within_clearance(job, 0.0)
+  expect_rules(job)
 }
 
 // Seven joints on a smooth path, with their angles rounded to three places.
@@ -517,7 +386,7 @@ fn rounded_job(clearance: F64) -> Job {
 
 test "a clearance smooths away the rounding of a smooth path" {
   expect seconds(rounded_job(0.005)) <= 1.25
-  expect_rules_within_clearance(rounded_job(0.005), 0.0)
+  expect_rules(rounded_job(0.005))
 }
 
 // The waypoints are scattered around points that go along the line, so they often double back.
@@ -547,7 +416,7 @@ test "a leg that comes back without leaving the clearance is a period of standin
   expect positions == [1.0, 2.0, 1.0, 2.0] and velocities == [0.0; 4]
   expect stretches.map(each => (each.from_waypoint, each.to_waypoint, each.end_time))
     == [(0, 3, 0.001)]
-  expect reported_deviation(job).is_near(0.05, 0.001)
+  expect run(job).max_deviation.is_near(0.05, 0.001)
 }
 
 test "so is one between two stops, and the stretches carry on through it" {
@@ -563,7 +432,7 @@ test "a clearance gives a start along a tiny step room to turn" {
   velocities = run(Job { ..job, start_speed: 0.1 }).velocities
   expect velocities[0] == 0.0 and velocities[1].is_near(0.1, 1e-15)
   expect run(Job { ..job, start_speed: 0.5 }) fails :start_too_fast(fastest_start(job))
-  expect_rules_within_clearance(job, each(0.1 / fastest_start(job), 1.0))
+  expect_rules(with_start(job, each(0.1 / fastest_start(job), 1.0)))
 }
 
 test "a moving start along waypoints that are in line is the straight move, however short" {
@@ -589,53 +458,18 @@ test "a moving start into a smooth bend keeps most of the speed that it has with
   expect fastest_start(Job { ..job, clearance: each(1e-4, 1e-3, 1e-2) }) >= 0.8 * fastest_start(job)
 }
 
-fn expect_rules_within_clearance(take job: Job, start_share: F64) {
-  job.start_speed = fastest_start(job) * start_share
-  var outputs = outputs_for(job, room_for(job))
-  reported = outputs.fill(job).max_deviation
-  expect job.clearance is some(clearance) and reported <= clearance
-
-  expect_limits_between_samples(job, outputs)
-  expect_start_and_end(job, outputs)
-  expect_heading(job, outputs)
-  expect_legs_followed(job, outputs, reported)
-}
-
-// Each leg lasts until the next sample with no velocity, which has to be exactly at its end.
-fn expect_legs_followed(job: Job, outputs: Outputs, reported: F64) {
-  (joints, legs) = (job.limits.size, job.legs())
-
-  // Between two samples, the arm may be this far from the straight line that joins them.
-  sag = (job.limits.map(each => each.max_acceleration).max() else 0.0) * job.period.powi(2) / 8.0
-  var sample = 0
-  for leg in legs {
-    var places: List<List<F64>> = [copy outputs.positions.chunk(sample, joints)]
-    loop {
-      sample += 1
-      places.push(copy outputs.positions.chunk(sample, joints))
-      expect leg.is_within(places[places.size - 1], reported)
-      if outputs.velocities.chunk(sample, joints).all(velocity => velocity == 0.0) { break }
-    }
-
-    expect places.last() == leg.waypoints.last()
-    expect leg.is_followed(places, reported + sag)
-  }
-
-  expect legs.is_empty() or (sample + 1) * joints == outputs.positions.size
-}
-
 test "the arm follows the path within a clearance, and keeps its limits, ends and stops" (
   seed: u32,
 ) {
   set_time_limit(120s)
   job = each(random_job(seed), uneven_job(seed), planner_job(seed, 15))
-  expect_rules_within_clearance(job.with_clearance(seed), F64(seed % 3) / 2.0)
+  expect_rules(with_start(job.with_clearance(seed), F64(seed % 3) / 2.0))
 }
 
 test "it does on hundreds of a planner's waypoints, too" {
   set_time_limit(120s)
   seed = u32(each(0..12))
-  expect_rules_within_clearance(planner_job(seed, 300).with_clearance(seed), F64(seed % 3) / 2.0)
+  expect_rules(with_start(planner_job(seed, 300).with_clearance(seed), F64(seed % 3) / 2.0))
 }
 
 test "no clearance is too tight for a path from rest, whatever its size and its limits" (
@@ -644,28 +478,6 @@ test "no clearance is too tight for a path from rest, whatever its size and its 
   set_time_limit(120s)
   job = wild_job(seed).with_clearance(seed)
   expect run_at_any_scale(Job { ..job, clearance: each(job.clearance, 1e-6) }) succeeds
-}
-
-// Boils down every bit of a job's answer.
-fn fingerprint(job: Job) -> u64 fails Refusal {
-  var outputs = outputs_for(job, room_for(job))
-  var numbers: List<F64> = [outputs.fill(job).max_deviation]
-  numbers.append(outputs.positions + outputs.velocities + outputs.accelerations)
-  for each in outputs.stretches {
-    numbers.extend([each.start_time, each.end_time, F64(each.from_waypoint), F64(each.to_waypoint)])
-    numbers.extend([F64(each.joint), F64(Int(each.is_speed_limit))])
-  }
-
-  hash_of(numbers)
-}
-
-fn hash_of(numbers: [F64]) -> u64 {
-  var hash: u64 = 0
-  for number in numbers {
-    hash = ((hash ^ (hash >> 32)) +% number.bits()) *% 0x100000001b3
-  }
-
-  hash
 }
 
 // A planner has checked these curves for collisions, so a change to the timing mustn't move them.
@@ -682,7 +494,7 @@ test "a path with no repeats keeps its curve and its reported deviation, bit for
       if seed % 3 == 0 { job.clearance = none }
       if job.waypoint_count() == 1 { continue }
 
-      numbers.push(reported_deviation(job))
+      numbers.push(run(job).max_deviation)
       for span in leg_curve(job.route(), 0, job.waypoint_count() - 1, is_moving: seed % 2 == 0) {
         numbers.extend([span.length, span.max_deviation()])
         for each in span.cubics {
@@ -753,7 +565,9 @@ test "the time that such a refusal names gives the same answer as no duration" (
   job = moving_job(seed)
   too_short = Job { ..job, duration: seconds(job) - 0.6 * job.period }
   expect run(too_short) fails :duration_too_short(seconds(job))
-  expect fingerprint(Job { ..job, duration: seconds(job) }) == fingerprint(job)
+
+  (given, fastest) = (run(Job { ..job, duration: seconds(job) }), run(job))
+  expect given.fingerprint() == fastest.fingerprint() and given.stretches == fastest.stretches
 }
 
 test "a very long duration is all spent moving" {
@@ -776,7 +590,7 @@ test "a duration keeps to the curve that a clearance gives" {
   (fast, slow) = (run(corner_job(0.1)).positions, run(job).positions)
   expect fast.size == 2 * 1125 and slow.size == 2 * 4497
   for at, position in fast { expect slow[at / 2 * 8 + at % 2].is_near(position, 0.003) }
-  expect reported_deviation(job) == reported_deviation(corner_job(0.1))
+  expect run(job).max_deviation == run(corner_job(0.1)).max_deviation
 }
 
 test "a path that goes nowhere stands still for its duration" {
@@ -820,31 +634,11 @@ fn with_duration(job: Job, seed: u32) -> Job fails Refusal {
   Job { ..job, duration: seconds(job) * (1.0 + 9.0 * rng.float().powi(4)) }
 }
 
-fn expect_rules_with_duration(job: Job) {
-  var outputs = outputs_for(job, room_for(job))
-  reported = outputs.fill(job).max_deviation
-  expect job.duration is some(duration) and seconds(job).is_near(duration, job.period / 2.0 + 1e-12)
-  expect reported == reported_deviation(Job { ..job, duration: none })
-
-  expect_limits_between_samples(job, outputs)
-  expect_start_and_end(job, outputs)
-  expect_heading(job, outputs)
-
-  // This also finds a wait of a period or more, since a leg ends at the first sample that's at
-  // rest.
-  if job.clearance is none {
-    expect_waypoints_and_stops(job, outputs)
-    expect_near_lines(job, outputs, reported)
-  } else if peak(outputs.velocities) > 0.0 {
-    expect_legs_followed(job, outputs, reported)
-  }
-}
-
 test "a slowed arm arrives on time, and keeps its limits, its path, its ends and its stops" (
   seed: u32,
 ) {
   set_time_limit(120s)
-  expect_rules_with_duration(with_duration(any_job(seed), seed))
+  expect_rules(with_duration(any_job(seed), seed))
 }
 
 // Gives a job a moving start, if it allows one.
@@ -857,7 +651,7 @@ test "so does one that's moving, for any duration unless it starts within 1% of 
 ) {
   set_time_limit(120s)
   job = with_start(any_job(seed), [1e-6, 0.1, 0.5, 0.9, 0.99][seed % 5])
-  expect_rules_with_duration(with_duration(job, seed))
+  expect_rules(with_duration(job, seed))
 }
 
 // Returns the job's duration, or the longest that's accepted if it's too long.
@@ -871,7 +665,7 @@ test "from the fastest start, a duration is met, or else the longest that a refu
 ) {
   set_time_limit(120s)
   job = with_duration(with_start(any_job(seed), [1.0, 1.0, 0.99999][seed % 3]), seed)
-  expect_rules_with_duration(Job { ..job, duration: longest_duration(job) })
+  expect_rules(Job { ..job, duration: longest_duration(job) })
 }
 
 test "a real arm keeps those rules with a duration, too" {
@@ -879,7 +673,7 @@ test "a real arm keeps those rules with a duration, too" {
   seed = u32(each(0..12))
   drawn = planner_job(seed, 100)
   job = with_start(if seed < 6 { drawn } else { drawn.with_clearance(seed) }, F64(seed % 3) * 0.49)
-  expect_rules_with_duration(with_duration(job, seed))
+  expect_rules(with_duration(job, seed))
 }
 
 // A leg's wait is spread over it, so the film may be behind by that much of a fast period.
@@ -931,10 +725,10 @@ test "a start that has to brake all the way can't take longer, and that changes 
 }
 
 test "it can with a little more room, or a leg after it to take the time" {
-  expect_rules_with_duration(Job { ..braking_job(5.0), waypoints: [0.0, 0.201] })
+  expect_rules(Job { ..braking_job(5.0), waypoints: [0.0, 0.201] })
 
   job = Job { ..braking_job(5.0), waypoints: [0.0, 0.2, 1.0], stops: [1] }
-  expect_rules_with_duration(job)
+  expect_rules(job)
   expect run(job).velocities.find(0.0) == 201
 }
 
@@ -956,18 +750,12 @@ fn with_repeat(take job: Job, number: Size, shift: F64 = 0.0) -> Job {
   job
 }
 
-// Returns every bit of a job's samples and its reported deviation.
-fn motion_of(job: Job) -> u64 fails Refusal {
-  Outputs { positions, velocities, accelerations, .. } = run(job)
-  hash_of(positions + velocities + accelerations + [reported_deviation(job)])
-}
-
 test "a waypoint that's given twice within a clearance doesn't slow the arm" {
   waypoints = [0.0, 0.0, 0.2, 0.02, 0.4, 0.05, 0.4, 0.04, 0.5, 0.05, 0.7, 0.03]
   once = Job { ..arm_job(waypoints), clearance: 0.02 }
   twice = with_repeat(once, 3)
   expect seconds(twice).is_near(0.551, 0.00551)
-  expect motion_of(twice) == motion_of(once)
+  expect run(twice).fingerprint() == run(once).fingerprint()
   expect run(Job { ..twice, duration: 0.6 }).positions.size == 2 * 601
   expect run(twice).stretches.last()?.to_waypoint == 6
   expect seconds(with_repeat(once, 3, 5e-10)).is_near(seconds(once), once.period)
@@ -976,7 +764,8 @@ test "a waypoint that's given twice within a clearance doesn't slow the arm" {
 test "nor does it lower the fastest start" {
   once = Job { ..arm_job([0.0, 0.0, 0.01, 0.0, 0.11, -0.01, 1.11, -0.51]), clearance: 0.05 }
   twice = with_repeat(once, 1)
-  expect motion_of(Job { ..twice, start_speed: 1.5 }) == motion_of(Job { ..once, start_speed: 1.5 })
+  expect run(Job { ..twice, start_speed: 1.5 }).fingerprint()
+    == run(Job { ..once, start_speed: 1.5 }).fingerprint()
   expect run(Job { ..twice, start_speed: 3.0 }) fails :start_too_fast(fastest_start(once))
   expect fastest_start(twice).is_near(2.0, 0.02)
 }
@@ -984,7 +773,7 @@ test "nor does it lower the fastest start" {
 test "nor does a last waypoint that's given twice slow a moving start" {
   once = Job { ..arm_job([0.0, 0.0, 0.1, 0.01, 0.13, 0.04]), clearance: 0.05, start_speed: 0.5 }
   expect seconds(with_repeat(once, 2)).is_near(0.190, 0.002)
-  expect motion_of(with_repeat(once, 2)) == motion_of(once)
+  expect run(with_repeat(once, 2)).fingerprint() == run(once).fingerprint()
 }
 
 // A job of each kind, that starts at rest, at its fastest, or in between.
@@ -1009,7 +798,7 @@ test "a repeat changes nothing but waypoint numbers, wherever it is and whicheve
   }
 
   if once.stops.has(number) and rng.below(2) == 0 { twice.stops.extend([number, number + 1]) }
-  expect motion_of(twice) == motion_of(once)
+  expect run(twice).fingerprint() == run(once).fingerprint()
   expect fastest_start(twice) == fastest_start(once)
   expect stretches_without(run(twice).stretches, number) == run(once).stretches
 }
@@ -1028,13 +817,13 @@ test "a near repeat counts as one too, and the reported deviation still covers i
   number = Size(seed / 3) % (once.waypoint_count() - 1)
   twice = with_repeat(once, number, each(-9.9e-10, 1e-16))
   expect run(twice).positions == run(once).positions
-  expect reported_deviation(twice).is_near(reported_deviation(once), 1e-9)
-  expect_legs_followed(twice, run(twice), reported_deviation(twice))
+  expect run(twice).max_deviation.is_near(run(once).max_deviation, 1e-9)
+  expect_legs_followed(twice, run(twice))
 }
 
 test "it does on a straight move, which has no other deviation" {
   job = with_repeat(Job { ..arm_job([0.0, 0.0, 1.0, 0.0]), clearance: 1e-6 }, each(0, 1), 9.9e-10)
-  expect_legs_followed(job, run(job), reported_deviation(job))
+  expect_legs_followed(job, run(job))
 }
 
 test "a start isn't refused where a weak joint that's nearly still has to get going" {
