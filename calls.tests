@@ -59,9 +59,33 @@ pub fn run(job: Job) -> Outputs fails Refusal {
   outputs
 }
 
+// Times a job at a period that gives it a few hundred samples, however long it takes.
+pub fn run_at_any_scale(job: Job) -> Outputs fails Refusal {
+  run(Job { ..job, period: max(job.moving_seconds() / 300.0, 1e-300) })
+}
+
+// Returns the time of the last sample.
+pub fn seconds(job: Job) -> F64 fails Refusal { F64(room_for(job).samples - 1) * job.period }
+
 pub fn fastest_start(job: Job) -> F64 fails Refusal {
   _ = room_for(Job { ..job, start_speed: 1e100 }) catch :start_too_fast(fastest) { return fastest }
   panic("that start is too fast for any job")
+}
+
+// Starts a job at a share of its fastest start, which may be zero.
+pub fn with_start(job: Job, share: F64) -> Job fails Refusal {
+  Job { ..job, start_speed: fastest_start(job) * share }
+}
+
+// Starts a job at rest, at `most` of its fastest start, or halfway between.
+pub fn with_any_start(job: Job, seed: u32, most: F64 = 1.0) -> Job fails Refusal {
+  with_start(job, most * F64(seed % 3) / 2.0)
+}
+
+// Returns the job's duration, or the longest that's accepted if it's too long.
+pub fn longest_duration(job: Job) -> F64? fails Refusal {
+  _ = room_for(job) catch :duration_too_long(most) { return most }
+  job.duration
 }
 
 // Boils down every bit of the samples and the reported deviation, and leaves out the stretches.

@@ -1,25 +1,20 @@
 import ./helpers { Job, planner_job, random_job, uneven_job, unit_job }
-import ./schedule { leg_curve }
-
-fn curve_of(job: Job, is_moving: Bool) -> List<Span> {
-  leg_curve(job.route(), 0, job.waypoint_count() - 1, is_moving)
-}
 
 // A job of each kind, with a clearance and no stops.
-fn any_leg(seed: u32) -> Job {
+fn job_with_clearance(seed: u32) -> Job {
   job = each(random_job(seed), uneven_job(seed), planner_job(seed, 30))
   Job { ..job.with_clearance(seed), stops: [] }
 }
 
 test "a corner is cut by nearly all of the clearance, in both joints" {
   job = Job { ..unit_job(2, [0.0, 0.0, 1.0, 0.0, 1.0, 1.0]), clearance: 0.1 }
-  [_, _, second, _] = curve_of(job, each(false, true)) else panic("two lines and two halves")
+  [_, _, second, _] = job.curve(is_moving: each(false, true)) else panic("two lines and two halves")
   expect second.cubics[0].angle.is_near(0.901, 1e-12)
   expect second.cubics[1].angle.is_near(0.099, 1e-12)
 }
 
 test "the curve has no jump in its angles or its slopes" (seed: u32) {
-  spans = curve_of(any_leg(seed), each(false, true))
+  spans = job_with_clearance(seed).curve(is_moving: each(false, true))
   for i in 1..spans.size {
     for joint, cubic in spans[i - 1].cubics {
       expect cubic.angle_at(spans[i - 1].length).is_near(spans[i].cubics[joint].angle, 1e-14)
@@ -31,9 +26,9 @@ test "the curve has no jump in its angles or its slopes" (seed: u32) {
 // Unlike the samples, these places close in on a corner however tightly it's cut. The curve is
 // within 1/256 of its deviation from the straight lines between them.
 test "all of the curve follows the path in order, within its deviation" (seed: u32) {
-  job = any_leg(seed)
+  job = job_with_clearance(seed)
   leg = job.legs().first() else return
-  spans = curve_of(job, each(false, true))
+  spans = job.curve(is_moving: each(false, true))
   places = spans.flat_map(span => {
     List.filled_by(9, i => span.cubics.map(cubic => cubic.angle_at(span.length * F64(i) / 8.0)))
   })

@@ -1,8 +1,6 @@
-import ./helpers { Job, blend, random_job, uneven_job, unit_job }
+import ./helpers { Job, blend, random_job, small_job, unit_job }
 
-fn fit_whole(job: Job) -> List<Span> {
-  fit(Route.of_request(job.request()), 0, job.waypoint_count() - 1)
-}
+fn fit_whole(job: Job) -> List<Span> { fit(job.route(), 0, job.waypoint_count() - 1) }
 
 fn joined_waypoints(job: Job) -> List<(Size, Size)> {
   fit_whole(job).map(span => (span.from_waypoint, span.to_waypoint))
@@ -29,18 +27,18 @@ fn ends_on_lines(job: Job, spans: [Span]) -> List<(List<F64>, List<F64>)> {
 
 test "stops divide the path into legs, whatever their order" {
   job = Job { ..unit_job(1, [0.0, 1.0, 2.0, 3.0, 4.0]), stops: [3, 1, 3, 4] }
-  expect leg_ends(Route.of_request(job.request())) == [(0, 1), (1, 3), (3, 4)]
+  expect leg_ends(job.route()) == [(0, 1), (1, 3), (3, 4)]
 }
 
 test "a stop at a repeat gets no leg, until near repeats have added up to a move" {
   job = Job { ..unit_job(1, [0.0, 0.0, 1.0, 1.0, 2.0, 2.0]), stops: [0, 1, 2, 3, 4] }
-  expect leg_ends(Route.of_request(job.request())) == [(0, 2), (2, 4)]
+  expect leg_ends(job.route()) == [(0, 2), (2, 4)]
   creep = Job { ..job, waypoints: [0.0, 6e-10, 12e-10, 18e-10, 24e-10, 30e-10] }
-  expect leg_ends(Route.of_request(creep.request())) == [(0, 2), (2, 4)]
+  expect leg_ends(creep.route()) == [(0, 2), (2, 4)]
 }
 
 test "a move that comes back to the same stop is a leg" {
-  expect leg_ends(Route.of_request(unit_job(1, [0.0, 1.0, 0.0]).request())) == [(0, 2)]
+  expect leg_ends(unit_job(1, [0.0, 1.0, 0.0]).route()) == [(0, 2)]
 }
 
 test "two waypoints are joined by a straight line" {
@@ -85,7 +83,7 @@ test "a repeated waypoint is passed once, even if rounding has moved it" {
 }
 
 test "the deviation is never understated, and is at most 2.6 times the real one" (seed: u32) {
-  job = each(random_job(seed), uneven_job(seed))
+  job = small_job(seed)
   spans = fit_whole(job)
   for i, (start, end) in ends_on_lines(job, spans) {
     span = spans[i]
@@ -104,14 +102,14 @@ test "the deviation is never understated, and is at most 2.6 times the real one"
 }
 
 test "the allowance is the plain version's" (seed: u32) {
-  job = Job { ..each(random_job(seed), uneven_job(seed)), stops: [] }
-  lines = straight_spans(Route.of_request(job.request()), 0, job.waypoint_count() - 1)
+  job = Job { ..small_job(seed), stops: [] }
+  lines = straight_spans(job.route(), 0, job.waypoint_count() - 1)
   for leg in job.legs() { expect allowance(lines).is_near(leg.allowance(), 1e-13) }
 }
 
 test "a spline through the waypoints alone is kept, if it's within the allowance" (seed: u32) {
-  job = Job { ..each(random_job(seed), uneven_job(seed)), stops: [] }
-  var spans = straight_spans(Route.of_request(job.request()), 0, job.waypoint_count() - 1)
+  job = Job { ..small_job(seed), stops: [] }
+  var spans = straight_spans(job.route(), 0, job.waypoint_count() - 1)
   for joint in 0..job.limits.size { smooth(edit spans, joint) }
   for leg in job.legs() {
     expect (fit_whole(job) == spans) == spans.all(span => span.max_deviation() <= leg.allowance())
@@ -124,7 +122,7 @@ test "a near repeat of a corner doesn't hide its offset" {
 }
 
 test "an offset is found even if the square of its segment's length would overflow" {
-  route = Route.of_request(unit_job(2, [0.0, 0.0, 1.2e154, 0.0, 1.2e154, 1.2e154]).request())
+  route = unit_job(2, [0.0, 0.0, 1.2e154, 0.0, 1.2e154, 1.2e154]).route()
   expect allowance(straight_spans(route, 0, 2)).is_near(1.2e154 * F64(0.5).sqrt(), 1e140)
 }
 

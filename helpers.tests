@@ -1,7 +1,10 @@
 // Requests for the tests to share.
 
 import random
+import ./curve { Span }
+import ./passes
 import ./request { JointLimits, Refusal, Request, Route }
+import ./schedule { Schedule, leg_curve }
 
 // A request that owns its arrays.
 pub data Job {
@@ -26,6 +29,21 @@ pub fn Job.request(self) -> Request {
 
 pub fn Job.route(self) -> Route fails Refusal { Route.of_request(@request(), @clearance) }
 
+// Returns the curve that the whole path would have if it were one leg.
+pub fn Job.curve(self, is_moving: Bool = false) -> List<Span> {
+  leg_curve(@route(), 0, @waypoint_count() - 1, is_moving)
+}
+
+pub fn Job.schedule(self) -> Schedule fails Refusal {
+  fastest = Schedule.of_route(@route(), @request())
+  if @duration is some(duration) { fastest.slowed_to(duration, @request()) } else { fastest }
+}
+
+// Returns the time that the legs take at full speed, without their waits.
+pub fn Job.moving_seconds(self) -> F64 fails Refusal {
+  Job { ..self, period: 1e300 }.schedule().legs.sum(leg => passes.duration(leg.spans))
+}
+
 pub fn Job.waypoint_count(self) -> Int { @waypoints.size / @limits.size }
 
 pub fn Job.waypoint(self, number: Int) -> [F64] { @waypoints.chunk(number, @limits.size) }
@@ -37,6 +55,20 @@ pub fn joint(max_speed: F64, max_acceleration: F64) -> JointLimits {
 // A job whose joints all have limits of 1.
 pub fn unit_job(joint_count: Size, waypoints: [F64]) -> Job {
   Job { waypoints, limits: List.filled(joint_count, joint(1.0, 1.0)) }
+}
+
+// Two joints, with limits of 2 rad/s and 10 rad/s^2, and a sample every millisecond.
+pub fn arm_job(waypoints: [F64]) -> Job {
+  Job { waypoints, limits: [joint(2.0, 10.0), joint(2.0, 10.0)], period: 0.001 }
+}
+
+pub fn corner_job(clearance: F64) -> Job {
+  Job { ..arm_job([0.0, 0.0, 1.0, 0.0, 1.0, 1.0]), clearance }
+}
+
+// One joint goes from 0 to 2, which takes 1.201 s at its fastest.
+pub fn line_job(duration: F64?) -> Job {
+  Job { ..arm_job([0.0, 2.0]), limits: [joint(2.0, 10.0)], duration }
 }
 
 // A few unevenly spaced waypoints, with repeats, stops and joints that stand still.
@@ -81,6 +113,26 @@ pub fn uneven_job(seed: u32) -> Job {
     if rng.below(6) == 0 { job.stops.push(number) }
   }
 
+  job
+}
+
+// A job of each of those two kinds.
+pub fn small_job(seed: u32) -> Job { each(random_job(seed), uneven_job(seed)) }
+
+// A small job, with or without a clearance.
+pub fn any_job(seed: u32) -> Job {
+  if seed / 3 % 2 == 0 { small_job(seed) } else { small_job(seed).with_clearance(seed) }
+}
+
+// A small job whose limits and angles are of any size.
+pub fn wild_job(seed: u32) -> Job {
+  var rng = random.new(seed), job = small_job(seed)
+  for edit limits in job.limits {
+    limits = joint(F64(10).powi(rng.below(25) - 12), F64(10).powi(rng.below(25) - 12))
+  }
+
+  scale = F64(10).powi(rng.below(17) - 8)
+  job.waypoints = job.waypoints.map(angle => angle * scale)
   job
 }
 

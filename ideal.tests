@@ -5,10 +5,9 @@
 // of every motion: no joint is over a limit at any point, and the square of a joint's speed changes
 // by at most twice its acceleration limit times the angle that it turns through.
 
+import ./calls { fastest_start, with_any_start, with_start }
 import ./curve
 import ./helpers { Job, grazing_job, lopsided_job, random_job, weak_job }
-import ./passes
-import ./schedule { Schedule, leg_curve, max_start_speed }
 
 // One joint over one cell of an even grid. At each end, the square of its speed is the pace times
 // `start` or `end`, and the two can differ by `change`.
@@ -20,7 +19,7 @@ const cells_per_span = 1000
 
 fn cells_of(job: Job) -> List<Cell> {
   var cells = List<Cell>()
-  for span in leg_curve(job.route(), 0, job.waypoint_count() - 1, job.start_speed > 0.0) {
+  for span in job.curve(is_moving: job.start_speed > 0.0) {
     width = span.length / F64(cells_per_span)
     for i in 0..cells_per_span { cells.push(cell_at(job, span, F64(i) * width, width)) }
   }
@@ -98,38 +97,31 @@ fn ideal_seconds(job: Job) -> F64 {
   total
 }
 
-fn seconds(take job: Job) -> F64 {
-  job.period = 1.0
-  Schedule.of_route(job.route(), job.request()).legs.sum(leg => passes.duration(leg.spans))
-}
-
-// A job of each kind, with no stops.
-fn any_leg(seed: u32) -> Job {
+// A job with no stops, whose limits may be alike or far apart.
+fn job_with_any_limits(seed: u32) -> Job {
   each(lopsided_job(seed), weak_job(seed), Job { ..random_job(seed), stops: [] })
 }
 
 fn expect_ideal_time(job: Job) {
   ideal = ideal_seconds(job)
-  expect seconds(job).is_near(ideal, 0.01 * ideal)
+  expect job.moving_seconds().is_near(ideal, 0.01 * ideal)
 }
 
 test "the motion takes the ideal time, within 1%, however far apart the limits are" (seed: u32) {
   set_time_limit(120s)
-  expect_ideal_time(any_leg(seed))
+  expect_ideal_time(job_with_any_limits(seed))
 }
-
-fn fastest_start(job: Job) -> F64 { max_start_speed(job.route(), job.limits) }
 
 fn expect_ideal_start(job: Job) {
   fastest = fastest_start(job)
   ideal = ceilings_of(cells_of(Job { ..job, start_speed: fastest }))[0].sqrt()
   expect fastest.is_near(ideal, 0.01 * ideal)
-  expect_ideal_time(Job { ..job, start_speed: fastest * each(0.01, 0.5, 1.0) })
+  expect_ideal_time(with_start(job, each(0.01, 0.5, 1.0)))
 }
 
 test "so does one from a moving start, and the fastest start is the ideal one" (seed: u32) {
   set_time_limit(120s)
-  expect_ideal_start(any_leg(seed))
+  expect_ideal_start(job_with_any_limits(seed))
 }
 
 test "it is where two joints conflict at the very first point, too" {
@@ -138,7 +130,7 @@ test "it is where two joints conflict at the very first point, too" {
 
 test "the time and the fastest start are the ideal ones within a clearance, too" (seed: u32) {
   set_time_limit(120s)
-  job = any_leg(seed).with_clearance(seed)
+  job = job_with_any_limits(seed).with_clearance(seed)
   if job.legs().is_empty() { return }
   if seed % 2 == 0 { expect_ideal_time(job) } else { expect_ideal_start(job) }
 }
@@ -157,12 +149,12 @@ test "they are where a weak joint barely moves on one side of a corner" (seed: u
 // This needs no solver. The curve doesn't depend on the limits, so a higher one can only help.
 test "raising a limit never costs more than 1% of the time, or of the fastest start" (seed: u32) {
   set_time_limit(120s)
-  var job = each(grazing_job(seed), weak_job(seed), lopsided_job(seed).with_clearance(seed))
-  job.start_speed = fastest_start(job) * F64(seed % 3) * 0.49
+  drawn = each(grazing_job(seed), weak_job(seed), lopsided_job(seed).with_clearance(seed))
+  job = with_any_start(drawn, seed, most: 0.98)
 
   var raised = copy job
   edit limits = raised.limits[Int(seed / 3) % job.limits.size]
   if each(false, true) { limits.max_speed *= 2.0 } else { limits.max_acceleration *= 10.0 }
   expect fastest_start(raised) >= 0.99 * fastest_start(job)
-  expect seconds(raised) <= 1.01 * seconds(job)
+  expect raised.moving_seconds() <= 1.01 * job.moving_seconds()
 }

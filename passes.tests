@@ -1,18 +1,10 @@
 import random
 import ./curve
-import ./helpers { Job, joint, planner_job, random_job, uneven_job, unit_job }
-import ./request { Route }
-import ./schedule
+import ./helpers { Job, joint, planner_job, random_job, small_job, uneven_job, unit_job }
 
-fn spans_of(job: Job) -> List<Span> {
-  curve.fit(Route.of_request(job.request()), 0, job.waypoint_count() - 1)
-}
+fn spans_of(job: Job) -> List<Span> { curve.fit(job.route(), 0, job.waypoint_count() - 1) }
 
 fn timed(job: Job) -> List<TimedSpan> { time_leg(spans_of(job), job.limits, job.start_speed) }
-
-fn seconds(job: Job) -> F64 {
-  timed(job).sum(each => each.steps.sum(step => step.duration()))
-}
 
 // The plain version, which shares only the curve. It tests the limits at single points of an even
 // grid, in terms of the acceleration along the curve, and finds each greatest pace by bisection.
@@ -70,24 +62,29 @@ fn plain_seconds(job: Job, points_per_span: Size) -> F64 {
   total
 }
 
+fn expect_plain_time(job: Job, points_per_span: Size) {
+  plain = plain_seconds(job, points_per_span)
+  expect Job { ..job, stops: [] }.moving_seconds().is_near(plain, 0.01 * plain)
+}
+
 test "a short straight move speeds up for half its length, and then brakes" {
-  expect seconds(unit_job(1, [0.0, 0.25])).is_near(1.0, 1e-6)
+  expect unit_job(1, [0.0, 0.25]).moving_seconds().is_near(1.0, 1e-6)
 }
 
 test "a long straight move cruises, at the limits of two different joints" {
   job = Job { waypoints: [0.0, 0.0, 4.0, -2.0], limits: [joint(1.0, 100.0), joint(100.0, 0.5)] }
-  expect seconds(job).is_near(5.0, 1e-4)
+  expect job.moving_seconds().is_near(5.0, 1e-4)
 }
 
 test "one joint takes as long as the textbook says, wherever its waypoints are" {
-  expect seconds(unit_job(1, [0.0, 0.1, 0.2, 2.5, 3.0])).is_near(4.0, 1e-4)
+  expect unit_job(1, [0.0, 0.1, 0.2, 2.5, 3.0]).moving_seconds().is_near(4.0, 1e-4)
 
   // It's at rest where it turns around, so this is two moves of 4 seconds.
-  expect 8.0 <= seconds(unit_job(1, [0.0, 3.0, 0.0])) <= 8.08
+  expect 8.0 <= unit_job(1, [0.0, 3.0, 0.0]).moving_seconds() <= 8.08
 }
 
 test "a moving start saves the time to get up to speed" {
-  expect seconds(Job { ..unit_job(1, [0.0, 3.0]), start_speed: 1.0 }).is_near(3.5, 1e-4)
+  expect Job { ..unit_job(1, [0.0, 3.0]), start_speed: 1.0 }.moving_seconds().is_near(3.5, 1e-4)
 }
 
 test "a start is refused if it's over a speed limit, or too fast to brake from" {
@@ -98,7 +95,7 @@ test "a start is refused if it's over a speed limit, or too fast to brake from" 
 }
 
 test "the limits hold over every step, and the pace never jumps" (seed: u32) {
-  job = each(random_job(seed), uneven_job(seed))
+  job = small_job(seed)
   var pace = 0.0
   for each in timed(job) {
     for step in each.steps {
@@ -116,16 +113,10 @@ test "the limits hold over every step, and the pace never jumps" (seed: u32) {
 }
 
 test "a leg takes as long as in the plain version, within 1%" {
-  job = random_job(u32(each(0..20)))
-  plain = plain_seconds(job, 1000)
-  expect seconds(job).is_near(plain, 0.01 * plain)
+  expect_plain_time(random_job(u32(each(0..20))), 1000)
 }
 
-test "so does a leg with tiny steps in it" {
-  job = uneven_job(u32(each(0..20)))
-  plain = plain_seconds(job, 1000)
-  expect seconds(job).is_near(plain, 0.01 * plain)
-}
+test "so does a leg with tiny steps in it" { expect_plain_time(uneven_job(u32(each(0..20))), 1000) }
 
 test "so does a dense path with noise on it" {
   var rng = random.new(1), job = unit_job(2, [])
@@ -136,15 +127,12 @@ test "so does a dense path with noise on it" {
     ])
   }
 
-  plain = plain_seconds(job, 200)
-  expect seconds(job).is_near(plain, 0.01 * plain)
+  expect_plain_time(job, 200)
 }
 
 test "so does a real arm on a planner's path" {
   set_time_limit(120s)
-  job = each(planner_job(u32(each(0..12)), 15), planner_job(12, 200))
-  plain = plain_seconds(job, 400)
-  expect seconds(job).is_near(plain, 0.01 * plain)
+  expect_plain_time(each(planner_job(u32(each(0..12)), 15), planner_job(12, 200)), 400)
 }
 
 test "the fastest start on a curve is the plain version's, within 1%" {
@@ -160,7 +148,7 @@ test "the lines between hundreds of tight corners are well timed by their first 
   var job = Job { ..unit_job(2, []), limits: List.filled(2, joint(1.0, 100.0)), clearance: 1e-6 }
   for i in 0..=300 { job.waypoints.extend([F64((i + 1) / 2), F64(i / 2)]) }
 
-  var leg = divide(schedule.leg_curve(job.route(), 0, 300, is_moving: false), job.limits)
+  var leg = divide(job.curve(), job.limits)
   time_steps(edit leg, job.limits, 0.0, :safe)
   expect duration(leg) <= 1.01 * 300.0 * 1.01
 }

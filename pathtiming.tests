@@ -1,25 +1,20 @@
 import random
 import ./calls {
-  Outputs, fastest_start, hash_of, outputs_for, room_for, run, untouched, untouched_stretch,
+  Outputs, fastest_start, hash_of, longest_duration, outputs_for, room_for, run, run_at_any_scale,
+  seconds, untouched, untouched_stretch, with_any_start, with_start,
 }
 import ./expectations {
   expect_heading, expect_legs_followed, expect_limits_between_samples, expect_near_lines,
   expect_rules, expect_start_and_end, expect_waypoints_and_stops,
 }
 import ./helpers {
-  Job, blend, distance, joint, planner_job, random_job, uneven_job, unit_job, wavy_job,
+  Job, any_job, arm_job, blend, corner_job, distance, joint, line_job, planner_job, random_job,
+  small_job, uneven_job, unit_job, wavy_job, wild_job,
 }
-import ./passes
 import ./request { JointLimits }
 
-// A random job of each kind, that starts at rest, at its fastest, or in between.
-fn moving_job(seed: u32) -> Job fails Refusal {
-  job = each(random_job(seed), uneven_job(seed))
-  Job { ..job, start_speed: fastest_start(job) * F64(seed % 3) / 2.0 }
-}
-
 test "the positions alone show that the limits hold, between the samples too" (seed: u32) {
-  job = moving_job(seed)
+  job = with_any_start(small_job(seed), seed)
   expect_limits_between_samples(job, run(job))
 }
 
@@ -47,19 +42,19 @@ test "the accelerations add up to the velocities" {
 test "the motion goes from the first waypoint at the starting speed to rest at the last" (
   seed: u32,
 ) {
-  job = moving_job(seed)
+  job = with_any_start(small_job(seed), seed)
   expect_start_and_end(job, run(job))
 }
 
 test "the arm passes each waypoint in order, and rests at each stop" (seed: u32) {
-  job = moving_job(seed)
+  job = with_any_start(small_job(seed), seed)
   expect_waypoints_and_stops(job, run(job))
 }
 
 test "the fastest start that a refusal names is accepted, and anything more changes nothing" (
   seed: u32,
 ) {
-  job = each(random_job(seed), uneven_job(seed))
+  job = small_job(seed)
   fastest = fastest_start(job)
   var outputs = run(Job { ..job, start_speed: fastest })
   before = copy outputs
@@ -76,7 +71,7 @@ test "a start that's barely over the fastest, or too slow to square, is accepted
 }
 
 test "a moving start is directed at the first waypoint that isn't a repeat" (seed: u32) {
-  job = moving_job(seed)
+  job = with_any_start(small_job(seed), seed)
   expect_heading(job, run(job))
 }
 
@@ -144,25 +139,6 @@ test "a corner is rounded by the deviation that's reported, unless there's a sto
   expect outputs.fill(Job { ..job, stops: [1] }).max_deviation == 0.0
 }
 
-// Times a job at a period that gives it a few hundred samples, however long it takes.
-fn run_at_any_scale(take job: Job) -> Outputs fails Refusal {
-  job.period = 1e300
-  legs = Schedule.of_route(job.route(), job.request()).legs
-  job.period = max(legs.sum(leg => passes.duration(leg.spans)) / 300.0, 1e-300)
-  run(job)
-}
-
-fn wild_job(seed: u32) -> Job {
-  var rng = random.new(seed), job = each(random_job(seed), uneven_job(seed))
-  for edit limits in job.limits {
-    limits = joint(F64(10).powi(rng.below(25) - 12), F64(10).powi(rng.below(25) - 12))
-  }
-
-  scale = F64(10).powi(rng.below(17) - 8)
-  job.waypoints = job.waypoints.map(angle => angle * scale)
-  job
-}
-
 test "limits of wildly different sizes are kept, on paths of any size" (seed: u32) {
   set_time_limit(120s)
   expect run_at_any_scale(wild_job(seed)) succeeds
@@ -197,27 +173,20 @@ test "an acceleration that overflows is out of range, and not a bug in the libra
 test "no joint strays beyond its leg's allowance, or beyond the deviation that's reported" (
   seed: u32,
 ) {
-  job = Job { ..moving_job(seed), period: 0.005 }
+  job = Job { ..with_any_start(small_job(seed), seed), period: 0.005 }
   expect_near_lines(job, run(job))
 }
 
 test "a real arm keeps those rules on a planner's path" (seed: u32) {
   set_time_limit(120s)
-  expect_rules(with_start(planner_job(seed, 15), F64(seed % 3) / 2.0))
+  expect_rules(with_any_start(planner_job(seed, 15), seed))
 }
 
 test "it does on a path of hundreds of waypoints, too" {
   set_time_limit(120s)
   seed = u32(each(0..6))
-  expect_rules(with_start(planner_job(seed, 300), F64(seed % 3) / 2.0))
+  expect_rules(with_any_start(planner_job(seed, 300), seed))
 }
-
-// Two joints, with limits of 2 rad/s and 10 rad/s^2, and a sample every millisecond.
-fn arm_job(waypoints: [F64]) -> Job {
-  Job { waypoints, limits: [joint(2.0, 10.0), joint(2.0, 10.0)], period: 0.001 }
-}
-
-fn seconds(job: Job) -> F64 fails Refusal { F64(room_for(job).samples - 1) * job.period }
 
 // Expects one of two joints to stay between two angles, with 1e-9 rad to spare.
 fn expect_between(positions: [F64], joint_number: Int, low: F64, high: F64) {
@@ -318,10 +287,6 @@ test "a start that a joint with little acceleration can brake from isn't refused
   var job = arm_job([0.0, 0.0, 1.2, 0.3, 1.8, 0.7, 0.3, -1.7])
   job.limits = [joint(3.0, 30.0), joint(3.0, 0.1)]
   expect run(Job { ..job, start_speed: 1.52 }) succeeds
-}
-
-fn corner_job(clearance: F64) -> Job {
-  Job { ..arm_job([0.0, 0.0, 1.0, 0.0, 1.0, 1.0]), clearance }
 }
 
 test "a clearance keeps the arm from swinging wide before a corner" {
@@ -463,13 +428,13 @@ test "the arm follows the path within a clearance, and keeps its limits, ends an
 ) {
   set_time_limit(120s)
   job = each(random_job(seed), uneven_job(seed), planner_job(seed, 15))
-  expect_rules(with_start(job.with_clearance(seed), F64(seed % 3) / 2.0))
+  expect_rules(with_any_start(job.with_clearance(seed), seed))
 }
 
 test "it does on hundreds of a planner's waypoints, too" {
   set_time_limit(120s)
   seed = u32(each(0..12))
-  expect_rules(with_start(planner_job(seed, 300).with_clearance(seed), F64(seed % 3) / 2.0))
+  expect_rules(with_any_start(planner_job(seed, 300).with_clearance(seed), seed))
 }
 
 test "no clearance is too tight for a path from rest, whatever its size and its limits" (
@@ -495,7 +460,7 @@ test "a path with no repeats keeps its curve and its reported deviation, bit for
       if job.waypoint_count() == 1 { continue }
 
       numbers.push(run(job).max_deviation)
-      for span in leg_curve(job.route(), 0, job.waypoint_count() - 1, is_moving: seed % 2 == 0) {
+      for span in job.curve(is_moving: seed % 2 == 0) {
         numbers.extend([span.length, span.max_deviation()])
         for each in span.cubics {
           numbers.extend([each.angle, each.slope, each.bend, each.twist])
@@ -530,11 +495,6 @@ test "the older calls give the same answers" (seed: u32) {
   expect older == outputs
 }
 
-// One joint goes from 0 to 2, which takes 1.201 s at its fastest.
-fn line_job(duration: F64?) -> Job {
-  Job { ..arm_job([0.0, 2.0]), limits: [joint(2.0, 10.0)], duration }
-}
-
 fn peak(numbers: [F64]) -> F64 { numbers.map(number => number.abs()).max() else 0.0 }
 
 test "twice the time takes half the speed and a quarter of the acceleration" {
@@ -562,7 +522,7 @@ test "a duration that's too short is refused with the fastest time, and changes 
 }
 
 test "the time that such a refusal names gives the same answer as no duration" (seed: u32) {
-  job = moving_job(seed)
+  job = with_any_start(small_job(seed), seed)
   too_short = Job { ..job, duration: seconds(job) - 0.6 * job.period }
   expect run(too_short) fails :duration_too_short(seconds(job))
 
@@ -622,12 +582,6 @@ test "a duration that's too long to count, or too slow to square, is out of rang
   expect run(Job { ..line_job(1e200), period: 1e198 }) fails :out_of_range
 }
 
-// A small job of each kind, with or without a clearance.
-fn any_job(seed: u32) -> Job {
-  job = each(random_job(seed), uneven_job(seed))
-  if seed / 3 % 2 == 0 { job } else { job.with_clearance(seed) }
-}
-
 // Gives a job a duration, from its fastest time to ten times that. Many are only a little longer.
 fn with_duration(job: Job, seed: u32) -> Job fails Refusal {
   var rng = random.new(seed ^ 0x3333)
@@ -641,23 +595,12 @@ test "a slowed arm arrives on time, and keeps its limits, its path, its ends and
   expect_rules(with_duration(any_job(seed), seed))
 }
 
-// Gives a job a moving start, if it allows one.
-fn with_start(job: Job, share: F64) -> Job fails Refusal {
-  Job { ..job, start_speed: fastest_start(job) * share }
-}
-
 test "so does one that's moving, for any duration unless it starts within 1% of the fastest" (
   seed: u32,
 ) {
   set_time_limit(120s)
   job = with_start(any_job(seed), [1e-6, 0.1, 0.5, 0.9, 0.99][seed % 5])
   expect_rules(with_duration(job, seed))
-}
-
-// Returns the job's duration, or the longest that's accepted if it's too long.
-fn longest_duration(job: Job) -> F64? fails Refusal {
-  _ = room_for(job) catch :duration_too_long(most) { return most }
-  job.duration
 }
 
 test "from the fastest start, a duration is met, or else the longest that a refusal names is" (
@@ -672,13 +615,13 @@ test "a real arm keeps those rules with a duration, too" {
   set_time_limit(120s)
   seed = u32(each(0..12))
   drawn = planner_job(seed, 100)
-  job = with_start(if seed < 6 { drawn } else { drawn.with_clearance(seed) }, F64(seed % 3) * 0.49)
+  job = with_any_start(if seed < 6 { drawn } else { drawn.with_clearance(seed) }, seed, most: 0.98)
   expect_rules(with_duration(job, seed))
 }
 
 // A leg's wait is spread over it, so the film may be behind by that much of a fast period.
 test "from rest, three times the duration is the same film at a third of the speed" (seed: u32) {
-  job = Job { ..each(random_job(seed), uneven_job(seed)), period: 0.005 }
+  job = Job { ..small_job(seed), period: 0.005 }
   (fast, slow) = (run(job), run(Job { ..job, duration: 3.0 * seconds(job) }))
   joints = job.limits.size
   for at, position in fast.positions {
@@ -693,7 +636,7 @@ test "from rest, three times the duration is the same film at a third of the spe
 }
 
 test "a duration changes when the stretches are, and nothing else about them" (seed: u32) {
-  job = with_duration(with_start(any_job(seed), F64(seed % 3) * 0.49), seed)
+  job = with_duration(with_any_start(any_job(seed), seed, most: 0.98), seed)
   untimed = run(Job { ..job, duration: none }).stretches
     .map(each => Stretch { ..each, start_time: 0.0, end_time: 0.0 })
   expect run(job).stretches.map(each => Stretch { ..each, start_time: 0.0, end_time: 0.0 })
@@ -776,17 +719,12 @@ test "nor does a last waypoint that's given twice slow a moving start" {
   expect run(with_repeat(once, 2)).fingerprint() == run(once).fingerprint()
 }
 
-// A job of each kind, that starts at rest, at its fastest, or in between.
-fn repeatable_job(seed: u32) -> Job fails Refusal {
-  job = if each(false, true) { any_job(seed) } else { wavy_job(seed) }
-  with_start(job, F64(seed % 3) / 2.0)
-}
-
 test "a repeat changes nothing but waypoint numbers, wherever it is and whichever copy is a stop" (
   seed: u32,
 ) {
   set_time_limit(120s)
-  var rng = random.new(seed ^ 0x7777), once = repeatable_job(seed)
+  drawn = if each(false, true) { any_job(seed) } else { wavy_job(seed) }
+  var rng = random.new(seed ^ 0x7777), once = with_any_start(drawn, seed)
   number = rng.below(once.waypoint_count())
   if number > 0 and once.start_speed == 0.0 and rng.below(3) == 0 { once.stops.push(number) }
   if rng.below(3) == 0 { once.duration = seconds(once) + 0.1 }
@@ -813,7 +751,7 @@ fn stretches_without(stretches: [Stretch], number: Size) -> List<Stretch> {
 }
 
 test "a near repeat counts as one too, and the reported deviation still covers it" (seed: u32) {
-  once = with_start(wavy_job(seed), F64(seed % 3) / 2.0)
+  once = with_any_start(wavy_job(seed), seed)
   number = Size(seed / 3) % (once.waypoint_count() - 1)
   twice = with_repeat(once, number, each(-9.9e-10, 1e-16))
   expect run(twice).positions == run(once).positions

@@ -1,9 +1,8 @@
-import ./helpers { Job, random_job, uneven_job, unit_job }
+import ./helpers { Job, small_job, unit_job }
 
 fn states_of(job: Job) -> List<State> {
-  route = Route.of_request(job.request())
-  schedule = Schedule.of_route(route, job.request())
-  states = sample(schedule, route, job.period)
+  schedule = job.schedule()
+  states = sample(schedule, job.route(), job.period)
   expect states.size == schedule.sample_count() * job.limits.size
   states
 }
@@ -36,8 +35,8 @@ test "the arm waits at a stop for the next tick" {
 }
 
 test "it never waits for as long as a period, or leaves before it has arrived" (seed: u32) {
-  job = each(random_job(seed), uneven_job(seed))
-  for leg in Schedule.of_route(Route.of_request(job.request()), job.request()).legs {
+  job = small_job(seed)
+  for leg in job.schedule().legs {
     seconds = leg.spans.sum(timed => timed.steps.sum(step => step.duration()))
     expect -1e-12 < F64(leg.periods) * job.period - seconds < job.period + 1e-12
   }
@@ -76,8 +75,7 @@ test "stops at near repeats are made at the first of them, bit for bit" {
 
 test "a period that divides the duration, to within rounding, loses no sample" {
   job = unit_job(1, [0.0, 1.0])
-  [leg] =
-    Schedule.of_route(Route.of_request(job.request()), job.request()).legs else panic("one leg")
+  [leg] = job.schedule().legs else panic("one leg")
   seconds = leg.spans[0].steps.sum(step => step.duration())
   expect states_of(Job { ..job, period: seconds / F64(each(1..120)) }).last() == at_rest(1.0)
 }
@@ -87,5 +85,5 @@ test "too many samples are out of range" {
 
   // At the longer period, each of these legs would fit alone.
   job = Job { ..unit_job(1, [0.0, 1.0, 2.0]), stops: [1], period: each(2e-14, 3e-8) }
-  expect Schedule.of_route(Route.of_request(job.request()), job.request()) fails :out_of_range
+  expect job.schedule() fails :out_of_range
 }

@@ -1,14 +1,9 @@
-import ./helpers { Job, PlainLeg, joint, planner_job, random_job, uneven_job, unit_job }
+import ./calls { with_any_start }
+import ./helpers { Job, PlainLeg, joint, planner_job, random_job, small_job, uneven_job, unit_job }
 import ./passes { Motion }
 import ./sampling
-import ./schedule { max_start_speed }
 
-fn schedule_of(job: Job) -> Schedule {
-  fastest = Schedule.of_route(job.route(), job.request())
-  if job.duration is some(duration) { fastest.slowed_to(duration, job.request()) } else { fastest }
-}
-
-fn stretches_of(job: Job) -> List<Stretch> { find(schedule_of(job), job.limits, job.period) }
+fn stretches_of(job: Job) -> List<Stretch> { find(job.schedule(), job.limits, job.period) }
 
 fn summary_of(job: Job) -> Text {
   stretches_of(job)
@@ -49,7 +44,7 @@ test "a path that goes nowhere has no stretches" {
 }
 
 test "the stretches cover the whole motion, in order" (seed: u32) {
-  expect_covered(each(random_job(seed), uneven_job(seed)))
+  expect_covered(small_job(seed))
 }
 
 fn expect_covered(job: Job) {
@@ -60,15 +55,15 @@ fn expect_covered(job: Job) {
     time = stretch.end_time
   }
 
-  expect time == F64(schedule_of(job).periods) * job.period
+  expect time == F64(job.schedule().periods) * job.period
 }
 
 test "all through a stretch, the arm is between the waypoints that it names" (seed: u32) {
-  expect_between_waypoints(each(random_job(seed), uneven_job(seed)))
+  expect_between_waypoints(small_job(seed))
 }
 
 fn expect_between_waypoints(job: Job) {
-  schedule = schedule_of(job)
+  schedule = job.schedule()
   states = sampling.sample(schedule, job.route(), job.period)
   deviation = schedule.max_deviation()
   var sample = 0
@@ -89,7 +84,7 @@ fn expect_between_waypoints(job: Job) {
 // Returns each sample's span, and the motions at the two ends of the step that it falls in.
 fn steps_of_samples(job: Job) -> List<(Span, [Motion; 2])> {
   var found = List<(Span, [Motion; 2])>()
-  for leg in schedule_of(job).legs {
+  for leg in job.schedule().legs {
     var time = 0.0, tick = 0
     for timed in leg.spans {
       for step in timed.steps {
@@ -109,7 +104,7 @@ fn steps_of_samples(job: Job) -> List<(Span, [Motion; 2])> {
 // steps at a change of limit are only partly at it, so a few samples fall short even so.
 fn expect_named_joint_at_limit(take job: Job) {
   job.period = 0.001
-  states = sampling.sample(schedule_of(job), job.route(), job.period)
+  states = sampling.sample(job.schedule(), job.route(), job.period)
   steps = steps_of_samples(job)
   var samples = 0, short = 0
   for stretch in stretches_of(job) {
@@ -143,7 +138,7 @@ fn expect_named_joint_at_limit(take job: Job) {
 test "at 97% of the samples, the named joint comes within 5% of its limit in that step" (
   seed: u32,
 ) {
-  expect_named_joint_at_limit(each(random_job(seed), uneven_job(seed)))
+  expect_named_joint_at_limit(small_job(seed))
 }
 
 test "it does where a joint's acceleration changes by a tenth of its limit in each step" {
@@ -158,7 +153,7 @@ test "it does where a long span ends in a hairpin, too" {
 // gets.
 fn usages_of(take job: Job) -> List<F64> {
   job.period = 0.001
-  schedule = schedule_of(job)
+  schedule = job.schedule()
   states = sampling.sample(schedule, job.route(), job.period)
   var usages = List<F64>()
   for stretch in find(schedule, job.limits, job.period) {
@@ -188,7 +183,7 @@ fn expect_samples_at_limit(job: Job) {
 test "the named joint is within 5% of its limit at 93% of the samples, and within 10% at 97%" (
   seed: u32,
 ) {
-  expect_samples_at_limit(each(random_job(seed), uneven_job(seed)))
+  expect_samples_at_limit(small_job(seed))
 }
 
 test "it is on the jobs that came nearest to those bounds" {
@@ -209,7 +204,7 @@ fn expect_stretch_rules(job: Job) {
 
 test "the stretches keep those rules within a clearance" (seed: u32) {
   set_time_limit(120s)
-  expect_stretch_rules(each(random_job(seed), uneven_job(seed)).with_clearance(seed))
+  expect_stretch_rules(small_job(seed).with_clearance(seed))
 }
 
 test "a real arm's do, too" {
@@ -219,9 +214,9 @@ test "a real arm's do, too" {
 }
 
 test "the stretches of a slowed motion cover it, and keep step with the arm" (seed: u32) {
-  var job = each(random_job(seed), uneven_job(seed), random_job(seed).with_clearance(seed))
-  job.start_speed = max_start_speed(job.route(), job.limits) * F64(seed % 3) * 0.49
-  job.duration = F64(schedule_of(job).sample_count()) * job.period * (1.0 + F64(seed % 7) / 3.0)
+  drawn = each(random_job(seed), uneven_job(seed), random_job(seed).with_clearance(seed))
+  var job = with_any_start(drawn, seed, most: 0.98)
+  job.duration = F64(job.schedule().sample_count()) * job.period * (1.0 + F64(seed % 7) / 3.0)
   if job.legs().is_empty() { return }
 
   expect_covered(job)
