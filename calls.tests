@@ -1,5 +1,6 @@
 // Calls the library as a planner would, for the tests to share.
 
+import random
 import ./helpers { Job }
 import ./pathtiming { Summary, time_path_with }
 import ./request { Counts, Refusal }
@@ -80,6 +81,12 @@ pub fn with_start(job: Job, share: F64) -> Job fails Refusal {
 // Starts a job at rest, at `most` of its fastest start, or halfway between.
 pub fn with_any_start(job: Job, seed: u32, most: F64 = 1.0) -> Job fails Refusal {
   with_start(job, most * F64(seed % 3) / 2.0)
+}
+
+// Gives a job a duration, from its fastest time to ten times that. Many are only a little longer.
+pub fn with_duration(job: Job, seed: u32) -> Job fails Refusal {
+  var rng = random.new(seed ^ 0x3333)
+  Job { ..job, duration: seconds(job) * (1.0 + 9.0 * rng.float().powi(4)) }
 }
 
 // Returns the job's duration, or the longest that's accepted if it's too long.

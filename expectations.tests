@@ -4,7 +4,7 @@ import ./calls { Outputs, run }
 import ./helpers { Job, distance }
 import ./request { JointLimits }
 
-// Runs a job, and expects its answer to keep every rule below that applies to it.
+// Runs a job, and expects its answer to keep every rule that applies to it.
 pub fn expect_rules(job: Job) {
   outputs = run(job)
   expect_limits_between_samples(job, outputs)
@@ -116,4 +116,9 @@ pub fn expect_legs_followed(job: Job, outputs: Outputs) {
   }
 
   expect legs.is_empty() or (sample + 1) * joints == outputs.positions.size
+}
+
+// Expects one of two joints to stay between two angles, with 1e-9 rad to spare.
+pub fn expect_between(positions: [F64], joint_number: Int, low: F64, high: F64) {
+  for arm in positions.chunks(2) { expect low - 1e-9 <= arm[joint_number] <= high + 1e-9 }
 }
