@@ -27,24 +27,24 @@ fn allows(from: F64, to: F64, moved: F64) -> Bool {
   is_safe([still, state(3.0, from), still, state(3.0 + moved, to)], job.request())
 }
 
-test "it finds a step that's too long for the speed limit, though both velocities are within it" {
+test "the last check finds a move that's over the speed limit, though neither velocity is" {
   way = each(1.0, -1.0)
   expect allows(way, way, way * 0.1)
   expect not allows(way, way, way * (0.1 + 2e-9))
 }
 
-test "it finds a step that the velocity at either end couldn't lead to" {
+test "the last check finds a move that the velocity at either end couldn't lead to" {
   way = each(1.0, -1.0)
   (from, to) = each((0.0, way * 0.2), (way * 0.2, 0.0))
   expect allows(from, to, way * 0.01)
   expect not allows(from, to, way * (0.01 + each(2e-9, -2e-9)))
 }
 
-test "it finds a jump in velocity, wherever the positions are" {
+test "the last check finds a jump in velocity, wherever the positions are" {
   expect not allows(0.0, 0.21, F64(each(0..=21)) / 1000.0)
 }
 
-test "it finds a jump between any two samples, even if the speed is unlimited" {
+test "the last check finds a jump between any two samples, even if the speed is unlimited" {
   job = Job { waypoints: [0.0], limits: [joint(F64.max_value(), 1.0)], period: 0.001 }
   jump_at = each(1..5)
   states = List.filled_by(5, at => state(if at < jump_at { 0.0 } else { 1e-6 }, 0.0))
@@ -56,7 +56,7 @@ fn allows_start(start_speed: F64, velocities: [F64]) -> Bool {
   is_safe(velocities.map(velocity => state(0.0, velocity)), job.request())
 }
 
-test "it finds a start that's faster or slower than the one asked for" {
+test "the last check finds a start that's faster or slower than the one asked for" {
   expect allows_start(0.5, [0.3, -0.4]) and allows_start(0.0, [0.0, 0.0])
   expect not allows_start(each(0.0, 0.3, 0.4, 0.4999999, 0.5000001), [0.3, -0.4])
   expect not allows_start(1e-100, [0.0, 0.0])

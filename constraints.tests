@@ -76,7 +76,9 @@ fn expect_plain_entry(seed: u32) {
 
 test "the fastest entry is the plain version's" (seed: u32) { expect_plain_entry(seed) }
 
-test "it is when a joint is about to turn around, too" { expect_plain_entry(3082124265) }
+test "the fastest entry is the plain version's when a joint is about to turn around" {
+  expect_plain_entry(3082124265)
+}
 
 test "from any allowed entry, the fastest exit is within the limits" (seed: u32) {
   var rng = random.new(seed)
@@ -91,7 +93,7 @@ test "from any allowed entry, the fastest exit is within the limits" (seed: u32)
   }
 }
 
-test "so is the slowest exit, and none that's any slower is" (seed: u32) {
+test "the slowest exit is within the limits, and none that's any slower is" (seed: u32) {
   var rng = random.new(seed)
   demands = random_demands(edit rng)
   constraints = constraints_of(demands)

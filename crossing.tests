@@ -16,7 +16,7 @@ test "on a straight line, the least time is the textbook's" {
   expect line(0.0, 1.0).least_seconds(0.0, 0.0, limits) == 0.0
 }
 
-test "the largest number can stand for no limit" {
+test "the least time doesn't overflow where the largest number stands for no limit" {
   expect line(1.0, 3.0).least_seconds(0.0, 0.0, joint(2.0, F64.max_value())) == 1.5
   expect line(1.0, 3.0).least_seconds(0.0, 0.0, joint(F64.max_value(), 3.0)) == 2.0
   expect line(1.0, 3.0).least_seconds(0.0, 0.0, joint(F64.max_value(), F64.max_value())) < 1e-150

@@ -119,28 +119,28 @@ fn expect_ideal_start(job: Job) {
   expect_ideal_time(with_start(job, each(0.01, 0.5, 1.0)))
 }
 
-test "so does one from a moving start, and the fastest start is the ideal one" (seed: u32) {
+test "the fastest start is the ideal one, and so is the time from a moving start" (seed: u32) {
   set_time_limit(120s)
   expect_ideal_start(job_with_any_limits(seed))
 }
 
-test "it is where two joints conflict at the very first point, too" {
+test "the fastest start is the ideal one where two joints conflict at the very first point" {
   expect_ideal_start(weak_job(9))
 }
 
-test "the time and the fastest start are the ideal ones within a clearance, too" (seed: u32) {
+test "the time and the fastest start are the ideal ones within a clearance" (seed: u32) {
   set_time_limit(120s)
   job = job_with_any_limits(seed).with_clearance(seed)
   if job.legs().is_empty() { return }
   if seed % 2 == 0 { expect_ideal_time(job) } else { expect_ideal_start(job) }
 }
 
-test "they are where the first halvings of a tight corner gain little" {
+test "the time is the ideal one where the first halvings of a tight corner gain little" {
   seed = u32(each(732, 1357, 2741))
   expect_ideal_time(weak_job(seed).with_clearance(seed))
 }
 
-test "they are where a weak joint barely moves on one side of a corner" (seed: u32) {
+test "the time and the fastest start are ideal where a weak joint grazes a corner" (seed: u32) {
   set_time_limit(120s)
   expect_ideal_time(grazing_job(seed))
   expect_ideal_start(grazing_job(seed))

@@ -16,7 +16,7 @@ test "a line doesn't follow a path that backs up along it by more than twice the
   expect ends_of(job, 0.249) == [(0, 1), (1, 2), (2, 3)]
 }
 
-test "nor one that goes past either of its ends" {
+test "a line doesn't follow a path that goes past either of its ends" {
   expect ends_of(unit_job(1, [0.0, each(-0.2, 1.2), 1.0]), 0.1) == [(0, 1), (1, 2)]
 }
 

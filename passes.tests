@@ -116,9 +116,11 @@ test "a leg takes as long as in the plain version, within 1%" {
   expect_plain_time(random_job(u32(each(0..20))), 1000)
 }
 
-test "so does a leg with tiny steps in it" { expect_plain_time(uneven_job(u32(each(0..20))), 1000) }
+test "a leg with tiny steps in it takes as long as in the plain version" {
+  expect_plain_time(uneven_job(u32(each(0..20))), 1000)
+}
 
-test "so does a dense path with noise on it" {
+test "a dense path with noise on it takes as long as in the plain version" {
   var rng = random.new(1), job = unit_job(2, [])
   for i in 0..60 {
     job.waypoints.extend([
@@ -130,7 +132,7 @@ test "so does a dense path with noise on it" {
   expect_plain_time(job, 200)
 }
 
-test "so does a real arm on a planner's path" {
+test "a real arm on a planner's path takes as long as in the plain version" {
   set_time_limit(120s)
   expect_plain_time(each(planner_job(u32(each(0..12)), 15), planner_job(12, 200)), 400)
 }

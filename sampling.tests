@@ -34,7 +34,7 @@ test "the arm waits at a stop for the next tick" {
   expect states.size == 15 and states[7].position == 1.0 and states[7].velocity == 0.0
 }
 
-test "it never waits for as long as a period, or leaves before it has arrived" (seed: u32) {
+test "the arm never waits for as long as a period, or leaves before it has arrived" (seed: u32) {
   job = small_job(seed)
   for leg in job.schedule().legs {
     seconds = leg.spans.sum(timed => timed.steps.sum(step => step.duration()))

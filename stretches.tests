@@ -141,11 +141,11 @@ test "at 97% of the samples, the named joint comes within 5% of its limit in tha
   expect_named_joint_at_limit(small_job(seed))
 }
 
-test "it does where a joint's acceleration changes by a tenth of its limit in each step" {
+test "the named joint is at its limit where each step changes its acceleration by a tenth of that" {
   expect_named_joint_at_limit(uneven_job(1562393449))
 }
 
-test "it does where a long span ends in a hairpin, too" {
+test "the named joint is at its limit where a long span ends in a hairpin" {
   expect_named_joint_at_limit(random_job(6915748))
 }
 
@@ -186,7 +186,7 @@ test "the named joint is within 5% of its limit at 93% of the samples, and withi
   expect_samples_at_limit(small_job(seed))
 }
 
-test "it is on the jobs that came nearest to those bounds" {
+test "the named joint is near its limit at enough samples, on the worst jobs that were drawn" {
   expect_samples_at_limit(each(random_job(4397), uneven_job(18752), uneven_job(1562393449)))
 }
 
@@ -202,12 +202,12 @@ fn expect_stretch_rules(job: Job) {
   expect_samples_at_limit(job)
 }
 
-test "the stretches keep those rules within a clearance" (seed: u32) {
+test "within a clearance, the stretches cover the motion and name its joints" (seed: u32) {
   set_time_limit(120s)
   expect_stretch_rules(small_job(seed).with_clearance(seed))
 }
 
-test "a real arm's do, too" {
+test "within a clearance, a real arm's stretches cover its motion and name its joints" {
   set_time_limit(120s)
   seed = u32(each(0..12))
   expect_stretch_rules(planner_job(seed, 200).with_clearance(seed))

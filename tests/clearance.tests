@@ -15,7 +15,7 @@ test "the arm follows the path within a clearance, and keeps its limits, ends an
   expect_rules(with_any_start(job.with_clearance(seed), seed))
 }
 
-test "it does on hundreds of a planner's waypoints, too" {
+test "within a clearance, a real arm keeps every rule over hundreds of a planner's waypoints" {
   set_time_limit(120s)
   seed = u32(each(0..12))
   expect_rules(with_any_start(planner_job(seed, 300).with_clearance(seed), seed))
@@ -124,7 +124,7 @@ test "a leg that comes back without leaving the clearance is a period of standin
   expect run(job).max_deviation.is_near(0.05, 0.001)
 }
 
-test "so is one between two stops, and the stretches carry on through it" {
+test "a loop between two stops that's inside the clearance stands still, within one stretch" {
   job = Job { ..arm_job([0.0, 0.0, 1.0, 0.0, 1.0, 0.05, 1.0, 0.0, 2.0, 0.0]), clearance: 0.1 }
   Outputs { positions, stretches, .. } = run(Job { ..job, stops: [1, 3] })
   expect positions[2 * 701..2 * 703] == [1.0, 0.0, 1.0, 0.0]

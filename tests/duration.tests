@@ -13,7 +13,7 @@ test "a slowed arm arrives on time, and keeps its limits, its path, its ends and
   expect_rules(with_duration(any_job(seed), seed))
 }
 
-test "a real arm keeps those rules with a duration, too" {
+test "with a duration, a real arm keeps every rule on a planner's path" {
   set_time_limit(120s)
   seed = u32(each(0..12))
   drawn = planner_job(seed, 100)
@@ -118,7 +118,9 @@ test "a duration that's too short is refused with the fastest time, and changes 
   expect run(line_job(1.201)).positions.size == 1202
 }
 
-test "the time that such a refusal names gives the same answer as no duration" (seed: u32) {
+test "the time that's named to a duration that's too short gives the same answer as none" (
+  seed: u32,
+) {
   job = with_any_start(small_job(seed), seed)
   too_short = Job { ..job, duration: seconds(job) - 0.6 * job.period }
   expect run(too_short) fails :duration_too_short(seconds(job))

@@ -58,7 +58,7 @@ test "a waypoint that's given twice within a clearance doesn't slow the arm" {
   expect seconds(with_repeat(once, 3, 5e-10)).is_near(seconds(once), once.period)
 }
 
-test "nor does it lower the fastest start" {
+test "a waypoint that's given twice within a clearance doesn't lower the fastest start" {
   once = Job { ..arm_job([0.0, 0.0, 0.01, 0.0, 0.11, -0.01, 1.11, -0.51]), clearance: 0.05 }
   twice = with_repeat(once, 1)
   expect run(Job { ..twice, start_speed: 1.5 }).fingerprint()
@@ -67,13 +67,13 @@ test "nor does it lower the fastest start" {
   expect fastest_start(twice).is_near(2.0, 0.02)
 }
 
-test "nor does a last waypoint that's given twice slow a moving start" {
+test "a last waypoint that's given twice doesn't slow a moving start" {
   once = Job { ..arm_job([0.0, 0.0, 0.1, 0.01, 0.13, 0.04]), clearance: 0.05, start_speed: 0.5 }
   expect seconds(with_repeat(once, 2)).is_near(0.190, 0.002)
   expect run(with_repeat(once, 2)).fingerprint() == run(once).fingerprint()
 }
 
-test "a near repeat counts as one too, and the reported deviation still covers it" (seed: u32) {
+test "a near repeat moves no sample, and the reported deviation covers it" (seed: u32) {
   once = with_any_start(wavy_job(seed), seed)
   number = Size(seed / 3) % (once.waypoint_count() - 1)
   twice = with_repeat(once, number, each(-9.9e-10, 1e-16))
@@ -82,7 +82,7 @@ test "a near repeat counts as one too, and the reported deviation still covers i
   expect_legs_followed(twice, run(twice))
 }
 
-test "it does on a straight move, which has no other deviation" {
+test "the reported deviation covers a near repeat on a straight move, which has no other" {
   job = with_repeat(Job { ..arm_job([0.0, 0.0, 1.0, 0.0]), clearance: 1e-6 }, each(0, 1), 9.9e-10)
   expect_legs_followed(job, run(job))
 }

@@ -104,13 +104,13 @@ test "a start isn't refused where a weak joint that's nearly still has to get go
   expect_limits_between_samples(job, run(job))
 }
 
-test "nor is one with limits that are only 100 times apart" {
+test "a start isn't refused where a joint with a hundredth of the acceleration has to get going" {
   var job = Job { ..arm_job([0.0, 0.0, 0.0001, 0.05, 2.0, 2.0]), clearance: 0.02 }
   job.limits = [joint(2.0, 1.0), joint(1.0, 100.0)]
   expect run(Job { ..job, start_speed: 0.428 }) succeeds
 }
 
-test "so does one that's moving, for any duration unless it starts within 1% of the fastest" (
+test "a start of up to 99% of the fastest meets any longer duration, and keeps every rule" (
   seed: u32,
 ) {
   set_time_limit(120s)
@@ -148,7 +148,7 @@ test "a start that has to brake all the way can't take longer, and that changes 
   expect outputs == before
 }
 
-test "it can with a little more room, or a leg after it to take the time" {
+test "a start that has to brake hard can take longer with a little more room, or a later leg" {
   expect_rules(Job { ..braking_job(5.0), waypoints: [0.0, 0.201] })
 
   job = Job { ..braking_job(5.0), waypoints: [0.0, 0.2, 1.0], stops: [1] }
@@ -160,6 +160,6 @@ test "a start that's too fast is refused as that, whatever the duration" {
   expect run(Job { ..braking_job(each(0.01, 9.0)), start_speed: 2.1 }) fails :start_too_fast(_)
 }
 
-test "a start that's too slow to square can be slowed too" {
+test "a start that's too slow to square can be given a duration" {
   expect run(Job { ..line_job(2.4), start_speed: each(1e-149, 1e-160, 1e-170, 5e-324) }) succeeds
 }

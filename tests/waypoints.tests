@@ -34,12 +34,12 @@ test "a last waypoint that's a near repeat of a stop is reached, however slow th
   expect run(job).positions.last() == 1.09e-8
 }
 
-test "a real arm keeps those rules on a planner's path" (seed: u32) {
+test "a real arm keeps every rule on a planner's path" (seed: u32) {
   set_time_limit(120s)
   expect_rules(with_any_start(planner_job(seed, 15), seed))
 }
 
-test "it does on a path of hundreds of waypoints, too" {
+test "a real arm keeps every rule over hundreds of a planner's waypoints" {
   set_time_limit(120s)
   seed = u32(each(0..6))
   expect_rules(with_any_start(planner_job(seed, 300), seed))
