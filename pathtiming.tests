@@ -1,7 +1,8 @@
-// The exports, and the room in their outputs. The tests of the motion are in tests/, by subject.
+// The exports, the room in their outputs and the order of their refusals. The tests of the motion
+// are in tests/, by subject.
 
-import ./calls { Outputs, outputs_for, room_for, untouched, untouched_stretch }
-import ./helpers { Job, random_job, unit_job }
+import ./calls { Outputs, outputs_for, room_for, run, untouched, untouched_stretch }
+import ./helpers { Job, line_job, random_job, unit_job }
 
 test "if any one output is too small, none is changed" {
   job = unit_job(2, [0.0, 0.0, 1.0, 1.0])
@@ -26,6 +27,19 @@ test "room to spare is left as it was" {
   expect outputs.stretches[0].end_time == 201.0 * job.period
     and outputs.stretches[1] == untouched_stretch
   expect outputs.positions[201..] == [1.0] + List.filled(98, untouched)
+}
+
+test "a request with several faults is refused for each in turn, as they're mended" {
+  var job = Job { ..line_job(0.0), period: 0.0, clearance: 0.0, start_speed: 3.0 }
+  expect run(job) fails :bad_period
+  job.period = 0.001
+  expect run(job) fails :bad_clearance
+  job.clearance = 0.01
+  expect run(job) fails :bad_duration
+  job.duration = 0.5
+  expect run(job) fails :start_too_fast(_)
+  job.start_speed = 0.0
+  expect run(job) fails :duration_too_short(1201.0 * job.period)
 }
 
 test describe {

@@ -4,7 +4,7 @@ import random
 import ../calls { Outputs, run, run_at_any_scale, seconds, with_any_start }
 import ../expectations { expect_between, expect_rules }
 import ../helpers {
-  Job, arm_job, blend, corner_job, joint, planner_job, random_job, uneven_job, wild_job,
+  Job, arm_job, blend, corner_job, joint, line_job, planner_job, random_job, uneven_job, wild_job,
 }
 
 test "the arm follows the path within a clearance, and keeps its limits, ends and stops" (
@@ -130,4 +130,11 @@ test "a loop between two stops that's inside the clearance stands still, within 
   expect positions[2 * 701..2 * 703] == [1.0, 0.0, 1.0, 0.0]
   expect stretches.map(each => (each.from_waypoint, each.to_waypoint))
     == [(0, 1), (0, 1), (0, 4), (3, 4), (3, 4)]
+}
+
+test "a tap that fits inside the clearance is only made if there's a stop at its far end" {
+  job = Job { ..line_job(none), waypoints: [0.0, 0.009, 0.0], clearance: 0.01 }
+  Outputs { positions, velocities, .. } = run(Job { ..job, stops: [1] })
+  expect positions.size == 123 and positions[61] == 0.009 and velocities[61] == 0.0
+  expect run(job).positions.size == 2
 }

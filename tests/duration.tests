@@ -92,6 +92,13 @@ test "a path that goes nowhere stands still for its duration" {
   expect run(Job { ..job, duration: 0.0004 }) fails :duration_too_short(job.period)
 }
 
+test "the legs share a duration in proportion to their own times" {
+  (duration, samples, stop): (F64?, Int, Int) = each((none, 1403, 1201), (2.0, 2001, 1713))
+  Outputs { positions, velocities, .. } =
+    run(Job { ..line_job(duration), waypoints: [0.0, 2.0, 2.1], stops: [1] })
+  expect positions.size == samples and positions[stop] == 2.0 and velocities[stop] == 0.0
+}
+
 test "a leg that stands still only gets extra time if no leg moves" {
   job = Job { ..line_job(3.0), waypoints: [0.0, 1.0, 1.05, 1.0], stops: [1], clearance: 0.1 }
   expect run(job).velocities.last_items(3).map(velocity => velocity > 0.0) == [true, false, false]

@@ -2,7 +2,7 @@
 
 import ../calls { Outputs, run, run_at_any_scale, with_any_start }
 import ../expectations { expect_limits_between_samples }
-import ../helpers { Job, joint, small_job, unit_job, wild_job }
+import ../helpers { Job, arm_job, joint, small_job, unit_job, wild_job }
 
 test "the positions alone show that the limits hold, between the samples too" (seed: u32) {
   job = with_any_start(small_job(seed), seed)
@@ -46,6 +46,14 @@ test "the largest number can stand for no limit" {
   ]
   clearance: F64? = each(none, 1e-6, 0.1)
   expect run(Job { waypoints: [0.0, 0.0, 1.0, 0.5, 2.0, 0.0], limits, clearance }) succeeds
+}
+
+test "a joint can move far on its own with limits of 1e9, but not with the largest number" {
+  var job = Job { ..arm_job([0.0, 0.0, 1.0, 0.0, 1.0, 1.0]), stops: [1] }
+  job.limits[1] = joint(1e9, 1e9)
+  expect run(job).positions.size == 2 * 703
+  job.limits[1] = joint(F64.max_value(), F64.max_value())
+  expect run(job) fails :out_of_range
 }
 
 test "numbers whose squares don't fit in a float are out of range" {

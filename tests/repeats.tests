@@ -3,7 +3,7 @@
 import random
 import ../calls { fastest_start, longest_duration, run, seconds, with_any_start }
 import ../expectations { expect_legs_followed }
-import ../helpers { Job, any_job, arm_job, wavy_job }
+import ../helpers { Job, any_job, arm_job, line_job, wavy_job }
 import ../stretches { Stretch }
 
 // Gives one of a job's waypoints twice. The second copy is moved by `shift` in its last joint.
@@ -85,4 +85,10 @@ test "a near repeat moves no sample, and the reported deviation covers it" (seed
 test "the reported deviation covers a near repeat on a straight move, which has no other" {
   job = with_repeat(Job { ..arm_job([0.0, 0.0, 1.0, 0.0]), clearance: 1e-6 }, each(0, 1), 9.9e-10)
   expect_legs_followed(job, run(job))
+}
+
+test "a repeat that has been through a float halts the arm, unless there's a clearance" {
+  job = Job { ..line_job(none), waypoints: [0.0, 0.7, 0.699999988079071, 2.0] }
+  expect run(job).positions.size == 1402
+  expect run(Job { ..job, clearance: 1e-6 }).positions.size == 1202
 }

@@ -25,6 +25,12 @@ test "a fastest time that's out of range is never named, even to a duration that
   expect room_for(job) fails :out_of_range
 }
 
+test "a duration that's too long for its start is out of range if it also has too many samples" {
+  job = Job { ..arm_job([0.0, 0.0, 0.2, 0.0]), start_speed: 2.0 }
+  expect run(Job { ..job, duration: 40_000.0 }) fails :duration_too_long(201.0 * job.period)
+  expect run(Job { ..job, duration: 60_000.0 }) fails :out_of_range
+}
+
 test "a duration that's too long to count, or too slow to square, is out of range" {
   expect run(line_job(each(1e12, F64.max_value()))) fails :out_of_range
   expect run(Job { ..line_job(1e200), period: 1e198 }) fails :out_of_range

@@ -135,6 +135,13 @@ test "a moving start keeps its speed, sheds it, and then spreads the time over t
   expect velocities[16000..20000].all(velocity => velocity > 0.0)
 }
 
+test "a slowed moving start may brake, and then speed up again" {
+  velocities = run(Job { ..line_job(4.1), start_speed: 0.5 }).velocities
+  expect velocities.size == 4101
+  expect (velocities[..2000].min() else 0.0).is_near(0.199, 0.002)
+  expect velocities[2050].is_near(0.559, 0.002)
+}
+
 // The fastest start is a hair under 2 rad/s, and braking from it takes all of the first 0.2 rad.
 fn braking_job(duration: F64) -> Job fails Refusal {
   with_start(Job { ..line_job(duration), waypoints: [0.0, 0.2] }, 1.0)
