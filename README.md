@@ -45,7 +45,10 @@ int main() {
 Time each arm at its fastest, and then give both the longer of the two times as their duration. With the
 same period, they get the same number of samples.
 
-```cpp
+```cpp time_together.hpp
+#include <algorithm>
+#include "trajectory.hpp"
+
 std::optional<pathtiming_Refusal> time_together(pathtiming::Path left, pathtiming::Path right,
                                                 pathtiming::Trajectory &left_out,
                                                 pathtiming::Trajectory &right_out) {

@@ -8,6 +8,7 @@
 #include <random>
 #include <thread>
 
+#include "time_together.hpp"  // test/hosts.sh takes this from README.md.
 #include "trajectory.hpp"
 
 using pathtiming::Path;
@@ -66,6 +67,39 @@ static void expect_safe(const Path &path, const Trajectory &out) {
   }
 }
 
+// Times a large path, prints how long that took, and checks the motion.
+static Trajectory measured(const char *name, const Path &path) {
+  const auto start = std::chrono::steady_clock::now();
+  const Trajectory out = timed(path);
+  const std::chrono::duration<double, std::milli> took = std::chrono::steady_clock::now() - start;
+  std::printf("%s: %zu samples and %zu stretches in %.1f ms\n", name, out.samples,
+              out.stretches.size(), took.count());
+  expect_safe(path, out);
+  return out;
+}
+
+// This is what an output holds before a call that should be refused.
+static const Trajectory &earlier_motion() {
+  static const Trajectory motion = timed({.waypoints = {0, 0, 1, 0, 1, 1}, .limits = {{1, 1}, {1, 1}}});
+  return motion;
+}
+
+static void expect_unchanged(const Trajectory &out) {
+  const Trajectory &before = earlier_motion();
+  EXPECT(out.samples == before.samples && out.max_deviation == before.max_deviation);
+  EXPECT(out.positions == before.positions && out.velocities == before.velocities);
+  EXPECT(out.accelerations == before.accelerations && out.stretches.size() == before.stretches.size());
+}
+
+// Returns the reason that a path is refused, and expects the output to be left as it was.
+static pathtiming_Refusal refused(const Path &path) {
+  Trajectory out = earlier_motion();
+  const auto refusal = pathtiming::time_path(path, out);
+  EXPECT(refusal);
+  expect_unchanged(out);
+  return *refusal;
+}
+
 static void test_a_trapezoid() {
   const Path path = {.waypoints = {-0.0, 0, 4, -2}, .limits = {{1, 100}, {100, 0.5}}};
   const Trajectory out = timed(path);
@@ -118,14 +152,11 @@ static void test_threads_get_the_same_answer() {
   for (const Trajectory &result : results) EXPECT(result.positions == timed(path).positions);
 }
 
-static Trajectory test_at_size(const char *name, const Path &path) {
-  const auto start = std::chrono::steady_clock::now();
-  const Trajectory out = timed(path);
-  const std::chrono::duration<double, std::milli> took = std::chrono::steady_clock::now() - start;
-  std::printf("%s: %zu samples and %zu stretches in %.1f ms\n", name, out.samples,
-              out.stretches.size(), took.count());
-  expect_safe(path, out);
-  return out;
+static void test_paths_of_real_sizes() {
+  measured("20 scattered waypoints", random_path(2, 20, 0.5));
+  measured("1,000 waypoints on a smooth path", smooth_path(1000));
+  measured("100,000 waypoints on a smooth path", smooth_path(100000));
+  measured("2,000 scattered waypoints", random_path(3, 2000, 0.5));
 }
 
 // Joint 0 moves in long strides, and after each one joint 1 takes a tiny step up or back down.
@@ -138,7 +169,7 @@ static void test_many_tiny_steps() {
     }
   }
 
-  const Trajectory out = test_at_size("200 tiny steps between long moves", path);
+  const Trajectory out = measured("200 tiny steps between long moves", path);
   const double allowance = tiny + 1e-9;
   EXPECT(out.max_deviation <= allowance);
   for (size_t at = 1; at < out.positions.size(); at += 7) {
@@ -162,12 +193,11 @@ static void test_a_planners_path() {
     if (number % 100 == 99) path.stops.push_back(number);
   }
 
-  Trajectory out;
   path.start_speed = 1e9;
-  const auto refusal = pathtiming::time_path(path, out);
-  EXPECT(refusal && refusal->kind == pathtiming_Refusal_start_too_fast);
-  path.start_speed = refusal->start_too_fast;
-  out = test_at_size("2,000 uneven, rounded waypoints", path);
+  const pathtiming_Refusal refusal = refused(path);
+  EXPECT(refusal.kind == pathtiming_Refusal_start_too_fast);
+  path.start_speed = refusal.start_too_fast;
+  const Trajectory out = measured("2,000 uneven, rounded waypoints", path);
 
   double speed = 0;
   for (int joint = 0; joint < 7; joint++) speed = std::hypot(speed, out.velocities[joint]);
@@ -190,19 +220,16 @@ static void test_a_planners_path() {
 // The weak joint's tiny step needs about as many steps as a leg may have. Too few give 1.396 s.
 static void test_limits_that_are_very_far_apart() {
   const Path path = {.waypoints = {0, 0, 1, 1, 1, 1.0000001, 2, 2.0000001}, .limits = {{2, 1e9}, {2, 10}}};
-  EXPECT(test_at_size("Limits that are 1e8 times apart", path).samples <= 1321);
+  EXPECT(measured("Limits that are 1e8 times apart", path).samples <= 1321);
 }
 
 static void test_a_clearance_of_zero_is_refused() {
   Path path = {.waypoints = {0, 0, 1, 0, 1, 1}, .limits = {{2, 10}, {2, 10}}, .clearance = 0.1};
-  Trajectory out = timed(path);
-  const Trajectory before = out;
+  const Trajectory out = timed(path);
   EXPECT(out.samples <= 1221 && out.max_deviation <= 0.1);
 
   path.clearance = 0;
-  const auto refusal = pathtiming::time_path(path, out);
-  EXPECT(refusal && refusal->kind == pathtiming_Refusal_bad_clearance);
-  EXPECT(out.positions == before.positions);
+  EXPECT(refused(path).kind == pathtiming_Refusal_bad_clearance);
 }
 
 static void test_a_clearance_smooths_a_dense_rounded_path() {
@@ -214,7 +241,7 @@ static void test_a_clearance_smooths_a_dense_rounded_path() {
   }
 
   const auto start = std::chrono::steady_clock::now();
-  const Trajectory out = test_at_size("100,000 rounded waypoints, within 1e-4 rad", path);
+  const Trajectory out = measured("100,000 rounded waypoints, within 1e-4 rad", path);
   EXPECT(std::chrono::steady_clock::now() - start < std::chrono::seconds(5));
   EXPECT(out.samples <= 8401 && out.max_deviation <= 1e-4);
 
@@ -231,67 +258,77 @@ static void test_a_clearance_smooths_a_dense_rounded_path() {
 static void test_many_corners_within(double clearance) {
   Path path = random_path(3, 2000, 0.5);
   path.clearance = clearance;
-  EXPECT(test_at_size("2,000 scattered waypoints, with a clearance", path).max_deviation <= clearance);
+  EXPECT(measured("2,000 scattered waypoints, with a clearance", path).max_deviation <= clearance);
 }
 
-// This is README.md's way to make two arms arrive together.
 static void test_two_arms_arrive_together() {
   Path left = random_path(5, 20, 0.5), right = smooth_path(1000);
   left.stops = {7};
   right.clearance = 0.01;
   right.start_speed = 0.5;
 
+  Trajectory left_out, right_out;
+  EXPECT(!time_together(left, right, left_out, right_out));
+  expect_safe(left, left_out);
+  expect_safe(right, right_out);
+
   const size_t samples = std::max(timed(left).samples, timed(right).samples);
-  left.duration = right.duration = (samples - 1) * left.period;
-  for (const Path &path : {left, right}) {
-    const Trajectory out = timed(path);
-    expect_safe(path, out);
-    EXPECT(out.samples == samples && out.stretches.back().end_time == *path.duration);
+  for (const Trajectory &out : {left_out, right_out}) {
+    EXPECT(out.samples == samples && out.stretches.back().end_time == (samples - 1) * left.period);
   }
+}
+
+static void test_two_arms_that_cant_arrive_together() {
+  Path left = {.waypoints = {0, 2}, .limits = {{2, 10}}};
+  Path right = {.waypoints = {0, 0.2}, .limits = {{2, 10}}};
+  Trajectory left_out, right_out;
+  EXPECT(!time_together(left, right, left_out, right_out));
+  EXPECT(left_out.samples == 1202 && right_out.samples == 1202);
+
+  // From this speed, the right arm has to brake all the way.
+  right.start_speed = 2;
+  left_out = right_out = earlier_motion();
+  const auto refusal = time_together(left, right, left_out, right_out);
+  EXPECT(refusal && refusal->kind == pathtiming_Refusal_duration_too_long);
+  EXPECT(std::abs(refusal->duration_too_long - 0.201) < 1e-12);
+  expect_unchanged(left_out);
+  expect_unchanged(right_out);
 }
 
 static void test_a_duration_that_is_refused() {
   Path path = {.waypoints = {0, 2}, .limits = {{2, 10}}, .duration = 2.4};
-  Trajectory out = timed(path);
-  const Trajectory before = out;
-  EXPECT(out.samples == 2401);
+  EXPECT(timed(path).samples == 2401);
 
   for (double bad : {0.0, -1.0, double(INFINITY), double(NAN)}) {
     path.duration = bad;
-    const auto refusal = pathtiming::time_path(path, out);
-    EXPECT(refusal && refusal->kind == pathtiming_Refusal_bad_duration);
+    EXPECT(refused(path).kind == pathtiming_Refusal_bad_duration);
   }
 
   path.duration = 1;
-  const auto refusal = pathtiming::time_path(path, out);
-  EXPECT(refusal && refusal->kind == pathtiming_Refusal_duration_too_short);
-  EXPECT(std::abs(refusal->duration_too_short - 1.201) < 1e-12);
-  EXPECT(out.positions == before.positions);
+  const pathtiming_Refusal refusal = refused(path);
+  EXPECT(refusal.kind == pathtiming_Refusal_duration_too_short);
+  EXPECT(std::abs(refusal.duration_too_short - 1.201) < 1e-12);
 
-  path.duration = refusal->duration_too_short;
+  path.duration = refusal.duration_too_short;
   EXPECT(timed(path).samples == 1202);
 }
 
 static void test_the_wrong_unit_is_refused() {
   const Path path = {.waypoints = {0, 2}, .limits = {{2, 10}}};
-  Trajectory out = timed(path);
-  const Trajectory before = out;
+  EXPECT(timed(path).samples == 1202);
 
   Path nanoseconds = path, picoseconds = path;
   nanoseconds.duration = 2.4e9;
   picoseconds.period = 1e-12;
-  for (const Path &mistaken : {nanoseconds, picoseconds}) {
-    const auto refusal = pathtiming::time_path(mistaken, out);
-    EXPECT(refusal && refusal->kind == pathtiming_Refusal_out_of_range);
-    EXPECT(out.samples == before.samples && out.positions == before.positions);
-  }
+  EXPECT(refused(nanoseconds).kind == pathtiming_Refusal_out_of_range);
+  EXPECT(refused(picoseconds).kind == pathtiming_Refusal_out_of_range);
 }
 
 static void test_a_long_duration_from_a_moving_start() {
   Path path = smooth_path(100000);
   path.start_speed = 1;
   path.duration = 1200;
-  const Trajectory out = test_at_size("100,000 waypoints, slowed to 20 minutes", path);
+  const Trajectory out = measured("100,000 waypoints, slowed to 20 minutes", path);
   EXPECT(out.samples == 1200001 && out.velocities[out.velocities.size() - 14] != 0);
 }
 
@@ -299,22 +336,17 @@ static void test_the_longest_motion() {
   Path path = smooth_path(1000);
   const size_t samples = 100'000'000 / 7;
   path.duration = (samples - 1) * path.period;
-  EXPECT(test_at_size("The longest motion of seven joints", path).samples == samples);
+  EXPECT(measured("The longest motion of seven joints", path).samples == samples);
 
-  Trajectory out;
   path.duration = samples * path.period;
-  const auto refusal = pathtiming::time_path(path, out);
-  EXPECT(refusal && refusal->kind == pathtiming_Refusal_out_of_range);
+  EXPECT(refused(path).kind == pathtiming_Refusal_out_of_range);
 }
 
 int main() {
   test_a_trapezoid();
   test_a_refusal_changes_no_byte();
   test_threads_get_the_same_answer();
-  test_at_size("20 scattered waypoints", random_path(2, 20, 0.5));
-  test_at_size("1,000 waypoints on a smooth path", smooth_path(1000));
-  test_at_size("100,000 waypoints on a smooth path", smooth_path(100000));
-  test_at_size("2,000 scattered waypoints", random_path(3, 2000, 0.5));
+  test_paths_of_real_sizes();
   test_many_tiny_steps();
   test_a_planners_path();
   test_limits_that_are_very_far_apart();
@@ -323,6 +355,7 @@ int main() {
   test_many_corners_within(1e-6);
   test_many_corners_within(0.1);
   test_two_arms_arrive_together();
+  test_two_arms_that_cant_arrive_together();
   test_a_duration_that_is_refused();
   test_the_wrong_unit_is_refused();
   test_a_long_duration_from_a_moving_start();
