@@ -1,6 +1,6 @@
 import random
-import ./curve { Cubic }
 import ./helpers { joint }
+import ./span { Cubic }
 
 const limits = joint(2.0, 1.0)
 

@@ -4,7 +4,7 @@
 // its cut. Over the parabola each joint's slope changes evenly, from one line's to the other's. So
 // it keeps step with a point that goes along the lines, and is furthest from that at the corner.
 
-import ./curve { Cubic, Span, joins }
+import ./span { Cubic, Span, joins }
 
 // Returns a curve with no jump in its slopes, that's within `reach` of the path that the lines
 // stand for. It leaves along the first line.

@@ -4,9 +4,9 @@
 // that it turns through. A timing that's held to no more than that may break a limit inside a step,
 // but no timing that keeps the limits is faster.
 
-import ./curve { Cubic }
 import ./demand { Acceleration }
 import ./request { JointLimits }
+import ./span { Cubic }
 
 pub data Crossing {
   start_slope: F64,

@@ -8,7 +8,7 @@
 // between its three Bernstein coefficients. Bounding those bounds the whole step, and not only its
 // ends.
 
-import ./curve { Cubic }
+import ./span { Cubic }
 
 // An acceleration of `per_entry * entry + per_exit * exit`.
 pub data Acceleration { per_entry: F64, per_exit: F64 }

@@ -1,10 +1,11 @@
 // Requests for the tests to share.
 
 import random
-import ./curve { Span }
+import ./curve { leg_curve }
 import ./passes
 import ./request { JointLimits, Refusal, Request, Route }
-import ./schedule { Schedule, leg_curve }
+import ./schedule { Schedule }
+import ./span { Span }
 
 // A request that owns its arrays.
 pub data Job {

@@ -6,8 +6,8 @@
 // by at most twice its acceleration limit times the angle that it turns through.
 
 import ./calls { fastest_start, with_any_start, with_start }
-import ./curve
 import ./helpers { Job, grazing_job, lopsided_job, random_job, weak_job }
+import ./span { Span }
 
 // One joint over one cell of an even grid. At each end, the square of its speed is the pace times
 // `start` or `end`, and the two can differ by `change`.
@@ -28,7 +28,7 @@ fn cells_of(job: Job) -> List<Cell> {
 }
 
 // Returns the greatest pace at which the joints can all be within their limits at one point.
-fn cap_at(job: Job, span: curve.Span, at: F64) -> F64 {
+fn cap_at(job: Job, span: Span, at: F64) -> F64 {
   var cap = F64.infinity()
   for j, one in span.cubics {
     cap = min(cap, (job.limits[j].max_speed / one.slope_at(at)).powi(2))
@@ -45,7 +45,7 @@ fn cap_at(job: Job, span: curve.Span, at: F64) -> F64 {
   cap
 }
 
-fn cell_at(job: Job, span: curve.Span, from: F64, width: F64) -> Cell {
+fn cell_at(job: Job, span: Span, from: F64, width: F64) -> Cell {
   (entry_cap, exit_cap) = (cap_at(job, span, from), cap_at(job, span, from + width))
   var cell = Cell { width, crossings: [], entry_cap, exit_cap }
   for j, cubic in span.cubics {

@@ -5,8 +5,8 @@
 //
 // The route that's given here is just one leg, and has no repeats.
 
-import ./curve { Cubic, Span, joins }
 import ./request { Route }
+import ./span { Cubic, Span, joins }
 
 // The lines may stray by this share of the reach. The rest is for cutting their corners.
 const line_share = 0.5

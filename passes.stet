@@ -2,9 +2,9 @@
 
 import ./constraints { Constraints }
 import ./crossing { Crossing }
-import ./curve { Span }
 import ./demand { Demand }
 import ./request { JointLimits, Refusal }
+import ./span { Span }
 
 // A short part of a span, and the paces at its two ends.
 pub data Step { from: F64, width: F64, entry: F64 = 0.0, exit: F64 = 0.0 }

@@ -1,14 +1,15 @@
 import random
-import ./curve
 import ./helpers { Job, joint, planner_job, random_job, small_job, uneven_job, unit_job }
+import ./span { Cubic }
+import ./spline
 
-fn spans_of(job: Job) -> List<Span> { curve.fit(job.route(), 0, job.waypoint_count() - 1) }
+fn spans_of(job: Job) -> List<Span> { spline.fit(job.route(), 0, job.waypoint_count() - 1) }
 
 fn timed(job: Job) -> List<TimedSpan> { time_leg(spans_of(job), job.limits, job.start_speed) }
 
 // The plain version, which shares only the curve. It tests the limits at single points of an even
 // grid, in terms of the acceleration along the curve, and finds each greatest pace by bisection.
-data Point { cubics: List<curve.Cubic>, at: F64, width: F64 }
+data Point { cubics: List<Cubic>, at: F64, width: F64 }
 
 // Returns the range of paces that can be reached at the next point, which may be empty.
 fn next_paces(point: Point, limits: [JointLimits], pace: F64) -> (F64, F64) {

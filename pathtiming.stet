@@ -4,13 +4,15 @@
 must not panic
 
 import ./check
-import ./curve
+import ./curve { leg_curve }
 import ./request { Counts, Refusal, Request, Route, is_positive }
 import ./rules
 import ./sampling
-import ./schedule { Schedule, leg_curve, max_start_speed }
+import ./schedule { Schedule, max_start_speed }
+import ./spline { leg_allowance }
 import ./stretches as naming { Stretch }
 import ./tracking
+import ./waypoints { leg_ends }
 
 pub data Summary {
   // How much of the outputs was filled. The rest is left as it was.
@@ -159,7 +161,7 @@ export fn time_path_with(
   // The deviation that's reported covers every span of every leg's curve.
   claim if succeeds {
     path = Route.of_request(request, clearance)
-    every i, (first, last) in curve.leg_ends(path) {
+    every i, (first, last) in leg_ends(path) {
       every span in leg_curve(path, first, last, i == 0 and request.start_speed > 0.0) {
         span.max_deviation() <= result.max_deviation
       }
@@ -170,9 +172,8 @@ export fn time_path_with(
   claim if succeeds and clearance is none {
     path = Route.of_request(request, clearance)
     every bound: F64 {
-      is_enough = bound >= 0.0 and every (first, last) in curve.leg_ends(path) {
-        curve.leg_allowance(path, first, last) <= bound
-      }
+      is_enough = bound >= 0.0
+        and every (first, last) in leg_ends(path) { leg_allowance(path, first, last) <= bound }
 
       if is_enough { result.max_deviation <= bound }
     }
@@ -228,13 +229,12 @@ export fn time_path_with(
 
   var schedule = Schedule.of_route(route, request)
   if duration is some(seconds) { schedule = schedule.slowed_to(seconds, request) }
-  prove schedule.legs.size == curve.leg_ends(route).size
-    and every i, (first, last) in curve.leg_ends(route) {
-      identical(
-        schedule.legs[i].curve(),
-        leg_curve(route, first, last, i == 0 and request.start_speed > 0.0),
-      )
-    }
+  prove schedule.legs.size == leg_ends(route).size and every i, (first, last) in leg_ends(route) {
+    identical(
+      schedule.legs[i].curve(),
+      leg_curve(route, first, last, i == 0 and request.start_speed > 0.0),
+    )
+  }
 
   named = naming.find(schedule, request.limits, request.period)
   counts = Counts { samples: schedule.sample_count(), stretches: named.size }

@@ -1,11 +1,11 @@
 // Times each leg of the path, and lays the legs end to end on the controller's clock.
 
-import ./corners
-import ./curve { Distinct, Span }
-import ./outline
+import ./curve { leg_curve }
 import ./passes { TimedSpan }
 import ./request { JointLimits, Refusal, Request, Route }
 import ./slowing { Slowdown }
+import ./span { Span, joins }
+import ./waypoints { leg_ends, moves }
 
 // The arm waits at a leg's end for what's left of the last period, so a sample falls on each stop.
 pub data Leg {
@@ -48,13 +48,12 @@ pub fn Schedule.of_route(route: Route, request: Request) -> Schedule fails Refus
   }
 
   claim if succeeds {
-    result.legs.size == curve.leg_ends(route).size
-      and every i, (first, last) in curve.leg_ends(route) {
-        identical(
-          result.legs[i].curve(),
-          leg_curve(route, first, last, i == 0 and request.start_speed > 0.0),
-        )
-      }
+    result.legs.size == leg_ends(route).size and every i, (first, last) in leg_ends(route) {
+      identical(
+        result.legs[i].curve(),
+        leg_curve(route, first, last, i == 0 and request.start_speed > 0.0),
+      )
+    }
   }
 
   claim never fails :bad_clearance | :bad_duration | :duration_too_short(_) | :duration_too_long(_)
@@ -69,7 +68,7 @@ pub fn Schedule.of_route(route: Route, request: Request) -> Schedule fails Refus
     }
   }
 
-  ends = curve.leg_ends(route)
+  ends = leg_ends(route)
   is_held = ends.is_empty() or route.stops.any(stop => stop < ends[0].1)
   if is_held and request.start_speed > 0.0 { fail :start_too_fast(0.0) }
 
@@ -115,7 +114,7 @@ pub fn Schedule.of_route(route: Route, request: Request) -> Schedule fails Refus
 fn Leg.between(route: Route, request: Request, first: Size, last: Size, start_speed: F64) -> Leg
     fails Refusal {
   require route.joint_count == request.limits.size, first < last < route.waypoint_count
-  proved require curve.moves(route, first, last)
+  proved require moves(route, first, last)
   claim if succeeds {
     passes.has_joints(result.spans, route.joint_count) and result.is_whole() and result.periods > 0
   }
@@ -281,48 +280,13 @@ fn Leg.lengthen(edit self, extra: Size, request: Request) fails Refusal {
   if periods_for(@slowdown.duration(@spans), request.period) != @periods { fail :out_of_range }
 }
 
-// The share of a clearance that's used. The rest is room for rounding, and for near repeats.
-const usable_share = 0.99
-
-// Returns a leg's curve, which is the same for every starting speed above zero.
-pub fn leg_curve(route: Route, first: Size, last: Size, is_moving: Bool) -> List<Span> {
-  require first < last < route.waypoint_count
-  claim every span in result { span.cubics.size == route.joint_count }
-  claim if curve.moves(route, first, last) { curve.joins(result, first, last) }
-
-  clearance = route.clearance else return curve.fit(route, first, last)
-  curve_within(route, first, last, is_moving, usable_share * clearance)
-}
-
-fn curve_within(route: Route, first: Size, last: Size, is_moving: Bool, reach: F64) -> List<Span> {
-  require first < last < route.waypoint_count
-  claim every span in result { span.cubics.size == route.joint_count }
-  claim if curve.moves(route, first, last) { curve.joins(result, first, last) }
-
-  // The search for lines counts waypoints, so it's given a copy of the leg that has no repeats.
-  Distinct { numbers, spread } = Distinct.of_leg(route, first, last)
-  if numbers.size == 1 { return [] }
-
-  var angles = List<F64>()
-  for number in numbers { angles.extend(route.waypoint(number)) }
-  leg = Route.through(angles, route.joint_count, numbers.size)
-
-  lines = if is_moving { outline.from_moving(leg, reach) } else { outline.from_rest(leg, reach) }
-  corners.round(lines, route.joint_count, reach).map(span => Span {
-    ..span,
-    from_waypoint: numbers[span.from_waypoint],
-    to_waypoint: numbers[span.to_waypoint],
-    deviation: span.max_deviation() + spread,
-  })
-}
-
 // Returns the speed from which the arm can just brake for the first leg, or zero if it has to be at
 // rest before it sets off. Only claims call this.
 pub fn max_start_speed(route: Route, limits: [JointLimits]) -> F64 fails Refusal {
   require route.joint_count == limits.size
   claim if succeeds { not result < 0.0 }
 
-  (first, last) = curve.leg_ends(route).first() else return 0.0
+  (first, last) = leg_ends(route).first() else return 0.0
   if route.stops.any(stop => stop < last) { return 0.0 }
   passes.max_start_speed(leg_curve(route, first, last, is_moving: true), limits)
 }
@@ -343,7 +307,7 @@ pub spec fn Leg.curve(self) -> [Span] { @spans.map(timed => timed.span) }
 pub spec fn Leg.is_whole(self) -> Bool {
   opaque
 
-  curve.joins(@curve(), @first_waypoint, @last_waypoint)
+  joins(@curve(), @first_waypoint, @last_waypoint)
     and every timed in @spans { timed.steps.size > 0 }
 }
 
