@@ -14,32 +14,25 @@ const clearance_share = 0.99
 
 // Returns a leg's curve, which is the same for every starting speed above zero.
 pub fn leg_curve(route: Route, first: Size, last: Size, is_moving: Bool) -> List<Span> {
-  require first < last < route.waypoint_count
+  require first <= last < route.waypoint_count
   claim every span in result { span.cubics.size == route.joint_count }
   claim if moves(route, first, last) { joins(result, first, last) }
 
-  clearance = route.clearance else return spline.fit(route, first, last)
-  curve_within(route, first, last, is_moving, clearance_share * clearance)
+  leg = Distinct.of_leg(route, first, last)
+  clearance = route.clearance else return spline.fit(leg)
+  rounded_lines(leg, is_moving, clearance_share * clearance)
 }
 
-fn curve_within(route: Route, first: Size, last: Size, is_moving: Bool, reach: F64) -> List<Span> {
-  require first < last < route.waypoint_count
-  claim every span in result { span.cubics.size == route.joint_count }
-  claim if moves(route, first, last) { joins(result, first, last) }
+fn rounded_lines(leg: Distinct, is_moving: Bool, reach: F64) -> List<Span> {
+  claim every span in result { span.cubics.size == leg.route.joint_count }
+  claim if leg.numbers.size > 1 { leg.is_joined_by(result) }
 
-  // The search for lines counts waypoints, so it's given a copy of the leg that has no repeats.
-  Distinct { numbers, spread } = Distinct.of_leg(route, first, last)
-  if numbers.size == 1 { return [] }
-
-  var angles = List<F64>()
-  for number in numbers { angles.extend(route.waypoint(number)) }
-  leg = Route.through(angles, route.joint_count, numbers.size)
+  if leg.numbers.size == 1 { return [] }
 
   lines = if is_moving { outline.from_moving(leg, reach) } else { outline.from_rest(leg, reach) }
-  corners.round(lines, route.joint_count, reach).map(span => Span {
-    ..span,
-    from_waypoint: numbers[span.from_waypoint],
-    to_waypoint: numbers[span.to_waypoint],
-    deviation: span.max_deviation() + spread,
-  })
+  var spans = corners.round(lines, leg.route.joint_count, reach)
+
+  // So far, each deviation leaves out the near repeats.
+  for edit span in spans { span.deviation = span.max_deviation() + leg.spread }
+  spans
 }

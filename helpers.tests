@@ -6,6 +6,7 @@ import ./passes
 import ./request { JointLimits, Refusal, Request, Route }
 import ./schedule { Schedule }
 import ./span { Span }
+import ./waypoints { Distinct }
 
 // A request that owns its arrays.
 pub data Job {
@@ -29,6 +30,9 @@ pub fn Job.request(self) -> Request {
 }
 
 pub fn Job.route(self) -> Route fails Refusal { Route.of_request(@request(), @clearance) }
+
+// Returns the whole path as one leg.
+pub fn Job.distinct(self) -> Distinct { Distinct.of_leg(@route(), 0, @waypoint_count() - 1) }
 
 // Returns the curve that the whole path would have if it were one leg.
 pub fn Job.curve(self, is_moving: Bool = false) -> List<Span> {

@@ -3,108 +3,105 @@
 // A line *follows* some waypoints if a point that goes along it, never backward, can come within
 // a tolerance of each in turn. It's then as near to the straight lines between them, too.
 //
-// The route that's given here is just one leg, and has no repeats.
+// Waypoints are given here by their indexes among the leg's distinct ones.
 
-import ./request { Route }
-import ./span { Cubic, Span, joins }
+import ./span { Span, joins }
+import ./waypoints { Distinct }
 
 // The lines may stray by this share of the reach. The rest is for cutting their corners.
 const line_share = 0.5
 
 // Returns lines that are within `reach` of a leg. If one will do, it has no corners to leave room
 // for. It has no length if the leg comes back to where it began.
-pub fn from_rest(route: Route, reach: F64) -> List<Span> {
-  require route.waypoint_count > 1
-  claim every line in result { line.cubics.size == route.joint_count }
-  claim joins(result, 0, route.waypoint_count - 1)
+pub fn from_rest(leg: Distinct, reach: F64) -> List<Span> {
+  require leg.numbers.size > 1
+  claim every line in result { line.cubics.size == leg.route.joint_count }
+  claim leg.is_joined_by(result)
 
-  last = route.waypoint_count - 1
-  whole = chord(route, route.waypoint(0), 0, last)
-  if follows(whole, route, reach) { return [measured(whole, route, reach)] }
+  last = leg.last_index()
+  whole = leg.line(leg.angles(0), 0, last)
+  if follows(whole, leg, 0, last, reach) { return [measured(whole, leg, 0, last, reach)] }
 
   var lines = List<Span>()
-  add_lines(edit lines, route, route.waypoint(0), 0, last, line_share * reach)
+  add_lines(edit lines, leg, leg.angles(0), 0, line_share * reach)
   lines
 }
 
 // Returns lines that are within `reach` of a leg, the first of which heads for the next waypoint.
-pub fn from_moving(route: Route, reach: F64) -> List<Span> {
-  require route.waypoint_count > 1
-  claim every line in result { line.cubics.size == route.joint_count }
-  claim joins(result, 0, route.waypoint_count - 1)
+pub fn from_moving(leg: Distinct, reach: F64) -> List<Span> {
+  require leg.numbers.size > 1
+  claim every line in result { line.cubics.size == leg.route.joint_count }
+  claim leg.is_joined_by(result)
 
-  (last, tolerance) = (route.waypoint_count - 1, line_share * reach)
-  path = List.filled_by(last, from => chord(route, route.waypoint(from), from, from + 1))
-  heading = path[0]
-  if last == 1 { return [measured(heading, route, tolerance)] }
+  (heading, tolerance) = (leg.line(leg.angles(0), 0, 1), line_share * reach)
+  if leg.last_index() == 1 { return [measured(heading, leg, 0, 1, tolerance)] }
 
-  // Even if the path turns at once, the arm may carry on by the tolerance. On a leg that's shorter
-  // than that, it would only have to come back.
-  room = min(tolerance, path.sum(line => line.length) / 2.0)
-  var lead = measured(lead_in(route, heading, last, room, tolerance), route, tolerance)
-  (end, next) = (lead.cubics.map(cubic => cubic.angle_at(lead.length)), lead.to_waypoint)
-  lead.deviation = max(lead.max_deviation(), gap(end, route.waypoint(next)))
+  (length, next) = lead_in(leg, heading, tolerance)
+  extended = Span { ..heading, to_waypoint: leg.numbers[next], length }
+  var lead = measured(extended, leg, 0, next, tolerance)
+  end = lead.cubics.map(cubic => cubic.angle_at(length))
+  lead.deviation = max(lead.max_deviation(), gap(end, leg.angles(next)))
 
   var lines: List<Span> = [lead]
-  add_lines(edit lines, route, end, next, last, tolerance)
+  add_lines(edit lines, leg, end, next, tolerance)
   lines
 }
 
-// Extends a leg's first line to `room`, and on for as long as it follows the path. It ends near a
-// waypoint and not at it, so it takes at most half of them, and leaves the rest for coming back.
-fn lead_in(route: Route, heading: Span, last: Size, room: F64, tolerance: F64) -> Span {
-  require heading.from_waypoint < heading.to_waypoint < last < route.waypoint_count
-  require heading.cubics.size == route.joint_count
-  claim result.cubics.size == route.joint_count
-  claim result.from_waypoint == heading.from_waypoint < result.to_waypoint < last
+// Returns how far a leg's first line can carry on while it follows the path, and the waypoint that
+// it then ends near. It doesn't end at that, so it takes at most half of the waypoints, and leaves
+// the rest for coming back.
+fn lead_in(leg: Distinct, heading: Span, tolerance: F64) -> (F64, Size) {
+  require leg.last_index() > 1, heading.cubics.size == leg.route.joint_count
+  claim 0 < result.1 < leg.last_index()
+
+  // Even if the path turns at once, the arm may carry on by the tolerance. On a leg that's shorter
+  // than that, it would only have to come back.
+  room = min(tolerance, leg.lines().sum(line => line.length) / 2.0)
 
   ray = Span { ..heading, length: F64.infinity() }
-  var along = max(heading.length, room), to = heading.to_waypoint
-  while to < heading.to_waypoint + (last - heading.to_waypoint) / 2 {
-    along = first_near(ray, along, route.waypoint(to + 1), tolerance) else break
+  var along = max(heading.length, room), to: Size = 1
+  while to < leg.numbers.size / 2 {
+    along = first_near(ray, along, leg.angles(to + 1), tolerance) else break
     to += 1
   }
 
   // It's better to end beside that waypoint than at the first place that's near enough.
-  angles = route.waypoint(to)
+  angles = leg.angles(to)
   var beside = 0.0
   for joint, cubic in ray.cubics { beside += cubic.slope * (angles[joint] - cubic.angle) }
   length = first_near(ray, max(along, beside), angles, tolerance) else along
-  Span { ..heading, to_waypoint: to, length }
+  (length, to)
 }
 
-// Adds lines that lead to waypoint `last` from `start`, which is near waypoint `first`.
-fn add_lines(
-  edit lines: List<Span>,
-  route: Route,
-  start: [F64],
-  first: Size,
-  last: Size,
-  tolerance: F64,
-) {
-  spec origin = if (old lines).first() is some(line) { line.from_waypoint } else { first }
-  spec is_joined = (old lines).is_empty() or joins(old lines, origin, first)
+// Adds lines that lead to the leg's end from `start`, which is near waypoint `first`.
+fn add_lines(edit lines: List<Span>, leg: Distinct, start: [F64], first: Size, tolerance: F64) {
+  spec origin = leg.numbers[0]
+  spec is_joined = if first == 0 {
+    (old lines).is_empty()
+  } else {
+    joins(old lines, origin, leg.numbers[first])
+  }
 
-  require first < last < route.waypoint_count, start.size == route.joint_count
-  require every line in lines { line.cubics.size == route.joint_count }
-  claim every line in lines { line.cubics.size == route.joint_count }
-  claim if is_joined { joins(lines, origin, last) }
+  require first < leg.last_index(), start.size == leg.route.joint_count
+  require every line in lines { line.cubics.size == leg.route.joint_count }
+  claim every line in lines { line.cubics.size == leg.route.joint_count }
+  claim if is_joined { leg.is_joined_by(lines) }
 
   var from = first
-  while from < last {
+  while from < leg.last_index() {
     invariant if is_joined {
-      if lines.is_empty() { from == first == origin } else { joins(lines, origin, from) }
+      if from == 0 { lines.is_empty() } else { joins(lines, origin, leg.numbers[from]) }
     }
 
-    decreases last - from
+    decreases leg.last_index() - from
 
-    angles = if from == first { start } else { route.waypoint(from) }
-    to = furthest(route, angles, from, last, tolerance)
-    line = measured(chord(route, angles, from, to), route, tolerance)
+    angles = if from == first { start } else { leg.angles(from) }
+    to = furthest(leg, angles, from, tolerance)
+    line = measured(leg.line(angles, from, to), leg, from, to, tolerance)
 
     // A line with no length has no direction, so the one before it stands for its waypoints too.
     if line.length == 0.0 and edit lines.last() is some(before) {
-      before.to_waypoint = to
+      before.to_waypoint = line.to_waypoint
       before.deviation = max(before.max_deviation(), line.max_deviation())
     } else {
       lines.push(line)
@@ -116,43 +113,29 @@ fn add_lines(
 
 // Returns a waypoint that a line from `start` can follow the path to, and no further. The stride
 // doubles until it's too long, and is then halved, so a line over n waypoints costs n log n.
-fn furthest(route: Route, start: [F64], from: Size, last: Size, tolerance: F64) -> Size {
-  require from < last < route.waypoint_count, start.size == route.joint_count
-  claim from < result <= last
+fn furthest(leg: Distinct, start: [F64], from: Size, tolerance: F64) -> Size {
+  require from < leg.last_index(), start.size == leg.route.joint_count
+  claim from < result <= leg.last_index()
 
-  var good = from + 1, bad = last + 1
+  var good = from + 1, bad = leg.numbers.size
   while bad - good > 1 {
-    invariant from < good < bad <= last + 1
+    invariant from < good < bad <= leg.numbers.size
     decreases bad - good
 
     to = good + min(good - from, (bad - good) / 2)
-    if follows(chord(route, start, from, to), route, tolerance) { good = to } else { bad = to }
+    if follows(leg.line(start, from, to), leg, from, to, tolerance) { good = to } else { bad = to }
   }
 
   good
 }
 
-// Returns the line from `start`, which stands for waypoint `from`, to waypoint `to`.
-fn chord(route: Route, start: [F64], from: Size, to: Size) -> Span {
-  require to < route.waypoint_count, start.size == route.joint_count
-
-  changes = List.filled_by(start.size, joint => route.waypoint(to)[joint] - start[joint])
-  length = changes.sum(change => change * change).sqrt()
-  cubics = List.filled_by(start.size, joint => {
-    slope = if length == 0.0 { 0.0 } else { changes[joint] / length }
-    Cubic { angle: start[joint], slope, bend: 0.0, twist: 0.0 }
-  })
-
-  Span { from_waypoint: from, to_waypoint: to, length, cubics }
-}
-
-// Says whether a line follows the waypoints between its two ends.
-fn follows(line: Span, route: Route, tolerance: F64) -> Bool {
-  require line.to_waypoint < route.waypoint_count, line.cubics.size == route.joint_count
+// Says whether a line follows the waypoints between `from` and `to`.
+fn follows(line: Span, leg: Distinct, from: Size, to: Size, tolerance: F64) -> Bool {
+  require from < to <= leg.last_index(), line.cubics.size == leg.route.joint_count
 
   var along = 0.0
-  for number in line.from_waypoint + 1..line.to_waypoint {
-    along = first_near(line, along, route.waypoint(number), tolerance) else return false
+  for index in from + 1..to {
+    along = first_near(line, along, leg.angles(index), tolerance) else return false
   }
 
   true
@@ -177,18 +160,17 @@ fn first_near(line: Span, along: F64, angles: [F64], tolerance: F64) -> F64? {
 }
 
 // Gives a line its deviation, which is nearly the least tolerance within which it still follows.
-fn measured(take line: Span, route: Route, tolerance: F64) -> Span {
-  require line.from_waypoint < line.to_waypoint < route.waypoint_count
-  require line.cubics.size == route.joint_count
+fn measured(take line: Span, leg: Distinct, from: Size, to: Size, tolerance: F64) -> Span {
+  require from < to <= leg.last_index(), line.cubics.size == leg.route.joint_count
 
-  start_gap = gap(line.cubics.map(cubic => cubic.angle), route.waypoint(line.from_waypoint))
-  if follows(line, route, start_gap) { return Span { ..line, deviation: start_gap } }
+  start_gap = gap(line.cubics.map(cubic => cubic.angle), leg.angles(from))
+  if follows(line, leg, from, to, start_gap) { return Span { ..line, deviation: start_gap } }
 
   // A tolerance may be of any size, so this halves the range of its logarithm.
   var low = max(start_gap, F64.epsilon()), high = tolerance
   for _ in 0..14 {
     middle = low.sqrt() * high.sqrt()
-    if follows(line, route, middle) { high = middle } else { low = middle }
+    if follows(line, leg, from, to, middle) { high = middle } else { low = middle }
   }
 
   Span { ..line, deviation: high }

@@ -1,7 +1,7 @@
 import ./helpers { Job, unit_job }
 
 fn ends_of(job: Job, reach: F64) -> List<(Size, Size)> {
-  from_rest(job.route(), reach).map(line => (line.from_waypoint, line.to_waypoint))
+  from_rest(job.distinct(), reach).map(line => (line.from_waypoint, line.to_waypoint))
 }
 
 test "waypoints are left out along a line, and kept at a corner" {
@@ -22,8 +22,8 @@ test "a line doesn't follow a path that goes past either of its ends" {
 
 test "a small loop at the end of a leg gets no line of its own, and still counts as a deviation" {
   job = unit_job(2, [0.0, 0.0, 1.0, 0.0, 1.0, 0.04, 1.0, 0.0])
-  var lines = from_rest(unit_job(2, job.waypoints[..4]).route(), 0.1)
-  add_lines(edit lines, job.route(), job.waypoint(1), 1, 3, 0.05)
+  var lines = from_rest(unit_job(2, job.waypoints[..4]).distinct(), 0.1)
+  add_lines(edit lines, job.distinct(), job.waypoint(1), 1, 0.05)
   [line] = lines else panic("one line")
   expect line.to_waypoint == 3 and 0.04 <= line.max_deviation() <= 0.041
 }

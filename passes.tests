@@ -1,11 +1,8 @@
 import random
 import ./helpers { Job, joint, planner_job, random_job, small_job, uneven_job, unit_job }
 import ./span { Cubic }
-import ./spline
 
-fn spans_of(job: Job) -> List<Span> { spline.fit(job.route(), 0, job.waypoint_count() - 1) }
-
-fn timed(job: Job) -> List<TimedSpan> { time_leg(spans_of(job), job.limits, job.start_speed) }
+fn timed(job: Job) -> List<TimedSpan> { time_leg(job.curve(), job.limits, job.start_speed) }
 
 // The plain version, which shares only the curve. It tests the limits at single points of an even
 // grid, in terms of the acceleration along the curve, and finds each greatest pace by bisection.
@@ -26,7 +23,7 @@ fn next_paces(point: Point, limits: [JointLimits], pace: F64) -> (F64, F64) {
 }
 
 fn plain_points(job: Job, points_per_span: Size) -> List<Point> {
-  spans_of(job).flat_map(span => {
+  job.curve().flat_map(span => {
     width = span.length / F64(points_per_span)
     List.filled_by(points_per_span, i => Point {
       cubics: span.cubics,

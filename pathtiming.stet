@@ -12,7 +12,7 @@ import ./schedule { Schedule, max_start_speed }
 import ./spline { leg_allowance }
 import ./stretches as naming { Stretch }
 import ./tracking
-import ./waypoints { leg_ends }
+import ./waypoints { Distinct, leg_ends }
 
 pub data Summary {
   // How much of the outputs was filled. The rest is left as it was.
@@ -172,8 +172,9 @@ export fn time_path_with(
   claim if succeeds and clearance is none {
     path = Route.of_request(request, clearance)
     every bound: F64 {
-      is_enough = bound >= 0.0
-        and every (first, last) in leg_ends(path) { leg_allowance(path, first, last) <= bound }
+      is_enough = bound >= 0.0 and every (first, last) in leg_ends(path) {
+        leg_allowance(Distinct.of_leg(path, first, last)) <= bound
+      }
 
       if is_enough { result.max_deviation <= bound }
     }

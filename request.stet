@@ -127,14 +127,6 @@ pub fn Route.of_request(request: Request, clearance: F64? = none) -> Route fails
   Route { angles, joint_count: limits.size, waypoint_count, stops, clearance }
 }
 
-// Returns a route with no stops and no clearance, through some waypoints that were checked already.
-pub fn Route.through(angles: [F64], joint_count: Size, waypoint_count: Size) -> Route {
-  proved require joint_count > 0 and waypoint_count > 0
-  proved require angles.size == waypoint_count * joint_count
-
-  Route { angles, joint_count, waypoint_count, stops: [], clearance: none }
-}
-
 // Returns the angle of each joint at a waypoint.
 pub fn Route.waypoint(self, number: Size) -> [F64] {
   require number < @waypoint_count

@@ -4,9 +4,8 @@
 // a long one, a spline holds the short one's direction far into the long one. So wherever it strays
 // by more than the leg's allowance, it's made to pass through more points of the lines.
 
-import ./request { Route }
 import ./span { Cubic, Span, joins }
-import ./waypoints { Distinct, distance, moves }
+import ./waypoints { Distinct }
 
 spec fn have_same_ends(spans: [Span], others: [Span]) -> Bool {
   spans.size == others.size and every i, span in spans {
@@ -14,33 +13,27 @@ spec fn have_same_ends(spans: [Span], others: [Span]) -> Bool {
   }
 }
 
-// Returns the spline from waypoint `first` to waypoint `last`, which is empty if the arm doesn't
-// move. At both ends it's directed along the straight line to the neighboring waypoint.
-pub fn fit(route: Route, first: Size, last: Size) -> List<Span> {
-  require first <= last < route.waypoint_count
-  claim every span in result { span.cubics.size == route.joint_count }
-
-  claim if moves(route, first, last) { joins(result, first, last) }
+// Returns a leg's spline, which is empty if the arm doesn't move. At both ends it's directed along
+// the straight line to the neighboring waypoint.
+pub fn fit(leg: Distinct) -> List<Span> {
+  claim every span in result { span.cubics.size == leg.route.joint_count }
+  claim if leg.numbers.size > 1 { leg.is_joined_by(result) }
 
   // No span strays beyond the leg's allowance. One that has overflowed gives NaN, and is refused
   // when it's timed.
-  claim every span in result { not span.max_deviation() > leg_allowance(route, first, last) }
+  claim every span in result { not span.max_deviation() > leg_allowance(leg) }
 
-  var spans = straight_spans(route, first, last)
+  var spans = leg.lines()
   allowed = allowance(spans)
-  for joint in 0..route.joint_count { smooth(edit spans, joint) }
+  for joint in 0..leg.route.joint_count { smooth(edit spans, joint) }
   if not spans.any(span => span.max_deviation() > allowed) { return spans }
 
   // Few legs get this far, so it's faster to find the lines again than to keep a copy of them.
-  tighten(straight_spans(route, first, last), route.joint_count, allowed)
+  tighten(leg.lines(), leg.route.joint_count, allowed)
 }
 
 // Only claims call this.
-pub fn leg_allowance(route: Route, first: Size, last: Size) -> F64 {
-  require first <= last < route.waypoint_count
-
-  allowance(straight_spans(route, first, last))
-}
+pub fn leg_allowance(leg: Distinct) -> F64 { allowance(leg.lines()) }
 
 // Halving a span can push the next one over the allowance, and so on down the leg, at the cost of a
 // fit for each. So the spans that are over this share of it are all halved at once.
@@ -149,34 +142,6 @@ fn offset(before: Span, after: Span) -> F64 {
   }
 
   unit * sum.sqrt()
-}
-
-fn straight_spans(route: Route, first: Size, last: Size) -> List<Span> {
-  require first <= last < route.waypoint_count
-  claim every span in result { span.cubics.size == route.joint_count }
-  claim if moves(route, first, last) { joins(result, first, last) }
-
-  numbers = Distinct.of_leg(route, first, last).numbers
-
-  // With `filled_by`, the prover can't tell that this returns, which the claims on allowances need.
-  var spans = List<Span>()
-  for i in 0..numbers.size - 1 {
-    invariant spans.size == i
-    invariant every k, span in spans {
-      span.from_waypoint == numbers[k] and span.to_waypoint == numbers[k + 1]
-    }
-
-    (from, to) = (numbers[i], numbers[i + 1])
-    length = distance(route, from, to)
-    cubics = List.filled_by(route.joint_count, joint => {
-      angle = route.waypoint(from)[joint]
-      Cubic { angle, slope: (route.waypoint(to)[joint] - angle) / length, bend: 0.0, twist: 0.0 }
-    })
-
-    spans.push(Span { from_waypoint: from, to_waypoint: to, length, cubics })
-  }
-
-  spans
 }
 
 // Bends one joint's straight lines so that its slope and its bend are continuous. The slopes at the

@@ -1,6 +1,6 @@
 import ./helpers { Job, blend, random_job, small_job, unit_job }
 
-fn fit_whole(job: Job) -> List<Span> { fit(job.route(), 0, job.waypoint_count() - 1) }
+fn fit_whole(job: Job) -> List<Span> { fit(job.distinct()) }
 
 fn joined_waypoints(job: Job) -> List<(Size, Size)> {
   fit_whole(job).map(span => (span.from_waypoint, span.to_waypoint))
@@ -87,13 +87,13 @@ test "the deviation is never understated, and is at most 2.6 times the real one"
 
 test "the allowance is the plain version's" (seed: u32) {
   job = Job { ..small_job(seed), stops: [] }
-  lines = straight_spans(job.route(), 0, job.waypoint_count() - 1)
+  lines = job.distinct().lines()
   for leg in job.legs() { expect allowance(lines).is_near(leg.allowance(), 1e-13) }
 }
 
 test "a spline through the waypoints alone is kept, if it's within the allowance" (seed: u32) {
   job = Job { ..small_job(seed), stops: [] }
-  var spans = straight_spans(job.route(), 0, job.waypoint_count() - 1)
+  var spans = job.distinct().lines()
   for joint in 0..job.limits.size { smooth(edit spans, joint) }
   for leg in job.legs() {
     expect (fit_whole(job) == spans) == spans.all(span => span.max_deviation() <= leg.allowance())
@@ -106,8 +106,8 @@ test "a near repeat of a corner doesn't hide its offset" {
 }
 
 test "an offset is found even if the square of its segment's length would overflow" {
-  route = unit_job(2, [0.0, 0.0, 1.2e154, 0.0, 1.2e154, 1.2e154]).route()
-  expect allowance(straight_spans(route, 0, 2)).is_near(1.2e154 * F64(0.5).sqrt(), 1e140)
+  job = unit_job(2, [0.0, 0.0, 1.2e154, 0.0, 1.2e154, 1.2e154])
+  expect allowance(job.distinct().lines()).is_near(1.2e154 * F64(0.5).sqrt(), 1e140)
 }
 
 // A turn shrinks to 0.27 of itself from one span to the next, so it's down to rounding after 25.

@@ -1,6 +1,7 @@
 // Divides the waypoints into legs at the stops, and leaves out their repeats.
 
 import ./request { Route }
+import ./span { Cubic, Span, joins }
 
 // Waypoints that are closer than this many radians count as one. The direction between two such is
 // only rounding noise, and a spline that followed it would swing far from the path.
@@ -65,20 +66,23 @@ pub spec fn moves(route: Route, first: Int, last: Int) -> Bool {
     and any number in first..last { not is_same_place(route, number, last) }
 }
 
-// A leg's waypoints without their repeats. Every curve is made from these alone.
-pub data Distinct {
-  numbers: List<Size>,
+// A leg's waypoints without their repeats. Every curve is made from these alone. An index counts
+// just these, and a number counts all of the route's waypoints, as a span's ends do.
+pub type Distinct {
+  pub readonly route: Route,
+  pub readonly numbers: List<Size>,
   // No waypoint that's left out is further than this from the one that stands for it.
-  spread: F64,
+  pub readonly spread: F64,
 }
+  claim @numbers.size > 0 and every number in @numbers { number < @route.waypoint_count }
+  claim every i in 0..@numbers.size {
+    every earlier in 0..i { @numbers[earlier] < @numbers[i] }
+  }
 
 pub fn Distinct.of_leg(route: Route, first: Size, last: Size) -> Distinct {
   require first <= last < route.waypoint_count
+  claim identical(result.route, route)
   claim result.numbers.first() == first and every number in result.numbers { number <= last }
-  claim every i in 0..result.numbers.size {
-    every earlier in 0..i { result.numbers[earlier] < result.numbers[i] }
-  }
-
   claim if moves(route, first, last) { result.numbers.size > 1 and result.numbers.last() == last }
 
   // The leg ends exactly at `last`, so the repeats that lead up to it are left out.
@@ -86,13 +90,64 @@ pub fn Distinct.of_leg(route: Route, first: Size, last: Size) -> Distinct {
 
   var numbers: List<Size> = [first], spread = 0.0
   for next in first + 1..end {
-    away = distance(route, numbers[numbers.size - 1], next)
+    away = distance(route.waypoint(numbers[numbers.size - 1]), route.waypoint(next))
     if away < same_place { spread = max(spread, away) } else { numbers.push(next) }
   }
 
-  for repeat in end..last { spread = max(spread, distance(route, repeat, last)) }
+  for repeat in end..last {
+    spread = max(spread, distance(route.waypoint(repeat), route.waypoint(last)))
+  }
+
   if end > first { numbers.push(last) }
-  Distinct { numbers, spread }
+  Distinct { route, numbers, spread }
+}
+
+pub fn Distinct.last_index(self) -> Size { @numbers.size - 1 }
+
+pub fn Distinct.angles(self, index: Size) -> [F64] {
+  require index < @numbers.size
+
+  @route.waypoint(@numbers[index])
+}
+
+// Returns the straight line from `start`, which stands for the waypoint at index `from`, to the one
+// at index `to`.
+pub fn Distinct.line(self, start: [F64], from: Size, to: Size) -> Span {
+  require from < to < @numbers.size, start.size == @route.joint_count
+
+  end = @angles(to)
+  length = distance(start, end)
+  cubics = List.filled_by(start.size, joint => {
+    slope = if length == 0.0 { 0.0 } else { (end[joint] - start[joint]) / length }
+    Cubic { angle: start[joint], slope, bend: 0.0, twist: 0.0 }
+  })
+
+  Span { from_waypoint: @numbers[from], to_waypoint: @numbers[to], length, cubics }
+}
+
+// Returns the straight line from each waypoint to the next.
+pub fn Distinct.lines(self) -> List<Span> {
+  claim result.size == @last_index()
+  claim every line in result { line.cubics.size == @route.joint_count }
+  claim if @numbers.size > 1 { @is_joined_by(result) }
+
+  // With `filled_by`, the prover can't tell that this returns, which the claims on allowances need.
+  var lines = List<Span>()
+  for i in 0..@last_index() {
+    invariant lines.size == i
+    invariant every k, line in lines {
+      line.from_waypoint == @numbers[k] and line.to_waypoint == @numbers[k + 1]
+    }
+
+    lines.push(@line(@angles(i), i, i + 1))
+  }
+
+  lines
+}
+
+// Says that spans lead from the leg's first waypoint to its last.
+pub spec fn Distinct.is_joined_by(self, spans: [Span]) -> Bool {
+  joins(spans, @numbers[0], @numbers[@numbers.size - 1])
 }
 
 // Returns the first of the repeats that lead up to waypoint `last`, looking back as far as `first`.
@@ -110,27 +165,23 @@ fn is_same_place(route: Route, one: Size, other: Size) -> Bool {
   require one < route.waypoint_count, other < route.waypoint_count
   claim if result { route.is_repeat(one, other) }
 
-  distance(route, one, other) < same_place
+  distance(route.waypoint(one), route.waypoint(other)) < same_place
 }
 
-pub fn distance(route: Route, from: Size, to: Size) -> F64 {
-  require from < route.waypoint_count, to < route.waypoint_count
+fn distance(from: [F64], to: [F64]) -> F64 {
+  require from.size == to.size
   claim if result < same_place {
-    every joint, angle in route.waypoint(from) {
-      (route.waypoint(to)[joint] - angle).abs() <= 1.01e-9
-    }
+    every joint, angle in from { (to[joint] - angle).abs() <= 1.01e-9 }
   }
 
   var sum = 0.0
-  for joint, angle in route.waypoint(from) {
+  for joint, angle in from {
     invariant not sum < 0.0
     invariant if sum.sqrt() < same_place {
-      every done in 0..joint {
-        (route.waypoint(to)[done] - route.waypoint(from)[done]).abs() <= 1.01e-9
-      }
+      every done in 0..joint { (to[done] - from[done]).abs() <= 1.01e-9 }
     }
 
-    change = route.waypoint(to)[joint] - angle
+    change = to[joint] - angle
     prove if (sum + change * change).sqrt() < same_place {
       sum.sqrt() < same_place and change.abs() <= 1.01e-9
     } by {
