@@ -49,7 +49,7 @@ fn cut(lines: [Span], i: Size, reach: F64) -> F64 {
     if i + 2 == lines.size { after.length } else { after.length / 2.0 },
   )
 
-  spare = reach - max(before.max_deviation(), after.max_deviation())
+  spare = reach - max(before.deviation, after.deviation)
   min(cuttable_share * room, spare / depth(before, after))
 }
 
@@ -80,7 +80,7 @@ fn first_half(before: Span, after: Span, length: F64) -> Span {
     Cubic { ..from, angle: from.angle_at(before.length - length), bend }
   })
 
-  deviation = before.max_deviation() + length * depth(before, after)
+  deviation = before.deviation + length * depth(before, after)
   Span { ..before, length, cubics, deviation }
 }
 
@@ -98,6 +98,6 @@ fn second_half(before: Span, after: Span, length: F64) -> Span {
     }
   })
 
-  deviation = after.max_deviation() + length * depth(before, after)
+  deviation = after.deviation + length * depth(before, after)
   Span { ..after, length, cubics, deviation }
 }

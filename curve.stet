@@ -9,18 +9,25 @@ import ./span { Span, joins }
 import ./spline
 import ./waypoints { Distinct, moves }
 
+// With no clearance, the curve is a spline through every waypoint. With one, it's a few straight
+// lines with their corners rounded.
+pub type Shape = spline | rounded_lines
+
+pub data Curve { shape: Shape, spans: List<Span> }
+
 // The share of a clearance that's used. The rest is room for rounding, and for near repeats.
 const clearance_share = 0.99
 
 // Returns a leg's curve, which is the same for every starting speed above zero.
-pub fn leg_curve(route: Route, first: Size, last: Size, is_moving: Bool) -> List<Span> {
+pub fn Curve.of_leg(route: Route, first: Size, last: Size, is_moving: Bool) -> Curve {
   require first <= last < route.waypoint_count
-  claim every span in result { span.cubics.size == route.joint_count }
-  claim if moves(route, first, last) { joins(result, first, last) }
+  claim every span in result.spans { span.cubics.size == route.joint_count }
+  claim if moves(route, first, last) { joins(result.spans, first, last) }
+  claim if route.clearance is none { spline.are_measured(result.spans) }
 
   leg = Distinct.of_leg(route, first, last)
-  clearance = route.clearance else return spline.fit(leg)
-  rounded_lines(leg, is_moving, clearance_share * clearance)
+  clearance = route.clearance else return Curve { shape: :spline, spans: spline.fit(leg) }
+  Curve { shape: :rounded_lines, spans: rounded_lines(leg, is_moving, clearance_share * clearance) }
 }
 
 fn rounded_lines(leg: Distinct, is_moving: Bool, reach: F64) -> List<Span> {
@@ -33,6 +40,6 @@ fn rounded_lines(leg: Distinct, is_moving: Bool, reach: F64) -> List<Span> {
   var spans = corners.round(lines, leg.route.joint_count, reach)
 
   // So far, each deviation leaves out the near repeats.
-  for edit span in spans { span.deviation = span.max_deviation() + leg.spread }
+  for edit span in spans { span.deviation += leg.spread }
   spans
 }

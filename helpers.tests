@@ -1,11 +1,10 @@
 // Requests for the tests to share.
 
 import random
-import ./curve { leg_curve }
+import ./curve { Curve }
 import ./passes
 import ./request { JointLimits, Refusal, Request, Route }
 import ./schedule { Schedule }
-import ./span { Span }
 import ./waypoints { Distinct }
 
 // A request that owns its arrays.
@@ -35,8 +34,8 @@ pub fn Job.route(self) -> Route fails Refusal { Route.of_request(@request(), @cl
 pub fn Job.distinct(self) -> Distinct { Distinct.of_leg(@route(), 0, @waypoint_count() - 1) }
 
 // Returns the curve that the whole path would have if it were one leg.
-pub fn Job.curve(self, is_moving: Bool = false) -> List<Span> {
-  leg_curve(@route(), 0, @waypoint_count() - 1, is_moving)
+pub fn Job.curve(self, is_moving: Bool = false) -> Curve {
+  Curve.of_leg(@route(), 0, @waypoint_count() - 1, is_moving)
 }
 
 pub fn Job.schedule(self) -> Schedule fails Refusal {

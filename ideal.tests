@@ -19,7 +19,7 @@ const cells_per_span = 1000
 
 fn cells_of(job: Job) -> List<Cell> {
   var cells = List<Cell>()
-  for span in job.curve(is_moving: job.start_speed > 0.0) {
+  for span in job.curve(is_moving: job.start_speed > 0.0).spans {
     width = span.length / F64(cells_per_span)
     for i in 0..cells_per_span { cells.push(cell_at(job, span, F64(i) * width, width)) }
   }

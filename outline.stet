@@ -40,7 +40,7 @@ pub fn from_moving(leg: Distinct, reach: F64) -> List<Span> {
   extended = Span { ..heading, to_waypoint: leg.numbers[next], length }
   var lead = measured(extended, leg, 0, next, tolerance)
   end = lead.cubics.map(cubic => cubic.angle_at(length))
-  lead.deviation = max(lead.max_deviation(), gap(end, leg.angles(next)))
+  lead.deviation = max(lead.deviation, gap(end, leg.angles(next)))
 
   var lines: List<Span> = [lead]
   add_lines(edit lines, leg, end, next, tolerance)
@@ -102,7 +102,7 @@ fn add_lines(edit lines: List<Span>, leg: Distinct, start: [F64], first: Size, t
     // A line with no length has no direction, so the one before it stands for its waypoints too.
     if line.length == 0.0 and edit lines.last() is some(before) {
       before.to_waypoint = line.to_waypoint
-      before.deviation = max(before.max_deviation(), line.max_deviation())
+      before.deviation = max(before.deviation, line.deviation)
     } else {
       lines.push(line)
     }

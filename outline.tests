@@ -25,5 +25,5 @@ test "a small loop at the end of a leg gets no line of its own, and still counts
   var lines = from_rest(unit_job(2, job.waypoints[..4]).distinct(), 0.1)
   add_lines(edit lines, job.distinct(), job.waypoint(1), 1, 0.05)
   [line] = lines else panic("one line")
-  expect line.to_waypoint == 3 and 0.04 <= line.max_deviation() <= 0.041
+  expect line.to_waypoint == 3 and 0.04 <= line.deviation <= 0.041
 }

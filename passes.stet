@@ -2,6 +2,7 @@
 
 import ./constraints { Constraints }
 import ./crossing { Crossing }
+import ./curve { Curve }
 import ./demand { Demand }
 import ./request { JointLimits, Refusal }
 import ./span { Span }
@@ -66,7 +67,7 @@ spec fn is_finer(leg: [TimedSpan], other: [TimedSpan]) -> Bool {
 const steps_per_leg = 256.0
 const steps_per_turn = 75.0
 
-// A clearance leaves straight spans, which have no turn, though the arm may speed up and brake on
+// Rounded lines have straight spans, which have no turn, though the arm may speed up and brake on
 // each. So a span also gets its share of this many, going by its length beside its neighbors'.
 const steps_per_line = 24.0
 
@@ -91,17 +92,17 @@ const narrowest_share = 1e-14
 const start_tolerance = 1e-8
 
 // Returns the fastest timing of a leg that begins at `start_speed` and ends at rest.
-pub fn time_leg(take spans: List<Span>, limits: [JointLimits], start_speed: F64) -> List<TimedSpan>
+pub fn time_leg(take curve: Curve, limits: [JointLimits], start_speed: F64) -> List<TimedSpan>
     fails Refusal {
-  require every span in spans { span.cubics.size == limits.size }
+  require every span in curve.spans { span.cubics.size == limits.size }
   claim if succeeds {
-    has_joints(result, limits.size) and is_timing_of(result, old spans)
+    has_joints(result, limits.size) and is_timing_of(result, (old curve).spans)
   }
 
   claim never fails :bad_clearance | :bad_duration | :duration_too_short(_) | :duration_too_long(_)
   claim never fails :no_room(_)
   claim if fails :start_too_fast(_) { start_speed > 0.0 }
-  claim if max_start_speed(old spans, limits) returns most {
+  claim if max_start_speed(old curve, limits) returns most {
     if start_speed > most * (1.0 + 1e-8) {
       fails :start_too_fast(named) and identical(named, most)
     } else {
@@ -110,11 +111,11 @@ pub fn time_leg(take spans: List<Span>, limits: [JointLimits], start_speed: F64)
   }
 
   // A clearance can leave a leg with nowhere to go. That takes no time, at any pace.
-  if start_speed == 0.0 and spans.size == 1 and spans[0].length == 0.0 {
-    return [TimedSpan { span: spans[0], steps: [Step { from: 0.0, width: 0.0, entry: 1.0 }] }]
+  if start_speed == 0.0 and curve.spans is [span] and span.length == 0.0 {
+    return [TimedSpan { span, steps: [Step { from: 0.0, width: 0.0, entry: 1.0 }] }]
   }
 
-  var leg = divide(spans, limits), start_pace = 0.0
+  var leg = divide(curve, limits), start_pace = 0.0
   if start_speed > 0.0 {
     // This doesn't depend on the actual speed, so the one that a refusal names is accepted.
     leg = time_finely(leg, limits, F64.infinity())
@@ -131,11 +132,11 @@ pub fn time_leg(take spans: List<Span>, limits: [JointLimits], start_speed: F64)
 }
 
 // Returns the speed from which the arm can just brake for all of a leg. Only claims call this.
-pub fn max_start_speed(spans: [Span], limits: [JointLimits]) -> F64 fails Refusal {
-  require every span in spans { span.cubics.size == limits.size }
+pub fn max_start_speed(curve: Curve, limits: [JointLimits]) -> F64 fails Refusal {
+  require every span in curve.spans { span.cubics.size == limits.size }
   claim if succeeds { not result < 0.0 }
 
-  first_pace(time_finely(divide(spans, limits), limits, F64.infinity())).sqrt()
+  first_pace(time_finely(divide(curve, limits), limits, F64.infinity())).sqrt()
 }
 
 fn first_pace(leg: [TimedSpan]) -> F64 { leg.first()?.steps.first()?.entry else 0.0 }
@@ -238,18 +239,19 @@ fn is_precise(pace: F64) -> Bool {
   pace == 0.0 or F64.smallest_normal() <= pace <= F64.max_value()
 }
 
-fn divide(take spans: List<Span>, limits: [JointLimits]) -> List<TimedSpan> fails Refusal {
-  require every span in spans { span.cubics.size == limits.size }
+fn divide(take curve: Curve, limits: [JointLimits]) -> List<TimedSpan> fails Refusal {
+  require every span in curve.spans { span.cubics.size == limits.size }
   claim if succeeds {
-    has_joints(result, limits.size) and is_timing_of(result, old spans)
+    has_joints(result, limits.size) and is_timing_of(result, (old curve).spans)
   }
 
+  Curve { shape, spans } = take curve
   leg_length = spans.sum(span => span.length)
   lengths = spans.map(span => span.length)
   var leg = List<TimedSpan>()
   for i, span in take spans {
     var wanted = max(steps_per_leg * span.length / leg_length, steps_per_turn * turn(span, limits))
-    if span.is_in_clearance() {
+    if shape is :rounded_lines {
       nearby = lengths[max(i - 1, 0)..min(i + 2, lengths.size)].sum()
       wanted = max(wanted, steps_per_line * span.length / nearby)
     }

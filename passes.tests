@@ -23,7 +23,7 @@ fn next_paces(point: Point, limits: [JointLimits], pace: F64) -> (F64, F64) {
 }
 
 fn plain_points(job: Job, points_per_span: Size) -> List<Point> {
-  job.curve().flat_map(span => {
+  job.curve().spans.flat_map(span => {
     width = span.length / F64(points_per_span)
     List.filled_by(points_per_span, i => Point {
       cubics: span.cubics,

@@ -4,7 +4,7 @@
 must not panic
 
 import ./check
-import ./curve { leg_curve }
+import ./curve { Curve }
 import ./request { Counts, Refusal, Request, Route, is_positive }
 import ./rules
 import ./sampling
@@ -162,8 +162,8 @@ export fn time_path_with(
   claim if succeeds {
     path = Route.of_request(request, clearance)
     every i, (first, last) in leg_ends(path) {
-      every span in leg_curve(path, first, last, i == 0 and request.start_speed > 0.0) {
-        span.max_deviation() <= result.max_deviation
+      every span in Curve.of_leg(path, first, last, i == 0 and request.start_speed > 0.0).spans {
+        span.deviation <= result.max_deviation
       }
     }
   }
@@ -233,7 +233,7 @@ export fn time_path_with(
   prove schedule.legs.size == leg_ends(route).size and every i, (first, last) in leg_ends(route) {
     identical(
       schedule.legs[i].curve(),
-      leg_curve(route, first, last, i == 0 and request.start_speed > 0.0),
+      Curve.of_leg(route, first, last, i == 0 and request.start_speed > 0.0).spans,
     )
   }
 

@@ -1,6 +1,6 @@
 // Times each leg of the path, and lays the legs end to end on the controller's clock.
 
-import ./curve { leg_curve }
+import ./curve { Curve }
 import ./passes { TimedSpan }
 import ./request { JointLimits, Refusal, Request, Route }
 import ./slowing { Slowdown }
@@ -51,7 +51,7 @@ pub fn Schedule.of_route(route: Route, request: Request) -> Schedule fails Refus
     result.legs.size == leg_ends(route).size and every i, (first, last) in leg_ends(route) {
       identical(
         result.legs[i].curve(),
-        leg_curve(route, first, last, i == 0 and request.start_speed > 0.0),
+        Curve.of_leg(route, first, last, i == 0 and request.start_speed > 0.0).spans,
       )
     }
   }
@@ -83,7 +83,7 @@ pub fn Schedule.of_route(route: Route, request: Request) -> Schedule fails Refus
     invariant every i, leg in legs {
       identical(
         leg.curve(),
-        leg_curve(route, ends[i].0, ends[i].1, i == 0 and request.start_speed > 0.0),
+        Curve.of_leg(route, ends[i].0, ends[i].1, i == 0 and request.start_speed > 0.0).spans,
       )
     }
 
@@ -125,14 +125,14 @@ fn Leg.between(route: Route, request: Request, first: Size, last: Size, start_sp
   }
 
   claim if succeeds {
-    identical(result.curve(), leg_curve(route, first, last, start_speed > 0.0))
+    identical(result.curve(), Curve.of_leg(route, first, last, start_speed > 0.0).spans)
   }
 
   claim never fails :bad_clearance | :bad_duration | :duration_too_short(_) | :duration_too_long(_)
   claim never fails :no_room(_)
   claim if fails :start_too_fast(_) { start_speed > 0.0 }
   claim if passes.max_start_speed(
-    leg_curve(route, first, last, is_moving: true),
+    Curve.of_leg(route, first, last, is_moving: true),
     request.limits,
   ) returns most {
     if start_speed > most * (1.0 + 1e-8) {
@@ -142,9 +142,15 @@ fn Leg.between(route: Route, request: Request, first: Size, last: Size, start_sp
     }
   }
 
-  spans =
-    passes.time_leg(leg_curve(route, first, last, start_speed > 0.0), request.limits, start_speed)
-  prove identical(spans.map(timed => timed.span), leg_curve(route, first, last, start_speed > 0.0))
+  spans = passes.time_leg(
+    Curve.of_leg(route, first, last, start_speed > 0.0),
+    request.limits,
+    start_speed,
+  )
+  prove identical(
+    spans.map(timed => timed.span),
+    Curve.of_leg(route, first, last, start_speed > 0.0).spans,
+  )
   periods = periods_for(passes.duration(spans), request.period) else fail :out_of_range
   Leg { spans, first_waypoint: first, last_waypoint: last, start_speed, periods }
 }
@@ -288,7 +294,7 @@ pub fn max_start_speed(route: Route, limits: [JointLimits]) -> F64 fails Refusal
 
   (first, last) = leg_ends(route).first() else return 0.0
   if route.stops.any(stop => stop < last) { return 0.0 }
-  passes.max_start_speed(leg_curve(route, first, last, is_moving: true), limits)
+  passes.max_start_speed(Curve.of_leg(route, first, last, is_moving: true), limits)
 }
 
 pub spec fn Schedule.is_for(self, route: Route) -> Bool {
@@ -328,16 +334,16 @@ pub fn Schedule.sample_count(self) -> Size { max(@periods, 1) + 1 }
 
 pub fn Schedule.max_deviation(self) -> F64 {
   claim result.is_nan() or every leg in @legs {
-    every span in leg.curve() { span.max_deviation() <= result }
+    every span in leg.curve() { span.deviation <= result }
   }
 
   claim result.is_nan() or result == 0.0 or any leg in @legs {
-    any span in leg.curve() { span.max_deviation() == result }
+    any span in leg.curve() { span.deviation == result }
   }
 
   var deviation = 0.0
   for leg in @legs {
-    for timed in leg.spans { deviation = max(deviation, timed.span.max_deviation()) }
+    for timed in leg.spans { deviation = max(deviation, timed.span.deviation) }
   }
 
   deviation

@@ -20,27 +20,8 @@ pub data Span {
   to_waypoint: Size,
   length: F64,
   cubics: List<Cubic>,
-  // How far it may be from the path, if it was made within a clearance. A spline's span has none,
-  // since both of its ends are on the straight line between its waypoints.
-  deviation: F64? = none,
-}
-
-pub fn Span.is_in_clearance(self) -> Bool { @deviation is not none }
-
-// Returns an angle that no joint strays beyond, from the straight lines between the waypoints.
-pub fn Span.max_deviation(self) -> F64 {
-  if @deviation is some(bound) { return bound }
-
-  // A cubic's distance from the line between its ends is t * (1 - t) * length times a blend of how
-  // far its two end slopes are from the line's, where t goes from 0 to 1.
-  var turn = 0.0
-  for cubic in @cubics {
-    straight = cubic.slope + @length * (cubic.bend / 2.0 + @length * cubic.twist / 6.0)
-    turn =
-      max(turn, max((cubic.slope - straight).abs(), (cubic.slope_at(@length) - straight).abs()))
-  }
-
-  turn * @length / 4.0
+  // No joint strays further than this from the straight lines between those waypoints.
+  deviation: F64,
 }
 
 // Says that spans lead from one waypoint to another, in order and with no gap.

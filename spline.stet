@@ -18,15 +18,16 @@ spec fn have_same_ends(spans: [Span], others: [Span]) -> Bool {
 pub fn fit(leg: Distinct) -> List<Span> {
   claim every span in result { span.cubics.size == leg.route.joint_count }
   claim if leg.numbers.size > 1 { leg.is_joined_by(result) }
+  claim are_measured(result)
 
   // No span strays beyond the leg's allowance. One that has overflowed gives NaN, and is refused
   // when it's timed.
-  claim every span in result { not span.max_deviation() > leg_allowance(leg) }
+  claim every span in result { not span.deviation > leg_allowance(leg) }
 
-  var spans = leg.lines()
-  allowed = allowance(spans)
-  for joint in 0..leg.route.joint_count { smooth(edit spans, joint) }
-  if not spans.any(span => span.max_deviation() > allowed) { return spans }
+  lines = leg.lines()
+  allowed = allowance(lines)
+  spans = smoothed(lines, leg.route.joint_count)
+  if not spans.any(span => span.deviation > allowed) { return spans }
 
   // Few legs get this far, so it's faster to find the lines again than to keep a copy of them.
   tighten(leg.lines(), leg.route.joint_count, allowed)
@@ -47,9 +48,10 @@ fn tighten(take lines: List<Span>, joint_count: Size, allowed: F64) -> List<Span
   require every line in lines { line.cubics.size == joint_count }
   require not allowed < 0.0
   claim every span in result {
-    span.cubics.size == joint_count and not span.max_deviation() > allowed
+    span.cubics.size == joint_count and not span.deviation > allowed
   }
 
+  claim are_measured(result)
   claim if joins(old lines, first, last) { joins(result, first, last) }
 
   near = halving_share * allowed
@@ -61,18 +63,18 @@ fn tighten(take lines: List<Span>, joint_count: Size, allowed: F64) -> List<Span
     decreases Size.max_items() - lines.size
 
     spans = spline(lines, joint_count, allowed)
-    if not spans.any(span => span.max_deviation() > allowed) { return spans }
+    if not spans.any(span => span.deviation > allowed) { return spans }
 
     var finer = List<Span>()
     for i, line in lines {
-      invariant finer.size >= i + Int(any done in 0..i { spans[done].max_deviation() > allowed })
+      invariant finer.size >= i + Int(any done in 0..i { spans[done].deviation > allowed })
       invariant i > 0 or finer.is_empty()
       invariant if i > 0 and joins(lines, first, last) {
         joins(finer, first, lines[i - 1].to_waypoint)
           and finer[finer.size - 1].from_waypoint == lines[i - 1].from_waypoint
       }
 
-      if spans[i].max_deviation() > near { finer.extend(halves(line)) } else { finer.push(line) }
+      if spans[i].deviation > near { finer.extend(halves(line)) } else { finer.push(line) }
     }
 
     lines = finer
@@ -85,18 +87,48 @@ const rounding_share = 1e-14
 fn spline(lines: [Span], joint_count: Size, allowed: F64) -> List<Span> {
   require every line in lines { line.cubics.size == joint_count }
   claim result.size == lines.size and every span in result { span.cubics.size == joint_count }
-  claim have_same_ends(result, lines)
+  claim have_same_ends(result, lines) and are_measured(result)
 
-  var spans = copy lines
-  for joint in 0..joint_count { smooth(edit spans, joint) }
+  var spans = smoothed(lines, joint_count)
 
   // Over a huge span, rounding alone is more than the allowance, and it would take millions of
   // halves to mend that. Such a span is as good as straight already.
   for i, line in lines {
-    if allowed < spans[i].max_deviation() < rounding_share * line.length { spans[i] = line }
+    if allowed < spans[i].deviation < rounding_share * line.length {
+      spans[i] = Span { ..line, deviation: bulge(line.cubics, line.length) }
+    }
   }
 
   spans
+}
+
+// Bends the lines into the spline that passes through their ends.
+fn smoothed(take lines: List<Span>, joint_count: Size) -> List<Span> {
+  require every line in lines { line.cubics.size == joint_count }
+  claim every span in result { span.cubics.size == joint_count }
+  claim have_same_ends(result, old lines) and are_measured(result)
+
+  for joint in 0..joint_count { smooth(edit lines, joint) }
+  for edit span in lines { span.deviation = bulge(span.cubics, span.length) }
+  lines
+}
+
+// Returns an angle that no cubic strays beyond, from the straight line between its own ends.
+fn bulge(cubics: [Cubic], length: F64) -> F64 {
+  // A cubic's distance from that line is t * (1 - t) * length times a blend of how far its two end
+  // slopes are from the line's, where t goes from 0 to 1.
+  var turn = 0.0
+  for cubic in cubics {
+    straight = cubic.slope + length * (cubic.bend / 2.0 + length * cubic.twist / 6.0)
+    turn = max(turn, max((cubic.slope - straight).abs(), (cubic.slope_at(length) - straight).abs()))
+  }
+
+  turn * length / 4.0
+}
+
+// Says that each span's deviation is the one that its cubics give.
+pub spec fn are_measured(spans: [Span]) -> Bool {
+  every span in spans { identical(span.deviation, bulge(span.cubics, span.length)) }
 }
 
 // Cuts a straight span in two. Both keep its slopes, which their rounded ends would only blur.

@@ -81,7 +81,7 @@ test "the deviation is never understated, and is at most 2.6 times the real one"
       }
     }
 
-    expect measured - 1e-12 <= span.max_deviation() <= 2.6 * measured + 1e-12
+    expect measured - 1e-12 <= span.deviation <= 2.6 * measured + 1e-12
   }
 }
 
@@ -93,16 +93,15 @@ test "the allowance is the plain version's" (seed: u32) {
 
 test "a spline through the waypoints alone is kept, if it's within the allowance" (seed: u32) {
   job = Job { ..small_job(seed), stops: [] }
-  var spans = job.distinct().lines()
-  for joint in 0..job.limits.size { smooth(edit spans, joint) }
+  spans = smoothed(job.distinct().lines(), job.limits.size)
   for leg in job.legs() {
-    expect (fit_whole(job) == spans) == spans.all(span => span.max_deviation() <= leg.allowance())
+    expect (fit_whole(job) == spans) == spans.all(span => span.deviation <= leg.allowance())
   }
 }
 
 test "a near repeat of a corner doesn't hide its offset" {
   spans = fit_whole(unit_job(2, [0.0, 0.0, 1.0, 0.0, 1.0, 1e-10, 1.0, 1.0]))
-  expect spans.map(span => span.max_deviation()) == [0.125, 0.125]
+  expect spans.map(span => span.deviation) == [0.125, 0.125]
 }
 
 test "an offset is found even if the square of its segment's length would overflow" {
@@ -115,7 +114,7 @@ test "lines twice as long take at most 25 more spans, even where rounding is ove
   scale = each(1.0, 1e8, 1e20)
   spans = fit_whole(unit_job(2, [0.0, 0.0, 0.0, 1e-7, 0.3 * scale, 0.0, scale, 0.0]))
   expect F64(spans.size) <= 25.0 * (scale / 1e-7).log2()
-  expect spans.all(span => span.max_deviation() <= 1e-7 + 1e-9)
+  expect spans.all(span => span.deviation <= 1e-7 + 1e-9)
 }
 
 // Each long line here is just within the allowance until the one before it is halved, so halving
@@ -128,5 +127,5 @@ test "spans that are near the allowance are halved along with one that's over it
   }
 
   allowed = job.legs()[0].allowance()
-  expect fit_whole(job).all(span => span.max_deviation() <= 0.8 * allowed)
+  expect fit_whole(job).all(span => span.deviation <= 0.8 * allowed)
 }

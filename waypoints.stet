@@ -111,7 +111,7 @@ pub fn Distinct.angles(self, index: Size) -> [F64] {
 }
 
 // Returns the straight line from `start`, which stands for the waypoint at index `from`, to the one
-// at index `to`.
+// at index `to`. If it skips any, or starts beside the path, the caller has to set its deviation.
 pub fn Distinct.line(self, start: [F64], from: Size, to: Size) -> Span {
   require from < to < @numbers.size, start.size == @route.joint_count
 
@@ -122,7 +122,7 @@ pub fn Distinct.line(self, start: [F64], from: Size, to: Size) -> Span {
     Cubic { angle: start[joint], slope, bend: 0.0, twist: 0.0 }
   })
 
-  Span { from_waypoint: @numbers[from], to_waypoint: @numbers[to], length, cubics }
+  Span { from_waypoint: @numbers[from], to_waypoint: @numbers[to], length, cubics, deviation: 0.0 }
 }
 
 // Returns the straight line from each waypoint to the next.

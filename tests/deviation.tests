@@ -87,8 +87,8 @@ test "a path with no repeats keeps its curve and its reported deviation, bit for
       if job.waypoint_count() == 1 { continue }
 
       numbers.push(run(job).max_deviation)
-      for span in job.curve(is_moving: seed % 2 == 0) {
-        numbers.extend([span.length, span.max_deviation()])
+      for span in job.curve(is_moving: seed % 2 == 0).spans {
+        numbers.extend([span.length, span.deviation])
         for each in span.cubics {
           numbers.extend([each.angle, each.slope, each.bend, each.twist])
         }
