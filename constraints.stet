@@ -7,10 +7,12 @@
 import ./crossing { Crossing }
 import ./demand { Acceleration, Demand }
 import ./request { JointLimits }
+import ./span { Span }
+import ./step { Step }
 
 // The share of each limit that's used. The rest is room for rounding, so that a controller which
 // compares a sample with its limit never finds it greater.
-const usable_share = 1.0 - 1e-9
+const limit_share = 1.0 - 1e-9
 
 // Over a very short step, an acceleration is the difference of two far larger numbers, whose
 // rounding would be more than that room. Lowering each line's slope by this factor covers it.
@@ -19,6 +21,10 @@ const slope_share = 1.0 - 1e-14
 data Line { offset: F64, slope: F64 }
 
 fn Line.at(self, pace: F64) -> F64 { @offset + @slope * pace }
+
+// A safe timing keeps the limits all through each step. An ideal one only does what every motion
+// has to, so none that keeps the limits has a greater pace at the end of any step.
+pub type Timing = safe | ideal
 
 pub type Constraints {
   entry_cap: F64,
@@ -33,18 +39,26 @@ pub fn Constraints.new() -> Constraints {
   Constraints { entry_cap: F64.infinity(), exit_cap: F64.infinity(), speeding_up: [], braking: [] }
 }
 
-// Forgets every joint, and keeps the memory for the next step.
-pub fn Constraints.clear(edit self) {
+// Makes these the constraints of another step, and keeps the memory that they had.
+pub fn Constraints.set(edit self, span: Span, step: Step, limits: [JointLimits], timing: Timing) {
+  require span.cubics.size == limits.size
+
   (@entry_cap, @exit_cap) = (F64.infinity(), F64.infinity())
   @speeding_up.clear()
   @braking.clear()
+  for joint, cubic in span.cubics {
+    match timing {
+      :safe => @add_joint(Demand.over(cubic, step.from, step.width), limits[joint])
+      :ideal => @add_crossing(Crossing.over(cubic, step.from, step.width), limits[joint])
+    }
+  }
 }
 
 pub fn Constraints.add_joint(edit self, demand: Demand, limits: JointLimits) {
-  top_speed = limits.max_speed * usable_share / demand.max_slope
+  top_speed = limits.max_speed * limit_share / demand.max_slope
   @add_caps(top_speed * top_speed * demand.entry_room, top_speed * top_speed * demand.exit_room)
   for each in demand.accelerations {
-    @add_acceleration(each, limits.max_acceleration * usable_share)
+    @add_acceleration(each, limits.max_acceleration * limit_share)
   }
 }
 

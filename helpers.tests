@@ -2,9 +2,9 @@
 
 import random
 import ./curve { Curve }
-import ./passes
 import ./request { JointLimits, Refusal, Request, Route }
 import ./schedule { Schedule }
+import ./step { leg_seconds }
 import ./waypoints { Distinct }
 
 // A request that owns its arrays.
@@ -45,7 +45,7 @@ pub fn Job.schedule(self) -> Schedule fails Refusal {
 
 // Returns the time that the legs take at full speed, without their waits.
 pub fn Job.moving_seconds(self) -> F64 fails Refusal {
-  Job { ..self, period: 1e300 }.schedule().legs.sum(leg => passes.duration(leg.spans))
+  Job { ..self, period: 1e300 }.schedule().legs.sum(leg => leg_seconds(leg.spans))
 }
 
 pub fn Job.waypoint_count(self) -> Int { @waypoints.size / @limits.size }

@@ -1,6 +1,6 @@
 // Compares the library with the best that any motion along its curve could do.
 //
-// The plain solver in passes.tests holds the acceleration steady over a step, as the library does,
+// The plain solver in leg.tests holds the acceleration steady over a step, as the library does,
 // so it shares the library's errors where the limits are far apart. This one only uses what's true
 // of every motion: no joint is over a limit at any point, and the square of a joint's speed changes
 // by at most twice its acceleration limit times the angle that it turns through.

@@ -1,9 +1,9 @@
 // Works out where each joint is at each tick of the controller's clock.
 
-import ./passes { Motion, has_joints }
 import ./request { Route }
 import ./schedule { Leg, Schedule }
 import ./span { Cubic }
+import ./step { Motion, has_joints }
 
 // One joint at one moment.
 pub data State { position: F64, velocity: F64, acceleration: F64 }

@@ -1,10 +1,11 @@
 // Times each leg of the path, and lays the legs end to end on the controller's clock.
 
 import ./curve { Curve }
-import ./passes { TimedSpan }
+import ./leg as timing
 import ./request { JointLimits, Refusal, Request, Route }
 import ./slowing { Slowdown }
 import ./span { Span, joins }
+import ./step { TimedSpan, has_joints, leg_seconds }
 import ./waypoints { leg_ends, moves }
 
 // The arm waits at a leg's end for what's left of the last period, so a sample falls on each stop.
@@ -116,7 +117,7 @@ fn Leg.between(route: Route, request: Request, first: Size, last: Size, start_sp
   require route.joint_count == request.limits.size, first < last < route.waypoint_count
   proved require moves(route, first, last)
   claim if succeeds {
-    passes.has_joints(result.spans, route.joint_count) and result.is_whole() and result.periods > 0
+    has_joints(result.spans, route.joint_count) and result.is_whole() and result.periods > 0
   }
 
   claim if succeeds {
@@ -131,7 +132,7 @@ fn Leg.between(route: Route, request: Request, first: Size, last: Size, start_sp
   claim never fails :bad_clearance | :bad_duration | :duration_too_short(_) | :duration_too_long(_)
   claim never fails :no_room(_)
   claim if fails :start_too_fast(_) { start_speed > 0.0 }
-  claim if passes.max_start_speed(
+  claim if timing.max_start_speed(
     Curve.of_leg(route, first, last, is_moving: true),
     request.limits,
   ) returns most {
@@ -142,7 +143,7 @@ fn Leg.between(route: Route, request: Request, first: Size, last: Size, start_sp
     }
   }
 
-  spans = passes.time_leg(
+  spans = timing.time_leg(
     Curve.of_leg(route, first, last, start_speed > 0.0),
     request.limits,
     start_speed,
@@ -151,7 +152,7 @@ fn Leg.between(route: Route, request: Request, first: Size, last: Size, start_sp
     spans.map(timed => timed.span),
     Curve.of_leg(route, first, last, start_speed > 0.0).spans,
   )
-  periods = periods_for(passes.duration(spans), request.period) else fail :out_of_range
+  periods = periods_for(leg_seconds(spans), request.period) else fail :out_of_range
   Leg { spans, first_waypoint: first, last_waypoint: last, start_speed, periods }
 }
 
@@ -166,7 +167,7 @@ pub fn Schedule.slowed_to(take self, duration: F64, request: Request) -> Schedul
   spec fastest = (old self).sample_count() - 1
 
   proved require every leg in @legs {
-    passes.has_joints(leg.spans, request.limits.size) and leg.periods > 0
+    has_joints(leg.spans, request.limits.size) and leg.periods > 0
   }
 
   proved require duration > 0.0 and request.period > 0.0
@@ -210,7 +211,7 @@ pub spec fn are_slowed(legs: [Leg], fastest: [Leg]) -> Bool {
 fn extra_periods(legs: [Leg], extra: Size, request: Request) -> List<Size> fails Refusal {
   proved require legs.size > 0 and legs.sum(leg => leg.periods) <= max_periods
   proved require every leg in legs {
-    passes.has_joints(leg.spans, request.limits.size) and leg.periods > 0
+    has_joints(leg.spans, request.limits.size) and leg.periods > 0
   }
 
   claim if succeeds { result.size == legs.size and result.sum() == extra }
@@ -237,7 +238,7 @@ fn extra_periods(legs: [Leg], extra: Size, request: Request) -> List<Size> fails
 
 // Returns how many more periods a leg could take, or none if that's more than any motion has.
 fn Leg.spare_periods(self, request: Request) -> Size? {
-  proved require passes.has_joints(@spans, request.limits.size)
+  proved require has_joints(@spans, request.limits.size)
 
   seconds = Slowdown.slowest(@spans, request.limits).duration(@spans)
   max(try periods_for(seconds, request.period), @periods) - @periods
@@ -265,13 +266,13 @@ fn share(total: Size, weights: [Size]) -> List<Size> {
   shares
 }
 
-fn Leg.moves(self) -> Bool { passes.duration(@spans) > 0.0 }
+fn Leg.moves(self) -> Bool { leg_seconds(@spans) > 0.0 }
 
 // A slowed leg ends this share of a period early, so that rounding can't make it late.
 const early_share = 0.01
 
 fn Leg.lengthen(edit self, extra: Size, request: Request) fails Refusal {
-  proved require passes.has_joints(@spans, request.limits.size) and @periods + extra <= max_periods
+  proved require has_joints(@spans, request.limits.size) and @periods + extra <= max_periods
   claim identical(self, Leg { ..old self, periods: @periods, slowdown: @slowdown })
   claim @periods == old @periods + extra
   claim if fails { fails :out_of_range }
@@ -294,12 +295,12 @@ pub fn max_start_speed(route: Route, limits: [JointLimits]) -> F64 fails Refusal
 
   (first, last) = leg_ends(route).first() else return 0.0
   if route.stops.any(stop => stop < last) { return 0.0 }
-  passes.max_start_speed(Curve.of_leg(route, first, last, is_moving: true), limits)
+  timing.max_start_speed(Curve.of_leg(route, first, last, is_moving: true), limits)
 }
 
 pub spec fn Schedule.is_for(self, route: Route) -> Bool {
   every number, leg in @legs {
-    passes.has_joints(leg.spans, route.joint_count)
+    has_joints(leg.spans, route.joint_count)
       and leg.first_waypoint == reached(@legs[..number])
       and leg.first_waypoint < leg.last_waypoint < route.waypoint_count
       and leg.periods > 0

@@ -5,8 +5,9 @@
 // so the blend keeps them too, and it starts at the speed that they both do. Wherever the slowest
 // is at rest, which from rest is everywhere, the blend is the fastest played like a slow film.
 
-import ./passes { Step, TimedSpan, has_joints }
+import ./constraints { Constraints }
 import ./request { JointLimits }
+import ./step { Step, TimedSpan, first_pace, has_joints, leg_seconds }
 
 // The default leaves every step as it is.
 pub data Slowdown {
@@ -20,7 +21,32 @@ pub data Slowdown {
 pub fn Slowdown.slowest(leg: [TimedSpan], limits: [JointLimits]) -> Slowdown {
   proved require has_joints(leg, limits.size)
 
-  Slowdown { rate: 0.0, braking: passes.brake(leg, limits) }
+  Slowdown { rate: 0.0, braking: brake(leg, limits) }
+}
+
+// Brakes as hard as the joints allow from the start of a timed leg. Returns the steps that this
+// takes in each span, until the arm is at rest.
+fn brake(leg: [TimedSpan], limits: [JointLimits]) -> List<List<Step>> {
+  proved require has_joints(leg, limits.size)
+
+  var constraints = Constraints.new(), braking = List<List<Step>>()
+  var pace = first_pace(leg)
+  for timed in leg {
+    if pace == 0.0 { break }
+
+    var steps = List<Step>()
+    for step in timed.steps {
+      constraints.set(timed.span, step, limits, :safe)
+      exit = min(step.exit, constraints.slowest_exit(pace))
+      steps.push(Step { ..step, entry: pace, exit })
+      pace = exit
+      if pace == 0.0 { break }
+    }
+
+    braking.push(steps)
+  }
+
+  braking
 }
 
 // Returns the slowdown with which a leg takes `seconds`, which is longer than it takes now, or else
@@ -29,7 +55,7 @@ pub fn Slowdown.to_last(leg: [TimedSpan], limits: [JointLimits], seconds: F64) -
   proved require has_joints(leg, limits.size)
 
   var slowdown = Slowdown.slowest(leg, limits)
-  if slowdown.braking.is_empty() { return Slowdown { rate: passes.duration(leg) / seconds } }
+  if slowdown.braking.is_empty() { return Slowdown { rate: leg_seconds(leg) / seconds } }
 
   // The rate may be of any size, so this halves the range of its bits.
   var too_slow: u64 = 0, in_time = F64(1).bits()

@@ -3,11 +3,11 @@
 // This measures how near each joint comes to its limits over each step, and doesn't ask the passes.
 
 import ./demand { Demand }
-import ./passes { Step, has_joints }
 import ./request { JointLimits }
 import ./rules
 import ./schedule { Schedule, reached }
 import ./span { Span }
+import ./step { Step, has_joints }
 
 // A part of the motion over which one limit of one joint keeps the arm from going faster. If
 // it's slowed to a duration, that's the limit which would do so at full speed.

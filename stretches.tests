@@ -1,7 +1,7 @@
 import ./calls { with_any_start }
 import ./helpers { Job, PlainLeg, joint, planner_job, random_job, small_job, uneven_job, unit_job }
-import ./passes { Motion }
 import ./sampling
+import ./step { Motion }
 
 fn stretches_of(job: Job) -> List<Stretch> { find(job.schedule(), job.limits, job.period) }
 

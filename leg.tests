@@ -1,4 +1,5 @@
 import random
+import ./demand { Demand }
 import ./helpers { Job, joint, planner_job, random_job, small_job, uneven_job, unit_job }
 import ./span { Cubic }
 
@@ -141,14 +142,4 @@ test "the fastest start on a curve is the plain version's, within 1%" {
   plain = plain_ceilings(job, plain_points(job, 1000))[0].sqrt()
   expect timed(Job { ..job, start_speed: 0.99 * plain }) succeeds
   expect timed(Job { ..job, start_speed: 1.01 * plain + 1e-9 }) fails :start_too_fast(_)
-}
-
-// A leg with a million steps isn't halved again, so its first steps have to be good enough.
-test "the lines between hundreds of tight corners are well timed by their first steps" {
-  var job = Job { ..unit_job(2, []), limits: List.filled(2, joint(1.0, 100.0)), clearance: 1e-6 }
-  for i in 0..=300 { job.waypoints.extend([F64((i + 1) / 2), F64(i / 2)]) }
-
-  var leg = divide(job.curve(), job.limits)
-  time_steps(edit leg, job.limits, 0.0, :safe)
-  expect duration(leg) <= 1.01 * 300.0 * 1.01
 }

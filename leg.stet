@@ -1,0 +1,64 @@
+// Finds the fastest timing of one leg, or refuses its starting speed.
+
+import ./curve { Curve }
+import ./dividing { divide }
+import ./refining { time_finely }
+import ./request { JointLimits, Refusal }
+import ./step { Step, TimedSpan, first_pace, has_joints, is_timing_of }
+
+// The passes leave room for rounding, so they find a fastest start that's a little low. A starting
+// speed that's over it by less than this share, such as a joint's exact limit, is taken as equal.
+const start_tolerance = 1e-8
+
+// Returns the fastest timing of a leg that begins at `start_speed` and ends at rest.
+pub fn time_leg(take curve: Curve, limits: [JointLimits], start_speed: F64) -> List<TimedSpan>
+    fails Refusal {
+  require every span in curve.spans { span.cubics.size == limits.size }
+  claim if succeeds {
+    has_joints(result, limits.size) and is_timing_of(result, (old curve).spans)
+  }
+
+  claim never fails :bad_clearance | :bad_duration | :duration_too_short(_) | :duration_too_long(_)
+  claim never fails :no_room(_)
+  claim if fails :start_too_fast(_) { start_speed > 0.0 }
+  claim if max_start_speed(old curve, limits) returns most {
+    if start_speed > most * (1.0 + 1e-8) {
+      fails :start_too_fast(named) and identical(named, most)
+    } else {
+      never fails :start_too_fast(_)
+    }
+  }
+
+  // A clearance can leave a leg with nowhere to go. That takes no time, at any pace.
+  if start_speed == 0.0 and curve.spans is [span] and span.length == 0.0 {
+    return [TimedSpan { span, steps: [Step { from: 0.0, width: 0.0, entry: 1.0 }] }]
+  }
+
+  var leg = divide(curve, limits), start_pace = 0.0
+  if start_speed > 0.0 {
+    // This doesn't depend on the actual speed, so the one that a refusal names is accepted.
+    leg = time_finely(leg, limits, F64.infinity())
+
+    // A curve starts with slopes of length 1, so its speed there is that of the joint velocities.
+    fastest = first_pace(leg).sqrt()
+    if start_speed > fastest * (1.0 + start_tolerance) { fail :start_too_fast(fastest) }
+    start_pace = min(start_speed * start_speed, first_pace(leg))
+  }
+
+  leg = time_finely(leg, limits, start_pace)
+  if leg.any(timed => timed.steps.any(step => not is_precise(step.exit))) { fail :out_of_range }
+  leg
+}
+
+// Returns the speed from which the arm can just brake for all of a leg. Only claims call this.
+pub fn max_start_speed(curve: Curve, limits: [JointLimits]) -> F64 fails Refusal {
+  require every span in curve.spans { span.cubics.size == limits.size }
+  claim if succeeds { not result < 0.0 }
+
+  first_pace(time_finely(divide(curve, limits), limits, F64.infinity())).sqrt()
+}
+
+// A pace that has overflowed, or lost digits by underflowing, can't be trusted to keep a limit.
+fn is_precise(pace: F64) -> Bool {
+  pace == 0.0 or F64.smallest_normal() <= pace <= F64.max_value()
+}
