@@ -22,9 +22,9 @@ data Line { offset: F64, slope: F64 }
 
 fn Line.at(self, pace: F64) -> F64 { @offset + @slope * pace }
 
-// A safe timing keeps the limits all through each step. An ideal one only does what every motion
-// has to, so none that keeps the limits has a greater pace at the end of any step.
-pub type Timing = safe | ideal
+// A safe timing keeps the limits all through each step. An unbeatable one only does what every
+// motion has to, so none that keeps the limits has a greater pace at the end of any step.
+pub type Timing = safe | unbeatable
 
 pub type Constraints {
   entry_cap: F64,
@@ -49,7 +49,7 @@ pub fn Constraints.set(edit self, span: Span, step: Step, limits: [JointLimits],
   for joint, cubic in span.cubics {
     match timing {
       :safe => @add_joint(Demand.over(cubic, step.from, step.width), limits[joint])
-      :ideal => @add_crossing(Crossing.over(cubic, step.from, step.width), limits[joint])
+      :unbeatable => @add_crossing(Crossing.over(cubic, step.from, step.width), limits[joint])
     }
   }
 }

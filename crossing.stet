@@ -1,8 +1,8 @@
 // What any motion at all asks of a joint over one step, however its pace varies on the way.
 //
 // The square of a joint's speed can change by at most twice its acceleration limit times the angle
-// that it turns through. A timing that's held to no more than that may break a limit inside a step,
-// but no timing that keeps the limits is faster.
+// that it turns through. The unbeatable timing is held to no more than that. It may break a limit
+// inside a step, but no timing that keeps the limits is faster.
 
 import ./demand { Acceleration }
 import ./request { JointLimits }

@@ -1,9 +1,14 @@
-// Compares the library with the best that any motion along its curve could do.
+// Compares the library with the ideal, which is the best that any motion along its curve could do.
 //
-// The plain solver in leg.tests holds the acceleration steady over a step, as the library does,
-// so it shares the library's errors where the limits are far apart. This one only uses what's true
-// of every motion: no joint is over a limit at any point, and the square of a joint's speed changes
-// by at most twice its acceleration limit times the angle that it turns through.
+// This solver only uses what's true of every motion: no joint is over a limit at any point, and the
+// square of a joint's speed changes by at most twice its acceleration limit times the angle that it
+// turns through. crossing.stet rests on that same fact, and treats a joint that turns around in the
+// same way. They share no code, and this has a fine, even grid in place of the library's steps. So
+// it finds a slip there or in the refining, but not a mistake in the fact. crossing.tests tries
+// that on real motions.
+//
+// The plain solver in leg.tests doesn't use it. But that holds the acceleration steady over a step,
+// as the library does, so it shares the library's errors where the limits are far apart.
 
 import ./calls { fastest_start, with_any_start, with_start }
 import ./helpers { Job, grazing_job, lopsided_job, random_job, weak_job }
@@ -11,9 +16,9 @@ import ./span { Span }
 
 // One joint over one cell of an even grid. At each end, the square of its speed is the pace times
 // `start` or `end`, and the two can differ by `change`.
-data Crossing { start: F64, end: F64, change: F64 }
+data CellJoint { start: F64, end: F64, change: F64 }
 
-data Cell { width: F64, crossings: List<Crossing>, entry_cap: F64, exit_cap: F64 }
+data Cell { width: F64, joints: List<CellJoint>, entry_cap: F64, exit_cap: F64 }
 
 const cells_per_span = 1000
 
@@ -47,13 +52,13 @@ fn cap_at(job: Job, span: Span, at: F64) -> F64 {
 
 fn cell_at(job: Job, span: Span, from: F64, width: F64) -> Cell {
   (entry_cap, exit_cap) = (cap_at(job, span, from), cap_at(job, span, from + width))
-  var cell = Cell { width, crossings: [], entry_cap, exit_cap }
+  var cell = Cell { width, joints: [], entry_cap, exit_cap }
   for j, cubic in span.cubics {
     limits = job.limits[j]
     (start, end) = (cubic.slope_at(from), cubic.slope_at(from + width))
     if start * end > 0.0 {
       change = limits.max_acceleration * (start + end).abs() * width
-      cell.crossings.push(Crossing { start: start * start, end: end * end, change })
+      cell.joints.push(CellJoint { start: start * start, end: end * end, change })
     } else {
       // The joint turns around, so it has to come to rest inside the cell.
       cap = limits.max_acceleration * width / (end - start).abs()
@@ -70,7 +75,7 @@ fn ceilings_of(cells: [Cell]) -> List<F64> {
   for i, cell in reverse cells {
     exit = min(ceilings[i + 1], cell.exit_cap)
     var entry = cell.entry_cap
-    for each in cell.crossings {
+    for each in cell.joints {
       entry = min(entry, (each.end * exit + each.change) / each.start)
     }
 
@@ -86,7 +91,7 @@ fn ideal_seconds(job: Job) -> F64 {
   var pace = job.start_speed.powi(2), total = 0.0
   for i, cell in cells {
     var next = ceilings[i + 1]
-    for each in cell.crossings {
+    for each in cell.joints {
       next = min(next, (each.start * pace + each.change) / each.end)
     }
 
