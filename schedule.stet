@@ -2,6 +2,7 @@
 
 import ./curve { Curve }
 import ./leg as timing
+import ./periods { fits, periods_covering, periods_nearest, periods_within_limit }
 import ./request { JointLimits, Refusal, Request, Route }
 import ./slowing { Slowdown }
 import ./span { Span, joins }
@@ -19,19 +20,11 @@ pub data Leg {
   slowdown: Slowdown = Slowdown {},
 }
 
-// There are no legs if the arm doesn't move.
+// There are no legs if the arm doesn't move. It then stands still for at least a period, so that
+// each of the path's ends has a sample.
 pub type Schedule { pub readonly legs: List<Leg>, pub readonly periods: Size }
   claim @legs.is_empty() or @periods == @legs.sum(leg => leg.periods)
-  claim @periods <= max_periods
-
-// A motion's samples times its joints can't be more, so that a slip of units can't fill the memory.
-const max_numbers = 100_000_000
-const max_periods = max_numbers - 1
-
-// Says whether a motion of this many periods is within that.
-pub fn fits(periods: Size, joint_count: Size) -> Bool {
-  i128(max(periods, 1) + 1) * i128(joint_count) <= max_numbers
-}
+  claim 0 < @periods < 100_000_000
 
 pub fn Schedule.of_route(route: Route, request: Request) -> Schedule fails Refusal {
   require route.joint_count == request.limits.size, request.start_speed >= 0.0
@@ -39,7 +32,7 @@ pub fn Schedule.of_route(route: Route, request: Request) -> Schedule fails Refus
     result.is_for(route) and fits(result.periods, route.joint_count)
   }
 
-  claim if succeeds and result.legs.is_empty() { result.periods == 0 }
+  claim if succeeds and result.legs.is_empty() { result.periods == 1 }
   claim if succeeds {
     every stop in route.stops { result.makes_stop(route, stop) }
   }
@@ -73,6 +66,10 @@ pub fn Schedule.of_route(route: Route, request: Request) -> Schedule fails Refus
   is_held = ends.is_empty() or route.stops.any(stop => stop < ends[0].1)
   if is_held and request.start_speed > 0.0 { fail :start_too_fast(0.0) }
 
+  if ends.is_empty() {
+    return Schedule { legs: [], periods: periods_within_limit(1, request) else fail :out_of_range }
+  }
+
   var legs = List<Leg>(), total = 0
   for number, (first, last) in ends {
     invariant legs.size == number
@@ -103,12 +100,10 @@ pub fn Schedule.of_route(route: Route, request: Request) -> Schedule fails Refus
 
     start_speed = if number == 0 { request.start_speed } else { 0.0 }
     leg = Leg.between(route, request, first, last, start_speed)
-    if leg.periods > max_periods - total { fail :out_of_range }
-    total += leg.periods
+    total = periods_within_limit(total + leg.periods, request) else fail :out_of_range
     legs.push(leg)
   }
 
-  if not fits(total, route.joint_count) { fail :out_of_range }
   Schedule { legs, periods: total }
 }
 
@@ -152,13 +147,8 @@ fn Leg.between(route: Route, request: Request, first: Size, last: Size, start_sp
     spans.map(timed => timed.span),
     Curve.of_leg(route, first, last, start_speed > 0.0).spans,
   )
-  periods = periods_for(leg_seconds(spans), request.period) else fail :out_of_range
+  periods = periods_covering(leg_seconds(spans), request) else fail :out_of_range
   Leg { spans, first_waypoint: first, last_waypoint: last, start_speed, periods }
-}
-
-// Returns the periods that a leg needs, with its wait, or none if they're too many.
-fn periods_for(seconds: F64, period: F64) -> Size? {
-  max((seconds / period).ceil(), 1.0).to_int(0, max_periods)
 }
 
 // Slows the fastest schedule, so that it lasts for the whole number of periods that's nearest to a
@@ -171,6 +161,7 @@ pub fn Schedule.slowed_to(take self, duration: F64, request: Request) -> Schedul
   }
 
   proved require duration > 0.0 and request.period > 0.0
+  proved require request.limits.size > 0 and fits(@periods, request.limits.size)
   claim if succeeds {
     result.periods > 0 and F64(result.periods) == (duration / request.period).round()
   }
@@ -186,13 +177,11 @@ pub fn Schedule.slowed_to(take self, duration: F64, request: Request) -> Schedul
   claim if fails :duration_too_long(_) { request.start_speed > 0.0 }
   claim never fails :bad_clearance | :bad_duration | :start_too_fast(_) | :no_room(_)
 
-  periods = (duration / request.period).round().to_int(0, max_periods) else fail :out_of_range
-  least = @sample_count() - 1
-  if periods < least { fail :duration_too_short(F64(least) * request.period) }
-  if not fits(periods, request.limits.size) { fail :out_of_range }
+  periods = periods_nearest(duration, request) else fail :out_of_range
+  if periods < @periods { fail :duration_too_short(F64(@periods) * request.period) }
   if @legs.is_empty() { return Schedule { legs: [], periods } }
 
-  extras = extra_periods(@legs, periods - least, request)
+  extras = extra_periods(@legs, periods - @periods, request)
   var legs = take @legs
   for number, edit leg in legs { leg.lengthen(extras[number], request) }
   Schedule { legs, periods }
@@ -209,7 +198,8 @@ pub spec fn are_slowed(legs: [Leg], fastest: [Leg]) -> Bool {
 // Shares some extra periods among the legs, in proportion to their own. One that stands still would
 // only be a wait, so it gets none unless they all do.
 fn extra_periods(legs: [Leg], extra: Size, request: Request) -> List<Size> fails Refusal {
-  proved require legs.size > 0 and legs.sum(leg => leg.periods) <= max_periods
+  proved require request.limits.size > 0 and legs.size > 0
+  proved require fits(legs.sum(leg => leg.periods) + extra, request.limits.size)
   proved require every leg in legs {
     has_joints(leg.spans, request.limits.size) and leg.periods > 0
   }
@@ -238,10 +228,10 @@ fn extra_periods(legs: [Leg], extra: Size, request: Request) -> List<Size> fails
 
 // Returns how many more periods a leg could take, or none if that's more than any motion has.
 fn Leg.spare_periods(self, request: Request) -> Size? {
-  proved require has_joints(@spans, request.limits.size)
+  proved require request.limits.size > 0 and has_joints(@spans, request.limits.size)
 
   seconds = Slowdown.slowest(@spans, request.limits).duration(@spans)
-  max(try periods_for(seconds, request.period), @periods) - @periods
+  max(try periods_covering(seconds, request), @periods) - @periods
 }
 
 // Divides a total in proportion to some weights. Each remainder is carried on, so that no running
@@ -272,7 +262,8 @@ fn Leg.moves(self) -> Bool { leg_seconds(@spans) > 0.0 }
 const early_share = 0.01
 
 fn Leg.lengthen(edit self, extra: Size, request: Request) fails Refusal {
-  proved require has_joints(@spans, request.limits.size) and @periods + extra <= max_periods
+  proved require request.limits.size > 0 and has_joints(@spans, request.limits.size)
+  proved require @periods + extra < 100_000_000
   claim identical(self, Leg { ..old self, periods: @periods, slowdown: @slowdown })
   claim @periods == old @periods + extra
   claim if fails { fails :out_of_range }
@@ -284,7 +275,7 @@ fn Leg.lengthen(edit self, extra: Size, request: Request) fails Refusal {
   @slowdown = Slowdown.to_last(@spans, request.limits, seconds)
 
   // If the paces have underflowed, the leg doesn't take the time that it should.
-  if periods_for(@slowdown.duration(@spans), request.period) != @periods { fail :out_of_range }
+  if periods_covering(@slowdown.duration(@spans), request) != @periods { fail :out_of_range }
 }
 
 // Returns the speed from which the arm can just brake for the first leg, or zero if it has to be at
@@ -330,8 +321,7 @@ pub spec fn Schedule.makes_stop(self, route: Route, stop: Int) -> Bool {
   }) or route.is_repeat(reached(@legs), stop)
 }
 
-// There's a sample for each of the path's ends, even if the arm doesn't move.
-pub fn Schedule.sample_count(self) -> Size { max(@periods, 1) + 1 }
+pub fn Schedule.sample_count(self) -> Size { @periods + 1 }
 
 pub fn Schedule.max_deviation(self) -> F64 {
   claim result.is_nan() or every leg in @legs {

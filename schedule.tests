@@ -12,4 +12,8 @@ test "shares add up to their total, and never drift from their proportions" (
   }
 }
 
-expect share(1 << 47, [1 << 46, 0, 1 << 46]) == [1 << 46, 0, 1 << 46]
+// `share` knows nothing of the limit on samples, so it has to take any sizes.
+test "shares are exact at the limit on samples, and where their products need over 64 bits" {
+  half = each(49_999_999, 1 << 46)
+  expect share(2 * half, [half, 0, half]) == [half, 0, half]
+}

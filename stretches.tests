@@ -55,7 +55,9 @@ fn expect_covered(job: Job) {
     time = stretch.end_time
   }
 
-  expect time == F64(job.schedule().periods) * job.period
+  // A path that goes nowhere has a period, but no stretch.
+  schedule = job.schedule()
+  expect time == if schedule.legs.is_empty() { 0.0 } else { F64(schedule.periods) * job.period }
 }
 
 test "all through a stretch, the arm is between the waypoints that it names" (seed: u32) {
