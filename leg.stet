@@ -2,26 +2,92 @@
 
 import ./curve { Curve }
 import ./dividing { divide }
+import ./periods { periods_covering }
 import ./refining { time_finely }
-import ./request { JointLimits, Refusal }
-import ./step { Step, TimedSpan, first_pace, has_joints, is_timing_of }
+import ./request { JointLimits, Refusal, Request, Route }
+import ./slowing { Slowdown }
+import ./span { Span, joins }
+import ./step { Step, TimedSpan, first_pace, has_joints, is_timing_of, leg_seconds }
+import ./waypoints { moves }
+
+// The arm waits at a leg's end for what's left of the last period, so a sample falls on each stop.
+pub data Leg {
+  // These are timed at full speed.
+  spans: List<TimedSpan>,
+  first_waypoint: Size,
+  last_waypoint: Size,
+  start_speed: F64,
+  periods: Size,
+  slowdown: Slowdown = Slowdown {},
+}
+
+pub spec fn Leg.curve(self) -> [Span] { @spans.map(timed => timed.span) }
+
+// Says that a leg's spans lead from its first waypoint to its last, and that each takes some steps.
+pub spec fn Leg.is_whole(self) -> Bool {
+  opaque
+
+  joins(@curve(), @first_waypoint, @last_waypoint)
+    and every timed in @spans { timed.steps.size > 0 }
+}
+
+// Says that a refusal is one that can come of timing a leg from this speed.
+pub spec fn is_timing_refusal(refusal: Refusal, start_speed: F64) -> Bool {
+  refusal is :out_of_range or (refusal is :start_too_fast(_) and start_speed > 0.0)
+}
+
+pub fn Leg.between(route: Route, request: Request, first: Size, last: Size, start_speed: F64) -> Leg
+    fails Refusal {
+  require route.joint_count == request.limits.size, first < last < route.waypoint_count
+  proved require moves(route, first, last)
+  claim if succeeds {
+    has_joints(result.spans, route.joint_count) and result.is_whole() and result.periods > 0
+  }
+
+  claim if succeeds {
+    (result.first_waypoint, result.last_waypoint) == (first, last)
+      and identical(result.start_speed, start_speed)
+  }
+
+  claim if succeeds {
+    identical(result.curve(), Curve.of_leg(route, first, last, start_speed > 0.0).spans)
+  }
+
+  claim if fails refusal { is_timing_refusal(refusal, start_speed) }
+  claim if max_start_on(
+    Curve.of_leg(route, first, last, is_moving: true),
+    request.limits,
+  ) returns most {
+    if start_speed > most * (1.0 + 1e-8) {
+      fails :start_too_fast(named) and identical(named, most)
+    } else {
+      never fails :start_too_fast(_)
+    }
+  }
+
+  spans = time_leg(Curve.of_leg(route, first, last, start_speed > 0.0), request.limits, start_speed)
+  prove identical(
+    spans.map(timed => timed.span),
+    Curve.of_leg(route, first, last, start_speed > 0.0).spans,
+  )
+  periods = periods_covering(leg_seconds(spans), request) else fail :out_of_range
+  Leg { spans, first_waypoint: first, last_waypoint: last, start_speed, periods }
+}
 
 // The passes leave room for rounding, so they find a fastest start that's a little low. A starting
 // speed that's over it by less than this share, such as a joint's exact limit, is taken as equal.
 const start_tolerance = 1e-8
 
 // Returns the fastest timing of a leg that begins at `start_speed` and ends at rest.
-pub fn time_leg(take curve: Curve, limits: [JointLimits], start_speed: F64) -> List<TimedSpan>
+fn time_leg(take curve: Curve, limits: [JointLimits], start_speed: F64) -> List<TimedSpan>
     fails Refusal {
   require every span in curve.spans { span.cubics.size == limits.size }
   claim if succeeds {
     has_joints(result, limits.size) and is_timing_of(result, (old curve).spans)
   }
 
-  claim never fails :bad_clearance | :bad_duration | :duration_too_short(_) | :duration_too_long(_)
-  claim never fails :no_room(_)
-  claim if fails :start_too_fast(_) { start_speed > 0.0 }
-  claim if max_start_speed(old curve, limits) returns most {
+  claim if fails refusal { is_timing_refusal(refusal, start_speed) }
+  claim if max_start_on(old curve, limits) returns most {
     if start_speed > most * (1.0 + 1e-8) {
       fails :start_too_fast(named) and identical(named, most)
     } else {
@@ -51,7 +117,7 @@ pub fn time_leg(take curve: Curve, limits: [JointLimits], start_speed: F64) -> L
 }
 
 // Returns the speed from which the arm can just brake for all of a leg. Only claims call this.
-pub fn max_start_speed(curve: Curve, limits: [JointLimits]) -> F64 fails Refusal {
+pub fn max_start_on(curve: Curve, limits: [JointLimits]) -> F64 fails Refusal {
   require every span in curve.spans { span.cubics.size == limits.size }
   claim if succeeds { not result < 0.0 }
 

@@ -1,7 +1,8 @@
 // Works out where each joint is at each tick of the controller's clock.
 
+import ./leg { Leg }
 import ./request { Route }
-import ./schedule { Leg, Schedule }
+import ./schedule { Schedule }
 import ./span { Cubic }
 import ./step { Motion, has_joints }
 
