@@ -80,21 +80,15 @@ fn add_leg(edit states: List<State>, leg: Leg, start: [F64], end: [F64], period:
   claim sets_off(states, old states.size, start, leg)
 
   first = states.size
-  var tick = 0, start_time = 0.0
-  for i, timed in leg.spans {
-    for k, fastest in timed.steps {
-      step = leg.slowdown.apply(fastest, i, k)
-      end_time = start_time + step.duration()
-      while tick < leg.periods and F64(tick) * period < end_time {
-        share = (F64(tick) * period - start_time) / (end_time - start_time)
-        motion = step.motion_at(share)
-        for cubic in timed.span.cubics { states.push(state_of(cubic, motion)) }
-        tick += 1
-      }
-
-      start_time = end_time
+  var tick = 0
+  leg.slowdown.walk(leg.spans, (_, _, stride) => {
+    while tick < leg.periods and F64(tick) * period < stride.end_time {
+      share = (F64(tick) * period - stride.start_time) / (stride.end_time - stride.start_time)
+      motion = stride.slowed.motion_at(share)
+      for cubic in stride.span.cubics { states.push(state_of(cubic, motion)) }
+      tick += 1
     }
-  }
+  })
 
   // Rounding can put the last tick at the very moment that the arm arrives.
   for _ in tick..leg.periods { add_rest(edit states, end) }

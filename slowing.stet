@@ -7,6 +7,7 @@
 
 import ./constraints { Constraints }
 import ./request { JointLimits }
+import ./span { Span }
 import ./step { Step, TimedSpan, first_pace, has_joints, leg_seconds }
 
 // The default leaves every step as it is.
@@ -71,8 +72,39 @@ pub fn Slowdown.to_last(leg: [TimedSpan], limits: [JointLimits], seconds: F64) -
   slowdown
 }
 
+// Returns the seconds that a leg takes when it's slowed.
+pub fn Slowdown.duration(self, leg: [TimedSpan]) -> F64 {
+  var time = 0.0
+  @walk(leg, (_, _, stride) => { time = stride.end_time })
+  time
+}
+
+// One step of a leg, as it's timed at full speed and as the arm really takes it.
+pub data Stride {
+  span: read Span,
+  fastest: Step,
+  slowed: Step,
+  // In seconds from the start of the slowed leg.
+  start_time: F64,
+  end_time: F64,
+}
+
+// Visits each step of a slowed leg in order. Its span's number and its own in that span are only
+// passed so that an invariant can say how far the walk has come.
+pub fn Slowdown.walk(self, leg: [TimedSpan], visit: fn(Int, Int, Stride)) {
+  var time = 0.0
+  for i, timed in leg {
+    for k, fastest in timed.steps {
+      slowed = @apply(fastest, i, k)
+      end_time = time + slowed.duration()
+      visit(i, k, Stride { span: timed.span, fastest, slowed, start_time: time, end_time })
+      time = end_time
+    }
+  }
+}
+
 // Returns a step as the arm really takes it, given its span's number and its own in that span.
-pub fn Slowdown.apply(self, fastest: Step, span: Size, number: Size) -> Step {
+fn Slowdown.apply(self, fastest: Step, span: Size, number: Size) -> Step {
   slowest = @braking.get(span)?.get(number) else Step { ..fastest, entry: 0.0, exit: 0.0 }
   Step {
     ..fastest,
@@ -84,14 +116,4 @@ pub fn Slowdown.apply(self, fastest: Step, span: Size, number: Size) -> Step {
 // A pace goes by the square of the rate, which could underflow where the result doesn't.
 fn Slowdown.blend(self, slowest: F64, fastest: F64) -> F64 {
   slowest + @rate * (@rate * (fastest - slowest))
-}
-
-// Returns the seconds that a leg takes when it's slowed.
-pub fn Slowdown.duration(self, leg: [TimedSpan]) -> F64 {
-  var time = 0.0
-  for i, timed in leg {
-    for k, step in timed.steps { time += @apply(step, i, k).duration() }
-  }
-
-  time
 }

@@ -1,8 +1,10 @@
 // Names the joint that restricts each stretch of the motion.
 //
 // This measures how near each joint comes to its limits over each step, and doesn't ask the passes.
+// Steps in a row that have the same limit are a run, and nearly every run begins a stretch.
 
 import ./demand { Demand }
+import ./leg { Leg }
 import ./request { JointLimits }
 import ./rules
 import ./schedule { Schedule, reached }
@@ -26,12 +28,8 @@ pub data Stretch {
 
 data Limit { joint: Size, is_speed: Bool }
 
-// Where the arm changes from speeding up to braking, there's a step in which no joint is at a
-// limit. A step whose greatest usage is below this stays in the stretch that came before it.
-const restricting_usage = 0.999
-
-// Usages that are this close are tied, and the name isn't changed for a tie.
-const tie = 1e-6
+// A run lasts until the next one starts.
+data Run { limit: Limit, start_time: F64, from_waypoint: Size, to_waypoint: Size }
 
 pub fn find(schedule: Schedule, limits: [JointLimits], period: F64) -> List<Stretch> {
   proved require every number, leg in schedule.legs {
@@ -48,111 +46,96 @@ pub fn find(schedule: Schedule, limits: [JointLimits], period: F64) -> List<Stre
   claim result.is_empty() == schedule.legs.is_empty()
   claim if result.last() is some(last) { identical(last.end_time, F64(schedule.periods) * period) }
 
-  var stretches = List<Stretch>(), current: Limit? = none, ticks = 0
+  var runs = List<Run>(), ticks = 0
   for number, leg in schedule.legs {
     invariant ticks == schedule.legs[..number].sum(done => done.periods)
-    invariant stretches.is_empty() == (number == 0) and (current is none) == (number == 0)
-    invariant rules.lead_to(stretches, reached(schedule.legs[..number]))
-    invariant every stretch in stretches { 0 <= stretch.joint < limits.size }
+    invariant runs.is_empty() == (number == 0)
+    invariant lead_to(runs, reached(schedule.legs[..number])) and name_joints(runs, limits.size)
 
-    spec spans = leg.spans.map(timed => timed.span)
-    var time = 0.0
-    for i, timed in leg.spans {
-      invariant stretches.is_empty() == (number == 0 and i == 0)
-        and (current is none) == stretches.is_empty()
-      invariant if stretches.is_empty() { time == 0.0 and ticks == 0 }
-      invariant rules.lead_to(
-        stretches,
-        if i == 0 { leg.first_waypoint } else { spans[i - 1].to_waypoint },
-      )
-      invariant if i > 0 {
-        stretches[stretches.size - 1].from_waypoint <= spans[i - 1].from_waypoint
-      }
-
-      prove identical(spans[i], timed.span)
-      spec before = if i == 0 { leg.first_waypoint } else { spans[i - 1].to_waypoint }
-      prove timed.span.from_waypoint <= before <= timed.span.to_waypoint
-      for k, step in timed.steps {
-        invariant stretches.is_empty() == (number == 0 and i == 0 and k == 0)
-          and (current is none) == stretches.is_empty()
-        invariant if stretches.is_empty() { time == 0.0 and ticks == 0 }
-        invariant rules.lead_to(stretches, if k == 0 { before } else { timed.span.to_waypoint })
-        invariant if stretches.last() is some(last) {
-          last.from_waypoint <= timed.span.from_waypoint
-        }
-
-        limit = restriction(timed.span, step, limits, current)
-        if current != limit {
-          begin(edit stretches, limit, F64(ticks) * period + time, timed.span.from_waypoint)
-          current = limit
-        }
-
-        if edit stretches.last() is some(last) { last.to_waypoint = timed.span.to_waypoint }
-        time += leg.slowdown.apply(step, i, k).duration()
-      }
-    }
-
+    add_runs(edit runs, leg, limits, F64(ticks) * period)
     ticks += leg.periods
   }
 
-  if edit stretches.last() is some(last) { last.end_time = F64(ticks) * period }
-  prove every stretch in stretches { 0 <= stretch.joint < limits.size }
-  without_instants(stretches)
+  stretches_from(runs, F64(schedule.periods) * period)
 }
 
-// A step can be shorter than the rounding of the clock, which leaves a stretch with no length. Its
-// waypoints go to the stretch before it, and so does the next stretch if that names the same limit.
-fn without_instants(stretches: [Stretch]) -> List<Stretch> {
-  spec end = if stretches.last() is some(last) { last.to_waypoint } else { 0 }
+// Adds the steps of a leg that begins at `start_time`. The last run may carry on into it.
+fn add_runs(edit runs: List<Run>, leg: Leg, limits: [JointLimits], start_time: F64) {
+  proved require has_joints(leg.spans, limits.size) and leg.is_whole() and limits.size > 0
+  proved require lead_to(runs, leg.first_waypoint) and name_joints(runs, limits.size)
+  claim lead_to(runs, leg.last_waypoint) and name_joints(runs, limits.size) and runs.size > 0
 
-  proved require rules.lead_to(stretches, end)
-  proved require if stretches.last() is some(last) { last.end_time > 0.0 }
-  claim rules.lead_to(result, end) and result.is_empty() == stretches.is_empty()
-  claim identical(result.last()?.end_time, stretches.last()?.end_time)
-  claim every stretch in result { stretch.start_time < stretch.end_time }
-  claim every stretch in result {
-    any given in stretches { given.joint == stretch.joint }
-  }
+  leg.slowdown.walk(leg.spans, (i, k, stride) => {
+    invariant name_joints(runs, limits.size)
+    invariant lead_through(runs, leg, if k == 0 { i } else { i + 1 })
 
-  end_time = stretches.last()?.end_time else return []
-  var kept = List<Stretch>()
-  for i, stretch in stretches {
-    invariant kept.is_empty() == (i == 0)
-    invariant if kept.last() is some(last) {
-      last.start_time < end_time
-        and identical(last.end_time, stretches[i - 1].end_time)
-        and last.from_waypoint <= stretches[i - 1].from_waypoint
-    }
-
-    invariant every k in 0..kept.size - 1 { kept[k].start_time < kept[k].end_time }
-
-    if edit kept.last() is some(last) and not stretch.can_follow(last, end_time) {
-      (last.end_time, last.to_waypoint) = (stretch.end_time, stretch.to_waypoint)
+    Span { from_waypoint, to_waypoint, .. } = stride.span
+    limit = restriction(stride.span, stride.fastest, limits, runs.last()?.limit)
+    if edit runs.last() is some(run) and run.limit == limit {
+      run.to_waypoint = to_waypoint
     } else {
-      kept.push(stretch)
+      time = start_time + stride.start_time
+      runs.push(Run { limit, start_time: time, from_waypoint, to_waypoint })
     }
-  }
-
-  kept
-}
-
-// Rounding can also put a leg's last steps after its end, so this doesn't rely on the times' order.
-fn Stretch.can_follow(self, before: Stretch, end_time: F64) -> Bool {
-  before.start_time < @start_time < min(@end_time, end_time)
-    and (@joint, @is_speed_limit) != (before.joint, before.is_speed_limit)
-}
-
-fn begin(edit stretches: List<Stretch>, limit: Limit, time: F64, waypoint: Size) {
-  if edit stretches.last() is some(last) { last.end_time = time }
-  stretches.push(Stretch {
-    start_time: time,
-    end_time: time,
-    from_waypoint: waypoint,
-    to_waypoint: waypoint,
-    joint: limit.joint,
-    is_speed_limit: limit.is_speed,
   })
 }
+
+// Makes the stretches of a motion that lasts until `end_time`. A run that doesn't begin one gives
+// its time and its waypoints to the one before it.
+fn stretches_from(runs: [Run], end_time: F64) -> List<Stretch> {
+  spec end = if runs.last() is some(last) { last.to_waypoint } else { 0 }
+
+  proved require lead_to(runs, end) and end_time > 0.0
+  claim rules.lead_to(result, end) and result.is_empty() == runs.is_empty()
+  claim if result.last() is some(last) { identical(last.end_time, end_time) }
+  claim every stretch in result { stretch.start_time < stretch.end_time }
+  claim every stretch in result {
+    any run in runs { run.limit.joint == stretch.joint }
+  }
+
+  var stretches = List<Stretch>()
+  for i, run in runs {
+    invariant stretches.is_empty() == (i == 0)
+    invariant if stretches.last() is some(last) {
+      last.start_time < end_time
+        and identical(last.end_time, if i < runs.size { runs[i].start_time } else { end_time })
+        and last.from_waypoint <= runs[i - 1].from_waypoint
+    }
+
+    invariant every k in 0..stretches.size - 1 { stretches[k].start_time < stretches[k].end_time }
+
+    until = runs.get(i + 1)?.start_time else end_time
+    if edit stretches.last() is some(last) and not run.begins_stretch(last, min(until, end_time)) {
+      (last.end_time, last.to_waypoint) = (until, run.to_waypoint)
+    } else {
+      stretches.push(Stretch {
+        start_time: stretches.last()?.end_time else 0.0,
+        end_time: until,
+        from_waypoint: run.from_waypoint,
+        to_waypoint: run.to_waypoint,
+        joint: run.limit.joint,
+        is_speed_limit: run.limit.is_speed,
+      })
+    }
+  }
+
+  stretches
+}
+
+// A run can be shorter than the rounding of the clock. It then begins no stretch, and nor does the
+// next one if that goes back to the limit from before. Rounding can also put a leg's last steps
+// after its end, so this doesn't rely on the times' order.
+fn Run.begins_stretch(self, before: Stretch, until: F64) -> Bool {
+  before.start_time < @start_time < until
+    and (@limit.joint != before.joint or @limit.is_speed != before.is_speed_limit)
+}
+
+// Where the arm changes from speeding up to braking, there's a step in which no joint is at a
+// limit. A step whose greatest usage is below this stays in the stretch that came before it.
+const restricting_usage = 0.999
+
+// Usages that are this close are tied, and the name isn't changed for a tie.
+const tie = 1e-6
 
 // Returns the limit that restricts a step, given the one that restricted the step before.
 fn restriction(span: Span, step: Step, limits: [JointLimits], previous: Limit?) -> Limit {
@@ -176,4 +159,27 @@ fn restriction(span: Span, step: Step, limits: [JointLimits], previous: Limit?) 
 
   is_new = greatest >= restricting_usage and greatest > previous_usage + tie
   if previous is some(limit) and not is_new { limit } else { nearest }
+}
+
+spec fn name_joints(runs: [Run], count: Int) -> Bool {
+  every run in runs { run.limit.joint < count }
+}
+
+// Says that runs lead from waypoint 0 to waypoint `end`, in order and with no gap.
+spec fn lead_to(runs: [Run], end: Int) -> Bool {
+  first = runs.first() else return end == 0
+  first.from_waypoint == 0
+    and runs[runs.size - 1].to_waypoint == end
+    and (every run in runs { run.from_waypoint < run.to_waypoint <= end })
+    and every i in 1..runs.size {
+      (before, after) = (runs[i - 1], runs[i])
+      before.from_waypoint <= after.from_waypoint <= before.to_waypoint <= after.to_waypoint
+    }
+}
+
+// Says that runs lead through the first `count` spans of a leg.
+spec fn lead_through(runs: [Run], leg: Leg, count: Int) -> Bool {
+  span = leg.curve().get(count - 1) else return lead_to(runs, leg.first_waypoint)
+  last = runs.last() else return false
+  lead_to(runs, span.to_waypoint) and last.from_waypoint <= span.from_waypoint
 }
