@@ -1,10 +1,30 @@
 // The last check. It reads the samples as a controller would, and doesn't ask how they were made.
 
-import ./request { JointLimits, Request }
+import ./request { JointLimits, Refusal, Request }
 import ./rules
 import ./sampling { State }
+import ./tracking
 
-pub fn is_safe(states: [State], request: Request) -> Bool {
+// Fails unless the samples may be given to the caller, along with the deviation that's reported.
+pub fn approve(states: [State], request: Request, clearance: F64?, max_deviation: F64)
+    fails Refusal {
+  require 0 < request.limits.size <= states.size
+
+  if not is_safe(states, request) {
+    // If no joint has a limit to speak of, the acceleration along the curve can overflow.
+    if states.any(state => state.acceleration.abs() == F64.infinity()) { fail :out_of_range }
+    fail :failed_check
+  }
+
+  if clearance is some(given) {
+    positions = states.map(state => state.position)
+    if not (max_deviation <= given and tracking.follows_path(request, positions, max_deviation)) {
+      fail :failed_check
+    }
+  }
+}
+
+fn is_safe(states: [State], request: Request) -> Bool {
   require 0 < request.limits.size <= states.size
 
   keeps_limits(states, request.limits)

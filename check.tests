@@ -61,3 +61,10 @@ test "the last check finds a start that's faster or slower than the one asked fo
   expect not allows_start(each(0.0, 0.3, 0.4, 0.4999999, 0.5000001), [0.3, -0.4])
   expect not allows_start(1e-100, [0.0, 0.0])
 }
+
+test "the last check holds the samples to the reported deviation, and that to a clearance" {
+  job = Job { ..unit_job(1, [0.0, 0.0]), period: 1.0 }
+  states = [state(0.0, 0.0), state(0.1, 0.0), state(0.0, 0.0)]
+  expect approve(states, job.request(), 0.1, 0.1) succeeds
+  expect approve(states, job.request(), 0.1, each(0.09, 0.11)) fails :failed_check
+}

@@ -5,13 +5,12 @@ must not panic
 
 import ./check
 import ./curve { Curve }
-import ./request { Counts, Refusal, Request, Route, is_positive }
+import ./request { Counts, Refusal, Request, Route }
 import ./rules
 import ./sampling
 import ./schedule { Schedule, max_start_speed }
 import ./spline { leg_allowance }
 import ./stretches as naming { Stretch }
-import ./tracking
 import ./waypoints { Distinct, leg_ends }
 
 pub data Summary {
@@ -44,6 +43,7 @@ export fn time_path_with(
 ) -> Summary fails Refusal {
   spec joints = request.limits.size
   spec waypoint_count = request.waypoints.size / max(joints, 1)
+  spec is_bad_clearance = clearance is some(given) and not 1e-6 <= given <= F64.max_value()
   spec is_bad_duration = duration is some(seconds) and not 0.0 < seconds <= F64.max_value()
 
   claim terminates
@@ -191,9 +191,8 @@ export fn time_path_with(
   }
 
   // A bad clearance is always refused, and no other is called bad.
-  spec is_bad = clearance is some(given) and not 1e-6 <= given <= F64.max_value()
-  claim if is_bad { fails }
-  claim if fails :bad_clearance { is_bad }
+  claim if is_bad_clearance { fails }
+  claim if fails :bad_clearance { is_bad_clearance }
 
   // So is a bad duration.
   claim if is_bad_duration { fails }
@@ -225,9 +224,7 @@ export fn time_path_with(
   // No duration is too long for a start from rest.
   claim if fails :duration_too_long(_) { duration is not none and request.start_speed > 0.0 }
 
-  route = Route.of_request(request, clearance)
-  if duration is some(seconds) and not is_positive(seconds) { fail :bad_duration }
-
+  route = Route.of_request(request, clearance, duration)
   var schedule = Schedule.of_route(route, request)
   if duration is some(seconds) { schedule = schedule.slowed_to(seconds, request) }
   prove schedule.legs.size == leg_ends(route).size and every i, (first, last) in leg_ends(route) {
@@ -250,19 +247,7 @@ export fn time_path_with(
 
   // The outputs aren't touched until nothing more can go wrong.
   states = sampling.sample(schedule, route, request.period)
-  if not check.is_safe(states, request) {
-    // If no joint has a limit to speak of, the acceleration along the curve can overflow.
-    if states.any(state => state.acceleration.abs() == F64.infinity()) { fail :out_of_range }
-    fail :failed_check
-  }
-
-  if clearance is some(given) {
-    draft = states.map(state => state.position)
-    if not (max_deviation <= given and tracking.follows_path(request, draft, max_deviation)) {
-      fail :failed_check
-    }
-  }
-
+  check.approve(states, request, clearance, max_deviation)
   for at, state in states {
     positions[at] = state.position
     velocities[at] = state.velocity

@@ -95,7 +95,9 @@ pub type Route {
 
 const min_clearance = 1e-6
 
-pub fn Route.of_request(request: Request, clearance: F64? = none) -> Route fails Refusal {
+// Judges every input of a call. A route doesn't depend on the duration, so that isn't kept.
+pub fn Route.of_request(request: Request, clearance: F64? = none, duration: F64? = none) -> Route
+    fails Refusal {
   claim if succeeds {
     identical(result.angles, request.waypoints)
       and result.joint_count == request.limits.size
@@ -124,6 +126,8 @@ pub fn Route.of_request(request: Request, clearance: F64? = none) -> Route fails
     fail :bad_clearance
   }
 
+  if duration is some(seconds) and not is_positive(seconds) { fail :bad_duration }
+
   Route { angles, joint_count: limits.size, waypoint_count, stops, clearance }
 }
 
@@ -142,4 +146,4 @@ fn JointLimits.is_usable(self) -> Bool {
   is_positive(@max_speed) and is_positive(@max_acceleration)
 }
 
-pub fn is_positive(number: F64) -> Bool { number.is_finite() and number > 0.0 }
+fn is_positive(number: F64) -> Bool { number.is_finite() and number > 0.0 }

@@ -47,6 +47,12 @@ test "the starting speed can't be negative, or not finite" {
   expect Route.of_request(Request { ..good(), start_speed }) fails :bad_start_speed
 }
 
+test "a duration has to be positive and finite" {
+  expect Route.of_request(good(), duration: 5e-324) succeeds
+  bad = each(0.0, -1.0, F64.nan(), F64.infinity())
+  expect Route.of_request(good(), duration: bad) fails :bad_duration
+}
+
 test "a stop has to be at a waypoint, and may be repeated or out of order" {
   expect Route.of_request(Request { ..good(), stops: [2, 0, 2] }) succeeds
   stop = each(-1, 3, Int.max_value())

@@ -1,4 +1,5 @@
-// The last check of a clearance. It reads only the samples' positions and the request.
+// The part of the last check that's for a clearance. It reads only the samples' positions and the
+// request.
 //
 // Two searches match the samples with the path, each by taking the earliest match every time.
 
