@@ -24,10 +24,29 @@ pub fn Curve.of_leg(route: Route, first: Size, last: Size, is_moving: Bool) -> C
   claim every span in result.spans { span.cubics.size == route.joint_count }
   claim if moves(route, first, last) { joins(result.spans, first, last) }
   claim if route.clearance is none { spline.are_measured(result.spans) }
+  claim is_within_allowance(result.spans, route, first, last)
 
   leg = Distinct.of_leg(route, first, last)
   clearance = route.clearance else return Curve { shape: :spline, spans: spline.fit(leg) }
   Curve { shape: :rounded_lines, spans: rounded_lines(leg, is_moving, clearance_share * clearance) }
+}
+
+// Says that no span of a leg strays beyond its allowance, if there's no clearance.
+pub spec fn is_within_allowance(spans: [Span], route: Route, first: Int, last: Int) -> Bool {
+  0 <= first <= last < route.waypoint_count
+    and (route.clearance is not none
+      or every span in spans { not span.deviation > leg_allowance(route, first, last) })
+}
+
+// Returns how far a leg's curve may stray if there's no clearance. Only claims call this.
+pub fn leg_allowance(route: Route, first: Size, last: Size) -> F64 {
+  require first <= last < route.waypoint_count
+
+  // A claim can only use what this returns if it's known to return.
+  claim never panics
+  claim terminates
+
+  spline.allowance(Distinct.of_leg(route, first, last).lines())
 }
 
 fn rounded_lines(leg: Distinct, is_moving: Bool, reach: F64) -> List<Span> {

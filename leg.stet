@@ -1,6 +1,6 @@
 // Finds the fastest timing of one leg, or refuses its starting speed.
 
-import ./curve { Curve }
+import ./curve { Curve, is_within_allowance }
 import ./dividing { divide }
 import ./periods { periods_covering }
 import ./refining { time_finely }
@@ -51,6 +51,7 @@ pub fn Leg.between(route: Route, request: Request, first: Size, last: Size, star
 
   claim if succeeds {
     identical(result.curve(), Curve.of_leg(route, first, last, start_speed > 0.0).spans)
+      and is_within_allowance(result.curve(), route, first, last)
   }
 
   claim if fails refusal { is_timing_refusal(refusal, start_speed) }

@@ -4,14 +4,13 @@
 must not panic
 
 import ./check
-import ./curve { Curve }
+import ./curve { Curve, is_within_allowance, leg_allowance }
 import ./request { Counts, Refusal, Request, Route }
 import ./rules
 import ./sampling
 import ./schedule { Schedule, max_start_speed }
-import ./spline { leg_allowance }
 import ./stretches as naming { Stretch }
-import ./waypoints { Distinct, leg_ends }
+import ./waypoints { leg_ends }
 
 pub data Summary {
   // How much of the outputs was filled. The rest is left as it was.
@@ -172,9 +171,8 @@ export fn time_path_with(
   claim if succeeds and clearance is none {
     path = Route.of_request(request, clearance)
     every bound: F64 {
-      is_enough = bound >= 0.0 and every (first, last) in leg_ends(path) {
-        leg_allowance(Distinct.of_leg(path, first, last)) <= bound
-      }
+      is_enough = bound >= 0.0
+        and every (first, last) in leg_ends(path) { leg_allowance(path, first, last) <= bound }
 
       if is_enough { result.max_deviation <= bound }
     }
@@ -232,6 +230,10 @@ export fn time_path_with(
       schedule.legs[i].curve(),
       Curve.of_leg(route, first, last, i == 0 and request.start_speed > 0.0).spans,
     )
+  }
+
+  prove every i, (first, last) in leg_ends(route) {
+    is_within_allowance(schedule.legs[i].curve(), route, first, last)
   }
 
   named = naming.find(schedule, request.limits, request.period)

@@ -1,6 +1,6 @@
 // Times each leg of the path, and lays the legs end to end on the controller's clock.
 
-import ./curve { Curve }
+import ./curve { Curve, is_within_allowance }
 import ./leg { Leg, is_timing_refusal, max_start_on }
 import ./periods { fits, periods_nearest, periods_within_limit }
 import ./request { JointLimits, Refusal, Request, Route }
@@ -34,7 +34,7 @@ pub fn Schedule.of_route(route: Route, request: Request) -> Schedule fails Refus
       identical(
         result.legs[i].curve(),
         Curve.of_leg(route, first, last, i == 0 and request.start_speed > 0.0).spans,
-      )
+      ) and is_within_allowance(result.legs[i].curve(), route, first, last)
     }
   }
 
@@ -59,6 +59,8 @@ pub fn Schedule.of_route(route: Route, request: Request) -> Schedule fails Refus
   var legs = List<Leg>(), total = 0
   for number, (first, last) in ends {
     invariant legs.size == number
+    invariant total == legs.sum(leg => leg.periods)
+      and (number == 0 or fits(total, route.joint_count))
     invariant if number > 0 and max_start_speed(route, request.limits) returns most {
       not request.start_speed > most * (1.0 + 1e-8)
     }
@@ -68,7 +70,7 @@ pub fn Schedule.of_route(route: Route, request: Request) -> Schedule fails Refus
       identical(
         leg.curve(),
         Curve.of_leg(route, ends[i].0, ends[i].1, i == 0 and request.start_speed > 0.0).spans,
-      )
+      ) and is_within_allowance(leg.curve(), route, ends[i].0, ends[i].1)
     }
 
     invariant every i, leg in legs {

@@ -43,6 +43,7 @@ pub spec fn are_slowed(legs: [Leg], fastest: [Leg]) -> Bool {
 // only be a wait, so it gets none unless they all do.
 fn extra_periods(legs: [Leg], extra: Size, request: Request) -> List<Size> fails Refusal {
   proved require can_share(legs, extra, request)
+  proved require legs.sum(leg => leg.periods) < 100_000_000
   claim if succeeds { result.size == legs.size and result.sum() == extra }
   claim if fails { fails :duration_too_long(_) and request.start_speed > 0.0 }
 

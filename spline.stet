@@ -22,7 +22,7 @@ pub fn fit(leg: Distinct) -> List<Span> {
 
   // No span strays beyond the leg's allowance. One that has overflowed gives NaN, and is refused
   // when it's timed.
-  claim every span in result { not span.deviation > leg_allowance(leg) }
+  claim every span in result { not span.deviation > allowance(leg.lines()) }
 
   lines = leg.lines()
   allowed = allowance(lines)
@@ -32,9 +32,6 @@ pub fn fit(leg: Distinct) -> List<Span> {
   // Few legs get this far, so it's faster to find the lines again than to keep a copy of them.
   tighten(leg.lines(), leg.route.joint_count, allowed)
 }
-
-// Only claims call this.
-pub fn leg_allowance(leg: Distinct) -> F64 { allowance(leg.lines()) }
 
 // Halving a span can push the next one over the allowance, and so on down the leg, at the cost of a
 // fit for each. So the spans that are over this share of it are all halved at once.
@@ -139,7 +136,7 @@ fn halves(line: Span) -> [Span; 2] {
 }
 
 // Returns how far a joint may stray from a leg's straight lines.
-fn allowance(lines: [Span]) -> F64 {
+pub fn allowance(lines: [Span]) -> F64 {
   require every i in 1..lines.size { lines[i].cubics.size == lines[i - 1].cubics.size }
   claim not result < 0.0
 

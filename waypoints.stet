@@ -81,7 +81,7 @@ pub type Distinct {
 
 pub fn Distinct.of_leg(route: Route, first: Size, last: Size) -> Distinct {
   require first <= last < route.waypoint_count
-  claim identical(result.route, route)
+  claim identical(result.route, route) and result.numbers.size <= route.waypoint_count
   claim result.numbers.first() == first and every number in result.numbers { number <= last }
   claim if moves(route, first, last) { result.numbers.size > 1 and result.numbers.last() == last }
 
@@ -90,6 +90,12 @@ pub fn Distinct.of_leg(route: Route, first: Size, last: Size) -> Distinct {
 
   var numbers: List<Size> = [first], spread = 0.0
   for next in first + 1..end {
+    invariant numbers.size <= next - first
+    invariant every number in numbers { number < next }
+    invariant every i in 0..numbers.size {
+      every earlier in 0..i { numbers[earlier] < numbers[i] }
+    }
+
     away = distance(route.waypoint(numbers[numbers.size - 1]), route.waypoint(next))
     if away < same_place { spread = max(spread, away) } else { numbers.push(next) }
   }
