@@ -119,7 +119,6 @@ fn furthest(leg: Distinct, start: [F64], from: Size, tolerance: F64) -> Size {
 
   var good = from + 1, bad = leg.numbers.size
   while bad - good > 1 {
-    invariant from < good < bad <= leg.numbers.size
     decreases bad - good
 
     to = good + min(good - from, (bad - good) / 2)

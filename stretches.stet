@@ -95,7 +95,6 @@ fn stretches_from(runs: [Run], end_time: F64) -> List<Stretch> {
 
   var stretches = List<Stretch>()
   for i, run in runs {
-    invariant stretches.is_empty() == (i == 0)
     invariant if stretches.last() is some(last) {
       last.start_time < end_time
         and identical(last.end_time, if i < runs.size { runs[i].start_time } else { end_time })

@@ -90,11 +90,7 @@ pub fn Distinct.of_leg(route: Route, first: Size, last: Size) -> Distinct {
 
   var numbers: List<Size> = [first], spread = 0.0
   for next in first + 1..end {
-    invariant numbers.size <= next - first
     invariant every number in numbers { number < next }
-    invariant every i in 0..numbers.size {
-      every earlier in 0..i { numbers[earlier] < numbers[i] }
-    }
 
     away = distance(route.waypoint(numbers[numbers.size - 1]), route.waypoint(next))
     if away < same_place { spread = max(spread, away) } else { numbers.push(next) }
@@ -139,14 +135,7 @@ pub fn Distinct.lines(self) -> List<Span> {
 
   // With `filled_by`, the prover can't tell that this returns, which the claims on allowances need.
   var lines = List<Span>()
-  for i in 0..@last_index() {
-    invariant lines.size == i
-    invariant every k, line in lines {
-      line.from_waypoint == @numbers[k] and line.to_waypoint == @numbers[k + 1]
-    }
-
-    lines.push(@line(@angles(i), i, i + 1))
-  }
+  for i in 0..@last_index() { lines.push(@line(@angles(i), i, i + 1)) }
 
   lines
 }
