@@ -7,12 +7,6 @@
 import ./span { Cubic, Span, joins }
 import ./waypoints { Distinct }
 
-spec fn have_same_ends(spans: [Span], others: [Span]) -> Bool {
-  spans.size == others.size and every i, span in spans {
-    span.from_waypoint == others[i].from_waypoint and span.to_waypoint == others[i].to_waypoint
-  }
-}
-
 // Returns a leg's spline, which is empty if the arm doesn't move. At both ends it's directed along
 // the straight line to the neighboring waypoint.
 pub fn fit(leg: Distinct) -> List<Span> {
@@ -126,6 +120,12 @@ fn bulge(cubics: [Cubic], length: F64) -> F64 {
 // Says that each span's deviation is the one that its cubics give.
 pub spec fn are_measured(spans: [Span]) -> Bool {
   every span in spans { identical(span.deviation, bulge(span.cubics, span.length)) }
+}
+
+spec fn have_same_ends(spans: [Span], others: [Span]) -> Bool {
+  spans.size == others.size and every i, span in spans {
+    span.from_waypoint == others[i].from_waypoint and span.to_waypoint == others[i].to_waypoint
+  }
 }
 
 // Cuts a straight span in two. Both keep its slopes, which their rounded ends would only blur.

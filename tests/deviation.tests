@@ -44,6 +44,13 @@ test "a wide corner before a stop doesn't let the arm stray after it" {
   expect run(job).max_deviation == 0.125
 }
 
+// README.md warns of this.
+test "a wide corner lets a tiny step on the same leg swing the arm" {
+  positions = run(arm_job([0.0, 0.0, 0.0, 1e-6, 2.0, 0.0, 4.0, 0.0, 4.0, 2.0])).positions
+  swing = positions.chunks(2).filter(arm => arm[0] < 2.0).map(arm => arm[1]).max() else 0.0
+  expect swing.is_near(0.36, 0.005)
+}
+
 test "a tiny step before a long move doesn't swing the arm off it" {
   job = arm_job([0.0, 0.0, 0.0, 0.0001, 2.0, 0.0])
   expect_between(run(job).positions, 1, -0.0001, 0.0002)

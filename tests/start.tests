@@ -4,12 +4,12 @@
 // that a repeat doesn't change it.
 
 import ../calls {
-  fastest_start, longest_duration, run, seconds, with_any_start, with_duration, with_start,
+  Outputs, fastest_start, longest_duration, run, seconds, with_any_start, with_duration, with_start,
 }
 import ../expectations {
   expect_heading, expect_limits_between_samples, expect_rules, expect_start_and_end,
 }
-import ../helpers { Job, any_job, arm_job, joint, line_job, small_job, unit_job }
+import ../helpers { Job, any_job, arm_job, distance, joint, line_job, small_job, unit_job }
 import ../request { Refusal }
 
 test "the fastest start that a refusal names is accepted, and anything more changes nothing" (
@@ -59,6 +59,14 @@ test "a start that a joint with little acceleration can brake from isn't refused
   expect run(Job { ..job, start_speed: 1.52 }) succeeds
 }
 
+// README.md warns of this.
+test "replanning from the middle of a bend may be refused at the arm's own speed" {
+  Outputs { positions, velocities, .. } = run(arm_job([0.0, 0.0, 1.0, 0.0, 1.0, 1.0]))
+  start_speed = distance([0.0, 0.0], velocities.chunk(620, 2))
+  rest = arm_job(positions[2 * 620..])
+  expect start_speed.is_near(1.58, 0.005) and fastest_start(rest).is_near(1.32, 0.005)
+}
+
 test "a clearance gives a start along a tiny step room to turn" {
   job = Job { ..arm_job([0.0, 0.0, 0.0, 0.0001, 2.0, 0.0]), clearance: 0.01 }
   velocities = run(Job { ..job, start_speed: 0.1 }).velocities
@@ -88,6 +96,13 @@ test "a moving start into a smooth bend keeps most of the speed that it has with
   }
 
   expect fastest_start(Job { ..job, clearance: each(1e-4, 1e-3, 1e-2) }) >= 0.8 * fastest_start(job)
+}
+
+// README.md warns of this.
+test "a wider clearance can lower the fastest start" {
+  job = arm_job([0.0, 0.0, 0.02, 0.0, 0.22, 0.02, 0.32, 0.06])
+  expect run(Job { ..job, clearance: 0.02, start_speed: 2.0 }) succeeds
+  expect fastest_start(Job { ..job, clearance: 0.04 }).is_near(1.43, 0.005)
 }
 
 test "a start isn't refused where a weak joint that's nearly still has to get going" {
@@ -140,6 +155,12 @@ test "a slowed moving start may brake, and then speed up again" {
   expect velocities.size == 4101
   expect (velocities[..2000].min() else 0.0).is_near(0.199, 0.002)
   expect velocities[2050].is_near(0.559, 0.002)
+}
+
+// README.md warns of this.
+test "a slowed moving start may all but arrive, and then creep" {
+  positions = run(Job { ..line_job(10.0), waypoints: [0.0, 0.2], start_speed: 1.99 }).positions
+  expect positions.size == 10001 and 0.99 * 0.2 <= positions[200] < positions[9999] < 0.2
 }
 
 // The fastest start is a hair under 2 rad/s, and braking from it takes all of the first 0.2 rad.
