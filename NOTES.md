@@ -60,9 +60,5 @@ None.
 - A stretch that would be too short to show in its times is left out, and its waypoints go to the one
   before it. That takes enormous limits or periods, and can depend on the duration.
 - When two joints restrict a stretch equally, either one is named.
-- Limits have to be positive and finite. The largest double can stand for no limit. If it does so for
-  both limits of every joint that moves on some part of the path, the timing may overflow, and is then
-  refused as out of range.
-- The starting speed is one number, the length of the vector of joint velocities.
-- Acceleration can jump from one sample to the next, since the spec has no limit on jerk.
-- Angles aren't wrapped, and joints have no limits on position.
+- The largest double can stand for no limit. The timing may only overflow for that if it stands for both
+  limits of every joint that moves on some part of the path.
